@@ -1,0 +1,129 @@
+// A stowage plan: which containers are aboard and where, and which are still on the quay.
+//
+// A stack is a list of its boxes from the bottom up, so it can't have a gap in it.
+import ./cargo { Container }
+import ./ship { Slot, Stack, stack_count }
+
+// What's aboard, by stack.
+pub type Stowage = [List<Container>; stack_count]
+
+pub type Plan {
+  pub readonly cargo: List<Container>,  // every container, wherever it is
+  pub readonly quay: List<Container>,   // those that have no slot yet, in loading order
+  pub readonly stacks: Stowage,
+}
+  // No container vanishes or appears twice.
+  claim every box: Container {
+    copies(@quay, box) + copies_aboard(@stacks, box) == copies(@cargo, box)
+  }
+  claim has_distinct_numbers(@cargo)
+  // No stack is taller than the ship has room for.
+  claim every stack in 0..stack_count { @stacks[stack].size <= ship.capacity(stack) }
+
+pub spec fn copies(boxes: [Container], box: Container) -> Int { boxes.count(each => each == box) }
+
+pub spec fn copies_aboard(stacks: [List<Container>], box: Container) -> Int {
+  stacks.sum(boxes => copies(boxes, box))
+}
+
+pub spec fn has_distinct_numbers(boxes: [Container]) -> Bool {
+  every i in 0..boxes.size {
+    every j in 0..i { boxes[i].number != boxes[j].number }
+  }
+}
+
+pub data RepeatedNumber { number: cargo.Number }
+pub type Refusal = not_on_quay | stack_full | empty_slot
+
+// Returns a plan with all of the containers on the quay.
+pub fn Plan.new(containers: [Container]) -> Plan {
+  claim succeeds == has_distinct_numbers(containers)
+  claim if succeeds {
+    result.cargo == containers and result.quay.size == containers.size
+  }
+
+  for i, box in containers {
+    invariant has_distinct_numbers(containers[..i])
+
+    if containers[..i].any(earlier => earlier.number == box.number) {
+      fail RepeatedNumber { number: box.number }
+    }
+  }
+
+  Plan {
+    cargo: containers,
+    quay: containers.sorted_by(box => box.loading_order()),
+    stacks: [List<Container>(); stack_count],
+  }
+}
+
+pub fn Plan.sample() -> Plan {
+  Plan.new(cargo.sample()) catch _ { panic("the sample's numbers are all different") }
+}
+
+pub fn box_at(stacks: Stowage, slot: Slot) -> Container? { stacks[slot.stack].get(slot.height) }
+
+pub fn tonnes(boxes: [Container]) -> Int { boxes.sum(box => box.tonnes) }
+
+pub fn is_overloaded(stacks: Stowage, stack: Stack) -> Bool {
+  tonnes(stacks[stack]) > ship.max_tonnes(stack)
+}
+
+// Returns the slot where the next box in a stack would land, or none if the stack is full.
+pub fn Plan.free_slot(self, stack: Stack) -> Slot? {
+  height = @stacks[stack].size
+  if height < ship.capacity(stack) { Slot { stack, height } } else { none }
+}
+
+// Takes a box from the quay and puts it on top of a stack. That may overload the stack, since
+// people learn by seeing their mistakes.
+pub fn Plan.place(edit self, box: Container, stack: Stack) -> Slot {
+  claim succeeds == ((old @quay).has(box) and (old @stacks)[stack].size < ship.capacity(stack))
+  claim if fails { identical(self, old self) }
+  claim @cargo == old @cargo
+  claim if succeeds { @stacks[stack] == (old @stacks)[stack] + [box] }
+  claim if succeeds { result.stack == stack and box_at(@stacks, result) == box }
+  claim every other in 0..stack_count { other == stack or @stacks[other] == (old @stacks)[other] }
+
+  index = @quay.find(box) else fail Refusal.not_on_quay
+  slot = @free_slot(stack) else fail Refusal.stack_full
+  @stacks[stack].push(@quay.remove(index))
+  slot
+}
+
+// Puts a box back on the quay. Any that were above it come down by one.
+pub fn Plan.lift(edit self, slot: Slot) -> Container {
+  claim succeeds == (box_at(old @stacks, slot) is not none)
+  claim if fails { identical(self, old self) }
+  claim @cargo == old @cargo
+  claim if succeeds { box_at(old @stacks, slot) == result and @quay.has(result) }
+  claim every other in 0..stack_count {
+    other == slot.stack or @stacks[other] == (old @stacks)[other]
+  }
+
+  if box_at(@stacks, slot) is none { fail Refusal.empty_slot }
+  box = @stacks[slot.stack].remove(slot.height)
+  @quay.push(box)
+  @quay.sort_by(each => each.loading_order())
+  box
+}
+
+pub fn Plan.swap(edit self, first: Slot, second: Slot) {
+  claim succeeds
+    == (box_at(old @stacks, first) is not none and box_at(old @stacks, second) is not none)
+  claim if fails { identical(self, old self) }
+  claim @cargo == old @cargo and @quay == old @quay
+  claim if succeeds {
+    box_at(@stacks, first) == box_at(old @stacks, second)
+      and box_at(@stacks, second) == box_at(old @stacks, first)
+  }
+
+  claim every other: Slot {
+    other == first or other == second or box_at(@stacks, other) == box_at(old @stacks, other)
+  }
+
+  first_box = box_at(@stacks, first) else fail Refusal.empty_slot
+  second_box = box_at(@stacks, second) else fail Refusal.empty_slot
+  @stacks[first.stack][first.height] = second_box
+  @stacks[second.stack][second.height] = first_box
+}
