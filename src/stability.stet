@@ -1,0 +1,161 @@
+// A simplified model of how the ship floats. It's for practice, and must not be used on a real one.
+//
+// The hull is treated as a box, and angles as small. Everything is in whole numbers, and each
+// figure is rounded toward danger, so one that's shown inside its limit really is inside it.
+import ./cargo { Port }
+import ./plan { Stowage }
+import ./ship { Slot, stack_count }
+import ./voyage
+
+pub const min_gm_cm = 50
+pub const max_head_trim_cm = 30
+pub const max_stern_trim_cm = 120
+pub const max_list_tenths = 30  // of a degree
+
+const tonnes_per_cm_of_draft = 11
+const trim_moment_per_cm = 6000      // in tonne-centimeters, like all of the moments here
+const waterplane_moment = 2_750_000  // BM, the metacenter's height above buoyancy, times the weight
+const tenths_per_radian = 573
+
+// A weight, and its moments about the keel, the tipping center and the centerline.
+pub data Weight { tonnes: Int, upward: Int, aftward: Int, to_starboard: Int }
+
+fn weight_at(tonnes: Int, up_cm: Int, aft_cm: Int, starboard_cm: Int = 0) -> Weight {
+  Weight {
+    tonnes,
+    upward: tonnes * up_cm,
+    aftward: tonnes * aft_cm,
+    to_starboard: tonnes * starboard_cm,
+  }
+}
+
+fn Weight.plus(self, other: Weight) -> Weight {
+  Weight {
+    tonnes: @tonnes + other.tonnes,
+    upward: @upward + other.upward,
+    aftward: @aftward + other.aftward,
+    to_starboard: @to_starboard + other.to_starboard,
+  }
+}
+
+// The ship herself, with her ballast.
+const empty_ship = weight_at(3300, up_cm: 665, aft_cm: 20)
+
+// Each leg is judged as it ends, when the fuel that steadies the ship is at its lowest.
+table fuel_tonnes(leg: Port) -> Int {
+  :alder   => 160
+  :brora   => 120
+  :corran  => 80
+  :dunmere => 40
+}
+
+fn fuel(leg: Port) -> Weight { weight_at(fuel_tonnes(leg), up_cm: 80, aft_cm: 2000) }
+
+fn box_weight(tonnes: cargo.Tonnes, slot: Slot) -> Weight {
+  weight_at(
+    tonnes,
+    up_cm: [280, 540, 800, 1110, 1370, 1630][slot.tier()],
+    aft_cm: [-2700, -1400, -100, 1200, 2500][ship.bay_of(slot.stack)],
+    starboard_cm: [-625, -375, -125, 125, 375, 625][ship.row_of(slot.stack)],
+  )
+}
+
+fn total_weight(aboard: Stowage, leg: Port) -> Weight {
+  var total = empty_ship.plus(fuel(leg))
+  for stack in 0..stack_count {
+    for height, box in aboard[stack] {
+      total = total.plus(box_weight(box.tonnes, Slot { stack, height }))
+    }
+  }
+
+  total
+}
+
+pub data Condition {
+  tonnes: Int,
+  draft_cm: Int,
+  gm_cm: Int,         // The metacentric height, which says how firmly she comes back upright.
+  trim_cm: Int,       // This is positive when the stern is deeper.
+  list_tenths: Int?,  // This is positive to starboard, and none if she can't stay upright at all.
+}
+
+pub type Fault = low_gm | by_head | by_stern | list_to_port | list_to_starboard
+
+pub fn Condition.gm_fault(self) -> Fault? {
+  if @gm_cm < min_gm_cm { :low_gm } else { none }
+}
+
+pub fn Condition.trim_fault(self) -> Fault? {
+  if @trim_cm < -max_head_trim_cm { return :by_head }
+  if @trim_cm > max_stern_trim_cm { :by_stern } else { none }
+}
+
+pub fn Condition.list_fault(self) -> Fault? {
+  list = @list_tenths else return :low_gm
+  if list < -max_list_tenths { return :list_to_port }
+  if list > max_list_tenths { :list_to_starboard } else { none }
+}
+
+pub fn Condition.fault(self) -> Fault? { @gm_fault() else @trim_fault() else @list_fault() }
+
+// The limits with nothing rounded: 0.50 m of GM, a trim from 0.30 m by the head to 1.20 m by the
+// stern, and 3 degrees of list.
+pub spec fn is_exactly_within_limits(weight: Weight) -> Bool {
+  scaled_gm = weight.tonnes * weight.tonnes + 22 * (2_750_000 - weight.upward)
+  scaled_gm >= 50 * 22 * weight.tonnes
+    and -30 * 6000 <= weight.aftward <= 120 * 6000
+    and -30 * scaled_gm <= 573 * 22 * weight.to_starboard <= 30 * scaled_gm
+}
+
+fn divide_away_from_zero(amount: Int, divisor: Int) -> Int {
+  require divisor > 0
+  claim (-max_list_tenths <= result <= max_list_tenths)
+    == (-max_list_tenths * divisor <= amount <= max_list_tenths * divisor)
+
+  if amount < 0 { amount.floor_div(divisor) } else { amount.ceil_div(divisor) }
+}
+
+fn condition_of(weight: Weight) -> Condition {
+  require weight.tonnes > 0
+
+  // Rounding neither hides a fault nor makes one up.
+  claim (result.fault() is none) == is_exactly_within_limits(weight)
+
+  // GM = KB + BM - KG, where KB is half the draft. This is GM times `scale` times the weight, which
+  // clears all of the fractions.
+  scale = 2 * tonnes_per_cm_of_draft
+  scaled_gm = weight.tonnes * weight.tonnes + scale * (waterplane_moment - weight.upward)
+  heel = tenths_per_radian * scale * weight.to_starboard
+  gm_cm = scaled_gm.floor_div(scale * weight.tonnes)
+  prove (gm_cm >= min_gm_cm) == (scaled_gm >= min_gm_cm * scale * weight.tonnes)
+  Condition {
+    tonnes: weight.tonnes,
+    draft_cm: weight.tonnes.ceil_div(tonnes_per_cm_of_draft),
+    gm_cm,
+    trim_cm: divide_away_from_zero(weight.aftward, trim_moment_per_cm),
+    list_tenths: if scaled_gm > 0 { divide_away_from_zero(heel, scaled_gm) } else { none },
+  }
+}
+
+// Returns how the ship floats with this cargo, and the fuel that she has left at `port`.
+pub fn condition(aboard: Stowage, port: Port) -> Condition {
+  condition_of(total_weight(aboard, port))
+}
+
+// Returns how the ship floats on the leg that ends at `port`.
+pub fn on_leg(departure: Stowage, port: Port) -> Condition {
+  condition(voyage.arriving_at(departure, port), port)
+}
+
+pub data LegFault { leg: Port, fault: Fault }
+
+// Returns the first thing that's outside the limits, on the first leg that has one.
+pub fn first_fault(departure: Stowage) -> LegFault? {
+  claim (result is none) == every leg: Port { on_leg(departure, leg).fault() is none }
+
+  for leg in Port.all {
+    if on_leg(departure, leg).fault() is some(fault) { return LegFault { leg, fault } }
+  }
+
+  none
+}

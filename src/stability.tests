@@ -1,0 +1,94 @@
+import ./helpers { Load, plan_with }
+
+fn heavy(bay: ship.Bay, row: ship.Row, level: ship.Level, destination: Port = :dunmere) -> Load {
+  Load { stack: ship.stack_at(bay, row, level), destination, tonnes: 32 }
+}
+
+// Returns these loads three times over, which fills their stacks.
+fn piled(loads: [Load]) -> Stowage { plan_with(loads + loads + loads).stacks }
+
+test "the empty ship is upright, and within her limits on every leg" {
+  expect first_fault(piled([])) is none
+  expect on_leg(piled([]), :alder)
+    == Condition { tonnes: 3460, draft_cm: 315, gm_cm: 314, trim_cm: 65, list_tenths: 0 }
+}
+
+test "weight at one end or on one side breaks a limit" {
+  expect first_fault(piled([
+    heavy(0, 2, :hold),
+    heavy(0, 3, :hold),
+    heavy(1, 2, :hold),
+    heavy(1, 3, :hold),
+  ]))?.fault == :by_head
+  expect first_fault(piled([heavy(4, 2, :hold), heavy(4, 3, :hold)]))?.fault == :by_stern
+  expect first_fault(piled([heavy(2, 0, :hold), heavy(2, 0, :deck)]))?.fault == :list_to_port
+  expect first_fault(piled([heavy(2, 5, :hold), heavy(2, 5, :deck)]))?.fault == :list_to_starboard
+}
+
+test "a full deck over empty holds capsizes her" {
+  var loads = List<Load>()
+  for bay in 0..ship.bay_count {
+    for row in 0..ship.row_count { loads.push(heavy(bay, row, :deck)) }
+  }
+
+  top_heavy = on_leg(piled(loads), :alder)
+  expect top_heavy.gm_cm < 0 and top_heavy.list_tenths is none and top_heavy.fault() == :low_gm
+}
+
+test "a ship that sails upright lists once her counterweight has left" {
+  stacks = piled([
+    heavy(2, 0, :hold),
+    heavy(2, 0, :deck),
+    heavy(2, 5, :hold, :brora),
+    heavy(2, 5, :deck, :brora),
+  ])
+  expect on_leg(stacks, :alder).list_tenths == 0
+  expect first_fault(stacks) == LegFault { leg: :corran, fault: :list_to_port }
+}
+
+test "a figure that's exactly on its limit is allowed" {
+  edge = Condition { tonnes: 5000, draft_cm: 455, gm_cm: 50, trim_cm: 120, list_tenths: -30 }
+  expect edge.fault() is none
+    and Condition { ..edge, trim_cm: -30, list_tenths: 30 }.fault() is none
+  expect Condition { ..edge, gm_cm: 49 }.fault() == :low_gm
+  expect Condition { ..edge, trim_cm: 121 }.fault() == :by_stern
+  expect Condition { ..edge, list_tenths: 31 }.fault() == :list_to_starboard
+}
+
+// The textbook's sums, in meters and degrees. Returns GM, trim and list.
+fn by_the_book(departure: Stowage, leg: Port) -> (F64, F64, F64) {
+  bunkers = 160.0 - 40.0 * F64(Int(leg))
+  var displacement = 3300.0 + bunkers, list_moment = 0.0
+  var keel_moment = 3300.0 * 6.65 + bunkers * 0.8, trim_moment = 3300.0 * 0.2 + bunkers * 20.0
+  for stack in 0..stack_count {
+    var height = (if stack % 2 == 0 { 2.8 } else { 3.3 }) + 2.6 * F64(ship.bottom_tier(stack))
+    for box in departure[stack] {
+      if Int(box.destination) < Int(leg) { continue }
+      mass = F64(box.tonnes)
+      displacement += mass
+      keel_moment += mass * height
+      trim_moment += mass * (13.0 * F64(stack / 12) - 27.0)
+      list_moment += mass * 2.5 * (F64(stack / 2 % 6) - 2.5)
+      height += 2.6
+    }
+  }
+
+  draft = displacement / 1100.0
+  gm = draft / 2.0 + 27_500.0 / displacement - keel_moment / displacement
+  (gm, trim_moment / 60.0 / 100.0, list_moment / (displacement * gm) * 57.3)
+}
+
+// Whether `rounded` is `exact` or the next whole number above it.
+fn is_rounded_up(rounded: Int, exact: F64) -> Bool { -0.001 < F64(rounded) - exact < 1.001 }
+
+test "the figures are the textbook's, rounded toward danger" (loads: List<Load>, leg: Port) {
+  stacks = plan_with(loads.first_items(300)).stacks
+  (gm, trim, list) = by_the_book(stacks, leg)
+  found = on_leg(stacks, leg)
+  expect is_rounded_up(-found.gm_cm, -gm * 100.0)
+  expect is_rounded_up(found.trim_cm * (if trim < 0.0 { -1 } else { 1 }), trim.abs() * 100.0)
+  if gm > 0.01 {
+    tenths = found.list_tenths else panic("she's upright")
+    expect is_rounded_up(tenths * (if list < 0.0 { -1 } else { 1 }), list.abs() * 10.0)
+  }
+}
