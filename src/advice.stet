@@ -1,0 +1,118 @@
+// Suggests a slot for a box, and keeps the facts that explain the choice.
+//
+// It tries the top of every stack. Of the slots that are safe, it takes one with the fewest extra
+// lifts, and of those, the one that leaves the ship steadiest. It doesn't plan for later boxes.
+import ./cargo { Container, Port }
+import ./plan { Plan, Stowage }
+import ./ship { Slot, Stack, stack_count }
+import ./stability { Condition }
+import ./voyage
+
+fn with_box(stacks: Stowage, box: Container, stack: Stack) -> Stowage {
+  var trial = stacks
+  trial[stack].push(box)
+  trial
+}
+
+// Whether the box can go on top of this stack, by the three rules for a suggestion.
+spec fn is_safe(stacks: Stowage, box: Container, stack: Stack) -> Bool {
+  stacks[stack].size < ship.capacity(stack)
+    and stacks[stack].sum(below => below.tonnes) + box.tonnes <= ship.max_tonnes(stack)
+    and every leg: Port {
+      stability.on_leg(with_box(stacks, box, stack), leg).fault() is none
+    }
+}
+
+type Objection = full | too_heavy | outside_limits
+
+fn objection(stacks: Stowage, box: Container, stack: Stack) -> Objection? {
+  claim (result is none) == is_safe(stacks, box, stack)
+
+  if stacks[stack].size >= ship.capacity(stack) { return :full }
+  if plan.tonnes(stacks[stack]) + box.tonnes > ship.max_tonnes(stack) { return :too_heavy }
+  if stability.first_fault(with_box(stacks, box, stack)) is not none { return :outside_limits }
+  none
+}
+
+// Says how far a safe condition is from an ideal one. Each part is a share of the way to its limit.
+// They're squared, so that whichever is nearest to its limit counts the most.
+fn unease(condition: Condition) -> F64 {
+  ideal_trim_cm = (stability.max_stern_trim_cm - stability.max_head_trim_cm) / 2
+  trim = F64(condition.trim_cm - ideal_trim_cm) / F64(stability.max_stern_trim_cm - ideal_trim_cm)
+  list = F64(condition.list_tenths else panic("she's upright")) / F64(stability.max_list_tenths)
+  gm = F64(stability.min_gm_cm) / F64(condition.gm_cm)
+  trim * trim + list * list + 20.0 * gm * gm
+}
+
+pub data Choice { slot: Slot, added_lifts: Int, unease: F64 }
+
+pub data Advice {
+  best: Choice?,
+  // These count the stacks that have room, by what was found there.
+  too_heavy: Int,
+  outside_limits: Int,
+  more_lifts: Int,
+  equal_lifts: Int,  // not counting the best one
+}
+
+fn rate(stacks: Stowage, box: Container, stack: Stack, lifts_before: Int) -> Choice {
+  trial = with_box(stacks, box, stack)
+  Choice {
+    slot: Slot { stack, height: stacks[stack].size },
+    added_lifts: voyage.total_extra_lifts(trial) - lifts_before,
+    unease: Port.all.map(leg => unease(stability.on_leg(trial, leg))).sum(),
+  }
+}
+
+pub fn advise(stacks: Stowage, box: Container) -> Advice {
+  // The slot is right on top of its stack, and is safe on every leg.
+  claim if result.best is some(best) {
+    best.slot.height == stacks[best.slot.stack].size and is_safe(stacks, box, best.slot.stack)
+  }
+
+  // It only gives up if no stack is safe.
+  claim if result.best is none {
+    every stack in 0..stack_count { not is_safe(stacks, box, stack) }
+  }
+
+  lifts_before = voyage.total_extra_lifts(stacks)
+  var choices = List<Choice>(), too_heavy = 0, outside_limits = 0
+  for stack in 0..stack_count {
+    invariant every choice in choices {
+      choice.slot.height == stacks[choice.slot.stack].size
+        and is_safe(stacks, box, choice.slot.stack)
+    }
+
+    invariant choices.size > 0 or every earlier in 0..stack { not is_safe(stacks, box, earlier) }
+
+    match objection(stacks, box, stack) {
+      none => choices.push(rate(stacks, box, stack, lifts_before))
+      some(:full) => {}
+      some(:too_heavy) => too_heavy += 1
+      some(:outside_limits) => outside_limits += 1
+    }
+  }
+
+  best = choices.min_by(choice => (choice.added_lifts, choice.unease))
+  more_lifts = choices.count(choice => choice.added_lifts != best?.added_lifts)
+  equal_lifts = choices.count(choice => choice.slot != best?.slot) - more_lifts
+  Advice { best, too_heavy, outside_limits, more_lifts, equal_lifts }
+}
+
+// Takes the suggestion for each box on the quay in turn, and leaves behind any that has none.
+pub fn load_the_rest(edit stowed: Plan) {
+  // It never makes a safe plan unsafe.
+  claim if stability.first_fault((old stowed).stacks) is none {
+    stability.first_fault(stowed.stacks) is none
+  }
+
+  claim every stack in 0..stack_count {
+    stowed.stacks[stack] == (old stowed).stacks[stack]
+      or not plan.is_overloaded(stowed.stacks, stack)
+  }
+
+  for box in copy stowed.quay {
+    best = advise(stowed.stacks, box).best else continue
+    _ = stowed.place(box, best.slot.stack) catch _ { panic("a suggested slot is free") }
+  }
+}

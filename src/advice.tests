@@ -1,0 +1,97 @@
+import ./cargo { Tonnes }
+import ./helpers { Load, plan_with }
+
+fn box_for(destination: Port, tonnes: Tonnes) -> Container {
+  Container { number: 999, destination, tonnes }
+}
+
+// Returns loads that put this many boxes in every stack on one level.
+fn layer(level: ship.Level, boxes: Size, destination: Port, tonnes: Tonnes) -> List<Load> {
+  var loads = List<Load>()
+  for stack in 0..stack_count {
+    if ship.level_of(stack) == level { loads.grow_by(boxes, Load { stack, destination, tonnes }) }
+  }
+
+  loads
+}
+
+test "the first box goes low, near the centerline" {
+  slot = advise(plan_with([]).stacks, box_for(:dunmere, 32)).best?.slot else panic("there's room")
+  expect slot.tier() == 0 and ship.row_of(slot.stack) is 2 | 3
+}
+
+test "a box goes to the high side of a ship that lists" {
+  stacks = plan_with([
+    Load { stack: ship.stack_at(2, 0, :hold), destination: :dunmere, tonnes: 30 },
+  ]).stacks
+  slot = advise(stacks, box_for(:dunmere, 30)).best?.slot else panic("there's room")
+  expect ship.side_of(ship.row_of(slot.stack)) is :starboard
+}
+
+test "a stack that would be overloaded is passed over" {
+  stacks = plan_with(layer(:hold, 2, :dunmere, 30)).stacks
+  heavy = advise(stacks, box_for(:dunmere, 16))
+  expect heavy.too_heavy == 22 and heavy.best?.slot.tier() == 3
+  expect advise(stacks, box_for(:dunmere, 15)).best?.slot.tier() == 2
+}
+
+test "no slot is suggested if it's only safe on the first leg" {
+  // Alder's boxes balance Dunmere's until they leave, and one light box can't make up for them.
+  var loads = List<Load>()
+  for bay in 1..4 {
+    loads.grow_by(2, Load {
+      stack: ship.stack_at(bay, 0, :hold),
+      destination: :dunmere,
+      tonnes: 32,
+    })
+
+    loads.grow_by(2, Load { stack: ship.stack_at(bay, 5, :hold), destination: :alder, tonnes: 32 })
+  }
+
+  stacks = plan_with(loads).stacks
+  expect stability.on_leg(stacks, :alder).fault() is none
+  expect advise(stacks, box_for(:dunmere, 4)).best is none
+}
+
+test "a full ship has no slot" {
+  stacks = plan_with(layer(:hold, 3, :alder, 4) + layer(:deck, 3, :alder, 4)).stacks
+  expect advise(stacks, box_for(:alder, 4))
+    == Advice { best: none, too_heavy: 0, outside_limits: 0, more_lifts: 0, equal_lifts: 0 }
+}
+
+test "the suggestions load the whole sample safely, with no extra lifts" {
+  set_time_limit(120s)
+  var stowed = Plan.sample()
+  load_the_rest(edit stowed)
+  expect stowed.quay.is_empty() and voyage.total_extra_lifts(stowed.stacks) == 0
+  expect stability.first_fault(stowed.stacks) is none
+}
+
+test "the advice is what trying every stack by hand finds" (
+  loads: List<Load>,
+  port: Port,
+  tonnes: Tonnes,
+) {
+  set_time_limit(120s)
+  before = plan_with(loads.first_items(150), [(port, tonnes)])
+  box = before.cargo[before.cargo.size - 1]
+  var safe = List<(Slot, Int)>(), open = 0
+  for stack in 0..stack_count {
+    var trial = copy before
+    slot = trial.place(box, stack) catch _ { continue }
+    open += 1
+    if not plan.is_overloaded(trial.stacks, stack) and stability.first_fault(trial.stacks) is none {
+      added = voyage.total_extra_lifts(trial.stacks) - voyage.total_extra_lifts(before.stacks)
+      safe.push((slot, added))
+    }
+  }
+
+  found = advise(before.stacks, box)
+  expect found.too_heavy + found.outside_limits == open - safe.size
+  expect found.best?.added_lifts == safe.map(((_, added)) => added).min()
+  if found.best is some(best) {
+    expect safe.has((best.slot, best.added_lifts))
+    expect found.more_lifts == safe.count(((_, added)) => added > best.added_lifts)
+    expect found.more_lifts + found.equal_lifts + 1 == safe.size
+  }
+}
