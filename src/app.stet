@@ -1,4 +1,5 @@
 // The state of the interface, and what the user can do to it. Nothing here draws or saves.
+import ./cargo { Container }
 import ./plan { Plan }
 import ./ship { Bay, Row, Slot, Stack, Tier }
 
@@ -8,9 +9,19 @@ pub data Cursor { bay: Bay, row: Row, tier: Tier }
 pub fn Cursor.slot(self) -> Slot? { ship.slot_at(@bay, @row, @tier) }
 pub fn Cursor.stack(self) -> Stack { ship.stack_at(@bay, @row, ship.level_of_tier(@tier)) }
 
+// What came of the last key.
+pub type Notice = done(Text) | refused(Text)
+
+// What undo goes back to.
+pub data Version { plan: Frozen<Plan>, cursor: Cursor, selected: Size }
+
 pub data App {
   plan: Plan,
   cursor: Cursor = Cursor { bay: 2, row: 2, tier: 0 },
+  selected: Size = 0,       // a position on the quay
+  swap_from: Slot? = none,  // the first box of a swap that's half made
+  past: List<Version> = [],
+  notice: Notice? = none,
   has_quit: Bool = false,
 }
 
@@ -21,4 +32,88 @@ pub fn App.move_cursor(edit self, bays: Int = 0, rows: Int = 0, tiers: Int = 0) 
     row: (@cursor.row + rows).clamp(0, ship.row_count - 1),
     tier: (@cursor.tier + tiers).clamp(0, ship.tier_count - 1),
   }
+}
+
+fn App.move_to(edit self, slot: Slot) {
+  @cursor = Cursor { bay: ship.bay_of(slot.stack), row: ship.row_of(slot.stack), tier: slot.tier() }
+}
+
+pub fn App.selected_box(self) -> Container? { @plan.quay.get(@selected) }
+
+// The selection stops at the ends of the list.
+pub fn App.select_by(edit self, steps: Int) {
+  @selected = max(min(@selected + steps, @plan.quay.size - 1), 0)
+}
+
+// Selects the first box for the next port down the list, or else the top of the list.
+pub fn App.select_next_port(edit self) {
+  current = @selected_box() else return
+  @selected = @plan.quay.find_where(box => Int(box.destination) < Int(current.destination)) else 0
+}
+
+fn App.refuse(edit self, reason: Str) { @notice = :refused(reason) }
+
+// Every change to the plan goes through here, so that it can be undone.
+fn App.change_to(edit self, take changed: Plan, report: Str) {
+  @past.push(Version {
+    plan: Frozen.of(replace(edit @plan, changed)),
+    cursor: @cursor,
+    selected: @selected,
+  })
+
+  @swap_from = none
+  @select_by(0)
+  @notice = :done(report)
+}
+
+const nothing_to_load = "Every box is aboard. Lift one to move it."
+
+// Puts the selected box on top of the stack that the cursor is in.
+pub fn App.place(edit self) {
+  box = @selected_box() else return @refuse(nothing_to_load)
+  var changed = @plan
+  slot = changed.place(box, @cursor.stack()) catch _ {
+    return @refuse("That stack is full. Move to another, or lift a box from it.")
+  }
+
+  @change_to(changed, "Placed {box.description()} in {slot.label()}.")
+  @move_to(slot)
+}
+
+// Returns the slot at the cursor and the box in it.
+fn App.box_at_cursor(self) -> (Slot, Container)? {
+  slot = try @cursor.slot()
+  (slot, try plan.box_at(@plan.stacks, slot))
+}
+
+// Puts the box at the cursor back on the quay and selects it, so that it can be placed at once.
+pub fn App.lift(edit self) {
+  (slot, box) = @box_at_cursor() else return @refuse("There's no box here to lift.")
+  var changed = @plan
+  _ = changed.lift(slot) catch _ { panic("the slot has a box") }
+  @change_to(changed, "Lifted {box.description()}. Enter places it again.")
+  @selected = @plan.quay.find(box) else panic("a lifted box is on the quay")
+}
+
+// The first call picks a box, and the second swaps it with the one at the cursor.
+pub fn App.swap(edit self) {
+  (slot, _) = @box_at_cursor() else return @refuse("There's no box here to swap.")
+  first = @swap_from else {
+    @swap_from = slot
+    return
+  }
+
+  if first == slot { return @cancel() }
+  var changed = @plan
+  changed.swap(first, slot) catch _ { panic("any change to the plan calls off a swap") }
+  @change_to(changed, "Swapped the boxes in {first.label()} and {slot.label()}.")
+}
+
+pub fn App.cancel(edit self) { @swap_from = none }
+
+pub fn App.undo(edit self) {
+  version = @past.pop() else return @refuse("There's nothing to undo.")
+  (@plan, @cursor, @selected) = (version.plan, version.cursor, version.selected)
+  @swap_from = none
+  @notice = :done("Undid the last change.")
 }

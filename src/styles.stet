@@ -6,6 +6,7 @@ pub const plain = Style {}
 pub const heading = Style { bold: true }
 pub const muted = Style { dim: true }
 pub const danger = Style { color: :numbered(196), bold: true }
+pub const warning = Style { color: :numbered(208), bold: true }
 pub const steel = Style { color: :numbered(243) }
 pub const water = Style { color: :numbered(32) }
 pub const highlight = Style { reverse: true, bold: true }

@@ -1,15 +1,17 @@
 // Lays out the screen, and passes the keys on.
 import extra/term_ui as ui
-import extra/tui { Frame }
+import extra/tui { Frame, Run }
 import ./app { App }
 import ./controls
 import ./cross_section { Cell }
+import ./panels
 import ./scene
 import ./ship
 import ./styles { put_right }
 
 const min_columns = 80
 const min_rows = 24
+const message_rows = 3
 const practice_notice = " FOR PRACTICE ONLY: not a real ship "
 
 pub fn show(edit app: App) {
@@ -38,11 +40,56 @@ fn draw(edit frame: Frame, app: App) {
   }
 
   draw_title(edit frame)
-  frame.put_frame(0, 2, cross_section.draw(scene.of(app), cell))
-  frame.put(0, frame.rows - 1, "[ ] bay  q quit", styles.muted)
+  shown = scene.of(app)
+  frame.put_frame(0, 2, cross_section.draw(shown, cell))
+
+  cursor_line = 2 + cell.picture_height()
+  message_line = frame.rows - 1 - message_rows
+  frame.put_row(0, cursor_line, panels.cursor_line(shown))
+  list_size = (cell.picture_width(), message_line - cursor_line - 1)
+  frame.put_frame(0, cursor_line + 1, panels.load_list(app, list_size))
+  for offset, runs in tui.wrap([message(app)], frame.columns).first_items(message_rows) {
+    frame.put_row(0, message_line + offset, runs)
+  }
+
+  draw_keys(edit frame)
 }
 
 fn draw_title(edit frame: Frame) {
   frame.put(0, 0, "{ship.name} stowage", styles.heading)
   put_right(edit frame, frame.columns, 0, practice_notice, styles.practice_label)
+}
+
+// Says what came of the last key, or else what to do next.
+fn message(app: App) -> Run {
+  match app.notice {
+    some(:done(report)) => Run { text: report }
+    some(:refused(reason)) => Run { text: reason, style: styles.warning }
+    none => Run { text: hint(app) }
+  }
+}
+
+fn hint(app: App) -> Text {
+  if app.swap_from is some(slot) {
+    return "Swapping the box in {slot.label()}. Move to another and press x, or Esc to cancel."
+  }
+
+  box = app.selected_box() else return "Every box is aboard."
+  "Next is {box.description()}. Choose a stack with the arrows, and press Enter."
+}
+
+fn draw_keys(edit frame: Frame) {
+  keys = [
+    ("[ ]", "bay"),
+    ("n p", "list"),
+    ("Enter", "place"),
+    ("Space", "lift"),
+    ("x", "swap"),
+    ("q", "quit"),
+  ]
+  frame.put(0, frame.rows - 1, "", styles.plain)
+  for (key, action) in keys {
+    frame.append(key, styles.heading)
+    frame.append(" {action}  ", styles.muted)
+  }
 }

@@ -61,3 +61,16 @@ test "boxes are colored by destination" {
 test "an overloaded stack is flagged" {
   expect screen_after(plan_with(List.filled(2, load_at(0, :deck, :alder, 26))), "").contains("52t!")
 }
+
+test "keys place, lift and swap boxes" {
+  expect screen_after(Plan.sample(), "\r")
+    .contains("10-02-02 #401 (32 t for Dunmere), stack 32 of 75 t")
+  expect screen_after(Plan.sample(), "n\r").contains("119 of 120 on the quay")
+  expect screen_after(Plan.sample(), "\r ").contains("120 of 120 on the quay")
+  expect screen_after(Plan.sample(), "\r\t\rxjx").contains("10-02-02 #301")
+  expect screen_after(Plan.sample(), "\rx").contains("Swapping the box in 10-02-02")
+}
+
+test "the load list scrolls to the selected box" {
+  expect screen_after(Plan.sample(), "n".repeat(200)).contains("▶  A  #130  4 t")
+}
