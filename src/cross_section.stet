@@ -11,6 +11,10 @@ pub data Cell { width: Int, height: Int }
 
 const first_column = 5
 
+pub fn widest_cell(columns: Int, height: Int) -> Cell {
+  Cell { width: (columns - first_column - 1) / ship.row_count, height }
+}
+
 pub fn Cell.picture_width(self) -> Int { first_column + ship.row_count * @width + 1 }
 pub fn Cell.picture_height(self) -> Int { ship.tier_count * @height + 6 }
 

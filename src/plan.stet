@@ -69,6 +69,15 @@ pub fn is_overloaded(stacks: Stowage, stack: Stack) -> Bool {
   tonnes(stacks[stack]) > ship.max_tonnes(stack)
 }
 
+pub fn overloaded_stacks(stacks: Stowage) -> List<Stack> {
+  var found = List<Stack>()
+  for stack in 0..stack_count {
+    if is_overloaded(stacks, stack) { found.push(stack) }
+  }
+
+  found
+}
+
 // Returns the slot where the next box in a stack would land, or none if the stack is full.
 pub fn Plan.free_slot(self, stack: Stack) -> Slot? {
   height = @stacks[stack].size

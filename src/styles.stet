@@ -6,8 +6,10 @@ pub const plain = Style {}
 pub const heading = Style { bold: true }
 pub const muted = Style { dim: true }
 pub const danger = Style { color: :numbered(196), bold: true }
+pub const alarm = filled(danger.color)
 pub const warning = Style { color: :numbered(208), bold: true }
 pub const steel = Style { color: :numbered(243) }
+pub const on_steel = filled(steel.color)
 pub const water = Style { color: :numbered(32) }
 pub const highlight = Style { reverse: true, bold: true }
 pub const practice_label = filled(:numbered(220))

@@ -3,10 +3,11 @@ import extra/term_ui as ui
 import extra/tui { Frame, Run }
 import ./app { App }
 import ./controls
-import ./cross_section { Cell }
+import ./cross_section
 import ./panels
 import ./scene
 import ./ship
+import ./side_view { Scale }
 import ./styles { put_right }
 
 const min_columns = 80
@@ -34,14 +35,15 @@ fn draw(edit frame: Frame, app: App) {
   }
 
   // The boxes grow with the terminal.
-  cell = Cell {
-    width: min((frame.columns - 50) / ship.row_count, 13),
-    height: min(1 + (frame.rows - min_rows) / 8, 3),
-  }
+  height = min(1 + (frame.rows - min_rows) / 8, 3)
+  scale = Scale { width: 1 + Int(frame.columns >= 116) + Int(frame.columns >= 176), height }
+  cell = cross_section.widest_cell(frame.columns - scale.picture_width() - 1, height)
+  right = frame.columns - scale.picture_width()
 
   draw_title(edit frame)
   shown = scene.of(app)
   frame.put_frame(0, 2, cross_section.draw(shown, cell))
+  frame.put_frame(right, 2, side_view.draw(shown, scale))
 
   cursor_line = 2 + cell.picture_height()
   message_line = frame.rows - 1 - message_rows

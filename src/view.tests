@@ -74,3 +74,12 @@ test "keys place, lift and swap boxes" {
 test "the load list scrolls to the selected box" {
   expect screen_after(Plan.sample(), "n".repeat(200)).contains("▶  A  #130  4 t")
 }
+
+test "the side view shows the boxes of every bay, and flags an overloaded one" {
+  stowed =
+    plan_with(List.filled(2, load_at(1, :deck, :alder, 26)) + [load_at(2, :deck, :corran, 9)])
+
+  screen = screen_after(stowed, "1")
+  expect screen.contains("·AC···") and screen.contains("·A····")
+  expect screen.contains("[02]") and screen.contains(" 10! ")
+}

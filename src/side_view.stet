@@ -1,0 +1,84 @@
+// Draws the whole ship from her port side. The rows of each bay are fanned out side by side, so
+// that no box hides another.
+import extra/tui { Frame, Style }
+import ./plan
+import ./scene { Scene }
+import ./ship { Bay, Tier }
+import ./styles { put_down }
+
+// The room for one box.
+pub data Scale { width: Int, height: Int }
+
+const bow_width = 4
+const stern_width = 4
+
+fn Scale.bay_width(self) -> Int { ship.row_count * @width }
+fn Scale.column(self, bay: Int) -> Int { bow_width + bay * (@bay_width() + 1) }
+fn Scale.deck_line(self) -> Int { 1 + (ship.tier_count - ship.hold_tiers) * @height }
+
+fn Scale.line(self, tier: Tier) -> Int {
+  1 + (ship.tier_count - 1 - tier) * @height + Int(tier < ship.hold_tiers)
+}
+
+pub fn Scale.picture_width(self) -> Int { @column(ship.bay_count) + stern_width }
+pub fn Scale.picture_height(self) -> Int { ship.tier_count * @height + 3 }
+
+pub fn draw(scene: Scene, scale: Scale) -> Frame {
+  var frame = Frame.new((scale.picture_width(), scale.picture_height()))
+  frame.put(0, 0, "Side view", styles.heading)
+  frame.append(" bow at left, rows fanned out", styles.muted)
+  draw_hull(edit frame, scale)
+  draw_bridge(edit frame, scale)
+  for bay in 0..ship.bay_count { draw_bay_label(edit frame, scene, scale, bay) }
+
+  for slot in ship.all_slots() {
+    column = scale.column(ship.bay_of(slot.stack)) + ship.row_of(slot.stack) * scale.width
+    line = scale.line(slot.tier())
+    (sign, style) = if plan.box_at(scene.aboard, slot) is some(box) {
+      (box.destination.letter, styles.bound_for(box.destination))
+    } else {
+      ("·", styles.muted)
+    }
+
+    put_down(edit frame, column, line, scale.height, " ".repeat(scale.width), style)
+    frame.put(column, line, sign, style)
+  }
+
+  frame
+}
+
+// The hull is drawn solid, and the holds are then drawn over it.
+fn draw_hull(edit frame: Frame, scale: Scale) {
+  (deck, keel) = (scale.deck_line(), frame.rows - 1)
+  for line in deck..=keel {
+    if line >= scale.line(0) { frame.put(0, line, "≈".repeat(frame.columns), styles.water) }
+    bow_rake = (line - deck) * (bow_width - 1) / (keel - deck)
+    stern_rake = if line == keel { 3 } else { Int(line >= scale.line(0)) * 2 }
+    plating = "█".repeat(frame.columns - bow_rake - stern_rake - 2)
+    frame.put(bow_rake, line, "▜{plating}▛", styles.steel)
+  }
+
+  frame.put(0, deck - 1, "▄▄▖", styles.steel)
+}
+
+fn draw_bridge(edit frame: Frame, scale: Scale) {
+  column = scale.column(ship.bay_count)
+  put_down(edit frame, column, 2, scale.deck_line() - 2, "███", styles.plain)
+  frame.put(column, 1, "▪▪", Style { reverse: true })
+  frame.append("▟", styles.plain)
+  frame.put(column + 1, 0, "╻", styles.plain)
+}
+
+// The label is on the keel. It flags a bay that has an overloaded stack.
+fn draw_bay_label(edit frame: Frame, scene: Scene, scale: Scale, bay: Bay) {
+  is_overloaded = plan.overloaded_stacks(scene.aboard).any(stack => ship.bay_of(stack) == bay)
+  number = "{ship.bay_label(bay)}{if is_overloaded { "!" } else { "" }}"
+  (label, style) = if bay == scene.cursor.bay {
+    ("[{number}]", styles.highlight)
+  } else {
+    (" {number} ", styles.on_steel)
+  }
+
+  column = scale.column(bay) + (scale.bay_width() - label.size) / 2
+  frame.put(column, frame.rows - 1, label, if is_overloaded { styles.alarm } else { style })
+}
