@@ -5,6 +5,7 @@ import ./cargo { Port }
 pub const plain = Style {}
 pub const heading = Style { bold: true }
 pub const muted = Style { dim: true }
+pub const good = Style { color: :numbered(34) }
 pub const danger = Style { color: :numbered(196), bold: true }
 pub const alarm = filled(danger.color)
 pub const warning = Style { color: :numbered(208), bold: true }

@@ -4,11 +4,13 @@ import extra/tui { Frame, Run }
 import ./app { App }
 import ./controls
 import ./cross_section
+import ./figures
 import ./panels
 import ./scene
 import ./ship
 import ./side_view { Scale }
 import ./styles { put_right }
+import ./wording
 
 const min_columns = 80
 const min_rows = 24
@@ -41,16 +43,21 @@ fn draw(edit frame: Frame, app: App) {
   right = frame.columns - scale.picture_width()
 
   draw_title(edit frame)
+  draw_verdict(edit frame, app)
   shown = scene.of(app)
   frame.put_frame(0, 2, cross_section.draw(shown, cell))
   frame.put_frame(right, 2, side_view.draw(shown, scale))
+  gauges = figures.gauges(shown.condition, scale.picture_width())
+  frame.put_frame(right, 2 + scale.picture_height(), gauges)
 
   cursor_line = 2 + cell.picture_height()
   message_line = frame.rows - 1 - message_rows
   frame.put_row(0, cursor_line, panels.cursor_line(shown))
-  list_size = (cell.picture_width(), message_line - cursor_line - 1)
-  frame.put_frame(0, cursor_line + 1, panels.load_list(app, list_size))
-  for offset, runs in tui.wrap([message(app)], frame.columns).first_items(message_rows) {
+  panel_rows = message_line - cursor_line - 1
+  frame.put_frame(0, cursor_line + 1, panels.load_list(app, (cell.picture_width(), panel_rows)))
+  legs = figures.legs(app.plan.stacks, shown.leg, (scale.picture_width(), panel_rows))
+  frame.put_frame(right, cursor_line + 1, legs)
+  for offset, runs in tui.wrap(message(app), frame.columns).first_items(message_rows) {
     frame.put_row(0, message_line + offset, runs)
   }
 
@@ -62,13 +69,26 @@ fn draw_title(edit frame: Frame) {
   put_right(edit frame, frame.columns, 0, practice_notice, styles.practice_label)
 }
 
-// Says what came of the last key, or else what to do next.
-fn message(app: App) -> Run {
-  match app.notice {
+fn draw_verdict(edit frame: Frame, app: App) {
+  (verdict, style) = if wording.first_problem(app.plan.stacks) is none {
+    ("Within limits", styles.good)
+  } else {
+    (" OUTSIDE LIMITS ", styles.alarm)
+  }
+
+  put_right(edit frame, frame.columns, 1, verdict, style)
+}
+
+// Says what came of the last key, or else what to do next, and then what's wrong with the plan.
+fn message(app: App) -> List<Run> {
+  news = match app.notice {
     some(:done(report)) => Run { text: report }
     some(:refused(reason)) => Run { text: reason, style: styles.warning }
     none => Run { text: hint(app) }
   }
+
+  problem = wording.first_problem(app.plan.stacks) else return [news]
+  [news, Run { text: "\n{problem}", style: styles.danger }]
 }
 
 fn hint(app: App) -> Text {

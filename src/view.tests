@@ -83,3 +83,43 @@ test "the side view shows the boxes of every bay, and flags an overloaded one" {
   expect screen.contains("·AC···") and screen.contains("·A····")
   expect screen.contains("[02]") and screen.contains(" 10! ")
 }
+
+// Returns the words in the table's row for a leg.
+fn leg_row(screen: Str, start: Str) -> Text {
+  row = screen.lines().last_where(line => line.contains(start)) else panic("no row has {start}")
+  (row.cut_text(start).1 else "").words().list().join(" ")
+}
+
+test "trim, list and GM follow each box, on every leg" {
+  expect screen_after(Plan.sample(), "").contains("Trim 0.65 m aft")
+  screen = screen_after(plan_with([], [(:brora, 30)]), "1hh\r")
+  expect screen.contains("GM   3.07 m") and screen.contains("Trim 0.51 m aft")
+  expect screen.contains("List 1.1° port") and screen.contains("Within limits")
+  expect leg_row(screen, "A Alder") == "3.07 0.51A 1.1°P 0"
+  expect leg_row(screen, "C Corran") == "3.16 0.38A 0.0° 0"
+}
+
+test "a fault on a later leg is flagged and explained before sailing" {
+  screen = screen_after(
+    plan_with([
+      load_at(0, :hold, :corran, 32),
+      load_at(0, :hold, :corran, 32),
+      load_at(0, :deck, :corran, 32),
+      load_at(5, :hold, :alder, 32),
+    ]),
+    "",
+  )
+
+  expect screen.contains("OUTSIDE LIMITS") and leg_row(screen, "B Brora").contains("°P!")
+  expect screen.contains("On the leg to Brora, she lists too far to port.")
+}
+
+test "an overloaded stack is named from any bay" {
+  screen = screen_after(plan_with(List.filled(2, load_at(2, :deck, :alder, 26))), "5")
+  expect screen.contains("The stack on deck in bay 10, row 02, is 2 t too heavy.")
+}
+
+test "the table counts each port's extra lifts" {
+  stowed = plan_with([load_at(2, :hold, :brora, 9), load_at(1, :deck, :dunmere, 9)])
+  expect leg_row(screen_after(stowed, ""), "B Brora").ends_with(" 1")
+}

@@ -1,0 +1,136 @@
+// Shows GM, trim and list: as gauges for one leg, and as a table for the whole voyage.
+import extra/tui { Frame, Style }
+import ./cargo { Port }
+import ./plan { Stowage }
+import ./stability {
+  Condition, Fault, max_head_trim_cm, max_list_tenths, max_stern_trim_cm, min_gm_cm,
+}
+import ./styles { put_right }
+import ./voyage
+import ./wording { degrees, meters }
+
+pub const gauge_rows = 3
+
+data Gauge {
+  title: Str,
+  reading: Text,
+  limit: Text,
+  value: Int?,
+  fault: Fault?,
+  allowed: (Int, Int),
+  ends: (Int, Int),  // the values at the ends of the bar
+}
+
+fn gauges_of(condition: Condition) -> [Gauge; gauge_rows] {
+  [
+    Gauge {
+      title: "GM",
+      reading: "{meters(condition.gm_cm)} m",
+      limit: "min {meters(min_gm_cm)}",
+      value: condition.gm_cm,
+      fault: condition.gm_fault(),
+      allowed: (min_gm_cm, Int.max_value()),
+      ends: (-25, 325),
+    },
+    Gauge {
+      title: "Trim",
+      reading: wording.trim(condition),
+      limit: "{meters(max_head_trim_cm)}F–{meters(max_stern_trim_cm)}A",
+      value: condition.trim_cm,
+      fault: condition.trim_fault(),
+      allowed: (-max_head_trim_cm, max_stern_trim_cm),
+      ends: (-max_head_trim_cm - 40, max_stern_trim_cm + 40),
+    },
+    Gauge {
+      title: "List",
+      reading: wording.list(condition),
+      limit: "max {degrees(max_list_tenths)}",
+      value: condition.list_tenths,
+      fault: condition.list_fault(),
+      allowed: (-max_list_tenths, max_list_tenths),
+      ends: (-max_list_tenths - 16, max_list_tenths + 16),
+    },
+  ]
+}
+
+fn flag(fault: Fault?) -> Str {
+  if fault is none { " " } else { "!" }
+}
+
+fn style_of(fault: Fault?) -> Style {
+  if fault is none { styles.plain } else { styles.danger }
+}
+
+pub fn gauges(condition: Condition, columns: Int) -> Frame {
+  var frame = Frame.new((columns, gauge_rows))
+  for line, gauge in gauges_of(condition) {
+    frame.put(0, line, gauge.title, styles.heading)
+    frame.put(5, line, "{gauge.reading}{flag(gauge.fault)}", style_of(gauge.fault))
+    draw_bar(edit frame, gauge, 18, line, columns - 30)
+    frame.put(columns - 11, line, gauge.limit, styles.muted)
+  }
+
+  frame
+}
+
+// The needle stops at the ends of the bar.
+fn draw_bar(edit frame: Frame, gauge: Gauge, column: Int, line: Int, width: Int) {
+  (low, high) = gauge.ends
+  for step in 0..width {
+    value = low + (high - low) * step / (width - 1)
+    is_allowed = gauge.allowed.0 <= value <= gauge.allowed.1
+    (sign, style) = if is_allowed { ("━", styles.good) } else { ("┄", styles.danger) }
+    frame.put(column + step, line, sign, style)
+  }
+
+  value = gauge.value else return
+  needle = ((value.clamp(low, high) - low) * (width - 1) + (high - low) / 2) / (high - low)
+  frame.put(column + needle, line, "●", Style { ..style_of(gauge.fault), bold: true })
+}
+
+// A row for each leg, with the extra lifts at its end. The gauges are showing `current`.
+pub fn legs(departure: Stowage, current: Port?, size: (Int, Int)) -> Frame {
+  var frame = Frame.new(size)
+  ends = [17, 24, 32, 43].map(end => end * min(frame.columns, 60) / 43)
+  frame.put(0, 0, "Leg to", styles.heading)
+  for index, title in ["GM ", "Trim ", "List ", "Extra lifts"] {
+    put_right(edit frame, ends[index], 0, title, styles.heading)
+  }
+
+  for leg in Port.all {
+    line = 1 + Int(leg)
+    frame.put(0, line, leg.letter, styles.bound_for(leg))
+    frame.put(2, line, leg.title, if leg == current { styles.highlight } else { styles.plain })
+    condition = stability.on_leg(departure, leg)
+    readings = [meters(condition.gm_cm), short_trim(condition), short_list(condition)]
+    for index, gauge in gauges_of(condition) {
+      put_right(
+        edit frame,
+        ends[index],
+        line,
+        "{readings[index]}{flag(gauge.fault)}",
+        style_of(gauge.fault),
+      )
+    }
+
+    lifts = voyage.extra_lifts(departure, leg)
+    put_right(
+      edit frame,
+      ends[3],
+      line,
+      "{lifts}",
+      if lifts > 0 { styles.warning } else { styles.plain },
+    )
+  }
+
+  frame
+}
+
+fn short_trim(condition: Condition) -> Text {
+  "{meters(condition.trim_cm.abs())}{wording.by_sign(condition.trim_cm, "F", " ", "A")}"
+}
+
+fn short_list(condition: Condition) -> Text {
+  list = condition.list_tenths else return "over"
+  "{degrees(list.abs())}{wording.by_sign(list, "P", " ", "S")}"
+}

@@ -1,0 +1,49 @@
+// Puts figures and faults into words.
+import ./plan { Stowage }
+import ./ship
+import ./stability { Condition, Fault, LegFault }
+
+pub fn by_sign(number: Int, negative: Str, zero: Str, positive: Str) -> Text {
+  if number < 0 { negative } else if number == 0 { zero } else { positive }
+}
+
+pub fn meters(cm: Int) -> Text {
+  "{by_sign(cm, "-", "", "")}{cm.abs() / 100}.{(cm.abs() % 100).zero_pad(2)}"
+}
+
+pub fn degrees(tenths: Size) -> Text { "{tenths / 10}.{tenths % 10}°" }
+
+pub fn trim(condition: Condition) -> Text {
+  "{meters(condition.trim_cm.abs())} m{by_sign(condition.trim_cm, " fwd", "", " aft")}"
+}
+
+pub fn list(condition: Condition) -> Text {
+  tenths = condition.list_tenths else return "capsizes"
+  "{degrees(tenths.abs())}{by_sign(tenths, " port", "", " stbd")}"
+}
+
+table trouble(fault: Fault) -> Str {
+  :low_gm            => "GM is too low. Move weight down into the holds."
+  :by_head           => "she's too deep at the bow. Move weight aft."
+  :by_stern          => "she's too deep at the stern. Move weight forward."
+  :list_to_port      => "she lists too far to port. Move weight to starboard."
+  :list_to_starboard => "she lists too far to starboard. Move weight to port."
+}
+
+pub fn leg_fault(found: LegFault) -> Text {
+  "On the leg to {found.leg.title}, {trouble(found.fault)}"
+}
+
+// Says what most needs mending in a plan, if anything does.
+pub fn first_problem(departure: Stowage) -> Text? {
+  if stability.first_fault(departure) is some(found) { return leg_fault(found) }
+
+  stack = try plan.overloaded_stacks(departure).first()
+  place = if ship.level_of(stack) is :hold { "in the hold" } else { "on deck" }
+  excess = plan.tonnes(departure[stack]) - ship.max_tonnes(stack)
+  bay = ship.bay_label(ship.bay_of(stack))
+  "The stack {place} in bay {bay}, row {ship.row_label(ship.row_of(stack))}, is {excess} t too heavy."
+}
+
+expect [0, 5, -5, 314, -120].map(cm => meters(cm)) == ["0.00", "0.05", "-0.05", "3.14", "-1.20"]
+expect degrees(7) == "0.7°" and degrees(125) == "12.5°"
