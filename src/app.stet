@@ -1,5 +1,5 @@
 // The state of the interface, and what the user can do to it. Nothing here draws or saves.
-import ./cargo { Container }
+import ./cargo { Container, Port }
 import ./plan { Plan }
 import ./ship { Bay, Row, Slot, Stack, Tier }
 
@@ -8,6 +8,9 @@ pub data Cursor { bay: Bay, row: Row, tier: Tier }
 
 pub fn Cursor.slot(self) -> Slot? { ship.slot_at(@bay, @row, @tier) }
 pub fn Cursor.stack(self) -> Stack { ship.stack_at(@bay, @row, ship.level_of_tier(@tier)) }
+
+// The part of the voyage that's on show. Each call is shown twice: before its work, and after.
+pub type Stage = planning | arriving(Port) | after(Port)
 
 // What came of the last key.
 pub type Notice = done(Text) | refused(Text)
@@ -18,6 +21,7 @@ pub data Version { plan: Frozen<Plan>, cursor: Cursor, selected: Size }
 pub data App {
   plan: Plan,
   cursor: Cursor = Cursor { bay: 2, row: 2, tier: 0 },
+  stage: Stage = :planning,
   selected: Size = 0,       // a position on the quay
   swap_from: Slot? = none,  // the first box of a swap that's half made
   past: List<Version> = [],
@@ -51,7 +55,7 @@ pub fn App.select_next_port(edit self) {
   @selected = @plan.quay.find_where(box => Int(box.destination) < Int(current.destination)) else 0
 }
 
-fn App.refuse(edit self, reason: Str) { @notice = :refused(reason) }
+pub fn App.refuse(edit self, reason: Str) { @notice = :refused(reason) }
 
 // Every change to the plan goes through here, so that it can be undone.
 fn App.change_to(edit self, take changed: Plan, report: Str) {
@@ -109,11 +113,22 @@ pub fn App.swap(edit self) {
   @change_to(changed, "Swapped the boxes in {first.label()} and {slot.label()}.")
 }
 
-pub fn App.cancel(edit self) { @swap_from = none }
+// Drops a swap that's half made, and goes back to planning.
+pub fn App.cancel(edit self) { (@swap_from, @stage) = (none, :planning) }
 
 pub fn App.undo(edit self) {
   version = @past.pop() else return @refuse("There's nothing to undo.")
   (@plan, @cursor, @selected) = (version.plan, version.cursor, version.selected)
   @swap_from = none
   @notice = :done("Undid the last change.")
+}
+
+// Goes forward or back through the voyage, and stops at its ends.
+pub fn App.step_voyage(edit self, steps: Int) {
+  var stages: List<Stage> = [:planning]
+  for call in Port.all { stages.extend([:arriving(call), :after(call)]) }
+
+  current = stages.find(@stage) else panic("every stage is listed")
+  @stage = stages.get(current + steps) else return
+  @swap_from = none
 }

@@ -12,6 +12,21 @@ pub fn press(edit app: App, key: Key) {
     :char('[') | :page_up => app.move_cursor(bays: -1)
     :char(']') | :page_down => app.move_cursor(bays: 1)
     :char(digit) if digit is '1'..='5' => app.cursor.bay = Int(digit) - Int('1')
+    :char('v') => app.step_voyage(1)
+    :char('b') => app.step_voyage(-1)
+    :escape => app.cancel()
+    :char('q') => app.has_quit = true
+    else => if app.stage is :planning {
+      press_while_planning(edit app, key)
+    } else {
+      app.refuse("The ship has sailed. Press Esc to go back and change the plan.")
+    }
+  }
+}
+
+// These keys only work before sailing, since the boxes are in other slots later on.
+fn press_while_planning(edit app: App, key: Key) {
+  match key {
     :char('n') => app.select_by(1)
     :char('p') => app.select_by(-1)
     :tab => app.select_next_port()
@@ -19,8 +34,6 @@ pub fn press(edit app: App, key: Key) {
     :char(' ') => app.lift()
     :char('x') => app.swap()
     :char('u') => app.undo()
-    :escape => app.cancel()
-    :char('q') => app.has_quit = true
     else => {}
   }
 }

@@ -30,7 +30,7 @@ pub fn draw(scene: Scene, cell: Cell) -> Frame {
   frame.put(0, 0, "Bay {ship.bay_label(scene.cursor.bay)}", styles.heading)
   frame.append(" from astern, port at left", styles.muted)
   draw_hull(edit frame, scene, cell)
-  draw_covers(edit frame, cell)
+  draw_covers(edit frame, scene, cell)
   draw_weights(edit frame, scene, cell, :deck, 2)
   draw_weights(edit frame, scene, cell, :hold, frame.rows - 1)
   for row in 0..ship.row_count {
@@ -69,9 +69,16 @@ fn slots_in_tier(bay: ship.Bay, tier: Tier) -> Int {
   count
 }
 
-fn draw_covers(edit frame: Frame, cell: Cell) {
+fn draw_covers(edit frame: Frame, scene: Scene, cell: Cell) {
   for row in [0, 3] {
-    frame.put(cell.column(row), cell.cover_line(), "━".repeat(3 * cell.width - 1), styles.plain)
+    width = 3 * cell.width - 1
+    (column, line) = (cell.column(row), cell.cover_line())
+    if scene.is_opening(ship.Cover { bay: scene.cursor.bay, side: ship.side_of(row) }) {
+      frame.put(column, line, "╍".repeat(width), styles.warning)
+      frame.put(column + (width - 7) / 2, line, " opens ", styles.warning)
+    } else {
+      frame.put(column, line, "━".repeat(width), styles.plain)
+    }
   }
 }
 
@@ -95,6 +102,9 @@ fn draw_slot(edit frame: Frame, scene: Scene, cell: Cell, row: Row, tier: Tier) 
   (column, line) = (cell.column(row), cell.line(tier))
   if plan.box_at(scene.aboard, slot) is some(box) {
     draw_box(edit frame, cell, column, line, box, styles.bound_for(box.destination))
+    if scene.mark(box) is some(mark) {
+      frame.put(column + cell.width - 2, line, mark.symbol, styles.marked(mark, box.destination))
+    }
   } else {
     frame.put(column, line + cell.height / 2, centered("·", cell.width - 1), styles.muted)
   }

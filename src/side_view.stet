@@ -1,6 +1,7 @@
 // Draws the whole ship from her port side. The rows of each bay are fanned out side by side, so
 // that no box hides another.
 import extra/tui { Frame, Style }
+import ./cargo { Container }
 import ./plan
 import ./scene { Scene }
 import ./ship { Bay, Tier }
@@ -35,7 +36,7 @@ pub fn draw(scene: Scene, scale: Scale) -> Frame {
     column = scale.column(ship.bay_of(slot.stack)) + ship.row_of(slot.stack) * scale.width
     line = scale.line(slot.tier())
     (sign, style) = if plan.box_at(scene.aboard, slot) is some(box) {
-      (box.destination.letter, styles.bound_for(box.destination))
+      sign_of(scene, box)
     } else {
       ("·", styles.muted)
     }
@@ -45,6 +46,11 @@ pub fn draw(scene: Scene, scale: Scale) -> Frame {
   }
 
   frame
+}
+
+fn sign_of(scene: Scene, box: Container) -> (Str, Style) {
+  mark = scene.mark(box) else return (box.destination.letter, styles.bound_for(box.destination))
+  (mark.symbol, styles.marked(mark, box.destination))
 }
 
 // The hull is drawn solid, and the holds are then drawn over it.

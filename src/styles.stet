@@ -1,6 +1,7 @@
 // The screen's colors. Each also has a letter or a sign, for terminals that show none.
 import extra/tui { Color, Frame, Style }
 import ./cargo { Port }
+import ./scene { Mark }
 
 pub const plain = Style {}
 pub const heading = Style { bold: true }
@@ -26,6 +27,11 @@ table color_of(port: Port) -> Color {
 }
 
 pub fn bound_for(port: Port) -> Style { filled(color_of(port)) }
+
+// A box that's in the way stands out, and one that's just leaving keeps its color.
+pub fn marked(mark: Mark, port: Port) -> Style {
+  if mark is :shifted { alarm } else { bound_for(port) }
+}
 
 // Writes the same text on each of several lines.
 pub fn put_down(edit frame: Frame, column: Int, line: Int, lines: Int, text: Str, style: Style) {

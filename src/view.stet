@@ -43,6 +43,7 @@ fn draw(edit frame: Frame, app: App) {
   right = frame.columns - scale.picture_width()
 
   draw_title(edit frame)
+  frame.put_row(0, 1, panels.route(app.stage))
   draw_verdict(edit frame, app)
   shown = scene.of(app)
   frame.put_frame(0, 2, cross_section.draw(shown, cell))
@@ -54,14 +55,20 @@ fn draw(edit frame: Frame, app: App) {
   message_line = frame.rows - 1 - message_rows
   frame.put_row(0, cursor_line, panels.cursor_line(shown))
   panel_rows = message_line - cursor_line - 1
-  frame.put_frame(0, cursor_line + 1, panels.load_list(app, (cell.picture_width(), panel_rows)))
+  list_size = (cell.picture_width(), panel_rows)
+  list = match app.stage {
+    :planning => panels.load_list(app, list_size)
+    :arriving(call) | :after(call) => panels.shift_list(shown, call, list_size)
+  }
+
+  frame.put_frame(0, cursor_line + 1, list)
   legs = figures.legs(app.plan.stacks, shown.leg, (scale.picture_width(), panel_rows))
   frame.put_frame(right, cursor_line + 1, legs)
   for offset, runs in tui.wrap(message(app), frame.columns).first_items(message_rows) {
     frame.put_row(0, message_line + offset, runs)
   }
 
-  draw_keys(edit frame)
+  draw_keys(edit frame, app)
 }
 
 fn draw_title(edit frame: Frame) {
@@ -92,23 +99,42 @@ fn message(app: App) -> List<Run> {
 }
 
 fn hint(app: App) -> Text {
+  match app.stage {
+    :planning => planning_hint(app)
+    :arriving(call) => wording.arrival(app.plan.stacks, call)
+    :after(call) => wording.after_call(app.plan.stacks, call)
+  }
+}
+
+fn planning_hint(app: App) -> Text {
   if app.swap_from is some(slot) {
     return "Swapping the box in {slot.label()}. Move to another and press x, or Esc to cancel."
   }
 
-  box = app.selected_box() else return "Every box is aboard."
+  box = app.selected_box() else return "Every box is aboard. Press v to step through the voyage."
   "Next is {box.description()}. Choose a stack with the arrows, and press Enter."
 }
 
-fn draw_keys(edit frame: Frame) {
-  keys = [
-    ("[ ]", "bay"),
-    ("n p", "list"),
-    ("Enter", "place"),
-    ("Space", "lift"),
-    ("x", "swap"),
-    ("q", "quit"),
-  ]
+const planning_keys = [
+  ("[ ]", "bay"),
+  ("n p", "list"),
+  ("Enter", "place"),
+  ("Space", "lift"),
+  ("x", "swap"),
+  ("v", "sail"),
+  ("q", "quit"),
+]
+
+const voyage_keys = [
+  ("[ ]", "bay"),
+  ("v", "onward"),
+  ("b", "back"),
+  ("Esc", "return to the plan"),
+  ("q", "quit"),
+]
+
+fn draw_keys(edit frame: Frame, app: App) {
+  keys = if app.stage is :planning { planning_keys[..] } else { voyage_keys[..] }
   frame.put(0, frame.rows - 1, "", styles.plain)
   for (key, action) in keys {
     frame.append(key, styles.heading)

@@ -123,3 +123,52 @@ test "the table counts each port's extra lifts" {
   stowed = plan_with([load_at(2, :hold, :brora, 9), load_at(1, :deck, :dunmere, 9)])
   expect leg_row(screen_after(stowed, ""), "B Brora").ends_with(" 1")
 }
+
+// Alder's box is under one for Corran, and one for Dunmere stands on their hatch cover.
+fn overstowed() -> Plan {
+  plan_with([
+    load_at(2, :hold, :alder, 11),
+    load_at(2, :hold, :corran, 12),
+    load_at(1, :deck, :dunmere, 13),
+    load_at(3, :deck, :dunmere, 14),
+  ])
+}
+
+test "before sailing, a box that will be in the way is marked" {
+  screen = screen_after(overstowed(), "kkkh")
+  expect screen.contains("C12*") and screen.contains("D13*") and screen.contains("D14 ")
+  expect screen.contains("shifted at A, C")
+}
+
+test "on arrival, the boxes that leave and those in their way are marked" {
+  screen = screen_after(overstowed(), "v")
+  expect screen.contains("A11↑") and screen.contains("C12*") and screen.contains("D13*")
+  expect screen.contains("D14 ") and screen.count(" opens ") == 1
+  expect screen.contains("1 box to discharge (↑). That takes 2 extra lifts")
+  expect screen.contains("10-02-04 on top") and screen.contains("10-04-82 on cover")
+  expect screen_after(overstowed(), "vvv").contains("0 boxes to discharge (↑), and nothing in")
+}
+
+test "after a call, its boxes have gone and the others have come down" {
+  screen = screen_after(overstowed(), "vv")
+  expect not screen.contains("A11") and screen.contains("[C12*]")
+  expect screen.contains("1 box discharged, 2 shifted and put back (*), 3 still aboard.")
+}
+
+test "the voyage stops at its ends, and leaves the plan as it was" {
+  expect screen_after(overstowed(), "v".repeat(20)).contains("0 still aboard")
+  expect screen_after(overstowed(), "v".repeat(20)).contains("3 extra lifts in all")
+  expect screen_after(overstowed(), "vvbbb") == screen_after(overstowed(), "")
+  expect screen_after(overstowed(), "vvv \x1b") == screen_after(overstowed(), "")
+  expect screen_after(overstowed(), "v ").contains("The ship has sailed.")
+}
+
+test "the cursor scrolls a long list of boxes in the way" {
+  var loads = List<Load>()
+  for row in 0..ship.row_count {
+    loads.extend([load_at(row, :hold, :alder, 9), load_at(row, :hold, :brora, 9)])
+  }
+
+  expect screen_after(plan_with(loads), "vhh").contains("In the way at Alder: 6 (1–4)")
+  expect screen_after(plan_with(loads), "vlll").contains("In the way at Alder: 6 (3–6)")
+}

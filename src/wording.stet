@@ -1,7 +1,9 @@
 // Puts figures and faults into words.
+import ./cargo { Port }
 import ./plan { Stowage }
 import ./ship
 import ./stability { Condition, Fault, LegFault }
+import ./voyage
 
 pub fn by_sign(number: Int, negative: Str, zero: Str, positive: Str) -> Text {
   if number < 0 { negative } else if number == 0 { zero } else { positive }
@@ -43,6 +45,31 @@ pub fn first_problem(departure: Stowage) -> Text? {
   excess = plan.tonnes(departure[stack]) - ship.max_tonnes(stack)
   bay = ship.bay_label(ship.bay_of(stack))
   "The stack {place} in bay {bay}, row {ship.row_label(ship.row_of(stack))}, is {excess} t too heavy."
+}
+
+fn boxes(count: Int) -> Text { count.with_noun("box", "boxes") }
+fn extra_lifts(count: Int) -> Text { count.with_noun("extra lift", "extra lifts") }
+
+fn count_for(aboard: Stowage, call: Port) -> Int {
+  aboard.sum(stack => stack.count(box => box.destination == call))
+}
+
+pub fn arrival(departure: Stowage, call: Port) -> Text {
+  shifts = voyage.shifts_at(departure, call)
+  on_covers = shifts.count(shift => shift.reason is :on_hatch_cover)
+  work = "Arriving at {call.title} with {boxes(count_for(departure, call))} to discharge (↑)"
+  if shifts.is_empty() { return "{work}, and nothing in the way." }
+
+  "{work}. That takes {extra_lifts(shifts.size)} (*): {shifts.size - on_covers} on top of that cargo, and {on_covers} more on hatch covers that must open."
+}
+
+pub fn after_call(departure: Stowage, call: Port) -> Text {
+  left = voyage.after_call(departure, call).sum(stack => stack.size)
+  shifted = voyage.extra_lifts(departure, call)
+  work = "After {call.title}: {boxes(count_for(departure, call))} discharged, {shifted} shifted and put back (*), {left} still aboard."
+  if call != Port.all.last() { return work }
+
+  "{work} The voyage took {extra_lifts(voyage.total_extra_lifts(departure))} in all."
 }
 
 expect [0, 5, -5, 314, -120].map(cm => meters(cm)) == ["0.00", "0.05", "-0.05", "3.14", "-1.20"]
