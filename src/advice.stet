@@ -8,7 +8,7 @@ import ./ship { Slot, Stack, stack_count }
 import ./stability { Condition }
 import ./voyage
 
-fn with_box(stacks: Stowage, box: Container, stack: Stack) -> Stowage {
+pub fn with_box(stacks: Stowage, box: Container, stack: Stack) -> Stowage {
   var trial = stacks
   trial[stack].push(box)
   trial

@@ -1,7 +1,10 @@
 // The state of the interface, and what the user can do to it. Nothing here draws or saves.
+import ./advice
 import ./cargo { Container, Port }
+import ./explanation
 import ./plan { Plan }
 import ./ship { Bay, Row, Slot, Stack, Tier }
+import ./wording
 
 // The cursor goes anywhere in the cross section, even where the ship has no slot.
 pub data Cursor { bay: Bay, row: Row, tier: Tier }
@@ -13,7 +16,7 @@ pub fn Cursor.stack(self) -> Stack { ship.stack_at(@bay, @row, ship.level_of_tie
 pub type Stage = planning | arriving(Port) | after(Port)
 
 // What came of the last key.
-pub type Notice = done(Text) | refused(Text)
+pub type Notice = done(Text) | refused(Text) | suggested(Slot, Text)
 
 // What undo goes back to.
 pub data Version { plan: Frozen<Plan>, cursor: Cursor, selected: Size }
@@ -82,6 +85,32 @@ pub fn App.place(edit self) {
 
   @change_to(changed, "Placed {box.description()} in {slot.label()}.")
   @move_to(slot)
+}
+
+// Moves the cursor to the best slot for the selected box, so that placing it takes the advice.
+pub fn App.suggest(edit self) {
+  box = @selected_box() else return @refuse(nothing_to_load)
+  found = advice.advise(@plan.stacks, box)
+  best = found.best else return @refuse(explanation.why_none(box, found))
+  @move_to(best.slot)
+  @swap_from = none
+  @notice = :suggested(best.slot, explanation.why(@plan.stacks, box, found, best))
+}
+
+pub fn App.load_the_rest(edit self) {
+  if @plan.quay.is_empty() { return @refuse(nothing_to_load) }
+  var changed = @plan
+  advice.load_the_rest(edit changed)
+  (left, placed) = (changed.quay.size, @plan.quay.size - changed.quay.size)
+  if placed == 0 {
+    return @refuse("No box on the quay has a safe slot. Lift or swap others first.")
+  }
+
+  remainder = if left == 0 { "" } else { ", and found none for {left}" }
+  @change_to(
+    changed,
+    "Placed {wording.boxes(placed)} in suggested slots{remainder}. Press u to undo that.",
+  )
 }
 
 // Returns the slot at the cursor and the box in it.

@@ -33,6 +33,8 @@ fn press_while_planning(edit app: App, key: Key) {
     :enter => app.place()
     :char(' ') => app.lift()
     :char('x') => app.swap()
+    :char('s') => app.suggest()
+    :char('a') => app.load_the_rest()
     :char('u') => app.undo()
     else => {}
   }

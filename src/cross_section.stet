@@ -105,6 +105,8 @@ fn draw_slot(edit frame: Frame, scene: Scene, cell: Cell, row: Row, tier: Tier) 
     if scene.mark(box) is some(mark) {
       frame.put(column + cell.width - 2, line, mark.symbol, styles.marked(mark, box.destination))
     }
+  } else if slot == scene.suggested {
+    put_down(edit frame, column, line, cell.height, "▒".repeat(cell.width - 1), styles.good)
   } else {
     frame.put(column, line + cell.height / 2, centered("·", cell.width - 1), styles.muted)
   }

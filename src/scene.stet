@@ -2,7 +2,7 @@
 import ./app { App, Cursor }
 import ./cargo { Container, Port }
 import ./plan { Stowage }
-import ./ship { Cover }
+import ./ship { Cover, Slot }
 import ./stability { Condition }
 import ./voyage
 
@@ -13,6 +13,7 @@ pub data Scene {
   leg: Port?,  // the leg that `condition` is for, or none once the voyage is over
   working: Port? = none,  // the port whose boxes are about to leave
   shifts: List<(Port, voyage.Shift)>,  // those that are marked
+  suggested: Slot? = none,
 }
 
 fn shifts_at(departure: Stowage, call: Port) -> List<(Port, voyage.Shift)> {
@@ -28,6 +29,7 @@ pub fn of(app: App) -> Scene {
       condition: stability.on_leg(departure, :alder),
       leg: :alder,
       shifts: Port.all.flat_map(call => shifts_at(departure, call)),
+      suggested: if app.notice is some(:suggested(slot, _)) { slot } else { none },
     }
     :arriving(call) => Scene {
       aboard: voyage.arriving_at(departure, call),

@@ -37,6 +37,8 @@ pub fn draw(scene: Scene, scale: Scale) -> Frame {
     line = scale.line(slot.tier())
     (sign, style) = if plan.box_at(scene.aboard, slot) is some(box) {
       sign_of(scene, box)
+    } else if slot == scene.suggested {
+      ("▒", styles.good)
     } else {
       ("·", styles.muted)
     }

@@ -90,6 +90,7 @@ fn draw_verdict(edit frame: Frame, app: App) {
 fn message(app: App) -> List<Run> {
   news = match app.notice {
     some(:done(report)) => Run { text: report }
+    some(:suggested(_, why)) => return [Run { text: why }]
     some(:refused(reason)) => Run { text: reason, style: styles.warning }
     none => Run { text: hint(app) }
   }
@@ -112,7 +113,7 @@ fn planning_hint(app: App) -> Text {
   }
 
   box = app.selected_box() else return "Every box is aboard. Press v to step through the voyage."
-  "Next is {box.description()}. Choose a stack with the arrows, and press Enter."
+  "Next is {box.description()}. Pick a stack and press Enter, or s for advice."
 }
 
 const planning_keys = [
@@ -121,6 +122,7 @@ const planning_keys = [
   ("Enter", "place"),
   ("Space", "lift"),
   ("x", "swap"),
+  ("s", "suggest"),
   ("v", "sail"),
   ("q", "quit"),
 ]

@@ -172,3 +172,42 @@ test "the cursor scrolls a long list of boxes in the way" {
   expect screen_after(plan_with(loads), "vhh").contains("In the way at Alder: 6 (1–4)")
   expect screen_after(plan_with(loads), "vlll").contains("In the way at Alder: 6 (3–6)")
 }
+
+test "s shows a slot and says why, and Enter takes it" {
+  screen = screen_after(Plan.sample(), "s")
+  expect screen.contains("[▒▒▒▒]") and screen.contains("120 of 120 on the quay")
+  expect screen.contains(
+    "Enter puts #401 in 10-02-02: no extra lifts, the steadiest of 60 such slots."
+  )
+  expect screen.contains("Stack 32 of 75 t. On every leg: GM ≥ 3.11 m, trim ≤ 0.64 m, list ≤ 0.3°.")
+  expect screen_after(Plan.sample(), "s\r").contains("10-02-02 #401")
+}
+
+test "a suggestion goes away when another box is selected" {
+  expect not screen_after(Plan.sample(), "sn").contains("▒")
+}
+
+test "the explanation counts the stacks that were passed over" {
+  stowed =
+    plan_with([load_at(2, :hold, :alder, 5), load_at(3, :deck, :dunmere, 25)], [(:dunmere, 30)])
+
+  // It would be in the way on top of Alder's box, and in the three stacks on that box's cover.
+  expect screen_after(stowed, "s").contains("Stacks passed over: 1 overloaded, 4 with more lifts.")
+}
+
+test "if no slot is safe, it says so and says what to mend" {
+  loads = List.filled(3, load_at(0, :hold, :dunmere, 25))
+    + List.filled(3, load_at(1, :hold, :dunmere, 25))
+    + List.filled(2, load_at(0, :deck, :dunmere, 25))
+  stowed = plan_with(loads, [(:alder, 4)])
+  screen = screen_after(stowed, "s")
+  expect screen.contains("No slot is safe for #009") and not screen.contains("▒")
+  expect screen.contains("Move weight to starboard.")
+  expect screen_after(stowed, "a").contains("No box on the quay has a safe slot.")
+}
+
+test "a loads the rest as one change" {
+  stowed = plan_with([], [(:alder, 20), (:brora, 20), (:corran, 20)])
+  expect screen_after(stowed, "a").contains("Placed 3 boxes in suggested slots.")
+  expect screen_after(stowed, "au").contains("3 of 3 on the quay")
+}

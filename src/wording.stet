@@ -47,8 +47,8 @@ pub fn first_problem(departure: Stowage) -> Text? {
   "The stack {place} in bay {bay}, row {ship.row_label(ship.row_of(stack))}, is {excess} t too heavy."
 }
 
-fn boxes(count: Int) -> Text { count.with_noun("box", "boxes") }
-fn extra_lifts(count: Int) -> Text { count.with_noun("extra lift", "extra lifts") }
+pub fn boxes(count: Int) -> Text { count.with_noun("box", "boxes") }
+pub fn extra_lifts(count: Int) -> Text { count.with_noun("extra lift", "extra lifts") }
 
 fn count_for(aboard: Stowage, call: Port) -> Int {
   aboard.sum(stack => stack.count(box => box.destination == call))

@@ -1,0 +1,75 @@
+// Says why a slot was suggested, or why none was. It all has to fit in three lines of 80 columns.
+import ./advice { Advice, Choice }
+import ./cargo { Container, Port }
+import ./plan { Stowage }
+import ./ship
+import ./stability
+import ./wording
+
+// Lists the counts that aren't zero.
+fn tally(counts: [(Int, Str)]) -> Text {
+  counts.filter(((count, _)) => count > 0).map(((count, what)) => "{count} {what}").join(", ")
+}
+
+fn unsafe_stacks(found: Advice) -> List<(Int, Str)> {
+  [(found.too_heavy, "overloaded"), (found.outside_limits, "outside limits")]
+}
+
+pub fn why(stacks: Stowage, box: Container, found: Advice, best: Choice) -> Text {
+  lifts = if best.added_lifts == 0 {
+    "no extra lifts"
+  } else {
+    wording.extra_lifts(best.added_lifts)
+  }
+
+  rank = if found.equal_lifts > 0 {
+    "the steadiest of {found.equal_lifts + 1} such slots"
+  } else {
+    "the only such slot that's safe"
+  }
+
+  choice = "Enter puts {box.label()} in {best.slot.label()}: {lifts}, {rank}."
+
+  trial = advice.with_box(stacks, box, best.slot.stack)
+  others = tally(unsafe_stacks(found) + [(found.more_lifts, "with more lifts")])
+  passed_over = if others.is_empty() { "" } else { "\nStacks passed over: {others}." }
+  "{choice}\n{margins(trial, best.slot.stack)}{passed_over}"
+}
+
+// The stack's weight, and the range of each figure over the whole voyage.
+fn margins(trial: Stowage, stack: ship.Stack) -> Text {
+  legs = Port.all.map(leg => stability.on_leg(trial, leg))
+  gm = legs.map(leg => leg.gm_cm).min() else panic("there are legs")
+  trim = legs.map(leg => leg.trim_cm.abs()).max() else panic("there are legs")
+  list = legs.map(leg => (leg.list_tenths else panic("she's upright")).abs()).max()
+    else panic("there are legs")
+  weight = "Stack {plan.tonnes(trial[stack])} of {ship.max_tonnes(stack)} t."
+  "{weight} On every leg: GM ≥ {wording.meters(gm)} m, trim ≤ {wording.meters(trim)} m, list ≤ {wording.degrees(list)}."
+}
+
+pub fn why_none(box: Container, found: Advice) -> Text {
+  reasons = tally(unsafe_stacks(found))
+  if reasons.is_empty() {
+    return "There's no slot for {box.description()}. The ship is full."
+  }
+
+  "No slot is safe for {box.description()}. Lift or swap others first.\nThe stacks with room would end up: {reasons}."
+}
+
+test "the longest explanations fit in three lines of 80 columns" {
+  box = Container { number: 999, destination: :dunmere, tonnes: 32 }
+  best = Choice { slot: ship.Slot { stack: 28, height: 0 }, added_lifts: 18, unease: 0.0 }
+  found = Advice {
+    best,
+    too_heavy: 15,
+    outside_limits: 15,
+    more_lifts: 15,
+    equal_lifts: each(0, 14),
+  }
+
+  lines = why(plan.Plan.sample().stacks, box, found, best).lines().map(line => line.char_count())
+  expect lines.size == 3 and lines.all(width => width <= 80)
+
+  // The third line is left for what's wrong with the plan.
+  expect why_none(box, found).lines().all(line => line.char_count() <= 80)
+}
