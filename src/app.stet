@@ -18,6 +18,9 @@ pub type Stage = planning | arriving(Port) | after(Port)
 // What came of the last key.
 pub type Notice = done(Text) | refused(Text) | suggested(Slot, Text)
 
+// How the file compares with the plan. A `conflict` means that another program has changed it.
+pub type Saving = new | saved | conflict | failed(Text)
+
 // What undo goes back to.
 pub data Version { plan: Frozen<Plan>, cursor: Cursor, selected: Size }
 
@@ -29,7 +32,17 @@ pub data App {
   swap_from: Slot? = none,  // the first box of a swap that's half made
   past: List<Version> = [],
   notice: Notice? = none,
+  file_name: Text = "",
+  saving: Saving = :new,
+  wants_save: Bool = false,
   has_quit: Bool = false,
+}
+
+pub fn App.is_unsaved(self) -> Bool { @saving is :conflict | :failed(_) }
+
+pub fn App.quit(edit self) {
+  if @is_unsaved() { return @refuse("The plan isn't saved. Q quits without it.") }
+  @has_quit = true
 }
 
 // The cursor stops at the edges of the ship.

@@ -15,7 +15,9 @@ pub fn press(edit app: App, key: Key) {
     :char('v') => app.step_voyage(1)
     :char('b') => app.step_voyage(-1)
     :escape => app.cancel()
-    :char('q') => app.has_quit = true
+    :char('w') => app.wants_save = true
+    :char('q') => app.quit()
+    :char('Q') => app.has_quit = true
     else => if app.stage is :planning {
       press_while_planning(edit app, key)
     } else {

@@ -1,29 +1,35 @@
-// stowage
+// stowage [FILE]
 //
-// Plans the stowage of a practice ship on the whole terminal.
+// Plans the stowage of a practice ship on the whole terminal, and saves the plan as it changes.
 import cli
 import io
 import screen_io { ScreenIo }
 import terminal
 import extra/term_ui as ui
 import ./app { App }
-import ./plan { Plan }
+import ./plan_file
+import ./storage { Storage }
 import ./view
 
 // Plans where containers go on a made-up ship. For practice only.
-data Options is cli.Cli {}
+data Options {
+  file: cli.File?,  // the plan to open or start (plan.json if it's left out)
+}
+
+Options is cli.Cli { file as "FILE" }
+
+data State { app: App, storage: Storage }
 
 // How long the program has to finish after a signal such as SIGTERM.
 const time_to_stop = 5s
 
 // Takes over the terminal, runs the view until it ends, and then puts the terminal back.
-fn run_on_screen(edit app: App) -> ui.Ending {
+fn run_on_screen(path: Path, edit state: State) -> ui.Ending {
+  options = ui.Options { uses_mouse: false, uses_alt: false }
   (ending, received) = terminal.full_screen(time_to_stop, screen => with ScreenIo = screen.io() {
-    ui.run(
-      edit app,
-      ui.Options { uses_mouse: false, uses_alt: false },
-      (edit draft, edit provider) => with ui.View = edit provider { view.show(edit draft) },
-    )
+    ui.run(edit state, options, (edit draft, edit provider) => with ui.View = edit provider {
+      if view.show(edit draft.app) { draft.storage.catch_up(path, edit draft.app) }
+    })
   })
 
   // If a signal stopped the program, it exits by that signal once main has returned.
@@ -32,13 +38,26 @@ fn run_on_screen(edit app: App) -> ui.Ending {
 }
 
 fn main() -> u8 {
-  _ = cli.read<Options>("stowage") catch e { return cli.report(e) }
-  var app = App { plan: Plan.sample() }
-  ending = run_on_screen(edit app) catch e {
+  options = cli.read<Options>("stowage") catch e { return cli.report(e) }
+  path: Path = if options.file is some(file) { file.path() } else { "plan.json" }
+  (app, opened) = storage.open(path) catch e {
+    return match e {
+      io.Error(problem) => io.report(1, "stowage: {problem}")
+      plan_file.Invalid(invalid) => io.report(1, "stowage: {path} isn't a plan: {invalid.reason}")
+    }
+  }
+
+  var state = State { app, storage: opened }
+  ending = run_on_screen(path, edit state) catch e {
     return io.report(1, "stowage: can't use the terminal: {e}")
   }
 
-  // Save the user's work however it ended, but act on what they chose only after a quit.
+  // A signal may have cut the last save short.
+  state.storage.catch_up(path, edit state.app)
+  if state.app.is_unsaved() {
+    return io.report(1, "stowage: the last changes weren't saved in {path}")
+  }
+
   match ending {
     :quit => 0
     :interrupted => 130  // as a shell reports Ctrl-C

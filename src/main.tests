@@ -1,38 +1,125 @@
-// These tests run the real main on a fake terminal. Time is simulated, so waiting takes no time.
-import sockets { FakeSignals }
-import system { FakeEnv, FakeLog, FakeStdin, FakeStdout }
-import unix { FakeTerminal }
+// These tests run the real main on a simulated machine, with a terminal and a disk.
+import extra/tui
+import server/scenarios {
+  HostProcess, becomes_true, main_host, read_file, run_command, start_command, write_file,
+}
+import ./plan { Plan }
 
-with Env = FakeEnv.new(),
-  Log = FakeLog.new(),
-  Signals = FakeSignals.new(),
-  Stdin = FakeStdin { input: [], stays_open: true },
-  Stdout, Console = FakeStdout.new(),
-  Terminal = FakeTerminal.new()
-
-test "q quits, and the terminal is put back" {
-  // If the q were lost, the program would rightly keep running.
-  run_as_written()
-  Stdin.after(1s, "]")
-  Stdin.after(2s, "q")
-  expect main() == 0 and Terminal.mode is :normal
-  expect Stdout.out.contains("PRACTICE")
+fn screen(program: HostProcess) -> Text {
+  var pane = tui.Pane.new(80, 24, 0)
+  _ = pane.push(program.terminal_output().bytes)
+  pane.frame(0).text()
 }
 
-test "Ctrl-C isn't a success" {
-  run_as_written()
-  Stdin.after(1s, "\x03")
-  expect main() == 130
+// Types the keys, and waits for the screen to show the text.
+fn press(program: HostProcess, keys: Str, expected: Str) {
+  program.type_text(keys)
+  expect becomes_true(5s, () => screen(program).contains(expected))
 }
 
-test "the terminal is put back after SIGTERM" {
-  run_as_written()  // If the signal were lost, the program would rightly keep running.
-  Signals.after(1s, :term)
-  _ = main()
-  expect Terminal.mode is :normal and Signals.exit_signal == :term
+fn start(arguments: Str) -> HostProcess {
+  program = start_command(arguments, has_terminal: true)
+  press(program, "", "PRACTICE")
+  program
 }
 
-test "it says so if there's no terminal" {
-  Terminal.attached = false
-  expect main() == 1 and Log.lines.any(line => line.contains("can't use the terminal"))
+fn quit(program: HostProcess, key: Str = "q") -> Int? {
+  program.type_text(key)
+  program.wait_for_exit(5s)
+}
+
+fn saved(path: Str) -> Plan {
+  plan_file.decode(read_file(path) else panic("it wasn't saved"))
+}
+
+// Whether the program has left the terminal's alternate screen.
+fn has_put_terminal_back(program: HostProcess) -> Bool {
+  program.terminal_output().cut_text("PRACTICE").1?.contains("\x1b[?1049l") == true
+}
+
+test "q quits, and the terminal is put back" with scenarios {
+  scenarios.run(main, autostart: false, () => {
+    program = start("")
+    expect quit(program) == 0 and has_put_terminal_back(program)
+  })
+}
+
+test "Ctrl-C isn't a success" with scenarios {
+  scenarios.run(main, autostart: false, () => { expect quit(start(""), "\x03") == 130 })
+}
+
+test "the terminal is put back after SIGTERM" with scenarios {
+  scenarios.run(main, autostart: false, () => {
+    program = start("")
+    program.signal(:term)
+    expect program.wait_for_exit(5s) == 143 and has_put_terminal_back(program)
+  })
+}
+
+test "it says so if there's no terminal" with scenarios {
+  scenarios.run(main, autostart: false, () => {
+    ended = run_command("")
+    expect ended.exit_code == 1 and ended.stderr.contains("can't use the terminal")
+  })
+}
+
+test "a plan is saved as it changes, and reopens after a kill" with scenarios {
+  scenarios.run(main, autostart: false, () => {
+    first = start("trip.json")
+    press(first, "\r\r", "118 of 120")
+    first.signal(:kill)
+
+    second = start("trip.json")
+    press(second, "", "10-02-02 #401")
+    press(second, " ", "119 of 120")
+    expect quit(second) == 0 and saved("trip.json").quay.size == 119
+  })
+}
+
+test "looking around makes no file, and w does" with scenarios {
+  scenarios.run(main, autostart: false, () => {
+    program = start("")
+    press(program, "]sv", "Arriving at Alder")
+    expect read_file("plan.json") is none
+    press(program, "w", "Saved in plan.json.")
+    expect quit(program) == 0 and saved("plan.json") == Plan.sample()
+  })
+}
+
+test "two copies on one file don't overwrite each other unless they're told to" with scenarios {
+  scenarios.run(main, autostart: false, () => {
+    (first, second) = (start(""), start(""))
+    press(first, "\r", "119 of 120")
+    press(second, "\r\r", "NOT SAVED")
+    press(second, "q", "Q quits without it")
+    expect saved("plan.json").quay.size == 119
+
+    press(second, "w", "Saved in plan.json.")
+    press(first, "w", "Another program changed")
+    expect quit(first, "Q") == 1 and quit(second) == 0
+    expect saved("plan.json").quay.size == 118
+  })
+}
+
+test "a full disk keeps the last plan, and saving goes on when there's room" with scenarios {
+  scenarios.run(main, autostart: false, () => {
+    program = start("")
+    press(program, "\r", "119 of 120")
+    main_host().edit_disk(disk => disk.free_bytes = 0)
+    press(program, "\r", "NOT SAVED")
+    expect saved("plan.json").quay.size == 119
+
+    main_host().edit_disk(disk => disk.free_bytes = 1 << 30)
+    press(program, "]", "plan.json saved")
+    expect quit(program) == 0 and saved("plan.json").quay.size == 118
+  })
+}
+
+test "a file that isn't a plan is left alone" with scenarios {
+  scenarios.run(main, autostart: false, () => {
+    write_file("notes.txt", "shopping list")
+    ended = run_command("notes.txt")
+    expect ended.exit_code == 1 and ended.stderr.contains("isn't a plan")
+    expect read_file("notes.txt") == "shopping list"
+  })
 }

@@ -17,15 +17,19 @@ const min_rows = 24
 const message_rows = 3
 const practice_notice = " FOR PRACTICE ONLY: not a real ship "
 
-pub fn show(edit app: App) {
+// Returns true if a key was pressed.
+pub fn show(edit app: App) -> Bool {
+  var has_key = false
   ui.intercept_keys(event => {
     :key(key, :plain) = event else return false
     controls.press(edit app, key)
+    has_key = true
     true
   })
 
   if app.has_quit { ui.quit() }
   ui.canvas((edit frame) => draw(edit frame, app))
+  has_key
 }
 
 fn draw(edit frame: Frame, app: App) {
@@ -42,7 +46,7 @@ fn draw(edit frame: Frame, app: App) {
   cell = cross_section.widest_cell(frame.columns - scale.picture_width() - 1, height)
   right = frame.columns - scale.picture_width()
 
-  draw_title(edit frame)
+  draw_title(edit frame, app)
   frame.put_row(0, 1, panels.route(app.stage))
   draw_verdict(edit frame, app)
   shown = scene.of(app)
@@ -71,8 +75,17 @@ fn draw(edit frame: Frame, app: App) {
   draw_keys(edit frame, app)
 }
 
-fn draw_title(edit frame: Frame) {
-  frame.put(0, 0, "{ship.name} stowage", styles.heading)
+fn draw_title(edit frame: Frame, app: App) {
+  frame.put(0, 0, ship.name, styles.heading)
+  (status, style) = match app.saving {
+    :new => ("(new)", styles.muted)
+    :saved => ("saved", styles.muted)
+    :conflict | :failed(_) => ("NOT SAVED", styles.alarm)
+  }
+
+  room = frame.columns - ship.name.size - practice_notice.size - status.size - 4
+  frame.append("  {tui.truncate(app.file_name, room)} ", styles.plain)
+  frame.append(status, style)
   put_right(edit frame, frame.columns, 0, practice_notice, styles.practice_label)
 }
 
@@ -95,8 +108,16 @@ fn message(app: App) -> List<Run> {
     none => Run { text: hint(app) }
   }
 
-  problem = wording.first_problem(app.plan.stacks) else return [news]
+  problem = save_problem(app) else wording.first_problem(app.plan.stacks) else return [news]
   [news, Run { text: "\n{problem}", style: styles.danger }]
+}
+
+fn save_problem(app: App) -> Text? {
+  match app.saving {
+    :new | :saved => none
+    :conflict => "Another program changed the file. Press w to replace it with this plan."
+    :failed(reason) => "Can't save: {reason}. Press w to try again."
+  }
 }
 
 fn hint(app: App) -> Text {

@@ -9,7 +9,7 @@ const right = "\x1b[C"
 fn frame_after(edit state: App, keys: Str, size: (Int, Int) = (80, 24)) -> Frame {
   var session = ui.Session.new(size)
   session.send_keys(keys)
-  session.render((edit provider) => with ui.View = edit provider { show(edit state) })
+  session.render((edit provider) => with ui.View = edit provider { _ = show(edit state) })
 }
 
 // Returns the text on the screen after these keys are typed.
