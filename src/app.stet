@@ -35,6 +35,7 @@ pub data App {
   file_name: Text = "",
   saving: Saving = :new,
   wants_save: Bool = false,
+  shows_help: Bool = false,
   has_quit: Bool = false,
 }
 

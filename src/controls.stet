@@ -3,6 +3,8 @@ import extra/tui { Key }
 import ./app { App }
 
 pub fn press(edit app: App, key: Key) {
+  if replace(edit app.shows_help, false) { return }
+
   app.notice = none
   match key {
     :left | :char('h') => app.move_cursor(rows: -1)
@@ -15,6 +17,7 @@ pub fn press(edit app: App, key: Key) {
     :char('v') => app.step_voyage(1)
     :char('b') => app.step_voyage(-1)
     :escape => app.cancel()
+    :char('?') => app.shows_help = true
     :char('w') => app.wants_save = true
     :char('q') => app.quit()
     :char('Q') => app.has_quit = true

@@ -5,6 +5,7 @@ import ./app { App }
 import ./controls
 import ./cross_section
 import ./figures
+import ./help
 import ./panels
 import ./scene
 import ./ship
@@ -20,26 +21,38 @@ const practice_notice = " FOR PRACTICE ONLY: not a real ship "
 // Returns true if a key was pressed.
 pub fn show(edit app: App) -> Bool {
   var has_key = false
-  ui.intercept_keys(event => {
-    :key(key, :plain) = event else return false
-    controls.press(edit app, key)
-    has_key = true
-    true
+  ui.with_size((columns, rows) => {
+    fits = columns >= min_columns and rows >= min_rows
+    ui.intercept_keys(event => {
+      :key(key, :plain) = event else return false
+
+      // Changes are saved at once, so none may be made while the plan can't be seen.
+      if fits or key is :char('q' | 'Q') { controls.press(edit app, key) }
+      has_key = true
+      true
+    })
+
+    ui.canvas((edit frame) => if fits {
+      draw(edit frame, app)
+    } else {
+      draw_too_small(edit frame, app)
+    })
+
+    if fits and app.shows_help { help.show() }
   })
 
   if app.has_quit { ui.quit() }
-  ui.canvas((edit frame) => draw(edit frame, app))
   has_key
 }
 
-fn draw(edit frame: Frame, app: App) {
-  if frame.columns < min_columns or frame.rows < min_rows {
-    frame.put(0, 0, practice_notice, styles.practice_label)
-    frame.put(0, 1, "This needs {min_columns} columns by {min_rows} rows.", styles.plain)
-    frame.put(0, 2, "Enlarge the terminal, or press q to quit.", styles.plain)
-    return
-  }
+fn draw_too_small(edit frame: Frame, app: App) {
+  frame.put(0, 0, practice_notice, styles.practice_label)
+  frame.put(0, 1, "This needs {min_columns} columns by {min_rows} rows.", styles.plain)
+  frame.put(0, 2, "Enlarge the terminal, or press q to quit.", styles.plain)
+  if app.is_unsaved() { frame.put(0, 3, "Not saved. Q quits anyway.", styles.danger) }
+}
 
+fn draw(edit frame: Frame, app: App) {
   // The boxes grow with the terminal.
   height = min(1 + (frame.rows - min_rows) / 8, 3)
   scale = Scale { width: 1 + Int(frame.columns >= 116) + Int(frame.columns >= 176), height }
@@ -145,6 +158,7 @@ const planning_keys = [
   ("x", "swap"),
   ("s", "suggest"),
   ("v", "sail"),
+  ("?", "help"),
   ("q", "quit"),
 ]
 
@@ -153,6 +167,7 @@ const voyage_keys = [
   ("v", "onward"),
   ("b", "back"),
   ("Esc", "return to the plan"),
+  ("?", "help"),
   ("q", "quit"),
 ]
 
@@ -160,6 +175,7 @@ fn draw_keys(edit frame: Frame, app: App) {
   keys = if app.stage is :planning { planning_keys[..] } else { voyage_keys[..] }
   frame.put(0, frame.rows - 1, "", styles.plain)
   for (key, action) in keys {
+    if frame.write_position().0 + key.size + 1 + action.size > frame.columns { break }
     frame.append(key, styles.heading)
     frame.append(" {action}  ", styles.muted)
   }

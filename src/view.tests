@@ -211,3 +211,38 @@ test "a loads the rest as one change" {
   expect screen_after(stowed, "a").contains("Placed 3 boxes in suggested slots.")
   expect screen_after(stowed, "au").contains("3 of 3 on the quay")
 }
+
+test "the help fits the smallest screen, and the key that closes it does nothing else" {
+  screen = screen_after(Plan.sample(), "?")
+  expect screen.contains("Move around the bay") and screen.contains("Never use it for real cargo.")
+  expect screen.contains("FOR PRACTICE ONLY")
+  expect screen_after(Plan.sample(), "?\r") == screen_after(Plan.sample(), "")
+}
+
+test "a screen that's too small for the plan takes no changes, but can be quit" {
+  var state = App { plan: Plan.sample() }
+  expect frame_after(edit state, "\raq", (79, 24)).text().contains("Enlarge the terminal")
+  expect state.plan == Plan.sample() and state.has_quit
+}
+
+const every_key = "hjkl[]15np\t\r\r\r  xxssauvvb?w"
+
+test "any keys at any size keep every container, and the practice label" (
+  loads: List<Load>,
+  choices: List<u8>,
+  wider: u8,
+  taller: u8,
+) {
+  set_time_limit(120s)
+  start = plan_with(loads.first_items(40), [(:alder, 32), (:corran, 18), (:dunmere, 4)])
+  var state = App { plan: start }
+  for choice in choices.first_items(40) {
+    at = choice % every_key.size
+    frame = frame_after(edit state, every_key[at..at + 1], (80 + Int(wider), 24 + taller / 6))
+    expect frame.text().contains("FOR PRACTICE ONLY")
+    expect helpers.numbers_found(state.plan) == helpers.numbers(start.cargo)
+  }
+
+  while not state.past.is_empty() { state.undo() }
+  expect state.plan == start
+}

@@ -1,0 +1,46 @@
+// The help page, which fits the smallest screen.
+import extra/term_ui as ui
+import extra/tui { Run }
+import ./styles
+
+const keys = [
+  ("Arrows, h j k l", "Move around the bay"),
+  ("[ ], 1 to 5", "Change bays"),
+  ("n p, Tab", "Next or previous box on the list, next port's boxes"),
+  ("Enter", "Place that box on top of the stack at the cursor"),
+  ("Space", "Lift the box at the cursor back to the quay"),
+  ("x, then x", "Swap two boxes, even between bays"),
+  ("s", "Suggest a slot, and say why. Enter takes it"),
+  ("a", "Take the suggestions for all of the boxes that are left"),
+  ("u", "Undo"),
+  ("v b, Esc", "Step on or back through the voyage, return to the plan"),
+  ("w", "Save now. Each change is saved anyway"),
+  ("q", "Quit"),
+]
+
+const terms = [
+  ("B24", "A box of 24 tonnes for port B"),
+  ("* ↑ !", "Has to be shifted, leaves here, is outside a limit"),
+  ("Extra lift", "A box that's shifted to reach cargo under it or its hatch"),
+  ("GM", "How firmly she rights herself. Weight up high lowers it"),
+  ("Trim F, A", "How much deeper she floats forward or aft, in meters"),
+  ("List P, S", "How far she leans to port or starboard"),
+]
+
+fn entries(rows: [(Str, Str)]) {
+  for (name, meaning) in rows {
+    ui.styled_text([Run { text: name.pad_end(17), style: styles.heading }, Run { text: meaning }])
+  }
+}
+
+pub fn show() {
+  ui.dialog("help", "Help (any key closes it)", width: :fixed(80), () => {
+    entries(keys)
+    ui.separator()
+    entries(terms)
+    ui.label(
+      "The ship is made up, and its model is simple. Never use it for real cargo.",
+      style: styles.warning,
+    )
+  })
+}
