@@ -48,7 +48,7 @@ fn gauges_of(condition: Condition) -> [Gauge; gauge_rows] {
       value: condition.list_tenths,
       fault: condition.list_fault(),
       allowed: (-max_list_tenths, max_list_tenths),
-      ends: (-max_list_tenths - 16, max_list_tenths + 16),
+      ends: (-max_list_tenths - 15, max_list_tenths + 15),
     },
   ]
 }
@@ -77,8 +77,8 @@ pub fn gauges(condition: Condition, columns: Int) -> Frame {
 fn draw_bar(edit frame: Frame, gauge: Gauge, column: Int, line: Int, width: Int) {
   (low, high) = gauge.ends
   for step in 0..width {
-    value = low + (high - low) * step / (width - 1)
-    is_allowed = gauge.allowed.0 <= value <= gauge.allowed.1
+    value = F64(low) + F64((high - low) * step) / F64(width - 1)
+    is_allowed = F64(gauge.allowed.0) <= value <= F64(gauge.allowed.1)
     (sign, style) = if is_allowed { ("━", styles.good) } else { ("┄", styles.danger) }
     frame.put(column + step, line, sign, style)
   }

@@ -14,6 +14,7 @@ pub data Scene {
   working: Port? = none,  // the port whose boxes are about to leave
   shifts: List<(Port, voyage.Shift)>,  // those that are marked
   suggested: Slot? = none,
+  swap_from: Slot? = none,
 }
 
 fn shifts_at(departure: Stowage, call: Port) -> List<(Port, voyage.Shift)> {
@@ -29,6 +30,7 @@ pub fn of(app: App) -> Scene {
       condition: stability.on_leg(departure, :alder),
       leg: :alder,
       shifts: Port.all.flat_map(call => shifts_at(departure, call)),
+      swap_from: app.swap_from,
       suggested: if app.notice is some(:suggested(slot, _)) { slot } else { none },
     }
     :arriving(call) => Scene {
@@ -50,10 +52,12 @@ pub fn of(app: App) -> Scene {
 
 pub table Mark | symbol: Str {
   leaving      | "↑"
+  swapping     | "x"
   shifted      | "*"
 }
 
 pub fn Scene.mark(self, box: Container) -> Mark? {
+  if @swap_from is some(slot) and plan.box_at(@aboard, slot) == box { return :swapping }
   if box.destination == @working { return :leaving }
   if @shifts.any(((_, shift)) => shift.box == box) { :shifted } else { none }
 }

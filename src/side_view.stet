@@ -43,8 +43,12 @@ pub fn draw(scene: Scene, scale: Scale) -> Frame {
       ("·", styles.muted)
     }
 
-    put_down(edit frame, column, line, scale.height, " ".repeat(scale.width), style)
-    frame.put(column, line, sign, style)
+    // The underline parts a tall box from one of the same color below it.
+    for offset in 0..scale.height {
+      text = (if offset == 0 { sign } else { "" }).pad_end(scale.width)
+      is_edge = style.reverse and offset > 0 and offset == scale.height - 1
+      frame.put(column, line + offset, text, Style { ..style, underline: is_edge })
+    }
   }
 
   frame
@@ -55,15 +59,28 @@ fn sign_of(scene: Scene, box: Container) -> (Str, Style) {
   (mark.symbol, styles.marked(mark, box.destination))
 }
 
+// Returns how far the hull has drawn in at the bow and at the stern, by this line.
+fn rakes(scale: Scale, line: Int) -> (Int, Int) {
+  depth = line - scale.deck_line()
+  below_water = line - scale.line(0)
+  (
+    depth * bow_width / (scale.picture_height() - scale.deck_line()),
+    max(below_water + scale.height, 0) / scale.height,
+  )
+}
+
 // The hull is drawn solid, and the holds are then drawn over it.
 fn draw_hull(edit frame: Frame, scale: Scale) {
   (deck, keel) = (scale.deck_line(), frame.rows - 1)
   for line in deck..=keel {
     if line >= scale.line(0) { frame.put(0, line, "≈".repeat(frame.columns), styles.water) }
-    bow_rake = (line - deck) * (bow_width - 1) / (keel - deck)
-    stern_rake = if line == keel { 3 } else { Int(line >= scale.line(0)) * 2 }
-    plating = "█".repeat(frame.columns - bow_rake - stern_rake - 2)
-    frame.put(bow_rake, line, "▜{plating}▛", styles.steel)
+
+    // A corner is cut off where the next line is narrower.
+    (bow, stern) = rakes(scale, line)
+    (next_bow, next_stern) = rakes(scale, line + 1)
+    frame.put(bow, line, if next_bow > bow { "▜" } else { "█" }, styles.steel)
+    frame.append("█".repeat(frame.columns - bow - stern - 2), styles.steel)
+    frame.append(if next_stern > stern { "▛" } else { "█" }, styles.steel)
   }
 
   frame.put(0, deck - 1, "▄▄▖", styles.steel)

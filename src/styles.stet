@@ -28,9 +28,13 @@ table color_of(port: Port) -> Color {
 
 pub fn bound_for(port: Port) -> Style { filled(color_of(port)) }
 
-// A box that's in the way stands out, and one that's just leaving keeps its color.
+// A box that's just leaving keeps its color, so that the other marks stand out.
 pub fn marked(mark: Mark, port: Port) -> Style {
-  if mark is :shifted { alarm } else { bound_for(port) }
+  match mark {
+    :shifted => alarm
+    :swapping => highlight
+    :leaving => bound_for(port)
+  }
 }
 
 // Writes the same text on each of several lines.

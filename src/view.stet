@@ -16,7 +16,7 @@ import ./wording
 const min_columns = 80
 const min_rows = 24
 const message_rows = 3
-const practice_notice = " FOR PRACTICE ONLY: not a real ship "
+const practice_notice = " FOR PRACTICE ONLY: simplified model "
 
 // Returns true if a key was pressed.
 pub fn show(edit app: App) -> Bool {

@@ -69,6 +69,7 @@ test "keys place, lift and swap boxes" {
   expect screen_after(Plan.sample(), "\r ").contains("120 of 120 on the quay")
   expect screen_after(Plan.sample(), "\r\t\rxjx").contains("10-02-02 #301")
   expect screen_after(Plan.sample(), "\rx").contains("Swapping the box in 10-02-02")
+  expect screen_after(Plan.sample(), "\rxll").contains("D32x")
 }
 
 test "the load list scrolls to the selected box" {
