@@ -137,7 +137,8 @@ fn hint(app: App) -> Text {
   match app.stage {
     :planning => planning_hint(app)
     :arriving(call) => wording.arrival(app.plan.stacks, call)
-    :after(call) => wording.after_call(app.plan.stacks, call)
+    :after(call) =>
+      wording.after_call(app.plan.stacks, call) + wording.left_behind(app.plan.quay.size)
   }
 }
 

@@ -247,3 +247,7 @@ test "any keys at any size keep every container, and the practice label" (
   while not state.past.is_empty() { state.undo() }
   expect state.plan == start
 }
+
+test "the voyage accounts for the boxes that never had a slot" {
+  expect screen_after(Plan.sample(), "\rvv", (160, 24)).contains("She left 119 boxes on the quay.")
+}

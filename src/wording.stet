@@ -72,5 +72,9 @@ pub fn after_call(departure: Stowage, call: Port) -> Text {
   "{work} The voyage took {extra_lifts(voyage.total_extra_lifts(departure))} in all."
 }
 
+pub fn left_behind(count: Size) -> Text {
+  if count == 0 { "" } else { " She left {boxes(count)} on the quay." }
+}
+
 expect [0, 5, -5, 314, -120].map(cm => meters(cm)) == ["0.00", "0.05", "-0.05", "3.14", "-1.20"]
 expect degrees(7) == "0.7°" and degrees(125) == "12.5°"
