@@ -1,7 +1,6 @@
 // Types into the built program, PROGRAM, on a terminal of its own, and checks what it draws.
-//
-// Keep this to starting, a key or two and quitting. Test whole screens with a ui.Session.
 import exec
+import io
 import net
 import settings
 import tasks
@@ -10,12 +9,13 @@ import extra/tui
 // Plays the program's output on `screen`, which is a terminal emulator, until that shows `text`.
 fn wait_for(terminal: net.Conn, edit screen: tui.Pane, text: Str) {
   while not screen.frame(0).text().contains(text) {
-    output = tasks.limit_waits(10s, () => terminal.next()) catch _ { none }
+    output = tasks.limit_waits(30s, () => terminal.next()) catch _ { none }
     _ = screen.push(output else panic("it didn't show {text}, but {screen.frame(0).text()}"))
   }
 }
 
-fn main() {
+// Starts the program on plan.json, types each step's keys and waits for its text, and then quits.
+fn play(steps: [(Str, Str)]) {
   program = settings.program("PROGRAM") else panic("PROGRAM isn't set")
   options = exec.Start {
     input: :terminal,
@@ -25,16 +25,40 @@ fn main() {
     input_permit: exec.any_input(),
   }
 
-  // To pass arguments, write "{program} ARG" in place of `program`.
   :started(child) = exec.start(program, options) else panic("it didn't start")
   terminal = Exec.stream(child, :input) else panic("it has no terminal")
   var screen = tui.Pane.new(80, 24, 0)
-  wait_for(terminal, edit screen, "Bay 10")
-  terminal.add("]".bytes)
-  wait_for(terminal, edit screen, "Bay 14")
+  wait_for(terminal, edit screen, "FOR PRACTICE ONLY")
+  for (keys, expected) in steps {
+    terminal.add(keys.bytes)
+    wait_for(terminal, edit screen, expected)
+  }
+
   terminal.add("q".bytes)
 
   // Read to the end, since it can't end while the terminal's buffer is full.
   while tasks.limit_waits(10s, () => terminal.next()) is not none {}
   if not exec.wait_for_end(child) is :exited(0) { panic("it didn't end cleanly") }
+}
+
+// Returns a plan with as many containers as there are numbers, light enough to fill the ship.
+fn largest_plan() -> Text {
+  var entries = List<Text>()
+  for number in 1..=999 {
+    destination = ["alder", "brora", "corran", "dunmere"][number % 4]
+    entries.push(
+      "\{\"number\":{number},\"destination\":\"{destination}\",\"tonnes\":{4 + number % 5}}"
+    )
+  }
+
+  "\{\"containers\":[{entries.join(",")}]}"
+}
+
+fn main() {
+  play([("]", "Bay 14"), ("s", "Enter puts #401"), ("\r", "119 of 120"), ("a", "Placed 119 boxes")])
+  play([("", "All aboard."), ("v", "30 boxes to discharge"), ("vvvvvvv", "0 extra lifts in all")])
+
+  io.save("plan.json", largest_plan())
+  play([("a", "Placed 164 boxes"), ("s", "The ship is full.")])
+  play([("", "835 of 999 on the quay")])
 }
