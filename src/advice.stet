@@ -9,6 +9,9 @@ import ./stability { Condition }
 import ./voyage
 
 pub fn with_box(stacks: Stowage, box: Container, stack: Stack) -> Stowage {
+  claim result[stack] == stacks[stack] + [box]
+  claim every other in 0..stack_count { other == stack or result[other] == stacks[other] }
+
   var trial = stacks
   trial[stack].push(box)
   trial
@@ -68,6 +71,16 @@ pub fn advise(stacks: Stowage, box: Container) -> Advice {
   // The slot is right on top of its stack, and is safe on every leg.
   claim if result.best is some(best) {
     best.slot.height == stacks[best.slot.stack].size and is_safe(stacks, box, best.slot.stack)
+  }
+
+  // Nor is that stack too heavy on any later leg.
+  claim if result.best is some(best) {
+    every leg: Port {
+      not plan.is_overloaded(
+        voyage.arriving_at(with_box(stacks, box, best.slot.stack), leg),
+        best.slot.stack,
+      )
+    }
   }
 
   // It only gives up if no stack is safe.
