@@ -1,10 +1,18 @@
 // What happens to the cargo at each port: which boxes leave, and which are in their way.
 //
 // A box that's in the way is lifted off, and then put back in its own stack, in the same order.
-import arrays
 import ./cargo { Container, Port }
 import ./plan { Stowage, box_at }
 import ./ship { Cover, Slot, Stack, stack_count }
+
+fn without_first_calls(departure: Stowage, calls: Int) -> Stowage {
+  var aboard = departure
+  for stack in 0..stack_count {
+    aboard[stack] = departure[stack].filter(box => Int(box.destination) >= calls)
+  }
+
+  aboard
+}
 
 // Returns what's aboard on the leg that ends at `port`.
 pub fn arriving_at(departure: Stowage, port: Port) -> Stowage {
@@ -13,7 +21,7 @@ pub fn arriving_at(departure: Stowage, port: Port) -> Stowage {
     result[stack] == departure[stack].filter(box => Int(box.destination) >= Int(port))
   }
 
-  arrays.map(departure, boxes => boxes.filter(box => Int(box.destination) >= Int(port)))
+  without_first_calls(departure, Int(port))
 }
 
 // Returns what's aboard once the call at `port` is over.
@@ -22,7 +30,7 @@ pub fn after_call(departure: Stowage, port: Port) -> Stowage {
     result[stack] == departure[stack].filter(box => Int(box.destination) > Int(port))
   }
 
-  arrays.map(departure, boxes => boxes.filter(box => Int(box.destination) > Int(port)))
+  without_first_calls(departure, Int(port) + 1)
 }
 
 // Whether a crane can only reach `lower` once `upper` is clear. This is written in terms of bays
