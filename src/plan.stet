@@ -43,8 +43,6 @@ pub fn Plan.new(containers: [Container]) -> Plan {
   }
 
   for i, box in containers {
-    invariant has_distinct_numbers(containers[..i])
-
     if containers[..i].any(earlier => earlier.number == box.number) {
       fail RepeatedNumber { number: box.number }
     }

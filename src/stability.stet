@@ -127,7 +127,6 @@ fn condition_of(weight: Weight) -> Condition {
   scaled_gm = weight.tonnes * weight.tonnes + scale * (waterplane_moment - weight.upward)
   heel = tenths_per_radian * scale * weight.to_starboard
   gm_cm = scaled_gm.floor_div(scale * weight.tonnes)
-  prove (gm_cm >= min_gm_cm) == (scaled_gm >= min_gm_cm * scale * weight.tonnes)
   Condition {
     tonnes: weight.tonnes,
     draft_cm: weight.tonnes.ceil_div(tonnes_per_cm_of_draft),

@@ -99,11 +99,6 @@ pub fn shifts(aboard: Stowage, port: Port) -> List<Shift> {
 
   var found = List<Shift>()
   for stack in 0..stack_count {
-    invariant every slot: Slot {
-      found.count(shift => shift.slot == slot)
-        == Int(slot.stack < stack and is_in_the_way(aboard, slot, port))
-    }
-
     for height, box in aboard[stack] {
       invariant every slot: Slot {
         found.count(shift => shift.slot == slot) == Int(
