@@ -11,5 +11,19 @@
 2. No box hangs in the air or sticks out of the ship, on any leg.
 3. A suggested slot never overloads a stack, and never leaves GM, trim or list outside the ship's limits on any leg.
 4. The extra lifts at a port are exactly the boxes in the way there, including those on hatch covers.
-5. A saved plan reopens as it was, and a file that can't be read is never overwritten.
+5. A saved plan reopens as it was, and a file that's damaged, or that someone else has changed, is never overwritten without asking.
 6. The screen always says that it's for practice only.
+
+## Other rules
+- The user may overload a stack or break a stability limit. The screen flags it, and the plan is still saved.
+- A stack that the user has overloaded doesn't stop suggestions for the other stacks.
+- When a box is lifted from the middle of a stack, those above it come down. Editing the plan never counts as an extra lift, and a hold can be edited while its cover is loaded.
+- The load list is ordered by last port first, and then heaviest first.
+- Of the safe slots with the fewest extra lifts, the one suggested leaves GM, trim and list furthest from their limits over all four legs. It doesn't plan for later boxes, so loading out of order can cost lifts.
+- Each leg is judged as it ends, with the least fuel. The ship isn't judged while she's being worked in port.
+- GM is rounded down, and trim and list away from zero.
+- The plan can't be changed while the voyage is on show. Boxes with no slot stay on the quay, and don't count in any figure.
+- A new plan's file is made at the first change, or by `w`. Undo only goes back to the start of this run.
+- If another program has changed the file, nothing is saved until `w` is pressed after the warning. If the plan isn't saved, `q` refuses and `Q` quits, with exit code 1.
+- A file's containers are numbered from 1 to 999, and weigh 4 to 32 t. A file with a repeated number, a shared or unknown slot, or an unsupported box isn't opened.
+- On a terminal smaller than 80 by 24, the only keys that work are those that quit.
