@@ -251,3 +251,72 @@ test "any keys at any size keep every container, and the practice label" (
 test "the voyage accounts for the boxes that never had a slot" {
   expect screen_after(Plan.sample(), "\rvv", (160, 24)).contains("She left 119 boxes on the quay.")
 }
+
+// Returns a new plan, with the boxes at the top of its load list placed in these stacks.
+fn sample_in(stacks: [ship.Stack]) -> Plan {
+  var stowed = Plan.sample()
+  for stack in stacks { _ = stowed.place(stowed.quay[0], stack) }
+  stowed
+}
+
+// Fills bays 10, 06, 14 and 02 with this many boxes, tier by tier and from port to starboard.
+fn from_the_middle(count: Size) -> Plan {
+  slots = [2, 1, 3, 0].flat_map(
+    bay => ship.all_slots()
+      .filter(slot => ship.bay_of(slot.stack) == bay)
+      .sorted_by(slot => slot.tier())
+  )
+  sample_in(slots.first_items(count).map(slot => slot.stack))
+}
+
+// Puts boxes on deck in one row, with a count for each bay.
+fn along_the_deck(row: ship.Row, counts: [Size; ship.bay_count]) -> Plan {
+  var stacks = List<ship.Stack>()
+  for bay, count in counts { stacks.grow_by(count, ship.stack_at(bay, row, :deck)) }
+  sample_in(stacks)
+}
+
+fn lists_in_table(screen: Str) -> List<Text> {
+  cargo.Port.all.map(leg => {
+    row = leg_row(screen, "{leg.letter} {leg.title}")
+    row.words().get(2) else panic("{row} has no list")
+  })
+}
+
+test "a top-heavy ship's list has no figure, on the legs where it's beyond 15°" {
+  screen = screen_after(from_the_middle(113), "1hhkk")
+  expect screen.contains("02-06-06 #123")
+  expect screen.contains("List >15° port! ")
+  expect leg_row(screen, "A Alder").starts_with("0.02! 0.05F >15°P! ")
+  expect leg_row(screen, "B Brora").starts_with("0.73 0.48F! 5.8°P! ")
+}
+
+test "with almost no GM left, the list stays clear of the trim" {
+  screen = screen_after(from_the_middle(118), "1lllkk")
+  expect screen.contains("02-05-06 #128")
+  expect leg_row(screen, "A Alder").starts_with("0.00! 0.25F >15°P! ")
+  expect screen.contains("On the leg to Alder, GM is too low. Move weight down into the holds.")
+}
+
+test "15.0° is the largest list that has a figure, while planning and on the voyage" {
+  stowed = along_the_deck(0, [2, 3, 3, 3, 2])
+  screen = screen_after(stowed, "")
+  expect screen.contains("List 14.8° port! ")
+  expect lists_in_table(screen) == ["14.8°P!", "15.0°P!", ">15°P!", ">15°P!"]
+  expect screen_after(stowed, "vvv").contains("List 15.0° port! ")
+  expect screen_after(stowed, "vvvv").contains("List >15° port! ")
+}
+
+test "a list beyond 15° to starboard says so" {
+  screen = screen_after(along_the_deck(5, [2, 3, 3, 3, 3]), "")
+  expect screen.contains("List >15° stbd! ")
+  expect lists_in_table(screen) == [">15°S!", ">15°S!", ">15°S!", ">15°S!"]
+}
+
+test "the suggestions load the whole sample within limits, with no extra lifts" {
+  screen = screen_after(Plan.sample(), "a")
+  expect screen.contains("0 of 120 on the quay") and screen.contains("Placed 120 boxes")
+  expect screen.contains("Within limits")
+  expect leg_row(screen, "A Alder") == "0.54 0.52A 0.2°P 0"
+  expect cargo.Port.all.all(leg => leg_row(screen, "{leg.letter} {leg.title}").ends_with(" 0"))
+}
