@@ -2,6 +2,8 @@
 import ./cargo
 import ./helpers { Load, plan_with }
 import ./plan { Plan }
+import ./stability
+import ./voyage
 
 const up = "\x1b[A"
 const right = "\x1b[C"
@@ -319,4 +321,129 @@ test "the suggestions load the whole sample within limits, with no extra lifts" 
   expect screen.contains("Within limits")
   expect leg_row(screen, "A Alder") == "0.54 0.52A 0.2°P 0"
   expect cargo.Port.all.all(leg => leg_row(screen, "{leg.letter} {leg.title}").ends_with(" 0"))
+}
+
+// Fills every stack of one level, between two bays and between two rows. Boxes that are scattered
+// at random balance each other, but a few of these put the ship far outside any of her limits.
+data Block {
+  bays: (ship.Bay, ship.Bay),
+  rows: (ship.Row, ship.Row),
+  level: ship.Level,
+  destination: cargo.Port = :dunmere,
+  tonnes: cargo.Tonnes = 32,
+}
+
+fn is_between(value: Int, ends: (Int, Int)) -> Bool {
+  min(ends.0, ends.1) <= value <= max(ends.0, ends.1)
+}
+
+fn Block.has(self, stack: ship.Stack) -> Bool {
+  ship.level_of(stack) == @level
+    and is_between(ship.bay_of(stack), @bays)
+    and is_between(ship.row_of(stack), @rows)
+}
+
+fn plan_of_blocks(blocks: [Block]) -> Plan {
+  plan_with(ship.all_slots().filter_map(slot => {
+    block = try blocks.first_where(each => each.has(slot.stack))
+    Load { stack: slot.stack, destination: block.destination, tonnes: block.tonnes }
+  }))
+}
+
+// What the screen should say of a figure, on its gauge and in the table.
+data Reading { on_gauge: Text, in_table: Text }
+
+fn flagged(is_outside: Bool, on_gauge: Str, in_table: Str) -> Reading {
+  flag = if is_outside { "!" } else { "" }
+  Reading { on_gauge: on_gauge + flag, in_table: in_table + flag }
+}
+
+fn gm_reading(cm: Int) -> Reading {
+  figure = (F64(cm) / 100.0).to_fixed(2)
+  flagged(cm < 50, "{figure} m", figure)
+}
+
+fn trim_reading(cm: Int) -> Reading {
+  figure = (F64(cm.abs()) / 100.0).to_fixed(2)
+  (end, letter) = if cm < 0 { (" fwd", "F") } else if cm > 0 { (" aft", "A") } else { ("", "") }
+  flagged(not -30 <= cm <= 120, "{figure} m{end}", "{figure}{letter}")
+}
+
+fn list_reading(tenths: Int?) -> Reading {
+  angle = F64(tenths else return flagged(true, "capsizes", "over")) / 10.0
+  if angle < -15.0 { return flagged(true, ">15° port", ">15°P") }
+  if angle > 15.0 { return flagged(true, ">15° stbd", ">15°S") }
+  if angle == 0.0 { return flagged(false, "0.0°", "0.0°") }
+
+  figure = angle.abs().to_fixed(1)
+  (side, letter) = if angle < 0.0 { ("port", "P") } else { ("stbd", "S") }
+  flagged(angle.abs() > 3.0, "{figure}° {side}", "{figure}°{letter}")
+}
+
+fn readings(condition: stability.Condition) -> [Reading; 3] {
+  [
+    gm_reading(condition.gm_cm),
+    trim_reading(condition.trim_cm),
+    list_reading(condition.list_tenths),
+  ]
+}
+
+// Returns each number that has a degree sign, wherever it is on the screen.
+fn angles_on(screen: Str) -> List<F64> {
+  screen.words().filter_map(word => {
+    (before, some(_)) = word.cut_text("°") else return none
+    before.trim_prefix(">").to_float() else panic("{word} isn't one angle")
+  })
+}
+
+// Checks that each figure can be read whole, with its flag, and with a space on either side.
+fn expect_readable_figures(stowed: Plan, voyage_steps: Size, size: (Int, Int)) {
+  var state = App { plan: stowed }
+  screen = frame_after(edit state, "v".repeat(voyage_steps), size).text()
+  expect angles_on(screen).all(angle => angle <= 15.0)
+
+  [gm, trim, list] = readings(scene.of(state).condition)
+  expect screen.contains(" GM   {gm.on_gauge} ") and screen.contains(" min 0.50")
+  expect screen.contains(" Trim {trim.on_gauge} ") and screen.contains(" 0.30F–1.20A")
+  expect screen.contains(" List {list.on_gauge} ") and screen.contains(" max 3.0°")
+
+  for leg in cargo.Port.all {
+    cells = readings(stability.on_leg(stowed.stacks, leg)).map(reading => reading.in_table)
+    expect leg_row(screen, "{leg.letter} {leg.title}")
+      == "{cells.join(" ")} {voyage.extra_lifts(stowed.stacks, leg)}"
+  }
+}
+
+type VoyageSteps = Int where 0 <= it <= 8
+
+test "however she's stowed, every figure can be read, and no list is beyond 15°" (
+  blocks: List<Block>,
+  steps: VoyageSteps,
+  wider: u8,
+  taller: u8,
+) {
+  set_time_limit(120s)
+  expect_readable_figures(plan_of_blocks(blocks), steps, (80 + Int(wider), 24 + taller / 6))
+}
+
+// Fills both the hold and the deck with the heaviest boxes.
+fn brimful(bays: (ship.Bay, ship.Bay), rows: (ship.Row, ship.Row)) -> Plan {
+  plan_of_blocks(ship.Level.all.map(level => Block { bays, rows, level }))
+}
+
+test "the widest figures can be read, on both sides of each size where the layout changes" {
+  set_time_limit(120s)
+  stowed = each(
+    brimful((0, 2), (0, 5)),  // the most trim by the head
+    brimful((3, 4), (0, 5)),  // the most by the stern
+    brimful((0, 4), (0, 2)),
+    brimful((0, 4), (3, 5)),
+    plan_of_blocks([Block { bays: (0, 4), rows: (0, 5), level: :deck }]),  // a GM far below zero
+    from_the_middle(118),
+    along_the_deck(0, [2, 3, 3, 3, 2]),
+  )
+
+  for columns in [80, 115, 116, 175, 176, 400] {
+    for rows in [24, 31, 32, 39, 40, 100] { expect_readable_figures(stowed, 0, (columns, rows)) }
+  }
 }
