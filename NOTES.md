@@ -13,6 +13,8 @@
 4. The extra lifts at a port are exactly the boxes in the way there, including those on hatch covers.
 5. A saved plan reopens as it was, and a file that's damaged, or that someone else has changed, is never overwritten without asking.
 6. The screen always says that it's for practice only.
+7. The screen never gives a figure for a list beyond 15°, and such a list is always flagged, with its side.
+8. At any size of terminal that shows the plan, no figure on the gauges or in the table covers or runs into another, or loses its `!`.
 
 ## Other rules
 - The user may overload a stack or break a stability limit. The screen flags it, and the plan is still saved.
@@ -21,7 +23,7 @@
 - The load list is ordered by last port first, and then heaviest first.
 - Of the safe slots with the fewest extra lifts, the one suggested leaves GM, trim and list furthest from their limits over all four legs. It doesn't plan for later boxes, so loading out of order can cost lifts.
 - Each leg is judged as it ends, with the least fuel. The ship isn't judged while she's being worked in port.
-- GM is rounded down, and trim and list away from zero.
+- GM is rounded down, and trim and list away from zero. So a list that's even slightly beyond 15° reads `>15°`.
 - The plan can't be changed while the voyage is on show. Boxes with no slot stay on the quay, and don't count in any figure.
 - A new plan's file is made at the first change, or by `w`. Undo only goes back to the start of this run.
 - If another program has changed the file, nothing is saved until `w` is pressed after the warning. If the plan isn't saved, `q` refuses and `Q` quits, with exit code 1.

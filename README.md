@@ -53,6 +53,8 @@ The plan is saved after each change. Its file is JSON with a line for each conta
 ## The ship
 MV Halcyon has 164 slots for 40-foot boxes, in five bays of six rows. Each bay has two hatch covers, of three rows each. A stack may weigh 75 t in the hold and 50 t on deck. On every leg she needs a GM of at least 0.50 m, a trim from 0.30 m by the head to 1.20 m by the stern, and a list of at most 3°.
 
+The model treats angles as small, so it gives no list beyond 15°. A larger one has no figure, just its side: `>15° port!` or `>15° stbd!` on the gauge, and `>15°P!` or `>15°S!` in the table.
+
 ## What's proved
 - **No container vanishes or appears twice.** In every plan, each container of the cargo is either on the quay or in one slot. On the voyage, a box stays in its stack until its own port, and no longer.
 - **No stack is taller than the ship has room for.** A stack is a list from the bottom up, so a box can't hang in the air.
@@ -64,4 +66,5 @@ MV Halcyon has 164 slots for 40-foot boxes, in five bays of six rows. Each bay h
 - The model's figures are compared with the textbook's formulas, and the extra lifts with a simulated crane.
 - That a suggestion adds the fewest extra lifts of any safe slot, and the counts in its explanation, are compared with trying every stack.
 - Saving and reopening, including a full or failing disk, a power cut, a damaged file and two copies of the program on one file.
-- The keys and the screen, including the practice label, and that they use the proved code correctly.
+- That the screen gives no figure for a list beyond 15°, and that each figure on the gauges and in the table is whole, flagged if it's outside its limit, and clear of the next. They're read back for generated plans and sizes of terminal.
+- The keys and the rest of the screen, including the practice label, and that they use the proved code correctly.

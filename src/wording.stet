@@ -13,7 +13,13 @@ pub fn meters(cm: Int) -> Text {
   "{by_sign(cm, "-", "", "")}{cm.abs() / 100}.{(cm.abs() % 100).zero_pad(2)}"
 }
 
-pub fn degrees(tenths: Size) -> Text { "{tenths / 10}.{tenths % 10}°" }
+// The model treats angles as small, so a larger one than this only means that she leans a long way.
+const max_shown_degrees = 15
+
+pub fn degrees(tenths: Size) -> Text {
+  if tenths > 10 * max_shown_degrees { return ">{max_shown_degrees}°" }
+  "{tenths / 10}.{tenths % 10}°"
+}
 
 pub fn trim(condition: Condition) -> Text {
   "{meters(condition.trim_cm.abs())} m{by_sign(condition.trim_cm, " fwd", "", " aft")}"
@@ -78,3 +84,4 @@ pub fn left_behind(count: Size) -> Text {
 
 expect [0, 5, -5, 314, -120].map(cm => meters(cm)) == ["0.00", "0.05", "-0.05", "3.14", "-1.20"]
 expect degrees(7) == "0.7°" and degrees(125) == "12.5°"
+expect degrees(150) == "15.0°" and degrees(151) == ">15°"
