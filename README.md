@@ -53,7 +53,7 @@ The plan is saved after each change. Its file is JSON with a line for each conta
 ## The ship
 MV Halcyon has 164 slots for 40-foot boxes, in five bays of six rows. Each bay has two hatch covers, of three rows each. A stack may weigh 75 t in the hold and 50 t on deck. On every leg she needs a GM of at least 0.50 m, a trim from 0.30 m by the head to 1.20 m by the stern, and a list of at most 3°.
 
-The model treats angles as small, so it gives no list beyond 15°. A larger one has no figure, just its side: `>15° port!` or `>15° stbd!` on the gauge, and `>15°P!` or `>15°S!` in the table.
+The model treats angles as small, so it gives no list beyond 15°. A larger one has no figure, just its side: `>15° port!` or `>15° stbd!` on the gauge, and `>15°P!` or `>15°S!` in the table. If she can't stay upright at all, the gauge reads `capsizes!` and the table `keels!`.
 
 ## What's proved
 - **No container vanishes or appears twice.** In every plan, each container of the cargo is either on the quay or in one slot. On the voyage, a box stays in its stack until its own port, and no longer.

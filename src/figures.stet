@@ -131,6 +131,6 @@ fn short_trim(condition: Condition) -> Text {
 }
 
 fn short_list(condition: Condition) -> Text {
-  list = condition.list_tenths else return "over"
+  list = condition.list_tenths else return "keels"
   "{degrees(list.abs())}{wording.by_sign(list, "P", " ", "S")}"
 }

@@ -300,6 +300,13 @@ test "with almost no GM left, the list stays clear of the trim" {
   expect screen.contains("On the leg to Alder, GM is too low. Move weight down into the holds.")
 }
 
+test "a ship that can't stay upright capsizes on the gauge, and keels in the table" {
+  screen = screen_after(from_the_middle(119), "1hhkkk")
+  expect screen.contains("02-06-82 #129")
+  expect screen.contains("GM   -0.01 m! ") and screen.contains("List capsizes! ")
+  expect lists_in_table(screen)[0] == "keels!"
+}
+
 test "15.0° is the largest list that has a figure, while planning and on the voyage" {
   stowed = along_the_deck(0, [2, 3, 3, 3, 2])
   screen = screen_after(stowed, "")
@@ -370,7 +377,7 @@ fn trim_reading(cm: Int) -> Reading {
 }
 
 fn list_reading(tenths: Int?) -> Reading {
-  angle = F64(tenths else return flagged(true, "capsizes", "over")) / 10.0
+  angle = F64(tenths else return flagged(true, "capsizes", "keels")) / 10.0
   if angle < -15.0 { return flagged(true, ">15° port", ">15°P") }
   if angle > 15.0 { return flagged(true, ">15° stbd", ">15°S") }
   if angle == 0.0 { return flagged(false, "0.0°", "0.0°") }
