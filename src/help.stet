@@ -14,8 +14,7 @@ const keys = [
   ("a", "Take the suggestions for all of the boxes that are left"),
   ("u", "Undo"),
   ("v b, Esc", "Step on or back through the voyage, return to the plan"),
-  ("w", "Save now. Each change is saved anyway"),
-  ("q", "Quit"),
+  ("w, q", "Save now (each change is saved anyway), quit"),
 ]
 
 const terms = [
@@ -25,6 +24,7 @@ const terms = [
   ("GM", "How firmly she rights herself. Weight up high lowers it"),
   ("Trim F, A", "How much deeper she floats forward or aft, in meters"),
   ("List P, S", "How far she leans to port or starboard"),
+  (">15°, keels", "Leans too far for the model to measure, can't stay upright"),
 ]
 
 fn entries(rows: [(Str, Str)]) {

@@ -222,6 +222,11 @@ test "the help fits the smallest screen, and the key that closes it does nothing
   expect screen_after(Plan.sample(), "?\r") == screen_after(Plan.sample(), "")
 }
 
+test "the help explains the lists that have no figure" {
+  expect screen_after(Plan.sample(), "?")
+    .contains(">15°, keels      Leans too far for the model to measure, can't stay upright")
+}
+
 test "a screen that's too small for the plan takes no changes, but can be quit" {
   var state = App { plan: Plan.sample() }
   expect frame_after(edit state, "\raq", (79, 24)).text().contains("Enlarge the terminal")
