@@ -1,10 +1,7 @@
 # Notes
 
 ## Open questions
-- **Is a shifted box one extra lift or two?** The crane takes it off and puts it back. The spec says that the count must match the boxes in the way, so it counts as one. Lifting a hatch cover isn't counted.
-- **Where does a shifted box go?** It goes back into its own stack, in the same order, and comes down by the boxes that left. So it may be in the way again at a later port.
-- **What may be suggested when the plan is already outside the stability limits?** Only a slot that brings every leg back inside them. If there's none, the program says what's wrong, and suggests nothing.
-- **Is cargo loaded along the way?** No. The spec plans "before sailing", so everything is loaded at the first port.
+None.
 
 ## Rules that must always hold
 1. No container ever vanishes or appears twice.
@@ -17,6 +14,10 @@
 8. At any size of terminal that shows the plan, no figure on the gauges or in the table covers or runs into another, or loses its `!`.
 
 ## Other rules
+- All cargo is loaded at Hythe, and none along the way.
+- A shifted box is one extra lift, though the crane takes it off and puts it back. Lifting a hatch cover isn't counted.
+- A shifted box goes back into its own stack, in the same order, and comes down by the boxes that left. So it may be in the way again at a later port.
+- A plan that's outside the stability limits is offered only a slot that brings every leg back inside them. If there's none, the program says what's wrong, and suggests nothing.
 - The user may overload a stack or break a stability limit. The screen flags it, and the plan is still saved.
 - A stack that the user has overloaded doesn't stop suggestions for the other stacks.
 - When a box is lifted from the middle of a stack, those above it come down. Editing the plan never counts as an extra lift, and a hold can be edited while its cover is loaded.
