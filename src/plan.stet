@@ -19,6 +19,7 @@ pub type Plan {
   claim has_distinct_numbers(@cargo)
   // No stack is taller than the ship has room for.
   claim every stack in 0..stack_count { @stacks[stack].size <= ship.capacity(stack) }
+  claim is_in_loading_order(@quay)
 
 pub spec fn copies(boxes: [Container], box: Container) -> Int { boxes.count(each => each == box) }
 
@@ -32,6 +33,18 @@ pub spec fn has_distinct_numbers(boxes: [Container]) -> Bool {
   }
 }
 
+// The last port's boxes come first, then the heaviest, and then the lowest number.
+pub spec fn is_loaded_no_later(box: Container, other: Container) -> Bool {
+  if box.destination != other.destination { return Int(box.destination) > Int(other.destination) }
+  if box.tonnes != other.tonnes { box.tonnes > other.tonnes } else { box.number <= other.number }
+}
+
+pub spec fn is_in_loading_order(boxes: [Container]) -> Bool {
+  every j in 0..boxes.size {
+    every i in 0..j { is_loaded_no_later(boxes[i], boxes[j]) }
+  }
+}
+
 pub data RepeatedNumber { number: cargo.Number }
 pub type Refusal = not_on_quay | stack_full | empty_slot
 
@@ -40,6 +53,10 @@ pub fn Plan.new(containers: [Container]) -> Plan {
   claim succeeds == has_distinct_numbers(containers)
   claim if succeeds {
     result.cargo == containers and result.quay.size == containers.size
+  }
+
+  claim if succeeds {
+    every stack in 0..stack_count { result.stacks[stack].is_empty() }
   }
 
   for i, box in containers {
@@ -92,7 +109,12 @@ pub fn Plan.place(edit self, box: Container, stack: Stack) -> Slot {
   claim if fails { identical(self, old self) }
   claim @cargo == old @cargo
   claim if succeeds { @stacks[stack] == (old @stacks)[stack] + [box] }
-  claim if succeeds { result.stack == stack and box_at(@stacks, result) == box }
+  claim if succeeds { result == Slot { stack, height: (old @stacks)[stack].size } }
+  claim if succeeds { box_at(@stacks, result) == box }
+  claim if succeeds {
+    (old @quay).find(box) is some(at) and @quay == (old @quay).without(at)
+  }
+
   claim every other in 0..stack_count { other == stack or @stacks[other] == (old @stacks)[other] }
 
   index = @quay.find(box) else fail Refusal.not_on_quay
@@ -107,6 +129,13 @@ pub fn Plan.lift(edit self, slot: Slot) -> Container {
   claim if fails { identical(self, old self) }
   claim @cargo == old @cargo
   claim if succeeds { box_at(old @stacks, slot) == result and @quay.has(result) }
+
+  // The rest of its stack keeps its order, and no other stack changes.
+  claim if succeeds {
+    @stacks[slot.stack]
+      == (old @stacks)[slot.stack][..slot.height] + (old @stacks)[slot.stack][slot.height + 1..]
+  }
+
   claim every other in 0..stack_count {
     other == slot.stack or @stacks[other] == (old @stacks)[other]
   }
