@@ -6,11 +6,22 @@ import ./cargo { Container, Port }
 import ./plan { Plan, Stowage }
 import ./ship { Slot, Stack, stack_count }
 import ./stability { Condition }
+import ./textbook
 import ./voyage
 
+// The stacks as they'd be with the box on top of one of them.
+pub spec fn stacked(
+  stacks: [List<Container>],
+  box: Container,
+  stack: Int,
+) -> List<List<Container>> {
+  require 0 <= stack < stacks.size
+
+  stacks.with_item_at(stack, stacks[stack] + [box])
+}
+
 pub fn with_box(stacks: Stowage, box: Container, stack: Stack) -> Stowage {
-  claim result[stack] == stacks[stack] + [box]
-  claim every other in 0..stack_count { other == stack or result[other] == stacks[other] }
+  claim result == stacked(stacks, box, stack)
 
   var trial = stacks
   trial[stack].push(box)
@@ -18,12 +29,10 @@ pub fn with_box(stacks: Stowage, box: Container, stack: Stack) -> Stowage {
 }
 
 // Whether the box can go on top of this stack, by the three rules for a suggestion.
-spec fn is_safe(stacks: Stowage, box: Container, stack: Stack) -> Bool {
+pub spec fn is_safe(stacks: Stowage, box: Container, stack: Stack) -> Bool {
   stacks[stack].size < ship.capacity(stack)
-    and stacks[stack].sum(below => below.tonnes) + box.tonnes <= ship.max_tonnes(stack)
-    and every leg: Port {
-      stability.on_leg(with_box(stacks, box, stack), leg).fault() is none
-    }
+    and stacks[stack].sum(below => below.tonnes) + box.tonnes <= plan.weight_limit(stack)
+    and textbook.is_stable_on_every_leg(stacked(stacks, box, stack))
 }
 
 type Objection = full | too_heavy | outside_limits
@@ -76,10 +85,9 @@ pub fn advise(stacks: Stowage, box: Container) -> Advice {
   // Nor is that stack too heavy on any later leg.
   claim if result.best is some(best) {
     every leg: Port {
-      not plan.is_overloaded(
-        voyage.arriving_at(with_box(stacks, box, best.slot.stack), leg),
-        best.slot.stack,
-      )
+      voyage.cargo_on_leg(stacked(stacks, box, best.slot.stack), leg)[best.slot.stack]
+          .sum(each => each.tonnes)
+        <= plan.weight_limit(best.slot.stack)
     }
   }
 
@@ -115,8 +123,8 @@ pub fn advise(stacks: Stowage, box: Container) -> Advice {
 // Takes the suggestion for each box on the quay in turn, and leaves behind any that has none.
 pub fn load_the_rest(edit stowed: Plan) {
   // It never makes a safe plan unsafe.
-  claim if stability.first_fault((old stowed).stacks) is none {
-    stability.first_fault(stowed.stacks) is none
+  claim if textbook.is_stable_on_every_leg((old stowed).stacks) {
+    textbook.is_stable_on_every_leg(stowed.stacks)
   }
 
   claim every stack in 0..stack_count {

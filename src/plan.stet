@@ -80,9 +80,12 @@ pub fn box_at(stacks: Stowage, slot: Slot) -> Container? { stacks[slot.stack].ge
 
 pub fn tonnes(boxes: [Container]) -> Int { boxes.sum(box => box.tonnes) }
 
+pub spec fn weight_limit(stack: Stack) -> Int {
+  if ship.level_of(stack) is :hold { 75 } else { 50 }
+}
+
 pub fn is_overloaded(stacks: Stowage, stack: Stack) -> Bool {
-  claim result
-    == (stacks[stack].sum(box => box.tonnes) > if ship.level_of(stack) is :hold { 75 } else { 50 })
+  claim result == (stacks[stack].sum(box => box.tonnes) > weight_limit(stack))
 
   tonnes(stacks[stack]) > ship.max_tonnes(stack)
 }

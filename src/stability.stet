@@ -2,9 +2,10 @@
 //
 // The hull is treated as a box, and angles as small. Everything is in whole numbers, and each
 // figure is rounded toward danger, so one that's shown inside its limit really is inside it.
-import ./cargo { Port }
+import ./cargo { Container, Port }
 import ./plan { Stowage }
 import ./ship { Slot, stack_count }
+import ./textbook { Moments }
 import ./voyage
 
 pub const min_gm_cm = 50
@@ -19,6 +20,10 @@ const tenths_per_radian = 573
 
 // A weight, and its moments about the keel, the tipping center and the centerline.
 pub data Weight { tonnes: Int, upward: Int, aftward: Int, to_starboard: Int }
+
+spec fn Weight.exact(self) -> Moments {
+  Moments { tonnes: @tonnes, upward: @upward, aftward: @aftward, to_starboard: @to_starboard }
+}
 
 fn weight_at(tonnes: Int, up_cm: Int, aft_cm: Int, starboard_cm: Int = 0) -> Weight {
   Weight {
@@ -51,9 +56,11 @@ table fuel_tonnes(leg: Port) -> Int {
 
 fn fuel(leg: Port) -> Weight { weight_at(fuel_tonnes(leg), up_cm: 80, aft_cm: 2000) }
 
-fn box_weight(tonnes: cargo.Tonnes, slot: Slot) -> Weight {
+fn box_weight(box: Container, slot: Slot) -> Weight {
+  claim result.exact() == textbook.of_box(box, slot.stack, slot.height)
+
   weight_at(
-    tonnes,
+    box.tonnes,
     up_cm: [280, 540, 800, 1110, 1370, 1630][slot.tier()],
     aft_cm: [-2700, -1400, -100, 1200, 2500][ship.bay_of(slot.stack)],
     starboard_cm: [-625, -375, -125, 125, 375, 625][ship.row_of(slot.stack)],
@@ -61,10 +68,18 @@ fn box_weight(tonnes: cargo.Tonnes, slot: Slot) -> Weight {
 }
 
 fn total_weight(aboard: Stowage, leg: Port) -> Weight {
+  // Every box is counted once, in its own slot, along with the ship and this leg's fuel.
+  claim result.exact() == textbook.of_ship(aboard, leg)
+
   var total = empty_ship.plus(fuel(leg))
   for stack in 0..stack_count {
+    invariant total.exact() == textbook.of_ship(aboard[..stack], leg)
+
     for height, box in aboard[stack] {
-      total = total.plus(box_weight(box.tonnes, Slot { stack, height }))
+      invariant total.exact() == textbook.of_ship(aboard[..stack], leg)
+        .plus(textbook.of_stack(aboard[stack][..height], stack))
+
+      total = total.plus(box_weight(box, Slot { stack, height }))
     }
   }
 
@@ -98,17 +113,32 @@ pub fn Condition.list_fault(self) -> Fault? {
 
 pub fn Condition.fault(self) -> Fault? { @gm_fault() else @trim_fault() else @list_fault() }
 
-// The limits with nothing rounded: 0.50 m of GM, a trim from 0.30 m by the head to 1.20 m by the
-// stern, and 3 degrees of list.
-pub spec fn is_exactly_within_limits(weight: Weight) -> Bool {
-  scaled_gm = weight.tonnes * weight.tonnes + 22 * (2_750_000 - weight.upward)
-  scaled_gm >= 50 * 22 * weight.tonnes
-    and -30 * 6000 <= weight.aftward <= 120 * 6000
-    and -30 * scaled_gm <= 573 * 22 * weight.to_starboard <= 30 * scaled_gm
+// Whether `rounded` is `amount / divisor`, or the next whole number further from zero.
+spec fn is_rounded_outward(rounded: Int, amount: Int, divisor: Int) -> Bool {
+  if amount < 0 {
+    rounded * divisor <= amount < (rounded + 1) * divisor
+  } else {
+    (rounded - 1) * divisor < amount <= rounded * divisor
+  }
+}
+
+// Whether these are the textbook's figures, each rounded toward danger, and that rounding neither
+// hides a fault nor makes one up.
+pub spec fn Condition.matches(self, exact: Moments) -> Bool {
+  @tonnes == exact.tonnes
+    and @gm_cm * 22 * exact.tonnes <= exact.scaled_gm() < (@gm_cm + 1) * 22 * exact.tonnes
+    and is_rounded_outward(@trim_cm, exact.aftward, 6000)
+    and match @list_tenths {
+      some(list) =>
+        exact.scaled_gm() > 0 and is_rounded_outward(list, exact.scaled_list(), exact.scaled_gm())
+      none => exact.scaled_gm() <= 0
+    }
+    and (@fault() is none) == exact.is_within_limits()
 }
 
 fn divide_away_from_zero(amount: Int, divisor: Int) -> Int {
   require divisor > 0
+  claim is_rounded_outward(result, amount, divisor)
   claim (-max_list_tenths <= result <= max_list_tenths)
     == (-max_list_tenths * divisor <= amount <= max_list_tenths * divisor)
 
@@ -117,9 +147,7 @@ fn divide_away_from_zero(amount: Int, divisor: Int) -> Int {
 
 fn condition_of(weight: Weight) -> Condition {
   require weight.tonnes > 0
-
-  // Rounding neither hides a fault nor makes one up.
-  claim (result.fault() is none) == is_exactly_within_limits(weight)
+  claim result.matches(weight.exact())
 
   // GM = KB + BM - KG, where KB is half the draft. This is GM times `scale` times the weight, which
   // clears all of the fractions.
@@ -138,11 +166,15 @@ fn condition_of(weight: Weight) -> Condition {
 
 // Returns how the ship floats with this cargo, and the fuel that she has left at `port`.
 pub fn condition(aboard: Stowage, port: Port) -> Condition {
+  claim result.matches(textbook.of_ship(aboard, port))
+
   condition_of(total_weight(aboard, port))
 }
 
 // Returns how the ship floats on the leg that ends at `port`.
 pub fn on_leg(departure: Stowage, port: Port) -> Condition {
+  claim result.matches(textbook.on_leg(departure, port))
+
   condition(voyage.arriving_at(departure, port), port)
 }
 
@@ -150,7 +182,8 @@ pub data LegFault { leg: Port, fault: Fault }
 
 // Returns the first thing that's outside the limits, on the first leg that has one.
 pub fn first_fault(departure: Stowage) -> LegFault? {
-  claim (result is none) == every leg: Port { on_leg(departure, leg).fault() is none }
+  claim (result is none) == textbook.is_stable_on_every_leg(departure)
+  claim if result is some(found) { not textbook.on_leg(departure, found.leg).is_within_limits() }
 
   for leg in Port.all {
     if on_leg(departure, leg).fault() is some(fault) { return LegFault { leg, fault } }

@@ -14,12 +14,15 @@ fn without_first_calls(departure: Stowage, calls: Int) -> Stowage {
   aboard
 }
 
+// On a leg she carries the boxes for the port at its end, and for those after it.
+pub spec fn cargo_on_leg(departure: [List<Container>], leg: Port) -> List<List<Container>> {
+  departure.map(boxes => boxes.filter(box => Int(box.destination) >= Int(leg)))
+}
+
 // Returns what's aboard on the leg that ends at `port`.
 pub fn arriving_at(departure: Stowage, port: Port) -> Stowage {
   // A box stays in its stack until its own port, and no longer.
-  claim every stack in 0..stack_count {
-    result[stack] == departure[stack].filter(box => Int(box.destination) >= Int(port))
-  }
+  claim result == cargo_on_leg(departure, port)
 
   without_first_calls(departure, Int(port))
 }

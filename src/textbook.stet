@@ -1,0 +1,80 @@
+// The stability model as a textbook would give it, box by box and with nothing rounded. Only claims
+// use it. It shares no sum, table or limit with stability.stet, so that one slip can't change both.
+import ./cargo { Container, Port }
+import ./ship { Stack, stack_count }
+import ./voyage
+
+// A weight in tonnes, and its moments about the keel, the tipping center and the centerline.
+pub spec data Moments { tonnes: Int, upward: Int, aftward: Int, to_starboard: Int }
+
+pub spec fn Moments.plus(self, other: Moments) -> Moments {
+  Moments {
+    tonnes: @tonnes + other.tonnes,
+    upward: @upward + other.upward,
+    aftward: @aftward + other.aftward,
+    to_starboard: @to_starboard + other.to_starboard,
+  }
+}
+
+// She weighs 3,300 t without cargo or fuel, and burns 40 t on each leg.
+pub spec fn without_cargo(leg: Port) -> Moments {
+  fuel = 160 - 40 * Int(leg)
+  Moments {
+    tonnes: 3300 + fuel,
+    upward: 3300 * 665 + fuel * 80,
+    aftward: 3300 * 20 + fuel * 2000,
+    to_starboard: 0,
+  }
+}
+
+// Tiers are 2.6 m apart, bays 13 m and rows 2.5 m, and a hatch cover is 0.5 m thick.
+pub spec fn of_box(box: Container, stack: Stack, height: Int) -> Moments {
+  tier = ship.bottom_tier(stack) + height
+  cover_cm = if tier >= 3 { 50 } else { 0 }
+  Moments {
+    tonnes: box.tonnes,
+    upward: box.tonnes * (280 + cover_cm + 260 * tier),
+    aftward: box.tonnes * (1300 * ship.bay_of(stack) - 2700),
+    to_starboard: box.tonnes * (250 * ship.row_of(stack) - 625),
+  }
+}
+
+pub spec fn of_stack(boxes: [Container], stack: Stack) -> Moments {
+  top = boxes.last() else return Moments { tonnes: 0, upward: 0, aftward: 0, to_starboard: 0 }
+  of_stack(boxes[..boxes.size - 1], stack).plus(of_box(top, stack, boxes.size - 1))
+}
+
+// The ship with these stacks aboard, and the fuel that she has left at the end of a leg.
+pub spec fn of_ship(aboard: [List<Container>], leg: Port) -> Moments {
+  require aboard.size <= stack_count
+
+  boxes = aboard.last() else return without_cargo(leg)
+  of_ship(aboard[..aboard.size - 1], leg).plus(of_stack(boxes, aboard.size - 1))
+}
+
+pub spec fn on_leg(departure: [List<Container>], leg: Port) -> Moments {
+  require departure.size <= stack_count
+
+  of_ship(voyage.cargo_on_leg(departure, leg), leg)
+}
+
+// GM in centimeters, times 22 times her weight. GM = KB + BM - KG, where KB is half the draft, she
+// sinks a centimeter for each 11 t, and BM is 2,750,000 divided by her weight.
+pub spec fn Moments.scaled_gm(self) -> Int { @tonnes * @tonnes + 22 * (2_750_000 - @upward) }
+
+// The list in tenths of a degree, times `scaled_gm`.
+pub spec fn Moments.scaled_list(self) -> Int { 573 * 22 * @to_starboard }
+
+// She needs 0.50 m of GM, a trim from 0.30 m by the head to 1.20 m by the stern, and at most 3
+// degrees of list. A moment of 6,000 trims her by a centimeter.
+pub spec fn Moments.is_within_limits(self) -> Bool {
+  @scaled_gm() >= 50 * 22 * @tonnes
+    and -30 * 6000 <= @aftward <= 120 * 6000
+    and -30 * @scaled_gm() <= @scaled_list() <= 30 * @scaled_gm()
+}
+
+pub spec fn is_stable_on_every_leg(departure: [List<Container>]) -> Bool {
+  require departure.size <= stack_count
+
+  every leg: Port { on_leg(departure, leg).is_within_limits() }
+}
