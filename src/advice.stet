@@ -35,6 +35,20 @@ pub spec fn is_safe(stacks: Stowage, box: Container, stack: Stack) -> Bool {
     and textbook.is_stable_on_every_leg(stacked(stacks, box, stack))
 }
 
+// How many more boxes would be in the way over the whole voyage, with the box on this stack.
+pub spec fn lifts_added(stacks: Stowage, box: Container, stack: Stack) -> Int {
+  voyage.count_on_voyage(stacked(stacks, box, stack)) - voyage.count_on_voyage(stacks)
+}
+
+// Whether this stack is safe for the box, and no safe one would add fewer extra lifts.
+pub spec fn is_among_the_best(stacks: Stowage, box: Container, stack: Stack) -> Bool {
+  is_safe(stacks, box, stack) and every other in 0..stack_count {
+    if is_safe(stacks, box, other) {
+      lifts_added(stacks, box, stack) <= lifts_added(stacks, box, other)
+    }
+  }
+}
+
 type Objection = full | too_heavy | outside_limits
 
 fn objection(stacks: Stowage, box: Container, stack: Stack) -> Objection? {
@@ -68,6 +82,9 @@ pub data Advice {
 }
 
 fn rate(stacks: Stowage, box: Container, stack: Stack, lifts_before: Int) -> Choice {
+  claim result.slot == Slot { stack, height: stacks[stack].size }
+  claim result.added_lifts == voyage.count_on_voyage(stacked(stacks, box, stack)) - lifts_before
+
   trial = with_box(stacks, box, stack)
   Choice {
     slot: Slot { stack, height: stacks[stack].size },
@@ -91,6 +108,12 @@ pub fn advise(stacks: Stowage, box: Container) -> Advice {
     }
   }
 
+  // It counts the extra lifts that the slot adds, and no safe slot adds fewer.
+  claim if result.best is some(best) {
+    best.added_lifts == lifts_added(stacks, box, best.slot.stack)
+      and is_among_the_best(stacks, box, best.slot.stack)
+  }
+
   // It only gives up if no stack is safe.
   claim if result.best is none {
     every stack in 0..stack_count { not is_safe(stacks, box, stack) }
@@ -102,9 +125,12 @@ pub fn advise(stacks: Stowage, box: Container) -> Advice {
     invariant every choice in choices {
       choice.slot.height == stacks[choice.slot.stack].size
         and is_safe(stacks, box, choice.slot.stack)
+        and choice.added_lifts == lifts_added(stacks, box, choice.slot.stack)
     }
 
-    invariant choices.size > 0 or every earlier in 0..stack { not is_safe(stacks, box, earlier) }
+    invariant every earlier in 0..stack {
+      if is_safe(stacks, box, earlier) { choices.any(choice => choice.slot.stack == earlier) }
+    }
 
     match objection(stacks, box, stack) {
       none => choices.push(rate(stacks, box, stack, lifts_before))
@@ -114,8 +140,9 @@ pub fn advise(stacks: Stowage, box: Container) -> Advice {
     }
   }
 
-  best = choices.min_by(choice => (choice.added_lifts, choice.unease))
-  more_lifts = choices.count(choice => choice.added_lifts != best?.added_lifts)
+  fewest = choices.map(choice => choice.added_lifts).min()
+  best = choices.filter(choice => choice.added_lifts == fewest).min_by(choice => choice.unease)
+  more_lifts = choices.count(choice => choice.added_lifts != fewest)
   equal_lifts = choices.count(choice => choice.slot != best?.slot) - more_lifts
   Advice { best, too_heavy, outside_limits, more_lifts, equal_lifts }
 }
