@@ -35,6 +35,10 @@ pub spec fn is_safe(stacks: Stowage, box: Container, stack: Stack) -> Bool {
     and textbook.is_stable_on_every_leg(stacked(stacks, box, stack))
 }
 
+pub spec fn has_safe_slot(stacks: Stowage, box: Container) -> Bool {
+  any stack in 0..stack_count { is_safe(stacks, box, stack) }
+}
+
 // How many more boxes would be in the way over the whole voyage, with the box on this stack.
 pub spec fn lifts_added(stacks: Stowage, box: Container, stack: Stack) -> Int {
   voyage.count_on_voyage(stacked(stacks, box, stack)) - voyage.count_on_voyage(stacks)
@@ -115,9 +119,7 @@ pub fn advise(stacks: Stowage, box: Container) -> Advice {
   }
 
   // It only gives up if no stack is safe.
-  claim if result.best is none {
-    every stack in 0..stack_count { not is_safe(stacks, box, stack) }
-  }
+  claim (result.best is not none) == has_safe_slot(stacks, box)
 
   lifts_before = voyage.total_extra_lifts(stacks)
   var choices = List<Choice>(), too_heavy = 0, outside_limits = 0
@@ -147,8 +149,33 @@ pub fn advise(stacks: Stowage, box: Container) -> Advice {
   Advice { best, too_heavy, outside_limits, more_lifts, equal_lifts }
 }
 
+// Whether boxes have only been added, on top of those that were there.
+spec fn has_grown_into(earlier: Stowage, later: Stowage) -> Bool {
+  every stack in 0..stack_count { earlier[stack].is_prefix_of(later[stack]) }
+}
+
 // Takes the suggestion for each box on the quay in turn, and leaves behind any that has none.
 pub fn load_the_rest(edit stowed: Plan) {
+  // Each box that it places goes in one of the best slots for it at the time.
+  claim before Plan.place(current, box, stack) { is_among_the_best(current.stacks, box, stack) }
+
+  // Every box on the quay gets its turn, and is only left there if no slot was safe for it then.
+  claim every box in stowed.quay {
+    any advise(stacks, asked) returned found {
+      asked == box
+        and found.best is none
+        and has_grown_into(stacks, stowed.stacks)
+        and has_grown_into((old stowed).stacks, stacks)
+    }
+  }
+
+  // So it loads something if it can.
+  claim (stowed.quay.size < (old stowed).quay.size)
+    == any box in (old stowed).quay { has_safe_slot((old stowed).stacks, box) }
+
+  // The boxes that were aboard stay where they were.
+  claim stowed.cargo == (old stowed).cargo and has_grown_into((old stowed).stacks, stowed.stacks)
+
   // It never makes a safe plan unsafe.
   claim if textbook.is_stable_on_every_leg((old stowed).stacks) {
     textbook.is_stable_on_every_leg(stowed.stacks)
@@ -159,7 +186,22 @@ pub fn load_the_rest(edit stowed: Plan) {
       or not plan.is_overloaded(stowed.stacks, stack)
   }
 
-  for box in copy stowed.quay {
+  waiting = copy stowed.quay
+  for turn, box in waiting {
+    invariant has_grown_into((old stowed).stacks, stowed.stacks)
+    invariant stowed.quay.size <= waiting.size
+    invariant (stowed.quay.size < waiting.size)
+      == any earlier in waiting[..turn] { has_safe_slot((old stowed).stacks, earlier) }
+    invariant stowed.quay.size < waiting.size or stowed.stacks == (old stowed).stacks
+    invariant every left in stowed.quay {
+      waiting[turn..].has(left) or any advise(stacks, asked) returned found {
+        asked == left
+          and found.best is none
+          and has_grown_into(stacks, stowed.stacks)
+          and has_grown_into((old stowed).stacks, stacks)
+      }
+    }
+
     best = advise(stowed.stacks, box).best else continue
     _ = stowed.place(box, best.slot.stack) catch _ { panic("a suggested slot is free") }
   }

@@ -45,6 +45,11 @@ pub spec fn is_in_loading_order(boxes: [Container]) -> Bool {
   }
 }
 
+// A container of the cargo is found exactly once, on the quay or aboard, and no other is found.
+pub proof fn is_in_one_place(stowed: Plan, box: Container) {
+  claim copies(stowed.quay, box) + copies_aboard(stowed.stacks, box) == Int(stowed.cargo.has(box))
+}
+
 pub data RepeatedNumber { number: cargo.Number }
 pub type Refusal = not_on_quay | stack_full | empty_slot
 
@@ -113,13 +118,14 @@ pub fn Plan.place(edit self, box: Container, stack: Stack) -> Slot {
   claim @cargo == old @cargo
   claim if succeeds { @stacks[stack] == (old @stacks)[stack] + [box] }
   claim if succeeds { result == Slot { stack, height: (old @stacks)[stack].size } }
-  claim if succeeds { box_at(@stacks, result) == box }
+  claim if succeeds { box_at(@stacks, result) == box and not @quay.has(box) }
   claim if succeeds {
     (old @quay).find(box) is some(at) and @quay == (old @quay).without(at)
   }
 
   claim every other in 0..stack_count { other == stack or @stacks[other] == (old @stacks)[other] }
 
+  proof is_in_one_place(self, box)
   index = @quay.find(box) else fail Refusal.not_on_quay
   slot = @free_slot(stack) else fail Refusal.stack_full
   @stacks[stack].push(@quay.remove(index))
