@@ -39,6 +39,23 @@ pub data App {
   has_quit: Bool = false,
 }
 
+// A suggestion that's on show is one of the best slots for the selected box, and is where Enter
+// would put it.
+pub spec fn App.suggestion_stands(self) -> Bool {
+  some(:suggested(slot, _)) = @notice else return true
+  @selected_box() is some(box)
+    and advice.is_among_the_best(@plan.stacks, box, slot.stack)
+    and slot.height == @plan.stacks[slot.stack].size
+    and @cursor.slot() == slot
+    and @stage is :planning
+    and not @shows_help
+}
+
+// What's true between keys: any suggestion stands, and undo can't change the cargo.
+pub spec fn App.is_consistent(self) -> Bool {
+  @suggestion_stands() and every version in @past { version.plan.cargo == @plan.cargo }
+}
+
 pub fn App.is_unsaved(self) -> Bool { @saving is :conflict | :failed(_) }
 
 pub fn App.quit(edit self) {
@@ -56,6 +73,8 @@ pub fn App.move_cursor(edit self, bays: Int = 0, rows: Int = 0, tiers: Int = 0) 
 }
 
 fn App.move_to(edit self, slot: Slot) {
+  claim if slot.height < ship.capacity(slot.stack) { @cursor.slot() == slot }
+
   @cursor = Cursor { bay: ship.bay_of(slot.stack), row: ship.row_of(slot.stack), tier: slot.tier() }
 }
 

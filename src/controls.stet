@@ -1,8 +1,46 @@
 // What each key does.
 import extra/tui { Key }
+import ./advice
 import ./app { App }
+import ./plan
+import ./ship
+import ./textbook
+
+// Whether the only change to the ship is that the selected box is now in this slot, and that's
+// safe.
+spec fn has_loaded_safely(before: App, after: App, slot: ship.Slot) -> Bool {
+  before.selected_box() is some(box)
+    and after.plan.stacks == advice.stacked(before.plan.stacks, box, slot.stack)
+    and plan.box_at(after.plan.stacks, slot) == box
+    and after.plan.stacks[slot.stack].sum(each => each.tonnes) <= plan.weight_limit(slot.stack)
+    and textbook.is_stable_on_every_leg(after.plan.stacks)
+}
 
 pub fn press(edit app: App, key: Key) {
+  // No key adds a container or takes one away, or leaves a suggestion on show that's out of date.
+  claim if (old app).is_consistent() {
+    app.is_consistent() and app.plan.cargo == (old app).plan.cargo
+  }
+
+  // s suggests a slot for the selected box whenever one is safe, and changes nothing.
+  claim if key is :char('s') and (old app).stage is :planning and not (old app).shows_help {
+    app.suggestion_stands()
+      and app.plan == (old app).plan
+      and app.selected == (old app).selected
+      and (app.notice is some(:suggested(_, _)))
+        == (app.selected_box() is some(box) and advice.has_safe_slot(app.plan.stacks, box))
+  }
+
+  // Enter then puts that box in that slot.
+  claim if key is :enter
+      and (old app).suggestion_stands()
+      and (old app).notice is some(:suggested(slot, _)) {
+    has_loaded_safely(old app, app, slot)
+  }
+
+  // The plan can't be changed while the voyage is on show.
+  claim (old app).stage is :planning or app.plan == (old app).plan
+
   if replace(edit app.shows_help, false) { return }
 
   app.notice = none

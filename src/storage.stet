@@ -10,6 +10,8 @@ pub type Storage { contents: Snapshot, plan: Plan }
 
 // A file that doesn't exist yet starts with the sample cargo, and is made at the first change.
 pub fn open(path: Path) -> (App, Storage) {
+  claim if succeeds { result.0.is_consistent() }
+
   contents = file_changes.snapshot(path)
   opened = if contents.bytes is some(bytes) { plan_file.decode(bytes) } else { Plan.sample() }
   app = App {
@@ -24,6 +26,10 @@ pub fn open(path: Path) -> (App, Storage) {
 // Saves the plan if it has changed, if the user asked, or if the last try failed. What another
 // program wrote is only replaced if the user asks after being told of it.
 pub fn Storage.catch_up(edit self, path: Path, edit app: App) {
+  // Saving never changes the plan, or what a suggestion is about.
+  claim app.plan == (old app).plan
+  claim if (old app).is_consistent() { app.is_consistent() }
+
   is_asked = replace(edit app.wants_save, false)
   if not (is_asked or app.plan != @plan or app.is_unsaved()) { return }
 

@@ -20,6 +20,10 @@ const practice_notice = " FOR PRACTICE ONLY: simplified model "
 
 // Returns true if a key was pressed.
 pub fn show(edit app: App) -> Bool {
+  claim if (old app).is_consistent() {
+    app.is_consistent() and app.plan.cargo == (old app).plan.cargo
+  }
+
   var has_key = false
   ui.with_size((columns, rows) => {
     fits = columns >= min_columns and rows >= min_rows

@@ -186,6 +186,50 @@ test "s shows a slot and says why, and Enter takes it" {
   expect screen_after(Plan.sample(), "s\r").contains("10-02-02 #401")
 }
 
+test "Enter puts the box that the explanation names in the slot that it names" (
+  loads: List<Load>,
+  waiting: List<(cargo.Port, cargo.Tonnes)>,
+  moves: List<u8>,
+) {
+  set_time_limit(120s)
+  var state = App {
+    plan: plan_with(loads.first_items(150), waiting.first_items(5) + [(:brora, 9)]),
+  }
+
+  for move in moves.first_items(10) {
+    controls.press(edit state, :char(Char("hjkl[]npx"[move % 9])))
+  }
+
+  before = state.plan
+  advised = frame_after(edit state, "s").text()
+  offer = advised.cut_text("Enter puts ").1 else {
+    expect advised.contains("No slot is safe") and not advised.contains("▒")
+    return
+  }
+
+  [box, "in", slot, ..] = offer.cut(':').0.words().list() else panic("{offer} names no slot")
+  screen = frame_after(edit state, "\r").text()
+  expect screen.contains("\n{slot} {box} (") and state.plan.quay.size == before.quay.size - 1
+  expect stability.first_fault(state.plan.stacks) is none
+}
+
+test "a does what s and Enter would do for each box in turn" (
+  loads: List<Load>,
+  waiting: List<(cargo.Port, cargo.Tonnes)>,
+) {
+  set_time_limit(120s)
+  start = plan_with(loads.first_items(60), waiting.first_items(4))
+  var at_once = App { plan: start }, by_hand = App { plan: start }
+  controls.press(edit at_once, :char('a'))
+  for box in start.quay {
+    by_hand.selected = by_hand.plan.quay.find(box) else panic("it hasn't had its turn")
+    controls.press(edit by_hand, :char('s'))
+    if by_hand.notice is some(:suggested(_, _)) { controls.press(edit by_hand, :enter) }
+  }
+
+  expect at_once.plan == by_hand.plan
+}
+
 test "a suggestion goes away when another box is selected" {
   expect not screen_after(Plan.sample(), "sn").contains("▒")
 }
