@@ -101,6 +101,21 @@ test "two copies on one file don't overwrite each other unless they're told to" 
   })
 }
 
+test "a suggestion doesn't hide that w would now replace another program's plan" with scenarios {
+  scenarios.run(main, autostart: false, () => {
+    program = start("")
+    main_host().edit_disk(disk => disk.free_bytes = 0)
+    press(program, "\r", "Press w to try again.")
+
+    // The conflict is first found by the save that's tried again after s.
+    main_host().edit_disk(disk => disk.free_bytes = 1 << 30)
+    write_file("plan.json", plan_file.encode(Plan.sample()))
+    press(program, "s", "Enter puts #402")
+    expect screen(program).contains("Another program changed the file.")
+    expect quit(program, "Q") == 1 and saved("plan.json") == Plan.sample()
+  })
+}
+
 test "a full disk keeps the last plan, and saving goes on when there's room" with scenarios {
   scenarios.run(main, autostart: false, () => {
     program = start("")

@@ -85,7 +85,7 @@ fn draw(edit frame: Frame, app: App) {
   frame.put_frame(0, cursor_line + 1, list)
   legs = figures.legs(app.plan.stacks, shown.leg, (scale.picture_width(), panel_rows))
   frame.put_frame(right, cursor_line + 1, legs)
-  for offset, runs in tui.wrap(message(app), frame.columns).first_items(message_rows) {
+  for offset, runs in message(app, frame.columns).first_items(message_rows) {
     frame.put_row(0, message_line + offset, runs)
   }
 
@@ -116,17 +116,24 @@ fn draw_verdict(edit frame: Frame, app: App) {
   put_right(edit frame, frame.columns, 1, verdict, style)
 }
 
-// Says what came of the last key, or else what to do next, and then what's wrong with the plan.
-fn message(app: App) -> List<Run> {
+// Says what came of the last key, or else what to do next, and then what's wrong. A problem is
+// never crowded out, since it may be the warning that w will replace another program's file.
+fn message(app: App, columns: Int) -> List<List<Run>> {
   news = match app.notice {
-    some(:done(report)) => Run { text: report }
-    some(:suggested(_, why)) => return [Run { text: why }]
+    some(:done(text)) | some(:suggested(_, text)) => Run { text }
     some(:refused(reason)) => Run { text: reason, style: styles.warning }
     none => Run { text: hint(app) }
   }
 
-  problem = save_problem(app) else wording.first_problem(app.plan.stacks) else return [news]
-  [news, Run { text: "\n{problem}", style: styles.danger }]
+  lines = tui.wrap([news], columns)
+  problem = save_problem(app) else plan_problem(app) else return lines
+  warning = tui.wrap([Run { text: problem, style: styles.danger }], columns)
+  lines.first_items(max(message_rows - warning.size, 0)) + warning
+}
+
+// A suggestion needs all of the room, and taking it brings the ship within her stability limits.
+fn plan_problem(app: App) -> Text? {
+  if app.notice is some(:suggested(_, _)) { none } else { wording.first_problem(app.plan.stacks) }
 }
 
 fn save_problem(app: App) -> Text? {

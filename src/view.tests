@@ -299,6 +299,23 @@ test "any keys at any size keep every container, and the practice label" (
   expect state.plan == start
 }
 
+test "the warning that w will replace another program's file is on show after any key" (
+  loads: List<Load>,
+  choices: List<u8>,
+) {
+  set_time_limit(120s)
+  start = plan_with(loads.first_items(150), [(:alder, 32), (:dunmere, 4)])
+  var state = App { plan: start, saving: :conflict }
+  for choice in choices.first_items(20) {
+    at = choice % every_key.size
+    screen = frame_after(edit state, every_key[at..at + 1]).text()
+
+    // The key that closes the help does nothing else.
+    expect state.shows_help
+      or screen.contains("Another program changed the file. Press w to replace it with this plan.")
+  }
+}
+
 test "the voyage accounts for the boxes that never had a slot" {
   expect screen_after(Plan.sample(), "\rvv", (160, 24)).contains("She left 119 boxes on the quay.")
 }
