@@ -116,6 +116,19 @@ test "a suggestion doesn't hide that w would now replace another program's plan"
   })
 }
 
+test "a w that was typed before the warning doesn't answer it" with scenarios {
+  scenarios.run(main, autostart: false, () => {
+    program = start("")
+    write_file("plan.json", "someone else's")
+    press(program, each("\rw", "ww", "\r]www"), "Another program changed")
+    press(program, "q", "Q quits without it")
+    expect read_file("plan.json") == "someone else's"
+
+    press(program, "w", "Saved in plan.json.")
+    expect quit(program) == 0 and saved("plan.json").cargo == Plan.sample().cargo
+  })
+}
+
 test "a full disk keeps the last plan, and saving goes on when there's room" with scenarios {
   scenarios.run(main, autostart: false, () => {
     program = start("")

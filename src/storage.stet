@@ -5,8 +5,14 @@ import ./app { App }
 import ./plan { Plan }
 import ./plan_file
 
-// The file as this run last read or wrote it.
-pub type Storage { contents: Snapshot, plan: Plan }
+pub type Storage {
+  contents: Snapshot,  // the file as this run last read or wrote it
+  plan: Plan,
+  refused_at: MonotonicTime? = none,  // when a save last failed
+}
+
+// Nobody reads a warning this quickly, so a w that comes sooner was typed before it was shown.
+const type_ahead = 50ms
 
 // A file that doesn't exist yet starts with the sample cargo, and is made at the first change.
 pub fn open(path: Path) -> (App, Storage) {
@@ -33,15 +39,17 @@ pub fn Storage.catch_up(edit self, path: Path, edit app: App) {
   is_asked = replace(edit app.wants_save, false)
   if not (is_asked or app.plan != @plan or app.is_unsaved()) { return }
 
+  is_answer = is_asked and @refused_at is some(then) and Clock.monotonic() - then >= type_ahead
   text = plan_file.encode(app.plan)
   {
-    if is_asked and app.saving is :conflict {
+    if is_answer and app.saving is :conflict {
       io.save(path, text)
     } else {
       @contents.replace_if_unchanged(path, text)
     }
   } catch e {
     app.saving = if e.reason is :changed { :conflict } else { :failed("{e.reason}") }
+    @refused_at = Clock.monotonic()
     return
   }
 
