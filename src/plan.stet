@@ -1,6 +1,8 @@
 // A stowage plan: which containers are aboard and where, and which are still on the quay.
 //
 // A stack is a list of its boxes from the bottom up, so it can't have a gap in it.
+part proofs/plan
+
 import ./cargo { Container }
 import ./ship { Slot, Stack, stack_count }
 

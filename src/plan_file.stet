@@ -2,10 +2,12 @@
 //
 // People may edit these files, so a plan is read by placing its boxes one by one. That way no file
 // can make a plan that the keys couldn't.
+part proofs/plan_file
+
 import json { Json }
 import ./cargo { Container, Number, Port, Tonnes }
 import ./plan { Plan }
-import ./ship
+import ./ship { Slot }
 
 data Entry { number: Number, destination: Port, tonnes: Tonnes, slot: Text? }
 data SavedPlan { containers: List<Entry> }
@@ -18,31 +20,111 @@ fn Entry.container(self) -> Container {
   Container { number: @number, destination: @destination, tonnes: @tonnes }
 }
 
-// Each container has a line of its own.
-pub fn encode(stowed: Plan) -> Text {
-  var labels = Map<Number, Text>()
-  for slot in ship.all_slots() {
-    if plan.box_at(stowed.stacks, slot) is some(box) { labels[box.number] = slot.label() }
+spec fn Entry.is_in(self, slot: Slot) -> Bool { slot.exists() and @slot == slot.label() }
+
+// Whether the entries list the plan's cargo, and give each box the slot that it's in, or none.
+spec fn describes(entries: [Entry], stowed: Plan) -> Bool {
+  entries.map(entry => entry.container()) == stowed.cargo
+    and every entry in entries {
+      entry.slot is none or any slot: Slot { entry.is_in(slot) }
+    }
+    and every entry in entries {
+      every slot: Slot {
+        entry.is_in(slot) == (plan.box_at(stowed.stacks, slot) == entry.container())
+      }
+    }
+}
+
+spec fn shares_no_slot(entries: [Entry]) -> Bool {
+  every j in 0..entries.size {
+    every i in 0..j {
+      entries[j].slot is none or entries[i].slot != entries[j].slot
+    }
+  }
+}
+
+// Whether no number is repeated, no slot is shared or unknown, and every box has one under it.
+spec fn keeps_the_rules(entries: [Entry]) -> Bool {
+  plan.has_distinct_numbers(entries.map(entry => entry.container()))
+    and shares_no_slot(entries)
+    and every entry in entries {
+      entry.slot is none or any slot: Slot { entry.is_in(slot) }
+    }
+    and every slot: Slot {
+      if slot.height > 0 and is_taken(entries, slot) {
+        is_taken(entries, Slot { ..slot, height: slot.height - 1 })
+      }
+    }
+}
+
+spec fn is_taken(entries: [Entry], slot: Slot) -> Bool {
+  any entry in entries { entry.is_in(slot) }
+}
+
+fn slots_by_container(stowed: Plan) -> Map<Container, Slot> {
+  claim every box: Container {
+    every slot: Slot {
+      (result.get(box) == slot) == (plan.box_at(stowed.stacks, slot) == box)
+    }
   }
 
-  containers = stowed.cargo.map(box => Entry {
+  var slots = Map<Container, Slot>()
+  for stack in 0..ship.stack_count {
+    for height, box in stowed.stacks[stack] {
+      invariant every each: Container {
+        every slot: Slot {
+          (slots.get(each) == slot)
+            == (comes_before(slot, stack, height) and plan.box_at(stowed.stacks, slot) == each)
+        }
+      }
+
+      proof plan.is_only_in(stowed, box, Slot { stack, height })
+      slots[box] = Slot { stack, height }
+    }
+  }
+
+  slots
+}
+
+fn entries_of(stowed: Plan) -> List<Entry> {
+  claim describes(result, stowed)
+
+  slots = slots_by_container(stowed)
+  proof ship.labels_differ()
+  stowed.cargo.map(box => Entry {
     number: box.number,
     destination: box.destination,
     tonnes: box.tonnes,
-    slot: labels.get(box.number),
+    slot: slots.get(box)?.label(),
   })
-
-  json.encode(SavedPlan { containers }).replace(`{"number"`, "\n  " + `{"number"`) + "\n"
 }
 
-pub fn decode(source: [u8]) -> Plan {
-  saved = json.decode_saved<SavedPlan>(source) catch e { fail Invalid { reason: "{e}" } }
-  var stowed = Plan.new(saved.containers.map(entry => entry.container())) catch e {
-    fail Invalid { reason: "container {e.number} is listed twice" }
-  }
+// Each container has a line of its own.
+pub fn encode(stowed: Plan) -> Text {
+  // It reopens as it was.
+  claim decode(result) == stowed
+
+  saved = SavedPlan { containers: entries_of(stowed) }
+  proof entries_reopen(saved.containers, stowed)
+  one_line = json.encode(saved)
+  lines = one_line.replace(`{"number"`, "\n  " + `{"number"`) + "\n"
+
+  // Nothing proves that the line breaks leave its meaning alone, so they're only kept if they do.
+  if reads_as(lines, saved) { lines } else { one_line }
+}
+
+fn reads_as(text: Str, saved: SavedPlan) -> Bool {
+  (json.decode_saved<SavedPlan>(text) catch _ { return false }) == saved
+}
+
+fn containers_by_label(entries: [Entry]) -> Map<Text, Container> {
+  claim succeeds == shares_no_slot(entries)
+  claim if succeeds { is_index_of(result, entries) }
 
   var by_label = Map<Text, Container>()
-  for entry in saved.containers {
+  for at, entry in entries {
+    invariant shares_no_slot(entries[..at]) and is_index_of(by_label, entries[..at])
+
     label = entry.slot else continue
     if by_label.has(label) {
       fail Invalid { reason: "two containers are in slot {label}" }
@@ -51,11 +133,44 @@ pub fn decode(source: [u8]) -> Plan {
     by_label[label] = entry.container()
   }
 
-  for slot in ship.all_slots() {
-    box = by_label.swap_remove(slot.label()) else continue
-    landed = stowed.place(box, slot.stack) catch _ { panic("each box and slot comes up once") }
-    if landed != slot {
-      fail Invalid { reason: "container {box.number} has nothing under it" }
+  by_label
+}
+
+fn plan_of(entries: [Entry]) -> Plan {
+  claim never panics
+  claim succeeds == keeps_the_rules(entries)
+  claim if succeeds { describes(entries, result) }
+
+  var stowed = Plan.new(entries.map(entry => entry.container())) catch e {
+    fail Invalid { reason: "container {e.number} is listed twice" }
+  }
+
+  var by_label = containers_by_label(entries)
+  spec listed = by_label
+  proof ship.labels_differ()
+  for stack in 0..ship.stack_count {
+    invariant stowed.cargo == entries.map(entry => entry.container())
+    invariant is_loaded_up_to(stowed, listed, stack, 0)
+    invariant is_left_from(by_label, listed, stack, 0)
+
+    for height in 0..ship.capacity(stack) {
+      invariant stowed.cargo == entries.map(entry => entry.container())
+      invariant is_loaded_up_to(stowed, listed, stack, height)
+      invariant is_left_from(by_label, listed, stack, height)
+
+      slot = Slot { stack, height }
+      box = by_label.swap_remove(slot.label()) else continue
+      prove stowed.cargo.has(box)
+      prove every other: Slot { plan.box_at(stowed.stacks, other) != box }
+      proof plan.waits_unless_aboard(stowed, box)
+      prove stowed.stacks[stack].size <= height by {
+        prove plan.box_at(stowed.stacks, slot) is none
+      }
+
+      landed = stowed.place(box, stack) catch _ { panic("each box and slot comes up once") }
+      if landed != slot {
+        fail Invalid { reason: "container {box.number} has nothing under it" }
+      }
     }
   }
 
@@ -64,4 +179,18 @@ pub fn decode(source: [u8]) -> Plan {
   }
 
   stowed
+}
+
+pub fn decode(source: [u8]) -> Plan {
+  // A file that opens has each container where it says.
+  claim if succeeds {
+    describes(json.decode_saved<SavedPlan>(source).containers, result)
+  }
+
+  // It opens exactly if it's JSON of the right shape that keeps the rules.
+  claim succeeds
+    == (json.decode_saved<SavedPlan>(source) returns saved and keeps_the_rules(saved.containers))
+
+  saved = json.decode_saved<SavedPlan>(source) catch e { fail Invalid { reason: "{e}" } }
+  plan_of(saved.containers)
 }

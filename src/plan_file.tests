@@ -20,6 +20,7 @@ fn refusal(source: Str) -> Text {
 test "any plan reopens as it was" (loads: List<Load>, waiting: List<(Port, Tonnes)>) {
   stowed = plan_with(loads.first_items(300), waiting.first_items(300))
   expect decode(encode(stowed)) == stowed
+  expect encode(stowed).lines().size == 1 + stowed.cargo.size
 }
 
 test "each container is saved on a line of its own" {

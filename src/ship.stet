@@ -100,6 +100,16 @@ pub fn Slot.label(self) -> Text {
   "{bay_label(bay_of(@stack))}-{row_label(row_of(@stack))}-{tier_label(@tier())}"
 }
 
+pub spec fn Slot.exists(self) -> Bool { @height < capacity(@stack) }
+
+pub proof fn labels_differ() {
+  claim every first: Slot {
+    every second: Slot {
+      if first.exists() and second.exists() and first.label() == second.label() { first == second }
+    }
+  }
+}
+
 // Returns every slot, stack by stack, from the bottom up.
 pub fn all_slots() -> List<Slot> {
   var slots = List<Slot>()
