@@ -38,6 +38,10 @@ pub fn press(edit app: App, key: Key) {
     has_loaded_safely(old app, app, slot)
   }
 
+  // Only w asks for a save, and no key can clear the warning that the plan isn't saved.
+  claim app.saving == (old app).saving
+  claim key is :char('w') or app.wants_save == (old app).wants_save
+
   // The plan can't be changed while the voyage is on show.
   claim (old app).stage is :planning or app.plan == (old app).plan
 

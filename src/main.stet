@@ -18,6 +18,9 @@ data Options {
 
 Options is cli.Cli { file as "FILE" }
 
+// These two have the claims about what's read and what's overwritten.
+claim never uses files except [storage.open, Storage.catch_up]
+
 data State { app: App, storage: Storage }
 
 // How long the program has to finish after a signal such as SIGTERM.

@@ -143,6 +143,14 @@ test "a full disk keeps the last plan, and saving goes on when there's room" wit
   })
 }
 
+test "a file that can't be read isn't taken for a new plan" with scenarios {
+  scenarios.run(main, autostart: false, () => {
+    write_file("plans/monday.json", "")
+    ended = run_command("plans")
+    expect ended.exit_code == 1 and ended.stderr.starts_with("stowage: \"plans\": ")
+  })
+}
+
 test "a file that isn't a plan is left alone" with scenarios {
   scenarios.run(main, autostart: false, () => {
     write_file("notes.txt", "shopping list")

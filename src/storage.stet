@@ -16,7 +16,22 @@ const type_ahead = 50ms
 
 // A file that doesn't exist yet starts with the sample cargo, and is made at the first change.
 pub fn open(path: Path) -> (App, Storage) {
-  claim if succeeds { result.0.is_consistent() }
+  claim never uses files except [files.read]
+
+  // Only a missing file gives the sample. Any other has to be a plan, or the program doesn't start.
+  claim if succeeds {
+    any file_changes.snapshot(from, _) returned seen { from == path and seen == result.1.contents }
+  }
+
+  claim if succeeds and result.1.contents.bytes is some(bytes) {
+    plan_file.decode(bytes) == result.0.plan
+  }
+
+  claim if succeeds { result.1.plan == result.0.plan }
+
+  claim if succeeds {
+    result.0.is_consistent() and not result.0.wants_save and not result.0.is_unsaved()
+  }
 
   contents = file_changes.snapshot(path)
   opened = if contents.bytes is some(bytes) { plan_file.decode(bytes) } else { Plan.sample() }
@@ -29,9 +44,37 @@ pub fn open(path: Path) -> (App, Storage) {
   (app, Storage { contents, plan: opened })
 }
 
+spec fn has_written(contents: Snapshot) -> Bool {
+  any io.save(_, bytes, _) returned _ { contents.bytes is some(kept) and kept == bytes }
+    or any Snapshot.replace_if_unchanged(_, _, bytes) returned _ {
+      contents.bytes is some(kept) and kept == bytes
+    }
+}
+
 // Saves the plan if it has changed, if the user asked, or if the last try failed. What another
 // program wrote is only replaced if the user asks after being told of it.
 pub fn Storage.catch_up(edit self, path: Path, edit app: App) {
+  // The file is only replaced if it's as this run left it, or if w was pressed during a conflict.
+  claim never uses files except [io.save, Snapshot.replace_if_unchanged]
+  claim before Snapshot.replace_if_unchanged(seen, to, _) { seen == old @contents and to == path }
+  claim before io.save(to, _, _) {
+    (old app).wants_save and (old app).saving is :conflict and to == path
+  }
+
+  claim not app.wants_save
+
+  // What's written reopens as the plan on the screen.
+  claim before Snapshot.replace_if_unchanged(_, _, bytes) {
+    plan_file.decode(bytes) == (old app).plan
+  }
+
+  claim before io.save(_, bytes, _) { plan_file.decode(bytes) == (old app).plan }
+
+  // Unless the screen says that it isn't saved, the plan is the one that was last read or written.
+  claim app.is_unsaved() or @plan == app.plan
+  claim has_written(@contents) or (@plan == old @plan and @contents == old @contents)
+  claim has_written(@contents) or app.is_unsaved() or app.saving == (old app).saving
+
   // Saving never changes the plan, or what a suggestion is about.
   claim app.plan == (old app).plan
   claim if (old app).is_consistent() { app.is_consistent() }

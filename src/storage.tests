@@ -1,5 +1,6 @@
 import sim
 import system { FakeDisk }
+import tasks
 import ./helpers { plan_with }
 
 with Fs, Disk, FileInfo, FileControl = FakeDisk.new()
@@ -21,4 +22,37 @@ test "whatever the disk does, the file is a whole plan, and it's current if the 
   found = plan_file.decode(Fs.files["plan.json"])
   expect versions.has(found)
   expect app.is_unsaved() or found == app.plan
+}
+
+test "whatever the disk does, another program's file stays as it is unless w is pressed" {
+  io.save("plan.json", plan_file.encode(plan_with([], [(:alder, 10), (:brora, 20)])))
+  var (app, storage) = open("plan.json")
+  io.save("plan.json", "someone else's")
+  simulate(
+    () => for _ in 0..3 {
+      app.place()
+      storage.catch_up("plan.json", edit app)
+      _ = tasks.sleep(1s)
+    }
+  )
+
+  expect app.is_unsaved() and Fs.files["plan.json"] == "someone else's".bytes
+}
+
+test "of three copies that save at the same time, one succeeds and the others are warned" {
+  io.save("plan.json", plan_file.encode(plan_with([], [(:alder, 10), (:brora, 20), (:corran, 30)])))
+  copies = [0, 1, 2].map(index => (index, open("plan.json")))
+  simulate(only: [], () => {
+    ends = tasks.map(copies, ((index, opened)) => {
+      var (app, storage) = copy opened
+      app.select_by(index)
+      app.place()
+      storage.catch_up("plan.json", edit app)
+      app
+    })
+
+    expect ends.count(app => app.saving is :conflict) == 2
+    expect ends.first_where(app => app.saving is :saved)?.plan
+      == plan_file.decode(Fs.files["plan.json"])
+  })
 }
