@@ -22,6 +22,11 @@ data Gauge {
 }
 
 fn gauges_of(condition: Condition) -> [Gauge; gauge_rows] {
+  // Each figure is flagged exactly if it's outside its own limit.
+  claim (result[0].fault is none) == (condition.gm_cm >= 50)
+  claim (result[1].fault is none) == (-30 <= condition.trim_cm <= 120)
+  claim (result[2].fault is none) == (condition.list_tenths is some(list) and -30 <= list <= 30)
+
   [
     Gauge {
       title: "GM",
@@ -131,6 +136,14 @@ fn short_trim(condition: Condition) -> Text {
 }
 
 fn short_list(condition: Condition) -> Text {
+  // A list beyond 15° has its side, and no figure.
+  claim match condition.list_tenths {
+    none => result == "keels"
+    some(tenths) if tenths < -150 => result == ">15°P"
+    some(tenths) if tenths > 150 => result == ">15°S"
+    else => true
+  }
+
   list = condition.list_tenths else return "keels"
   "{degrees(list.abs())}{wording.by_sign(list, "P", " ", "S")}"
 }

@@ -98,6 +98,10 @@ pub fn is_overloaded(stacks: Stowage, stack: Stack) -> Bool {
 }
 
 pub fn overloaded_stacks(stacks: Stowage) -> List<Stack> {
+  claim every stack in 0..stack_count {
+    result.has(stack) == (stacks[stack].sum(box => box.tonnes) > weight_limit(stack))
+  }
+
   var found = List<Stack>()
   for stack in 0..stack_count {
     if is_overloaded(stacks, stack) { found.push(stack) }

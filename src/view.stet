@@ -57,6 +57,9 @@ fn draw_too_small(edit frame: Frame, app: App) {
 }
 
 fn draw(edit frame: Frame, app: App) {
+  claim draw_verdict called
+  claim before draw_verdict(_, judged) { judged.plan == app.plan }
+
   // The boxes grow with the terminal.
   height = min(1 + (frame.rows - min_rows) / 8, 3)
   scale = Scale { width: 1 + Int(frame.columns >= 116) + Int(frame.columns >= 176), height }
@@ -107,6 +110,16 @@ fn draw_title(edit frame: Frame, app: App) {
 }
 
 fn draw_verdict(edit frame: Frame, app: App) {
+  claim put_right called
+  claim before put_right(_, _, _, text, _) {
+    text
+      == if wording.is_within_limits(app.plan.stacks) {
+        "Within limits"
+      } else {
+        " OUTSIDE LIMITS "
+      }
+  }
+
   (verdict, style) = if wording.first_problem(app.plan.stacks) is none {
     ("Within limits", styles.good)
   } else {

@@ -3,6 +3,7 @@ import ./cargo { Port }
 import ./plan { Stowage }
 import ./ship
 import ./stability { Condition, Fault, LegFault }
+import ./textbook
 import ./voyage
 
 pub fn by_sign(number: Int, negative: Str, zero: Str, positive: Str) -> Text {
@@ -17,6 +18,8 @@ pub fn meters(cm: Int) -> Text {
 const max_shown_degrees = 15
 
 pub fn degrees(tenths: Size) -> Text {
+  claim if tenths > 150 { result == ">15°" } else { result == "{tenths / 10}.{tenths % 10}°" }
+
   if tenths > 10 * max_shown_degrees { return ">{max_shown_degrees}°" }
   "{tenths / 10}.{tenths % 10}°"
 }
@@ -26,6 +29,14 @@ pub fn trim(condition: Condition) -> Text {
 }
 
 pub fn list(condition: Condition) -> Text {
+  // A list beyond 15° has its side, and no figure.
+  claim match condition.list_tenths {
+    none => result == "capsizes"
+    some(tenths) if tenths < -150 => result == ">15° port"
+    some(tenths) if tenths > 150 => result == ">15° stbd"
+    else => true
+  }
+
   tenths = condition.list_tenths else return "capsizes"
   "{degrees(tenths.abs())}{by_sign(tenths, " port", "", " stbd")}"
 }
@@ -42,8 +53,20 @@ pub fn leg_fault(found: LegFault) -> Text {
   "On the leg to {found.leg.title}, {trouble(found.fault)}"
 }
 
+// Whether GM, trim, list and every stack's weight are within their limits, on every leg.
+pub spec fn is_within_limits(departure: Stowage) -> Bool {
+  textbook.is_stable_on_every_leg(departure) and every leg: Port {
+    every stack in 0..ship.stack_count {
+      voyage.cargo_on_leg(departure, leg)[stack].sum(box => box.tonnes) <= plan.weight_limit(stack)
+    }
+  }
+}
+
 // Says what most needs mending in a plan, if anything does.
 pub fn first_problem(departure: Stowage) -> Text? {
+  claim (result is none) == is_within_limits(departure)
+
+  prove voyage.cargo_on_leg(departure, :alder) == departure
   if stability.first_fault(departure) is some(found) { return leg_fault(found) }
 
   stack = try plan.overloaded_stacks(departure).first()
