@@ -28,3 +28,28 @@ pub fn numbers(boxes: [Container]) -> List<Int> { boxes.map(box => Int(box.numbe
 pub fn numbers_found(searched: Plan) -> List<Int> {
   (numbers(searched.quay) + searched.stacks.flat_map(boxes => numbers(boxes))).sorted()
 }
+
+// Works a port as a crane would, one box at a time from the top, and returns the numbers of those
+// that it had to set aside. Stacks are numbered by bay, then row, and then hold before deck.
+pub fn work_with_crane(edit stacks: List<List<Container>>, port: Port) -> List<Int> {
+  var set_aside = List<(Int, Container)>()
+  for stack in 0..stacks.size {
+    while stacks[stack].any(box => box.destination == port) {
+      first_on_cover = stack / 6 * 6 + 1
+      covering = if stack % 2 == 0 {
+        [first_on_cover, first_on_cover + 2, first_on_cover + 4].first_where(
+          on => stacks[on].size > 0
+        )
+      } else {
+        none
+      }
+
+      from = covering else stack
+      top = stacks[from].pop() else panic("the stack has a box")
+      if top.destination != port { set_aside.push((from, top)) }
+    }
+  }
+
+  for (stack, box) in set_aside.reversed() { stacks[stack].push(box) }
+  set_aside.map(((_, box)) => Int(box.number)).sorted()
+}

@@ -1,9 +1,10 @@
 // What the pictures of the ship show, at each stage of the voyage.
-import ./app { App, Cursor }
+import ./app { App, Cursor, Stage }
 import ./cargo { Container, Port }
 import ./plan { Stowage }
 import ./ship { Cover, Slot }
 import ./stability { Condition }
+import ./textbook
 import ./voyage
 
 pub data Scene {
@@ -18,10 +19,58 @@ pub data Scene {
 }
 
 fn shifts_at(departure: Stowage, call: Port) -> List<(Port, voyage.Shift)> {
+  claim result.size == voyage.count_in_the_way(departure, call)
+  claim every box: Container {
+    result.any(((_, shift)) => shift.box == box) == voyage.is_shifted_at(departure, box, call)
+  }
+
   voyage.shifts_at(departure, call).map(shift => (call, shift))
 }
 
+// Before sailing, the marks are for the whole voyage. After that, they're for the port on show.
+spec fn needs_shifting(app: App, box: Container) -> Bool {
+  match app.stage {
+    :planning => any call: Port { voyage.is_shifted_at(app.plan.stacks, box, call) }
+    :arriving(call) | :after(call) => voyage.is_shifted_at(app.plan.stacks, box, call)
+  }
+}
+
+spec fn is_still_aboard(box: Container, stage: Stage) -> Bool {
+  match stage {
+    :planning => true
+    :arriving(call) => Int(box.destination) >= Int(call)
+    :after(call) => Int(box.destination) > Int(call)
+  }
+}
+
 pub fn of(app: App) -> Scene {
+  // A box is marked as shifted exactly if it's an extra lift, unless it's been picked for a swap.
+  claim every box: Container {
+    (result.mark(box) == :shifted) == needs_shifting(app, box) or result.mark(box) == :swapping
+  }
+
+  claim every box: Container {
+    (result.mark(box) == :swapping)
+      == (app.stage is :planning
+        and app.swap_from is some(slot)
+        and plan.box_at(app.plan.stacks, slot) == box)
+  }
+
+  // It shows the boxes that haven't left yet, each in its own stack, and none sticks out of the
+  // ship.
+  claim every stack in 0..ship.stack_count {
+    result.aboard[stack] == app.plan.stacks[stack].filter(box => is_still_aboard(box, app.stage))
+      and result.aboard[stack].size <= ship.capacity(stack)
+  }
+
+  // The gauges are for those boxes, on the leg that she's on or about to start.
+  claim result.condition.matches(textbook.of_ship(result.aboard, result.leg else :dunmere))
+  claim result.leg == match app.stage {
+    :planning => Port.all.first()
+    :arriving(call) => call
+    :after(call) => Port.all.get(Int(call) + 1)
+  }
+
   departure = app.plan.stacks
   match app.stage {
     :planning => Scene {

@@ -520,3 +520,97 @@ test "the widest figures can be read, on both sides of each size where the layou
     for rows in [24, 31, 32, 39, 40, 100] { expect_readable_figures(stowed, 0, (columns, rows)) }
   }
 }
+
+// What a crane finds after some steps of the voyage: the stacks, the numbers of the boxes that it
+// has to shift, and the port whose boxes are about to leave.
+data CraneView { stacks: List<List<cargo.Container>>, shifted: List<Int>, working: cargo.Port? }
+
+fn crane_view(stowed: Plan, steps: VoyageSteps) -> CraneView {
+  departure = stowed.stacks.map(boxes => boxes)
+  var stacks = copy departure, all_shifted = List<Int>()
+  for call in cargo.Port.all {
+    arriving = copy stacks
+    shifted = helpers.work_with_crane(edit stacks, call)
+    if steps == 2 * Int(call) + 1 {
+      return CraneView { stacks: arriving, shifted, working: call }
+    }
+
+    if steps == 2 * Int(call) + 2 { return CraneView { stacks, shifted, working: none } }
+    all_shifted.extend(shifted)
+  }
+
+  CraneView { stacks: departure, shifted: all_shifted, working: none }
+}
+
+fn CraneView.mark(self, box: cargo.Container) -> Str? {
+  if @shifted.has(box.number) { "*" } else if box.destination == @working { "↑" } else { none }
+}
+
+// What each slot in one tier of a bay should show, from port to starboard.
+fn CraneView.tier(
+  self,
+  bay: ship.Bay,
+  tier: ship.Tier,
+  empty: Str,
+  sign: fn(cargo.Container) -> Text,
+) -> Text {
+  var signs = ""
+  for row in 0..ship.row_count {
+    slot = ship.slot_at(bay, row, tier) else continue
+    signs.add(@stacks[slot.stack].get(slot.height).map(box => sign(box)) else empty)
+  }
+
+  signs
+}
+
+// Leaves out the hull, the cursor, the units and the spaces.
+fn signs_in(cells: [Char]) -> Text {
+  cells.filter(cell => "ABCD0123456789*↑·!".contains("{cell}")).map(cell => "{cell}").join("")
+}
+
+test "both pictures show each box in its slot, and mark just those that a crane would shift" (
+  loads: List<Load>,
+  blocks: List<Block>,
+  steps: VoyageSteps,
+  bay: ship.Bay,
+  wider: u8,
+  taller: u8,
+) {
+  set_time_limit(120s)
+  under = ship.all_slots().filter_map(slot => {
+    block = try blocks.first_where(each => each.has(slot.stack) and slot.height == 0)
+    Load { stack: slot.stack, destination: block.destination, tonnes: block.tonnes }
+  })
+
+  stowed = plan_with(under + loads.first_items(200))
+  rows = 24 + taller / 6
+  lines = screen_after(stowed, "{bay + 1}" + "v".repeat(steps), (80 + Int(wider), rows)).lines()
+  split = lines[2].cut_text("Side view").0.char_count()
+  found = crane_view(stowed, steps)
+  for tier in 0..ship.tier_count {
+    line = lines.find_where(each => each.starts_with(ship.tier_label(tier))) else panic("no tier")
+
+    // A tall slot has its dot on a later line.
+    expect signs_in(lines[line].char_list()[2..split]) == found.tier(
+      bay,
+      tier,
+      if rows < 32 { "·" } else { "" },
+      box => "{box.destination.letter}{box.tonnes}{found.mark(box) else ""}",
+    )
+
+    from_the_side = [0, 1, 2, 3, 4].map(
+      each => found.tier(each, tier, "·", box => "{found.mark(box) else box.destination.letter}")
+    )
+    expect signs_in(lines[line - 2].char_list()[split..]) == from_the_side.join("")
+  }
+
+  for (level, limit) in [(ship.Level.hold, 75), (:deck, 50)] {
+    line = lines.first_where(each => each.starts_with("≤{limit}t")) else panic("no weights")
+    weights = [0, 1, 2, 3, 4, 5].map(row => {
+      tonnes = found.stacks[ship.stack_at(bay, row, level)].sum(box => box.tonnes)
+      "{tonnes}t{if tonnes > limit { "!" } else { "" }}"
+    })
+
+    expect line.words().list()[1..7].join(" ") == weights.join(" ")
+  }
+}

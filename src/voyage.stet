@@ -161,7 +161,22 @@ pub fn shifts(aboard: Stowage, port: Port) -> List<Shift> {
   found
 }
 
+// Whether this box is one of those that `count_in_the_way` counts at a port.
+pub spec fn is_shifted_at(departure: Stowage, box: Container, port: Port) -> Bool {
+  aboard = cargo_on_leg(departure, port)
+  any stack in 0..stack_count {
+    any height in 0..aboard[stack].size {
+      aboard[stack][height] == box and is_in_the_way(aboard, stack, height, port)
+    }
+  }
+}
+
 pub fn shifts_at(departure: Stowage, port: Port) -> List<Shift> {
+  claim result.size == count_in_the_way(departure, port)
+  claim every box: Container {
+    result.any(shift => shift.box == box) == is_shifted_at(departure, box, port)
+  }
+
   shifts(arriving_at(departure, port), port)
 }
 

@@ -1,4 +1,4 @@
-import ./helpers { Load, numbers, plan_with }
+import ./helpers { Load, numbers, plan_with, work_with_crane }
 
 fn hold(row: ship.Row, destination: Port) -> Load {
   Load { stack: ship.stack_at(2, row, :hold), destination }
@@ -42,31 +42,6 @@ test "a shifted box comes down when the one below it leaves" {
   expect numbers(after_call(stacks, :alder)[ship.stack_at(2, 0, :hold)]) == [1, 3]
   expect after_call(stacks, :alder) == arriving_at(stacks, :brora)
   expect after_call(stacks, :dunmere).all(boxes => boxes.is_empty())
-}
-
-// Works a port as a crane would, one box at a time from the top, and returns the numbers of those
-// that it had to set aside. Stacks are numbered by bay, then row, and then hold before deck.
-fn work_with_crane(edit stacks: List<List<Container>>, port: Port) -> List<Int> {
-  var set_aside = List<(Int, Container)>()
-  for stack in 0..stacks.size {
-    while stacks[stack].any(box => box.destination == port) {
-      first_on_cover = stack / 6 * 6 + 1
-      covering = if stack % 2 == 0 {
-        [first_on_cover, first_on_cover + 2, first_on_cover + 4].first_where(
-          on => stacks[on].size > 0
-        )
-      } else {
-        none
-      }
-
-      from = covering else stack
-      top = stacks[from].pop() else panic("the stack has a box")
-      if top.destination != port { set_aside.push((from, top)) }
-    }
-  }
-
-  for (stack, box) in set_aside.reversed() { stacks[stack].push(box) }
-  set_aside.map(((_, box)) => Int(box.number)).sorted()
 }
 
 type TwoBays = Int where 0 <= it < 24
