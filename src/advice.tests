@@ -67,6 +67,19 @@ test "the suggestions load the whole sample safely, with no extra lifts" {
   expect stability.first_fault(stowed.stacks) is none
 }
 
+// The squares of how far each figure is toward its limit, over all four legs. GM counts 20 times.
+fn nearness_to_limits(stacks: Stowage) -> F64 {
+  var total = 0.0
+  for leg in Port.all {
+    found = stability.on_leg(stacks, leg)
+    list = found.list_tenths else panic("she's upright")
+    total += (F64(found.trim_cm - 45) / 75.0).powi(2) + (F64(list) / 30.0).powi(2)
+    total += 20.0 * (50.0 / F64(found.gm_cm)).powi(2)
+  }
+
+  total
+}
+
 test "the advice is what trying every stack by hand finds" (
   loads: List<Load>,
   port: Port,
@@ -93,5 +106,10 @@ test "the advice is what trying every stack by hand finds" (
     expect safe.has((best.slot, best.added_lifts))
     expect found.more_lifts == safe.count(((_, added)) => added > best.added_lifts)
     expect found.more_lifts + found.equal_lifts + 1 == safe.size
+
+    chosen = nearness_to_limits(with_box(before.stacks, box, best.slot.stack))
+    for (slot, _) in safe.filter(((_, added)) => added == best.added_lifts) {
+      expect chosen <= nearness_to_limits(with_box(before.stacks, box, slot.stack)) + 1e-9
+    }
   }
 }

@@ -19,6 +19,27 @@ test "the bow has no slots in its bilges or in its top tier" {
   expect slot_at(0, 0, 2)?.height == 0
 }
 
+// The claims take the ship's shape from this module, so it's spelled out here.
+test "the hull has this shape, with each bay's tiers from the top down" {
+  shape = [0, 1, 2, 3, 4].map(
+    bay => [5, 4, 3, 2, 1, 0]
+      .map(tier => {
+        [0, 1, 2, 3, 4, 5]
+          .map(row => if slot_at(bay, row, tier) is none { "." } else { "#" })
+          .join("")
+      })
+      .join(" ")
+  )
+
+  expect shape == [
+    "...... ###### ###### ###### .####. ..##..",
+    "###### ###### ###### ###### ###### .####.",
+    "###### ###### ###### ###### ###### ######",
+    "###### ###### ###### ###### ###### ######",
+    "###### ###### ###### ###### ###### .####.",
+  ]
+}
+
 test "a hatch cover spans three rows of one bay" {
   cover = cover_of(stack_at(1, 0, :deck))
   expect cover_of(stack_at(1, 2, :hold)) == cover
