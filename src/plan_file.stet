@@ -154,14 +154,12 @@ fn plan_of(entries: [Entry]) -> Plan {
     invariant is_left_from(by_label, listed, stack, 0)
 
     for height in 0..ship.capacity(stack) {
-      invariant stowed.cargo == entries.map(entry => entry.container())
       invariant is_loaded_up_to(stowed, listed, stack, height)
       invariant is_left_from(by_label, listed, stack, height)
 
       slot = Slot { stack, height }
       box = by_label.swap_remove(slot.label()) else continue
       prove stowed.cargo.has(box)
-      prove every other: Slot { plan.box_at(stowed.stacks, other) != box }
       proof plan.waits_unless_aboard(stowed, box)
       prove stowed.stacks[stack].size <= height by {
         prove plan.box_at(stowed.stacks, slot) is none

@@ -66,6 +66,7 @@ pub spec fn is_within_limits(departure: Stowage) -> Bool {
 pub fn first_problem(departure: Stowage) -> Text? {
   claim (result is none) == is_within_limits(departure)
 
+  // Every box is aboard on the first leg, and stacks only get lighter after that.
   prove voyage.cargo_on_leg(departure, :alder) == departure
   if stability.first_fault(departure) is some(found) { return leg_fault(found) }
 

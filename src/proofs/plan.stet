@@ -6,8 +6,6 @@ pub proof fn is_only_in(stowed: Plan, box: Container, slot: Slot) {
   require box_at(stowed.stacks, slot) == box
   claim stowed.cargo.has(box) and not stowed.quay.has(box)
   claim every other: Slot { other == slot or box_at(stowed.stacks, other) != box }
-
-  is_in_one_place(stowed, box)
 }
 
 // A box of the cargo that's in no slot is on the quay.

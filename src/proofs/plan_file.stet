@@ -75,12 +75,5 @@ proof fn describes_one_plan(entries: [Entry], first: Plan, second: Plan) {
   require describes(entries, first), describes(entries, second)
   claim first == second
 
-  prove every slot: Slot {
-    plan.box_at(first.stacks, slot) == plan.box_at(second.stacks, slot)
-  } by {
-    if plan.box_at(first.stacks, slot) is some(box) { plan.is_only_in(first, box, slot) }
-    if plan.box_at(second.stacks, slot) is some(box) { plan.is_only_in(second, box, slot) }
-  }
-
   plan.slots_settle_the_plan(first, second)
 }
