@@ -56,15 +56,31 @@ MV Halcyon has 164 slots for 40-foot boxes, in five bays of six rows. Each bay h
 The model treats angles as small, so it gives no list beyond 15°. A larger one has no figure, just its side: `>15° port!` or `>15° stbd!` on the gauge, and `>15°P!` or `>15°S!` in the table. If she can't stay upright at all, the gauge reads `capsizes!` and the table `keels!`.
 
 ## What's proved
-- **No container vanishes or appears twice.** In every plan, each container of the cargo is either on the quay or in one slot. On the voyage, a box stays in its stack until its own port, and no longer.
-- **No stack is taller than the ship has room for.** A stack is a list from the bottom up, so a box can't hang in the air.
-- **A suggested slot is safe.** It's right on top of a stack that has room, and on every leg that stack is within its weight, and the model's GM, trim and list are within the limits. This holds because each stack is checked on every request. A suggestion is only refused if no stack is safe, and `a` never makes a safe plan unsafe.
-- **Rounding never hides a stability fault, or makes one up.** Adding up the weights and moments that go into those figures is only tested.
+The proofs take the ship's shape from src/ship.stet, and the stability model from src/textbook.stet, which gives it exactly and shares no sum or limit with the code. They're about calls that return, and don't rule out a panic.
+
+- **No container vanishes or appears twice.** In every plan, each container of the cargo is either on the quay or in one slot, and no key changes the cargo, even undo. Placing, lifting and swapping leave the other boxes in their stacks and in order, and the load list stays in order. On the voyage, a box stays in its stack until its own port, and no longer.
+- **No stack is taller than the ship has room for,** at any stage of the voyage. A stack is a list from the bottom up, so a box can't hang in the air.
+- **GM, trim and list are the model's,** with each box that's aboard on that leg counted once, in its own slot, and that leg's fuel. Each is rounded toward danger, and rounding never hides a fault or makes one up.
+- **A suggested slot is safe, and no safe slot adds fewer extra lifts.** It's right on top of a stack that has room, and on every leg that stack is within its weight, and GM, trim and list are within the limits. This holds because each stack is checked on every request. A suggestion is only refused if no stack is safe.
+- **`s` and then Enter puts that box in that slot,** and moves no other. No key leaves a suggestion on show that's out of date.
+- **Loading the rest gives each box such a slot,** and only leaves one on the quay if no slot was safe when its turn came. It doesn't move a box that's aboard, or make a safe plan unsafe.
 - **The extra lifts at a port are exactly the boxes in the way,** each counted once: those that stay aboard, and are above a box that leaves, or on the hatch cover over one.
+- **The boxes that get a `*` are those same boxes:** for any port before sailing, and for the port on show after that. A box that's been picked for a swap gets an `x` instead.
+- **The verdict is "Within limits" exactly if** GM, trim, list and every stack's weight are within their limits on every leg. Each of GM, trim and list is flagged exactly if it's outside its own limit, and a list beyond 15° is put into words with its side and no figure.
+- **A saved plan reopens as it was.** A file opens exactly if it's JSON of the right shape, with no repeated number, shared or unknown slot, or unsupported box, and each container is then where the file says.
+- **A save only replaces the file as this run last read or wrote it,** unless `w` asked for it after a conflict was found. Nothing else writes a file. After each try, either the plan is flagged as not saved, or it's the one that was last read or written.
+
+The proofs about the screen stop at the words and marks that are chosen, and those about keys cover one key at a time. Drawing them, and the terminal library's loop from one key to the next, are only tested.
+
+## What's checked as it runs
+- Each save reads back its text once the line breaks are in, and writes the JSON on one line if they changed its meaning. The proof that a plan reopens relies on that check.
+- The library compares the file just before it replaces it. Copies of this program take turns, but what an editor writes in the instant after that comparison could still be lost.
 
 ## What's only tested
-- The model's figures are compared with the textbook's formulas, and the extra lifts with a simulated crane.
-- That a suggestion adds the fewest extra lifts of any safe slot, and the counts in its explanation, are compared with trying every stack.
-- Saving and reopening, including a full or failing disk, a power cut, a damaged file and two copies of the program on one file.
-- That the screen gives no figure for a list beyond 15°, and that each figure on the gauges and in the table is whole, flagged if it's outside its limit, and clear of the next. They're read back for generated plans and sizes of terminal.
-- The keys and the rest of the screen, including the practice label, and that they use the proved code correctly.
+- The model's figures are compared with the formulas in meters and degrees, the extra lifts with a simulated crane, and the ship's shape with a drawing of it.
+- That the suggestion is the steadiest of the slots with the fewest extra lifts, and the counts in its explanation, are compared with trying every stack. That the explanation names the box and slot that Enter uses, and that `a` does what `s` and Enter would, are tried on generated plans.
+- That both pictures show each box and its mark in the right place, and that the stack weights are right and flagged. They're read back and compared with the crane, for generated plans, stages and sizes of terminal.
+- That the screen gives no figure for a list beyond 15° anywhere, and that each figure on the gauges and in the table is whole, has its flag, and is clear of the next. They're read back in the same way.
+- What happens on the disk: a full or failing one, a power cut, a damaged file, and several copies of the program on one file, even saving at once.
+- That the warning about another program's file is on show before `w` can replace it.
+- The other keys and the rest of the screen, including the practice label.
