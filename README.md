@@ -68,7 +68,7 @@ The proofs take the ship's shape from src/ship.stet, and the stability model fro
 - **The boxes that get a `*` are those same boxes:** for any port before sailing, and for the port on show after that. A box that's been picked for a swap gets an `x` instead.
 - **The verdict is "Within limits" exactly if** GM, trim, list and every stack's weight are within their limits on every leg. Each of GM, trim and list is flagged exactly if it's outside its own limit, and a list beyond 15° is put into words with its side and no figure.
 - **A saved plan reopens as it was.** A file opens exactly if it's JSON of the right shape, with no repeated number, shared or unknown slot, or unsupported box, and each container is then where the file says.
-- **A save only replaces the file as this run last read or wrote it,** unless `w` asked for it after a conflict was found. Nothing else writes a file. After each try, either the plan is flagged as not saved, or it's the one that was last read or written.
+- **A save only replaces the file as this run last read or wrote it,** unless `w` asked for it after a conflict was found. Nothing else writes a file. Saving is tried whenever the plan differs, and after that either the plan is flagged as not saved, or it's the one that was last read or written.
 
 The proofs about the screen stop at the words and marks that are chosen, and those about keys cover one key at a time. Drawing them, and the terminal library's loop from one key to the next, are only tested.
 

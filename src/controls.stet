@@ -38,6 +38,16 @@ pub fn press(edit app: App, key: Key) {
     has_loaded_safely(old app, app, slot)
   }
 
+  // a loads something if it can, and never makes a stable plan unstable.
+  claim if key is :char('a') and (old app).stage is :planning and not (old app).shows_help {
+    (app.plan.quay.size < (old app).plan.quay.size)
+      == any box in (old app).plan.quay { advice.has_safe_slot((old app).plan.stacks, box) }
+  }
+
+  claim if key is :char('a') and textbook.is_stable_on_every_leg((old app).plan.stacks) {
+    textbook.is_stable_on_every_leg(app.plan.stacks)
+  }
+
   // Only w asks for a save, and no key can clear the warning that the plan isn't saved.
   claim app.saving == (old app).saving
   claim key is :char('w') or app.wants_save == (old app).wants_save

@@ -63,6 +63,13 @@ pub fn Storage.catch_up(edit self, path: Path, edit app: App) {
 
   claim not app.wants_save
 
+  // It tries whenever there's something to save, and only reports a problem if that try failed.
+  claim if (old app).wants_save or (old app).plan != old @plan or (old app).is_unsaved() {
+    io.save called or Snapshot.replace_if_unchanged called
+  }
+
+  claim not has_written(@contents) or app.saving is :saved
+
   // What's written reopens as the plan on the screen.
   claim before Snapshot.replace_if_unchanged(_, _, bytes) {
     plan_file.decode(bytes) == (old app).plan
