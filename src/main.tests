@@ -1,4 +1,5 @@
 // These tests run the real main on a simulated machine, with a terminal and a disk.
+import tasks
 import extra/tui
 import server/scenarios {
   HostProcess, becomes_true, main_host, read_file, run_command, start_command, write_file,
@@ -126,6 +127,18 @@ test "a w that was typed before the warning doesn't answer it" with scenarios {
 
     press(program, "w", "Saved in plan.json.")
     expect quit(program) == 0 and saved("plan.json").cargo == Plan.sample().cargo
+  })
+}
+
+test "a w that's pressed out of habit, just after a change, doesn't answer the warning"
+    with scenarios {
+  scenarios.run(main, autostart: false, () => {
+    program = start("")
+    write_file("plan.json", "someone else's")
+    program.type_text(each("\r", "w"))
+    _ = tasks.sleep(150ms)
+    press(program, "w]", "Bay 14")
+    expect read_file("plan.json") == "someone else's"
   })
 }
 
