@@ -1,6 +1,8 @@
 import sim
 import system { FakeDisk }
 import tasks
+import extra/tui { Key }
+import ./controls
 import ./helpers { plan_with }
 
 with Fs, Disk, FileInfo, FileControl = FakeDisk.new()
@@ -37,6 +39,29 @@ test "whatever the disk does, another program's file stays as it is unless w is 
   )
 
   expect app.is_unsaved() and Fs.files["plan.json"] == "someone else's".bytes
+}
+
+// The keys that have a job while nothing is wrong with the file.
+fn everyday_keys() -> List<Key> {
+  others: List<Key> = [:enter, :tab, :escape, :left, :right, :up, :down, :page_up, :page_down]
+  others + "hjkl[]12345np xsauvbw?qQ".char_list().map(letter => Key.char(letter))
+}
+
+// A key of any kind, or the one that saves, and the pause before it.
+data Stroke { choice: u8?, pause_ms: u16 }
+
+test "no everyday keys, at any pace, replace another program's file" (strokes: List<Stroke>) {
+  set_time_limit(120s)
+  io.save("plan.json", plan_file.encode(plan_with([], [(:alder, 10), (:brora, 20)])))
+  var (app, storage) = open("plan.json")
+  io.save("plan.json", "someone else's")
+  keys = everyday_keys()
+  for stroke in strokes.first_items(30) {
+    _ = tasks.sleep(Duration.from_ms(stroke.pause_ms))
+    controls.press(edit app, stroke.choice.map(choice => keys[choice % keys.size]) else :char('w'))
+    storage.catch_up("plan.json", edit app)
+    expect Fs.files["plan.json"] == "someone else's".bytes
+  }
 }
 
 test "of three copies that save at the same time, one succeeds and the others are warned" {
