@@ -27,7 +27,7 @@ None.
 - GM is rounded down, and trim and list away from zero. So a list that's even slightly beyond 15° reads `>15°`.
 - The plan can't be changed while the voyage is on show. Boxes with no slot stay on the quay, and don't count in any figure.
 - A new plan's file is made at the first change, or by `w`. Undo only goes back to the start of this run.
-- If another program has changed the file, nothing is saved until `w` is pressed after the warning. A `w` that comes within 50 ms of a refused save was typed ahead, and doesn't count. If the plan isn't saved, `q` refuses and `Q` quits, with exit code 1.
+- If another program has changed the file, nothing is saved until Shift-W is pressed after the warning. A plain `w` never replaces that file. A Shift-W that comes within 50 ms of a refused save was typed ahead, and doesn't count. If the plan isn't saved, `q` refuses and `Q` quits, with exit code 1.
 - While the plan isn't saved, the reason takes the last line of the message, even from a suggestion's explanation.
 - A file's containers are numbered from 1 to 999, and weigh 4 to 32 t. A file with a repeated number, a shared or unknown slot, or an unsupported box isn't opened.
 - On a terminal smaller than 80 by 24, the only keys that work are those that quit.

@@ -45,6 +45,7 @@ It needs a terminal of at least 80 by 24, and grows with a larger one.
 | `u` | Undo |
 | `v` `b`, Esc | Step on or back through the voyage, or return to the plan |
 | `w`, `?`, `q` | Save now, help, quit |
+| Shift-W | After a warning that another program has changed the file, replace it with this plan |
 
 `B25` is a 25-tonne box for port B. `*` marks a box that has to be shifted, `↑` one that leaves at this port, and `!` a figure that's outside its limit.
 
@@ -68,7 +69,7 @@ The proofs take the ship's shape from src/ship.stet, and the stability model fro
 - **The boxes that get a `*` are those same boxes:** for any port before sailing, and for the port on show after that. A box that's been picked for a swap gets an `x` instead.
 - **The verdict is "Within limits" exactly if** GM, trim, list and every stack's weight are within their limits on every leg. Each of GM, trim and list is flagged exactly if it's outside its own limit, and a list beyond 15° is put into words with its side and no figure.
 - **A saved plan reopens as it was.** A file opens exactly if it's JSON of the right shape, with no repeated number, shared or unknown slot, or unsupported box, and each container is then where the file says.
-- **A save only replaces the file as this run last read or wrote it,** unless `w` asked for it after a conflict was found. Nothing else writes a file. Saving is tried whenever the plan differs, and after that either the plan is flagged as not saved, or it's the one that was last read or written.
+- **A save only replaces the file as this run last read or wrote it,** unless Shift-W asked for it after a conflict was found. Nothing else writes a file. Saving is tried whenever the plan differs, and after that either the plan is flagged as not saved, or it's the one that was last read or written.
 
 The proofs about the screen stop at the words and marks that are chosen, and those about keys cover one key at a time. Drawing them, and the terminal library's loop from one key to the next, are only tested.
 
@@ -82,5 +83,5 @@ The proofs about the screen stop at the words and marks that are chosen, and tho
 - That both pictures show each box and its mark in the right place, and that the stack weights are right and flagged. They're read back and compared with the crane, for generated plans, stages and sizes of terminal.
 - That the screen gives no figure for a list beyond 15° anywhere, and that each figure on the gauges and in the table is whole, has its flag, and is clear of the next. They're read back in the same way.
 - What happens on the disk: a full or failing one, a power cut, a damaged file, and several copies of the program on one file, even saving at once.
-- That the warning about another program's file is on show before `w` can replace it.
+- That the warning about another program's file is on show before Shift-W can replace it.
 - The other keys and the rest of the screen, including the practice label.

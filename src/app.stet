@@ -21,6 +21,10 @@ pub type Notice = done(Text) | refused(Text) | suggested(Slot, Text)
 // How the file compares with the plan. A `conflict` means that another program has changed it.
 pub type Saving = new | saved | conflict | failed(Text)
 
+// What the user has asked to have done with the file. Only `overwrite` may replace what another
+// program wrote.
+pub type Request = save | overwrite
+
 // What undo goes back to.
 pub data Version { plan: Frozen<Plan>, cursor: Cursor, selected: Size }
 
@@ -34,7 +38,7 @@ pub data App {
   notice: Notice? = none,
   file_name: Text = "",
   saving: Saving = :new,
-  wants_save: Bool = false,
+  request: Request? = none,
   shows_help: Bool = false,
   has_quit: Bool = false,
 }

@@ -48,9 +48,15 @@ pub fn press(edit app: App, key: Key) {
     textbook.is_stable_on_every_leg(app.plan.stacks)
   }
 
-  // Only w asks for a save, and no key can clear the warning that the plan isn't saved.
+  // No key can clear the warning that the plan isn't saved.
   claim app.saving == (old app).saving
-  claim key is :char('w') or app.wants_save == (old app).wants_save
+
+  // w only asks for a save. It takes W to overwrite, and only as the answer to a conflict.
+  claim app.request == (old app).request or match app.request {
+    some(:save) => key is :char('w')
+    some(:overwrite) => key is :char('W') and app.saving is :conflict and not (old app).shows_help
+    none => false
+  }
 
   // The plan can't be changed while the voyage is on show.
   claim (old app).stage is :planning or app.plan == (old app).plan
@@ -70,7 +76,8 @@ pub fn press(edit app: App, key: Key) {
     :char('b') => app.step_voyage(-1)
     :escape => app.cancel()
     :char('?') => app.shows_help = true
-    :char('w') => app.wants_save = true
+    :char('w') => app.request = :save
+    :char('W') if app.saving is :conflict => app.request = :overwrite
     :char('q') => app.quit()
     :char('Q') => app.has_quit = true
     else => if app.stage is :planning {

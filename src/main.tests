@@ -95,14 +95,14 @@ test "two copies on one file don't overwrite each other unless they're told to" 
     press(second, "q", "Q quits without it")
     expect saved("plan.json").quay.size == 119
 
-    press(second, "w", "Saved in plan.json.")
+    press(second, "W", "Saved in plan.json.")
     press(first, "w", "Another program changed")
     expect quit(first, "Q") == 1 and quit(second) == 0
     expect saved("plan.json").quay.size == 118
   })
 }
 
-test "a suggestion doesn't hide that w would now replace another program's plan" with scenarios {
+test "a suggestion doesn't hide that W would now replace another program's plan" with scenarios {
   scenarios.run(main, autostart: false, () => {
     program = start("")
     main_host().edit_disk(disk => disk.free_bytes = 0)
@@ -117,15 +117,15 @@ test "a suggestion doesn't hide that w would now replace another program's plan"
   })
 }
 
-test "a w that was typed before the warning doesn't answer it" with scenarios {
+test "a key that was typed before the warning doesn't answer it" with scenarios {
   scenarios.run(main, autostart: false, () => {
     program = start("")
     write_file("plan.json", "someone else's")
-    press(program, each("\rw", "ww", "\r]www"), "Another program changed")
+    press(program, each("\rw", "ww", "\r]www", "\rW", "W\r", "wWW"), "Another program changed")
     press(program, "q", "Q quits without it")
     expect read_file("plan.json") == "someone else's"
 
-    press(program, "w", "Saved in plan.json.")
+    press(program, "W", "Saved in plan.json.")
     expect quit(program) == 0 and saved("plan.json").cargo == Plan.sample().cargo
   })
 }

@@ -11,7 +11,7 @@ pub type Storage {
   refused_at: MonotonicTime? = none,  // when a save last failed
 }
 
-// Nobody reads a warning this quickly, so a w that comes sooner was typed before it was shown.
+// Nobody reads a warning this quickly, so a W that comes sooner was typed before it was shown.
 const type_ahead = 50ms
 
 // A file that doesn't exist yet starts with the sample cargo, and is made at the first change.
@@ -30,7 +30,7 @@ pub fn open(path: Path) -> (App, Storage) {
   claim if succeeds { result.1.plan == result.0.plan }
 
   claim if succeeds {
-    result.0.is_consistent() and not result.0.wants_save and not result.0.is_unsaved()
+    result.0.is_consistent() and result.0.request is none and not result.0.is_unsaved()
   }
 
   contents = file_changes.snapshot(path)
@@ -54,17 +54,17 @@ spec fn has_written(contents: Snapshot) -> Bool {
 // Saves the plan if it has changed, if the user asked, or if the last try failed. What another
 // program wrote is only replaced if the user asks after being told of it.
 pub fn Storage.catch_up(edit self, path: Path, edit app: App) {
-  // The file is only replaced if it's as this run left it, or if w was pressed during a conflict.
+  // The file is only replaced if it's as this run left it, or if W was pressed during a conflict.
   claim never uses files except [io.save, Snapshot.replace_if_unchanged]
   claim before Snapshot.replace_if_unchanged(seen, to, _) { seen == old @contents and to == path }
   claim before io.save(to, _, _) {
-    (old app).wants_save and (old app).saving is :conflict and to == path
+    (old app).request is some(:overwrite) and (old app).saving is :conflict and to == path
   }
 
-  claim not app.wants_save
+  claim app.request is none
 
   // It tries whenever there's something to save, and only reports a problem if that try failed.
-  claim if (old app).wants_save or (old app).plan != old @plan or (old app).is_unsaved() {
+  claim if (old app).request is not none or (old app).plan != old @plan or (old app).is_unsaved() {
     io.save called or Snapshot.replace_if_unchanged called
   }
 
@@ -86,17 +86,17 @@ pub fn Storage.catch_up(edit self, path: Path, edit app: App) {
   claim app.plan == (old app).plan
   claim if (old app).is_consistent() { app.is_consistent() }
 
-  is_asked = replace(edit app.wants_save, false)
+  request = app.request.take()
+  is_asked = request is not none
   if not (is_asked or app.plan != @plan or app.is_unsaved()) { return }
 
-  is_answer = is_asked and @refused_at is some(then) and Clock.monotonic() - then >= type_ahead
+  is_answer = request is some(:overwrite)
+    and app.saving is :conflict
+    and @refused_at is some(then)
+    and Clock.monotonic() - then >= type_ahead
   text = plan_file.encode(app.plan)
   {
-    if is_answer and app.saving is :conflict {
-      io.save(path, text)
-    } else {
-      @contents.replace_if_unchanged(path, text)
-    }
+    if is_answer { io.save(path, text) } else { @contents.replace_if_unchanged(path, text) }
   } catch e {
     app.saving = if e.reason is :changed { :conflict } else { :failed("{e.reason}") }
     @refused_at = Clock.monotonic()

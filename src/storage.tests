@@ -26,7 +26,7 @@ test "whatever the disk does, the file is a whole plan, and it's current if the 
   expect app.is_unsaved() or found == app.plan
 }
 
-test "whatever the disk does, another program's file stays as it is unless w is pressed" {
+test "whatever the disk does, another program's file stays as it is unless W is pressed" {
   io.save("plan.json", plan_file.encode(plan_with([], [(:alder, 10), (:brora, 20)])))
   var (app, storage) = open("plan.json")
   io.save("plan.json", "someone else's")

@@ -130,7 +130,7 @@ fn draw_verdict(edit frame: Frame, app: App) {
 }
 
 // Says what came of the last key, or else what to do next, and then what's wrong. A problem is
-// never crowded out, since it may be the warning that w will replace another program's file.
+// never crowded out, since it may be the warning that W will replace another program's file.
 fn message(app: App, columns: Int) -> List<List<Run>> {
   news = match app.notice {
     some(:done(text)) | some(:suggested(_, text)) => Run { text }
@@ -152,7 +152,7 @@ fn plan_problem(app: App) -> Text? {
 fn save_problem(app: App) -> Text? {
   match app.saving {
     :new | :saved => none
-    :conflict => "Another program changed the file. Press w to replace it with this plan."
+    :conflict => "Another program changed the file. Press Shift-W to replace it with this plan."
     :failed(reason) => "Can't save: {reason}. Press w to try again."
   }
 }

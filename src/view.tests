@@ -299,7 +299,7 @@ test "any keys at any size keep every container, and the practice label" (
   expect state.plan == start
 }
 
-test "the warning that w will replace another program's file is on show after any key" (
+test "the warning that W will replace another program's file is on show after any key" (
   loads: List<Load>,
   choices: List<u8>,
 ) {
@@ -312,7 +312,9 @@ test "the warning that w will replace another program's file is on show after an
 
     // The key that closes the help does nothing else.
     expect state.shows_help
-      or screen.contains("Another program changed the file. Press w to replace it with this plan.")
+      or screen.contains(
+        "Another program changed the file. Press Shift-W to replace it with this plan."
+      )
   }
 }
 
