@@ -259,6 +259,13 @@ test "a loads the rest as one change" {
   expect screen_after(stowed, "au").contains("3 of 3 on the quay")
 }
 
+test "a also loads the boxes that only have a safe slot once later ones are aboard" {
+  // Four of Alder's boxes make her list to port, and seven of Brora's have no slot at first.
+  screen = screen_after(Plan.sample(), "\t\t\thh\r\rkkk\r]\ra")
+  expect screen.contains("Placed 116 boxes in suggested slots.")
+  expect screen.contains("All aboard.") and screen.contains("Within limits")
+}
+
 test "the help fits the smallest screen, and the key that closes it does nothing else" {
   screen = screen_after(Plan.sample(), "?")
   expect screen.contains("Move around the bay") and screen.contains("Never use it for real cargo.")
