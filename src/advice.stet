@@ -159,6 +159,9 @@ pub fn load_the_rest(edit stowed: Plan) {
   // Each box that it places goes in one of the best slots for it at the time.
   claim before Plan.place(current, box, stack) { is_among_the_best(current.stacks, box, stack) }
 
+  // No box that's left on the quay has a safe slot.
+  claim every box in stowed.quay { not has_safe_slot(stowed.stacks, box) }
+
   // Every box on the quay gets its turn, and is only left there if no slot was safe for it then.
   claim every box in stowed.quay {
     any advise(stacks, asked) returned found {

@@ -44,6 +44,11 @@ pub fn press(edit app: App, key: Key) {
       == any box in (old app).plan.quay { advice.has_safe_slot((old app).plan.stacks, box) }
   }
 
+  // It leaves no box on the quay that s would find a slot for.
+  claim if key is :char('a') and (old app).stage is :planning and not (old app).shows_help {
+    every box in app.plan.quay { not advice.has_safe_slot(app.plan.stacks, box) }
+  }
+
   claim if key is :char('a') and textbook.is_stable_on_every_leg((old app).plan.stacks) {
     textbook.is_stable_on_every_leg(app.plan.stacks)
   }
