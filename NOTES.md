@@ -23,6 +23,7 @@ None.
 - When a box is lifted from the middle of a stack, those above it come down. Editing the plan never counts as an extra lift, and a hold can be edited while its cover is loaded.
 - The load list is ordered by last port first, and then heaviest first.
 - Of the safe slots with the fewest extra lifts, the one suggested leaves GM, trim and list furthest from their limits over all four legs. It doesn't plan for later boxes, so loading out of order can cost lifts.
+- `a` goes down the load list, and then again for the boxes that it passed over, until none of them has a safe slot.
 - Each leg is judged as it ends, with the least fuel. The ship isn't judged while she's being worked in port.
 - GM is rounded down, and trim and list away from zero. So a list that's even slightly beyond 15° reads `>15°`.
 - The plan can't be changed while the voyage is on show. Boxes with no slot stay on the quay, and don't count in any figure.

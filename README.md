@@ -64,7 +64,7 @@ The proofs take the ship's shape from src/ship.stet, and the stability model fro
 - **GM, trim and list are the model's,** with each box that's aboard on that leg counted once, in its own slot, and that leg's fuel. Each is rounded toward danger, and rounding never hides a fault or makes one up.
 - **A suggested slot is safe, and no safe slot adds fewer extra lifts.** It's right on top of a stack that has room, and on every leg that stack is within its weight, and GM, trim and list are within the limits. This holds because each stack is checked on every request. A suggestion is only refused if no stack is safe.
 - **`s` and then Enter puts that box in that slot,** and moves no other. No key leaves a suggestion on show that's out of date.
-- **Loading the rest gives each box such a slot,** and only leaves one on the quay if no slot was safe when its turn came. It doesn't move a box that's aboard, or make a safe plan unsafe.
+- **Loading the rest gives each box such a slot,** and no box that it leaves on the quay has a safe slot. It doesn't move a box that's aboard, or make a safe plan unsafe.
 - **The extra lifts at a port are exactly the boxes in the way,** each counted once: those that stay aboard, and are above a box that leaves, or on the hatch cover over one.
 - **The boxes that get a `*` are those same boxes:** for any port before sailing, and for the port on show after that. A box that's been picked for a swap gets an `x` instead.
 - **The verdict is "Within limits" exactly if** GM, trim, list and every stack's weight are within their limits on every leg. Each of GM, trim and list is flagged exactly if it's outside its own limit, and a list beyond 15° is put into words with its side and no figure.

@@ -154,23 +154,31 @@ spec fn has_grown_into(earlier: Stowage, later: Stowage) -> Bool {
   every stack in 0..stack_count { earlier[stack].is_prefix_of(later[stack]) }
 }
 
-// Takes the suggestion for each box on the quay in turn, and leaves behind any that has none.
+// Takes the suggestion for each box on the quay in turn, and passes over any that has none.
+fn load_in_turn(edit stowed: Plan) {
+  claim stowed.quay.size < (old stowed).quay.size or identical(stowed, old stowed)
+  claim (stowed.quay.size < (old stowed).quay.size)
+    == any box in (old stowed).quay { has_safe_slot((old stowed).stacks, box) }
+
+  waiting = copy stowed.quay
+  for turn, box in waiting {
+    invariant stowed.quay.size < waiting.size or identical(stowed, old stowed)
+    invariant (stowed.quay.size < waiting.size)
+      == any earlier in waiting[..turn] { has_safe_slot((old stowed).stacks, earlier) }
+
+    best = advise(stowed.stacks, box).best else continue
+    _ = stowed.place(box, best.slot.stack) catch _ { panic("a suggested slot is free") }
+  }
+}
+
+// Takes suggestions until no box on the quay has one. Loading one box can make a slot safe for
+// another that was passed over, so it may go down the list several times.
 pub fn load_the_rest(edit stowed: Plan) {
   // Each box that it places goes in one of the best slots for it at the time.
   claim before Plan.place(current, box, stack) { is_among_the_best(current.stacks, box, stack) }
 
   // No box that's left on the quay has a safe slot.
   claim every box in stowed.quay { not has_safe_slot(stowed.stacks, box) }
-
-  // Every box on the quay gets its turn, and is only left there if no slot was safe for it then.
-  claim every box in stowed.quay {
-    any advise(stacks, asked) returned found {
-      asked == box
-        and found.best is none
-        and has_grown_into(stacks, stowed.stacks)
-        and has_grown_into((old stowed).stacks, stacks)
-    }
-  }
 
   // So it loads something if it can.
   claim (stowed.quay.size < (old stowed).quay.size)
@@ -189,23 +197,14 @@ pub fn load_the_rest(edit stowed: Plan) {
       or not plan.is_overloaded(stowed.stacks, stack)
   }
 
-  waiting = copy stowed.quay
-  for turn, box in waiting {
-    invariant has_grown_into((old stowed).stacks, stowed.stacks)
-    invariant stowed.quay.size <= waiting.size
-    invariant (stowed.quay.size < waiting.size)
-      == any earlier in waiting[..turn] { has_safe_slot((old stowed).stacks, earlier) }
-    invariant stowed.quay.size < waiting.size or stowed.stacks == (old stowed).stacks
-    invariant every left in stowed.quay {
-      waiting[turn..].has(left) or any advise(stacks, asked) returned found {
-        asked == left
-          and found.best is none
-          and has_grown_into(stacks, stowed.stacks)
-          and has_grown_into((old stowed).stacks, stacks)
-      }
-    }
+  loop {
+    invariant identical(stowed, old stowed)
+      or (stowed.quay.size < (old stowed).quay.size
+        and any box in (old stowed).quay { has_safe_slot((old stowed).stacks, box) })
+    decreases stowed.quay.size
 
-    best = advise(stowed.stacks, box).best else continue
-    _ = stowed.place(box, best.slot.stack) catch _ { panic("a suggested slot is free") }
+    waiting = stowed.quay.size
+    load_in_turn(edit stowed)
+    if stowed.quay.size == waiting { return }
   }
 }

@@ -213,7 +213,7 @@ test "Enter puts the box that the explanation names in the slot that it names" (
   expect stability.first_fault(state.plan.stacks) is none
 }
 
-test "a does what s and Enter would do for each box in turn" (
+test "a does what s and Enter would do for each box in turn, until none has a slot" (
   loads: List<Load>,
   waiting: List<(cargo.Port, cargo.Tonnes)>,
 ) {
@@ -221,10 +221,15 @@ test "a does what s and Enter would do for each box in turn" (
   start = plan_with(loads.first_items(60), waiting.first_items(4))
   var at_once = App { plan: start }, by_hand = App { plan: start }
   controls.press(edit at_once, :char('a'))
-  for box in start.quay {
-    by_hand.selected = by_hand.plan.quay.find(box) else panic("it hasn't had its turn")
-    controls.press(edit by_hand, :char('s'))
-    if by_hand.notice is some(:suggested(_, _)) { controls.press(edit by_hand, :enter) }
+  loop {
+    left = copy by_hand.plan.quay
+    for box in left {
+      by_hand.selected = by_hand.plan.quay.find(box) else panic("it hasn't had its turn")
+      controls.press(edit by_hand, :char('s'))
+      if by_hand.notice is some(:suggested(_, _)) { controls.press(edit by_hand, :enter) }
+    }
+
+    if by_hand.plan.quay == left { break }
   }
 
   expect at_once.plan == by_hand.plan
