@@ -289,6 +289,13 @@ test "a screen that's too small for the plan takes no changes, but can be quit" 
   expect state.plan == Plan.sample() and state.has_quit
 }
 
+test "q quits a screen that was made too small while the help was open" {
+  var state = App { plan: Plan.sample() }
+  _ = frame_after(edit state, "?")
+  expect frame_after(edit state, "q", (79, 24)).text().contains("press q to quit")
+  expect state.has_quit
+}
+
 const every_key = "hjkl[]15np\t\r\r\r  xxssauvvb?w"
 
 test "any keys at any size keep every container, and the practice label" (
