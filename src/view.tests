@@ -318,6 +318,28 @@ test "any keys at any size keep every container, and the practice label" (
   expect state.plan == start
 }
 
+test "whatever was on show, a screen that's too small quits as it says, and keeps the plan" (
+  choices: List<u8>,
+  is_saved: Bool,
+) {
+  set_time_limit(120s)
+  var state = App {
+    plan: plan_with([], [(:alder, 32), (:dunmere, 4)]),
+    saving: if is_saved { :saved } else { :conflict },
+  }
+
+  for choice in choices.first_items(10) {
+    at = choice % every_key.size
+    _ = frame_after(edit state, every_key[at..at + 1])
+    for key in ["q", "Q", "W", "\r"] {
+      var shrunk = copy state
+      _ = frame_after(edit shrunk, key, (79, 24))
+      expect shrunk.has_quit == (key == "Q" or (key == "q" and is_saved))
+      expect shrunk.plan == state.plan and shrunk.request == state.request
+    }
+  }
+}
+
 test "the warning that W will replace another program's file is on show after any key" (
   loads: List<Load>,
   choices: List<u8>,
