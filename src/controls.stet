@@ -93,6 +93,15 @@ pub fn press(edit app: App, key: Key) {
   }
 }
 
+// Changes are saved at once, so only the keys that quit work while the plan can't be seen.
+pub fn press_while_hidden(edit app: App, key: Key) {
+  match key {
+    :char('q') => app.quit()
+    :char('Q') => app.has_quit = true
+    else => {}
+  }
+}
+
 // These keys only work before sailing, since the boxes are in other slots later on.
 fn press_while_planning(edit app: App, key: Key) {
   match key {

@@ -29,9 +29,7 @@ pub fn show(edit app: App) -> Bool {
     fits = columns >= min_columns and rows >= min_rows
     ui.intercept_keys(event => {
       :key(key, :plain) = event else return false
-
-      // Changes are saved at once, so none may be made while the plan can't be seen.
-      if fits or key is :char('q' | 'Q') { controls.press(edit app, key) }
+      if fits { controls.press(edit app, key) } else { controls.press_while_hidden(edit app, key) }
       has_key = true
       true
     })
