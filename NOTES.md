@@ -1,7 +1,8 @@
 # Notes
 
 ## Open questions
-None.
+- **Should a leg also be judged as it starts?** It's only judged as it ends, which is the worst moment for GM but the best for trim by the stern. The 40 t of fuel that she burns on the way is aft, so she starts each leg 0.13 m deeper by the stern than the screen says. In a new plan, `5`, Enter twice, `l` and Enter twice reads 1.14 m and "Within limits", though she'd sail at 1.27 m against a limit of 1.20 m. A suggestion can do the same. Judging both ends would change some verdicts and suggestions, and need a second trim on the screen.
+- **Should `q` look at the file again before it quits?** Another program's change is only noticed at the next save. If the file is replaced or deleted after the last one, the title still says "saved" and `q` quits, so the plan on the screen is lost. Looking again would warn of that, but would also refuse `q` to someone who has just edited the file by hand.
 
 ## Rules that must always hold
 1. No container ever vanishes or appears twice.

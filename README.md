@@ -57,7 +57,7 @@ MV Halcyon has 164 slots for 40-foot boxes, in five bays of six rows. Each bay h
 The model treats angles as small, so it gives no list beyond 15°. A larger one has no figure, just its side: `>15° port!` or `>15° stbd!` on the gauge, and `>15°P!` or `>15°S!` in the table. If she can't stay upright at all, the gauge reads `capsizes!` and the table `keels!`.
 
 ## What's proved
-The proofs take the ship's shape from src/ship.stet, and the stability model from src/textbook.stet, which gives it exactly and shares no sum or limit with the code. They're about calls that return, and don't rule out a panic.
+The proofs take the ship's shape from src/ship.stet, and the stability model from src/textbook.stet, which gives it exactly and shares no sum or limit with the code. They're about calls that return, and don't rule out a panic. "On every leg" means as each leg ends. As it starts she has more fuel, and is 0.13 m deeper by the stern, which may be outside the limit.
 
 - **No container vanishes or appears twice.** In every plan, each container of the cargo is either on the quay or in one slot, and no key changes the cargo, even undo. Placing, lifting and swapping leave the other boxes in their stacks and in order, and the load list stays in order. On the voyage, a box stays in its stack until its own port, and no longer.
 - **No stack is taller than the ship has room for,** at any stage of the voyage. A stack is a list from the bottom up, so a box can't hang in the air.
@@ -69,9 +69,9 @@ The proofs take the ship's shape from src/ship.stet, and the stability model fro
 - **The boxes that get a `*` are those same boxes:** for any port before sailing, and for the port on show after that. A box that's been picked for a swap gets an `x` instead.
 - **The verdict is "Within limits" exactly if** GM, trim, list and every stack's weight are within their limits on every leg. Each of GM, trim and list is flagged exactly if it's outside its own limit, and a list beyond 15° is put into words with its side and no figure.
 - **A saved plan reopens as it was.** A file opens exactly if it's JSON of the right shape, with no repeated number, shared or unknown slot, or unsupported box, and each container is then where the file says.
-- **A save only replaces the file as this run last read or wrote it,** unless Shift-W asked for it after a conflict was found. Nothing else writes a file. Saving is tried whenever the plan differs, and after that either the plan is flagged as not saved, or it's the one that was last read or written.
+- **A save only replaces the file as this run last read or wrote it,** unless Shift-W asked for it after a conflict was found. Nothing else writes a file. After a try at saving, either the plan is flagged as not saved, or it's the one that was last read or written. Another program may have changed the file since.
 
-The proofs about the screen stop at the words and marks that are chosen, and those about keys cover one key at a time. Drawing them, and the terminal library's loop from one key to the next, are only tested.
+The proofs about the screen stop at the words and marks that are chosen, and those about keys cover one key at a time. Drawing them, the terminal library's loop from one key to the next, and that a save is tried after each change, are only tested.
 
 ## What's checked as it runs
 - Each save reads back its text once the line breaks are in, and writes the JSON on one line if they changed its meaning. The proof that a plan reopens relies on that check.
