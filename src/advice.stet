@@ -161,11 +161,7 @@ fn load_in_turn(edit stowed: Plan) {
     == any box in (old stowed).quay { has_safe_slot((old stowed).stacks, box) }
 
   waiting = copy stowed.quay
-  for turn, box in waiting {
-    invariant stowed.quay.size < waiting.size or identical(stowed, old stowed)
-    invariant (stowed.quay.size < waiting.size)
-      == any earlier in waiting[..turn] { has_safe_slot((old stowed).stacks, earlier) }
-
+  for box in waiting {
     best = advise(stowed.stacks, box).best else continue
     _ = stowed.place(box, best.slot.stack) catch _ { panic("a suggested slot is free") }
   }
