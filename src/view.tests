@@ -117,6 +117,25 @@ test "a fault on a later leg is flagged and explained before sailing" {
   expect screen.contains("On the leg to Brora, she lists too far to port.")
 }
 
+// These keys put four of the sample's boxes in bay 18, and then five.
+const four_aft = "5\r\rl\r\r"
+const five_aft = "5\r\rl\r\rl\r"
+
+test "a ship that's only too deep at the stern as she sails is outside her limits" {
+  screen = screen_after(Plan.sample(), four_aft)
+  expect screen.contains("OUTSIDE LIMITS")
+  expect screen.contains("On the leg to Alder, she's too deep at the stern. Move weight forward.")
+
+  advised = screen_after(Plan.sample(), "{four_aft}s")
+  expect advised.contains("Enter puts #405 in 02-") and advised.contains("trim ≤ 1.15 m")
+  expect screen_after(Plan.sample(), "{four_aft}s\r").contains("Within limits")
+}
+
+test "no slot is suggested that would have her sail outside her trim limit" {
+  expect screen_after(Plan.sample(), "{five_aft}s").contains("No slot is safe for #406")
+  expect screen_after(Plan.sample(), "{five_aft}a").contains("115 of 120 on the quay")
+}
+
 test "an overloaded stack is named from any bay" {
   screen = screen_after(plan_with(List.filled(2, load_at(2, :deck, :alder, 26))), "5")
   expect screen.contains("The stack on deck in bay 10, row 02, is 2 t too heavy.")
