@@ -64,7 +64,9 @@ pub fn of(app: App) -> Scene {
   }
 
   // The gauges are for those boxes, on the leg that she's on or about to start.
-  claim result.condition.matches(textbook.of_ship(result.aboard, result.leg else :dunmere))
+  claim result.condition.matches(
+    textbook.of_ship(result.aboard, result.leg else :dunmere, :arriving)
+  )
   claim result.leg == match app.stage {
     :planning => Port.all.first()
     :arriving(call) => call

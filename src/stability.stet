@@ -69,14 +69,14 @@ fn box_weight(box: Container, slot: Slot) -> Weight {
 
 fn total_weight(aboard: Stowage, leg: Port) -> Weight {
   // Every box is counted once, in its own slot, along with the ship and this leg's fuel.
-  claim result.exact() == textbook.of_ship(aboard, leg)
+  claim result.exact() == textbook.of_ship(aboard, leg, :arriving)
 
   var total = empty_ship.plus(fuel(leg))
   for stack in 0..stack_count {
-    invariant total.exact() == textbook.of_ship(aboard[..stack], leg)
+    invariant total.exact() == textbook.of_ship(aboard[..stack], leg, :arriving)
 
     for height, box in aboard[stack] {
-      invariant total.exact() == textbook.of_ship(aboard[..stack], leg)
+      invariant total.exact() == textbook.of_ship(aboard[..stack], leg, :arriving)
         .plus(textbook.of_stack(aboard[stack][..height], stack))
 
       total = total.plus(box_weight(box, Slot { stack, height }))
@@ -166,14 +166,14 @@ fn condition_of(weight: Weight) -> Condition {
 
 // Returns how the ship floats with this cargo, and the fuel that she has left at `port`.
 pub fn condition(aboard: Stowage, port: Port) -> Condition {
-  claim result.matches(textbook.of_ship(aboard, port))
+  claim result.matches(textbook.of_ship(aboard, port, :arriving))
 
   condition_of(total_weight(aboard, port))
 }
 
 // Returns how the ship floats on the leg that ends at `port`.
 pub fn on_leg(departure: Stowage, port: Port) -> Condition {
-  claim result.matches(textbook.on_leg(departure, port))
+  claim result.matches(textbook.on_leg(departure, port, :arriving))
 
   condition(voyage.arriving_at(departure, port), port)
 }
@@ -183,7 +183,7 @@ pub data LegFault { leg: Port, fault: Fault }
 // Returns the first thing that's outside the limits, on the first leg that has one.
 pub fn first_fault(departure: Stowage) -> LegFault? {
   claim (result is none) == textbook.is_stable_on_every_leg(departure)
-  claim if result is some(found) { not textbook.on_leg(departure, found.leg).is_within_limits() }
+  claim if result is some(found) { not textbook.is_stable_on(departure, found.leg) }
 
   for leg in Port.all {
     if on_leg(departure, leg).fault() is some(fault) { return LegFault { leg, fault } }

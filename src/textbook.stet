@@ -16,15 +16,13 @@ pub spec fn Moments.plus(self, other: Moments) -> Moments {
   }
 }
 
-// She weighs 3,300 t without cargo or fuel, and burns 40 t on each leg.
-pub spec fn without_cargo(leg: Port) -> Moments {
-  fuel = 160 - 40 * Int(leg)
-  Moments {
-    tonnes: 3300 + fuel,
-    upward: 3300 * 665 + fuel * 80,
-    aftward: 3300 * 20 + fuel * 2000,
-    to_starboard: 0,
-  }
+pub spec type End = sailing | arriving
+
+// She leaves Hythe with 200 t of fuel, and burns 40 t on each leg.
+spec fn of_fuel(leg: Port, end: End) -> Moments {
+  legs_behind_her = Int(leg) + Int(end is :arriving)
+  tonnes = 200 - 40 * legs_behind_her
+  Moments { tonnes, upward: tonnes * 80, aftward: tonnes * 2000, to_starboard: 0 }
 }
 
 // Tiers are 2.6 m apart, bays 13 m and rows 2.5 m, and a hatch cover is 0.5 m thick.
@@ -44,18 +42,27 @@ pub spec fn of_stack(boxes: [Container], stack: Stack) -> Moments {
   of_stack(boxes[..boxes.size - 1], stack).plus(of_box(top, stack, boxes.size - 1))
 }
 
-// The ship with these stacks aboard, and the fuel that she has left at the end of a leg.
-pub spec fn of_ship(aboard: [List<Container>], leg: Port) -> Moments {
+// The ship with these stacks aboard, and no fuel. She weighs 3,300 t herself.
+pub spec fn without_fuel(aboard: [List<Container>]) -> Moments {
   require aboard.size <= stack_count
 
-  boxes = aboard.last() else return without_cargo(leg)
-  of_ship(aboard[..aboard.size - 1], leg).plus(of_stack(boxes, aboard.size - 1))
+  boxes = aboard.last()
+    else return Moments { tonnes: 3300, upward: 3300 * 665, aftward: 3300 * 20, to_starboard: 0 }
+
+  without_fuel(aboard[..aboard.size - 1]).plus(of_stack(boxes, aboard.size - 1))
 }
 
-pub spec fn on_leg(departure: [List<Container>], leg: Port) -> Moments {
+// The ship with these stacks aboard, and the fuel that she has at one end of a leg.
+pub spec fn of_ship(aboard: [List<Container>], leg: Port, end: End) -> Moments {
+  require aboard.size <= stack_count
+
+  without_fuel(aboard).plus(of_fuel(leg, end))
+}
+
+pub spec fn on_leg(departure: [List<Container>], leg: Port, end: End) -> Moments {
   require departure.size <= stack_count
 
-  of_ship(voyage.cargo_on_leg(departure, leg), leg)
+  of_ship(voyage.cargo_on_leg(departure, leg), leg, end)
 }
 
 // GM in centimeters, times 22 times her weight. GM = KB + BM - KG, where KB is half the draft, she
@@ -73,8 +80,15 @@ pub spec fn Moments.is_within_limits(self) -> Bool {
     and -30 * @scaled_gm() <= @scaled_list() <= 30 * @scaled_gm()
 }
 
+pub spec fn is_stable_on(departure: [List<Container>], leg: Port) -> Bool {
+  require departure.size <= stack_count
+
+  on_leg(departure, leg, :sailing).is_within_limits()
+    and on_leg(departure, leg, :arriving).is_within_limits()
+}
+
 pub spec fn is_stable_on_every_leg(departure: [List<Container>]) -> Bool {
   require departure.size <= stack_count
 
-  every leg: Port { on_leg(departure, leg).is_within_limits() }
+  every leg: Port { is_stable_on(departure, leg) }
 }
