@@ -1,18 +1,18 @@
 # Notes
 
 ## Open questions
-- **Should a leg also be judged as it starts?** It's only judged as it ends, which is the worst moment for GM but the best for trim by the stern. The 40 t of fuel that she burns on the way is aft, so she starts each leg 0.13 m deeper by the stern than the screen says. In a new plan, `5`, Enter twice, `l` and Enter twice reads 1.14 m and "Within limits", though she'd sail at 1.27 m against a limit of 1.20 m. A suggestion can do the same. Judging both ends would change some verdicts and suggestions, and need a second trim on the screen.
 - **Should `q` look at the file again before it quits?** Another program's change is only noticed at the next save. If the file is replaced or deleted after the last one, the title still says "saved" and `q` quits, so the plan on the screen is lost. Looking again would warn of that, but would also refuse `q` to someone who has just edited the file by hand.
 
 ## Rules that must always hold
 1. No container ever vanishes or appears twice.
 2. No box hangs in the air or sticks out of the ship, on any leg.
-3. A suggested slot never overloads a stack, and never leaves GM, trim or list outside the ship's limits on any leg.
+3. A suggested slot never overloads a stack, and never leaves GM, trim or list outside the ship's limits at either end of any leg.
 4. The extra lifts at a port are exactly the boxes in the way there, including those on hatch covers.
 5. A saved plan reopens as it was, and a file that's damaged, or that someone else has changed, is never overwritten without asking.
 6. The screen always says that it's for practice only.
 7. The screen never gives a figure for a list beyond 15°, and such a list is always flagged, with its side.
 8. At any size of terminal that shows the plan, no figure on the gauges or in the table covers or runs into another, or loses its `!`.
+9. The screen says "Within limits" exactly when she's within them at both ends of every leg.
 
 ## Other rules
 - All cargo is loaded at Hythe, and none along the way.
@@ -23,9 +23,10 @@
 - A stack that the user has overloaded doesn't stop suggestions for the other stacks.
 - When a box is lifted from the middle of a stack, those above it come down. Editing the plan never counts as an extra lift, and a hold can be edited while its cover is loaded.
 - The load list is ordered by last port first, and then heaviest first.
-- Of the safe slots with the fewest extra lifts, the one suggested leaves GM, trim and list furthest from their limits over all four legs. It doesn't plan for later boxes, so loading out of order can cost lifts.
+- Of the safe slots with the fewest extra lifts, the one suggested leaves GM, trim and list furthest from their limits over both ends of all four legs. It doesn't plan for later boxes, so loading out of order can cost lifts.
 - `a` goes down the load list, and then again for the boxes that it passed over, until none of them has a safe slot.
-- Each leg is judged as it ends, with the least fuel. The ship isn't judged while she's being worked in port.
+- Each leg is judged at both ends. She sails with 200, 160, 120 and 80 t of fuel, and arrives with 40 t less. She isn't judged while she's being worked in port.
+- The warning is about the first leg that's outside a limit. If both of its ends are, it gives the fault on arrival.
 - GM is rounded down, and trim and list away from zero. So a list that's even slightly beyond 15° reads `>15°`.
 - The plan can't be changed while the voyage is on show. Boxes with no slot stay on the quay, and don't count in any figure.
 - A new plan's file is made at the first change, or by `w`. Undo only goes back to the start of this run.

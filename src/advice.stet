@@ -93,12 +93,12 @@ fn rate(stacks: Stowage, box: Container, stack: Stack, lifts_before: Int) -> Cho
   Choice {
     slot: Slot { stack, height: stacks[stack].size },
     added_lifts: voyage.total_extra_lifts(trial) - lifts_before,
-    unease: Port.all.map(leg => unease(stability.on_leg(trial, leg))).sum(),
+    unease: stability.on_voyage(trial).map(condition => unease(condition)).sum(),
   }
 }
 
 pub fn advise(stacks: Stowage, box: Container) -> Advice {
-  // The slot is right on top of its stack, and is safe on every leg.
+  // The slot is right on top of its stack, and is safe at both ends of every leg.
   claim if result.best is some(best) {
     best.slot.height == stacks[best.slot.stack].size and is_safe(stacks, box, best.slot.stack)
   }

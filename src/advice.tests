@@ -67,14 +67,17 @@ test "the suggestions load the whole sample safely, with no extra lifts" {
   expect stability.first_fault(stowed.stacks) is none
 }
 
-// The squares of how far each figure is toward its limit, over all four legs. GM counts 20 times.
+// The squares of how far each figure is toward its limit, at both ends of all four legs. GM
+// counts 20 times.
 fn nearness_to_limits(stacks: Stowage) -> F64 {
   var total = 0.0
   for leg in Port.all {
-    found = stability.on_leg(stacks, leg)
-    list = found.list_tenths else panic("she's upright")
-    total += (F64(found.trim_cm - 45) / 75.0).powi(2) + (F64(list) / 30.0).powi(2)
-    total += 20.0 * (50.0 / F64(found.gm_cm)).powi(2)
+    ends = stability.on_leg(stacks, leg)
+    for found in [ends.sailing, ends.arriving] {
+      list = found.list_tenths else panic("she's upright")
+      total += (F64(found.trim_cm - 45) / 75.0).powi(2) + (F64(list) / 30.0).powi(2)
+      total += 20.0 * (50.0 / F64(found.gm_cm)).powi(2)
+    }
   }
 
   total

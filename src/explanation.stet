@@ -1,6 +1,6 @@
 // Says why a slot was suggested, or why none was. It all has to fit in three lines of 80 columns.
 import ./advice { Advice, Choice }
-import ./cargo { Container, Port }
+import ./cargo { Container }
 import ./plan { Stowage }
 import ./ship
 import ./stability
@@ -38,10 +38,10 @@ pub fn why(stacks: Stowage, box: Container, found: Advice, best: Choice) -> Text
 
 // The stack's weight, and the range of each figure over the whole voyage.
 fn margins(trial: Stowage, stack: ship.Stack) -> Text {
-  legs = Port.all.map(leg => stability.on_leg(trial, leg))
-  gm = legs.map(leg => leg.gm_cm).min() else panic("there are legs")
-  trim = legs.map(leg => leg.trim_cm.abs()).max() else panic("there are legs")
-  list = legs.map(leg => (leg.list_tenths else panic("she's upright")).abs()).max()
+  ends = stability.on_voyage(trial)
+  gm = ends.map(end => end.gm_cm).min() else panic("there are legs")
+  trim = ends.map(end => end.trim_cm.abs()).max() else panic("there are legs")
+  list = ends.map(end => (end.list_tenths else panic("she's upright")).abs()).max()
     else panic("there are legs")
   weight = "Stack {plan.tonnes(trial[stack])} of {ship.max_tonnes(stack)} t."
   "{weight} On every leg: GM ≥ {wording.meters(gm)} m, trim ≤ {wording.meters(trim)} m, list ≤ {wording.degrees(list)}."

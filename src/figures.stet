@@ -106,7 +106,7 @@ pub fn legs(departure: Stowage, current: Port?, size: (Int, Int)) -> Frame {
     line = 1 + Int(leg)
     frame.put(0, line, leg.letter, styles.bound_for(leg))
     frame.put(2, line, leg.title, if leg == current { styles.highlight } else { styles.plain })
-    condition = stability.on_leg(departure, leg)
+    condition = stability.on_leg(departure, leg).arriving
     readings = [meters(condition.gm_cm), short_trim(condition), short_list(condition)]
     for index, gauge in gauges_of(condition) {
       put_right(

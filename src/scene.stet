@@ -78,7 +78,7 @@ pub fn of(app: App) -> Scene {
     :planning => Scene {
       aboard: departure,
       cursor: app.cursor,
-      condition: stability.on_leg(departure, :alder),
+      condition: stability.on_leg(departure, :alder).arriving,
       leg: :alder,
       shifts: Port.all.flat_map(call => shifts_at(departure, call)),
       swap_from: app.swap_from,
@@ -87,7 +87,7 @@ pub fn of(app: App) -> Scene {
     :arriving(call) => Scene {
       aboard: voyage.arriving_at(departure, call),
       cursor: app.cursor,
-      condition: stability.on_leg(departure, call),
+      condition: stability.on_leg(departure, call).arriving,
       leg: call,
       working: call,
       shifts: shifts_at(departure, call),
@@ -95,7 +95,7 @@ pub fn of(app: App) -> Scene {
     :after(call) => {
       aboard = voyage.after_call(departure, call)
       leg = Port.all.get(Int(call) + 1)
-      condition = stability.condition(aboard, leg else call)
+      condition = stability.with_cargo(aboard, leg else call).arriving
       Scene { aboard, cursor: app.cursor, condition, leg, shifts: shifts_at(departure, call) }
     }
   }

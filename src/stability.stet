@@ -46,15 +46,15 @@ fn Weight.plus(self, other: Weight) -> Weight {
 // The ship herself, with her ballast.
 const empty_ship = weight_at(3300, up_cm: 665, aft_cm: 20)
 
-// Each leg is judged as it ends, when the fuel that steadies the ship is at its lowest.
-table fuel_tonnes(leg: Port) -> Int {
-  :alder   => 160
-  :brora   => 120
-  :corran  => 80
-  :dunmere => 40
+// What she has as she sails on a leg, and as she arrives.
+table fuel_tonnes(leg: Port) -> (Int, Int) {
+  :alder   => (200, 160)
+  :brora   => (160, 120)
+  :corran  => (120, 80)
+  :dunmere => (80, 40)
 }
 
-fn fuel(leg: Port) -> Weight { weight_at(fuel_tonnes(leg), up_cm: 80, aft_cm: 2000) }
+fn fuel(tonnes: Int) -> Weight { weight_at(tonnes, up_cm: 80, aft_cm: 2000) }
 
 fn box_weight(box: Container, slot: Slot) -> Weight {
   claim result.exact() == textbook.of_box(box, slot.stack, slot.height)
@@ -67,16 +67,16 @@ fn box_weight(box: Container, slot: Slot) -> Weight {
   )
 }
 
-fn total_weight(aboard: Stowage, leg: Port) -> Weight {
-  // Every box is counted once, in its own slot, along with the ship and this leg's fuel.
-  claim result.exact() == textbook.of_ship(aboard, leg, :arriving)
+fn weight_without_fuel(aboard: Stowage) -> Weight {
+  // Every box is counted once, in its own slot, along with the ship herself.
+  claim result.exact() == textbook.without_fuel(aboard)
 
-  var total = empty_ship.plus(fuel(leg))
+  var total = empty_ship
   for stack in 0..stack_count {
-    invariant total.exact() == textbook.of_ship(aboard[..stack], leg, :arriving)
+    invariant total.exact() == textbook.without_fuel(aboard[..stack])
 
     for height, box in aboard[stack] {
-      invariant total.exact() == textbook.of_ship(aboard[..stack], leg, :arriving)
+      invariant total.exact() == textbook.without_fuel(aboard[..stack])
         .plus(textbook.of_stack(aboard[stack][..height], stack))
 
       total = total.plus(box_weight(box, Slot { stack, height }))
@@ -164,23 +164,42 @@ fn condition_of(weight: Weight) -> Condition {
   }
 }
 
-// Returns how the ship floats with this cargo, and the fuel that she has left at `port`.
-pub fn condition(aboard: Stowage, port: Port) -> Condition {
-  claim result.matches(textbook.of_ship(aboard, port, :arriving))
+// How she floats at each end of a leg. The fuel that she burns on the way is low down and aft, so
+// she's deeper by the stern as she sails, and less steady as she arrives.
+pub data Ends { sailing: Condition, arriving: Condition }
 
-  condition_of(total_weight(aboard, port))
+pub fn Ends.both(self) -> [Condition; 2] { [@sailing, @arriving] }
+pub fn Ends.fault(self) -> Fault? { @arriving.fault() else @sailing.fault() }
+
+// Returns how the ship floats with this cargo, and the fuel for the leg that ends at `port`.
+pub fn with_cargo(aboard: Stowage, port: Port) -> Ends {
+  claim result.sailing.matches(textbook.of_ship(aboard, port, :sailing))
+  claim result.arriving.matches(textbook.of_ship(aboard, port, :arriving))
+
+  laden = weight_without_fuel(aboard)
+  (at_sailing, on_arrival) = fuel_tonnes(port)
+  Ends {
+    sailing: condition_of(laden.plus(fuel(at_sailing))),
+    arriving: condition_of(laden.plus(fuel(on_arrival))),
+  }
 }
 
 // Returns how the ship floats on the leg that ends at `port`.
-pub fn on_leg(departure: Stowage, port: Port) -> Condition {
-  claim result.matches(textbook.on_leg(departure, port, :arriving))
+pub fn on_leg(departure: Stowage, port: Port) -> Ends {
+  claim result.sailing.matches(textbook.on_leg(departure, port, :sailing))
+  claim result.arriving.matches(textbook.on_leg(departure, port, :arriving))
 
-  condition(voyage.arriving_at(departure, port), port)
+  with_cargo(voyage.arriving_at(departure, port), port)
+}
+
+// Returns how the ship floats at both ends of every leg.
+pub fn on_voyage(departure: Stowage) -> List<Condition> {
+  Port.all.flat_map(leg => on_leg(departure, leg).both())
 }
 
 pub data LegFault { leg: Port, fault: Fault }
 
-// Returns the first thing that's outside the limits, on the first leg that has one.
+// Returns the first thing that's outside the limits, on the first leg that has one at either end.
 pub fn first_fault(departure: Stowage) -> LegFault? {
   claim (result is none) == textbook.is_stable_on_every_leg(departure)
   claim if result is some(found) { not textbook.is_stable_on(departure, found.leg) }

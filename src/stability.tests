@@ -9,8 +9,10 @@ fn piled(loads: [Load]) -> Stowage { plan_with(loads + loads + loads).stacks }
 
 test "the empty ship is upright, and within her limits on every leg" {
   expect first_fault(piled([])) is none
-  expect on_leg(piled([]), :alder)
-    == Condition { tonnes: 3460, draft_cm: 315, gm_cm: 314, trim_cm: 65, list_tenths: 0 }
+  expect on_leg(piled([]), :alder) == Ends {
+    sailing: Condition { tonnes: 3500, draft_cm: 319, gm_cm: 313, trim_cm: 78, list_tenths: 0 },
+    arriving: Condition { tonnes: 3460, draft_cm: 315, gm_cm: 314, trim_cm: 65, list_tenths: 0 },
+  }
 }
 
 test "weight at one end or on one side breaks a limit" {
@@ -31,7 +33,7 @@ test "a full deck over empty holds capsizes her" {
     for row in 0..ship.row_count { loads.push(heavy(bay, row, :deck)) }
   }
 
-  top_heavy = on_leg(piled(loads), :alder)
+  top_heavy = on_leg(piled(loads), :alder).arriving
   expect top_heavy.gm_cm < 0 and top_heavy.list_tenths is none and top_heavy.fault() == :low_gm
 }
 
@@ -42,7 +44,7 @@ test "a ship that sails upright lists once her counterweight has left" {
     heavy(2, 5, :hold, :brora),
     heavy(2, 5, :deck, :brora),
   ])
-  expect on_leg(stacks, :alder).list_tenths == 0
+  expect on_leg(stacks, :alder).arriving.list_tenths == 0
   expect first_fault(stacks) == LegFault { leg: :corran, fault: :list_to_port }
 }
 
@@ -56,8 +58,8 @@ test "a figure that's exactly on its limit is allowed" {
 }
 
 // The textbook's sums, in meters and degrees. Returns GM, trim and list.
-fn by_the_book(departure: Stowage, leg: Port) -> (F64, F64, F64) {
-  bunkers = 160.0 - 40.0 * F64(Int(leg))
+fn by_the_book(departure: Stowage, leg: Port, has_arrived: Bool) -> (F64, F64, F64) {
+  bunkers = [200.0, 160.0, 120.0, 80.0][Int(leg)] - (if has_arrived { 40.0 } else { 0.0 })
   var displacement = 3300.0 + bunkers, list_moment = 0.0
   var keel_moment = 3300.0 * 6.65 + bunkers * 0.8, trim_moment = 3300.0 * 0.2 + bunkers * 20.0
   for stack in 0..stack_count {
@@ -81,10 +83,15 @@ fn by_the_book(departure: Stowage, leg: Port) -> (F64, F64, F64) {
 // Whether `rounded` is `exact` or the next whole number above it.
 fn is_rounded_up(rounded: Int, exact: F64) -> Bool { -0.001 < F64(rounded) - exact < 1.001 }
 
-test "the figures are the textbook's, rounded toward danger" (loads: List<Load>, leg: Port) {
+test "the figures are the textbook's, rounded toward danger" (
+  loads: List<Load>,
+  leg: Port,
+  has_arrived: Bool,
+) {
   stacks = plan_with(loads.first_items(300)).stacks
-  (gm, trim, list) = by_the_book(stacks, leg)
-  found = on_leg(stacks, leg)
+  (gm, trim, list) = by_the_book(stacks, leg, has_arrived)
+  ends = on_leg(stacks, leg)
+  found = if has_arrived { ends.arriving } else { ends.sailing }
   expect is_rounded_up(-found.gm_cm, -gm * 100.0)
   expect is_rounded_up(found.trim_cm * (if trim < 0.0 { -1 } else { 1 }), trim.abs() * 100.0)
   if gm > 0.01 {

@@ -199,10 +199,10 @@ test "s shows a slot and says why, and Enter takes it" {
   screen = screen_after(Plan.sample(), "s")
   expect screen.contains("[▒▒▒▒]") and screen.contains("120 of 120 on the quay")
   expect screen.contains(
-    "Enter puts #401 in 10-02-02: no extra lifts, the steadiest of 60 such slots."
+    "Enter puts #401 in 06-02-02: no extra lifts, the steadiest of 60 such slots."
   )
-  expect screen.contains("Stack 32 of 75 t. On every leg: GM ≥ 3.11 m, trim ≤ 0.64 m, list ≤ 0.3°.")
-  expect screen_after(Plan.sample(), "s\r").contains("10-02-02 #401")
+  expect screen.contains("Stack 32 of 75 t. On every leg: GM ≥ 3.10 m, trim ≤ 0.71 m, list ≤ 0.3°.")
+  expect screen_after(Plan.sample(), "s\r").contains("06-02-02 #401")
 }
 
 test "Enter puts the box that the explanation names in the slot that it names" (
@@ -230,6 +230,32 @@ test "Enter puts the box that the explanation names in the slot that it names" (
   screen = frame_after(edit state, "\r").text()
   expect screen.contains("\n{slot} {box} (") and state.plan.quay.size == before.quay.size - 1
   expect stability.first_fault(state.plan.stacks) is none
+}
+
+test "the bounds in an explanation are the worst figures at either end of any leg" (
+  loads: List<Load>,
+  port: cargo.Port,
+  tonnes: cargo.Tonnes,
+) {
+  set_time_limit(120s)
+  var state = App { plan: plan_with(loads.first_items(150), [(port, tonnes)]) }
+  advised = frame_after(edit state, "s").text()
+  if state.notice is some(:refused(_)) { return }
+
+  state.place()
+  var gm = Int.max_value(), trim = 0, list = 0
+  for leg in cargo.Port.all {
+    ends = stability.on_leg(state.plan.stacks, leg)
+    for found in [ends.sailing, ends.arriving] {
+      gm = min(gm, found.gm_cm)
+      trim = max(trim, found.trim_cm.abs())
+      list = max(list, (found.list_tenths else panic("she's upright")).abs())
+    }
+  }
+
+  expect advised.contains(
+    "GM ≥ {wording.meters(gm)} m, trim ≤ {wording.meters(trim)} m, list ≤ {wording.degrees(list)}."
+  )
 }
 
 test "a does what s and Enter would do for each box in turn, until none has a slot" (
@@ -454,7 +480,7 @@ test "the suggestions load the whole sample within limits, with no extra lifts" 
   screen = screen_after(Plan.sample(), "a")
   expect screen.contains("0 of 120 on the quay") and screen.contains("Placed 120 boxes")
   expect screen.contains("Within limits")
-  expect leg_row(screen, "A Alder") == "0.54 0.52A 0.2°P 0"
+  expect leg_row(screen, "A Alder") == "0.57 0.42A 0.1°P 0"
   expect cargo.Port.all.all(leg => leg_row(screen, "{leg.letter} {leg.title}").ends_with(" 0"))
 }
 
@@ -543,7 +569,7 @@ fn expect_readable_figures(stowed: Plan, voyage_steps: Size, size: (Int, Int)) {
   expect screen.contains(" List {list.on_gauge} ") and screen.contains(" max 3.0°")
 
   for leg in cargo.Port.all {
-    cells = readings(stability.on_leg(stowed.stacks, leg)).map(reading => reading.in_table)
+    cells = readings(stability.on_leg(stowed.stacks, leg).arriving).map(reading => reading.in_table)
     expect leg_row(screen, "{leg.letter} {leg.title}")
       == "{cells.join(" ")} {voyage.extra_lifts(stowed.stacks, leg)}"
   }

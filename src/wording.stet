@@ -53,7 +53,8 @@ pub fn leg_fault(found: LegFault) -> Text {
   "On the leg to {found.leg.title}, {trouble(found.fault)}"
 }
 
-// Whether GM, trim, list and every stack's weight are within their limits, on every leg.
+// Whether GM, trim, list and every stack's weight are within their limits, at both ends of
+// every leg.
 pub spec fn is_within_limits(departure: Stowage) -> Bool {
   textbook.is_stable_on_every_leg(departure) and every leg: Port {
     every stack in 0..ship.stack_count {
