@@ -27,6 +27,7 @@
 - `a` goes down the load list, and then again for the boxes that it passed over, until none of them has a safe slot.
 - Each leg is judged at both ends. She sails with 200, 160, 120 and 80 t of fuel, and arrives with 40 t less. She isn't judged while she's being worked in port.
 - The warning is about the first leg that's outside a limit. If both of its ends are, it gives the fault on arrival.
+- The gauges show her as she sails on the next leg, while planning and after a call, and as she arrives when she's arriving. After Dunmere she has the 40 t of fuel that she arrived with.
 - GM is rounded down, and trim and list away from zero. So a list that's even slightly beyond 15° reads `>15°`.
 - The plan can't be changed while the voyage is on show. Boxes with no slot stay on the quay, and don't count in any figure.
 - A new plan's file is made at the first change, or by `w`. Undo only goes back to the start of this run.

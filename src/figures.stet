@@ -1,4 +1,4 @@
-// Shows GM, trim and list: as gauges for one leg, and as a table for the whole voyage.
+// Shows GM, trim and list: as gauges for one moment, and as a table for the whole voyage.
 import extra/tui { Frame, Style }
 import ./cargo { Port }
 import ./plan { Stowage }

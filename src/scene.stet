@@ -63,10 +63,14 @@ pub fn of(app: App) -> Scene {
       and result.aboard[stack].size <= ship.capacity(stack)
   }
 
-  // The gauges are for those boxes, on the leg that she's on or about to start.
-  claim result.condition.matches(
-    textbook.of_ship(result.aboard, result.leg else :dunmere, :arriving)
-  )
+  // The gauges are for those boxes, as she arrives or else as she sails on the next leg. After the
+  // last call, she has the fuel that she arrived with.
+  claim result.condition.matches(match result.leg {
+    some(leg) if app.stage is :arriving(_) => textbook.of_ship(result.aboard, leg, :arriving)
+    some(leg) => textbook.of_ship(result.aboard, leg, :sailing)
+    none => textbook.of_ship(result.aboard, :dunmere, :arriving)
+  })
+
   claim result.leg == match app.stage {
     :planning => Port.all.first()
     :arriving(call) => call
@@ -78,7 +82,7 @@ pub fn of(app: App) -> Scene {
     :planning => Scene {
       aboard: departure,
       cursor: app.cursor,
-      condition: stability.on_leg(departure, :alder).arriving,
+      condition: stability.on_leg(departure, :alder).sailing,
       leg: :alder,
       shifts: Port.all.flat_map(call => shifts_at(departure, call)),
       swap_from: app.swap_from,
@@ -95,7 +99,8 @@ pub fn of(app: App) -> Scene {
     :after(call) => {
       aboard = voyage.after_call(departure, call)
       leg = Port.all.get(Int(call) + 1)
-      condition = stability.with_cargo(aboard, leg else call).arriving
+      ends = stability.with_cargo(aboard, leg else call)
+      condition = if leg is none { ends.arriving } else { ends.sailing }
       Scene { aboard, cursor: app.cursor, condition, leg, shifts: shifts_at(departure, call) }
     }
   }

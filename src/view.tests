@@ -94,10 +94,10 @@ fn leg_row(screen: Str, start: Str) -> Text {
 }
 
 test "trim, list and GM follow each box, on every leg" {
-  expect screen_after(Plan.sample(), "").contains("Trim 0.65 m aft")
+  expect screen_after(Plan.sample(), "").contains("Trim 0.78 m aft")
   screen = screen_after(plan_with([], [(:brora, 30)]), "1hh\r")
-  expect screen.contains("GM   3.07 m") and screen.contains("Trim 0.51 m aft")
-  expect screen.contains("List 1.1° port") and screen.contains("Within limits")
+  expect screen.contains("GM   3.06 m") and screen.contains("Trim 0.65 m aft")
+  expect screen.contains("List 1.0° port") and screen.contains("Within limits")
   expect leg_row(screen, "A Alder") == "3.07 0.51A 1.1°P 0"
   expect leg_row(screen, "C Corran") == "3.16 0.38A 0.0° 0"
 }
@@ -134,6 +134,27 @@ test "a ship that's only too deep at the stern as she sails is outside her limit
 test "no slot is suggested that would have her sail outside her trim limit" {
   expect screen_after(Plan.sample(), "{five_aft}s").contains("No slot is safe for #406")
   expect screen_after(Plan.sample(), "{five_aft}a").contains("115 of 120 on the quay")
+}
+
+// Alder's boxes in the bow balance Dunmere's in the stern, until they leave.
+fn balanced_until_alder() -> Plan {
+  aft = [1, 2, 2, 3, 4].map(row => (ship.stack_at(4, row, :hold), cargo.Port.dunmere))
+  forward = [2, 3, 3].map(row => (ship.stack_at(0, row, :hold), cargo.Port.alder))
+  plan_with((aft + forward).map(((stack, destination)) => Load { stack, destination, tonnes: 30 }))
+}
+
+test "the gauges show her as she sails, and as she arrives when she's arriving" {
+  empty = screen_after(Plan.sample(), "")
+  expect empty.contains("GM   3.13 m ") and empty.contains("Trim 0.78 m aft ")
+  expect screen_after(Plan.sample(), four_aft).contains("Trim 1.27 m aft! ")
+  for steps, trim in ["1.00 m aft", "0.87 m aft", "1.27 m aft!", "1.14 m aft"] {
+    expect screen_after(balanced_until_alder(), "v".repeat(steps)).contains("Trim {trim} ")
+  }
+}
+
+test "after the last call, the gauges show her empty, with the fuel that she arrived with" {
+  screen = screen_after(balanced_until_alder(), "v".repeat(8))
+  expect screen.contains("GM   3.17 m ") and screen.contains("Trim 0.25 m aft ")
 }
 
 test "an overloaded stack is named from any bay" {
@@ -457,17 +478,21 @@ test "with almost no GM left, the list stays clear of the trim" {
 test "a ship that can't stay upright capsizes on the gauge, and keels in the table" {
   screen = screen_after(from_the_middle(119), "1hhkkk")
   expect screen.contains("02-06-82 #129")
-  expect screen.contains("GM   -0.01 m! ") and screen.contains("List capsizes! ")
   expect lists_in_table(screen)[0] == "keels!"
+
+  // She has just enough fuel to stay upright as she sails.
+  expect screen.contains("GM   0.02 m! ") and screen.contains("List >15° port! ")
+  arriving = screen_after(from_the_middle(119), "v")
+  expect arriving.contains("GM   -0.01 m! ") and arriving.contains("List capsizes! ")
 }
 
 test "15.0° is the largest list that has a figure, while planning and on the voyage" {
   stowed = along_the_deck(0, [2, 3, 3, 3, 2])
   screen = screen_after(stowed, "")
-  expect screen.contains("List 14.8° port! ")
+  expect screen.contains("List 14.6° port! ")
   expect lists_in_table(screen) == ["14.8°P!", "15.0°P!", ">15°P!", ">15°P!"]
   expect screen_after(stowed, "vvv").contains("List 15.0° port! ")
-  expect screen_after(stowed, "vvvv").contains("List >15° port! ")
+  expect screen_after(stowed, "vvvvv").contains("List >15° port! ")
 }
 
 test "a list beyond 15° to starboard says so" {
