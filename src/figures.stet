@@ -3,7 +3,7 @@ import extra/tui { Frame, Style }
 import ./cargo { Port }
 import ./plan { Stowage }
 import ./stability {
-  Condition, Fault, max_head_trim_cm, max_list_tenths, max_stern_trim_cm, min_gm_cm,
+  Condition, Ends, Fault, max_head_trim_cm, max_list_tenths, max_stern_trim_cm, min_gm_cm,
 }
 import ./styles { put_right }
 import ./voyage
@@ -93,35 +93,58 @@ fn draw_bar(edit frame: Frame, gauge: Gauge, column: Int, line: Int, width: Int)
   frame.put(column + needle, line, "●", Style { ..style_of(gauge.fault), bold: true })
 }
 
+// The table's headings, and the columns where GM, the two trims, the list and the lifts end.
+data Layout { headings: Text, ends: [Int; 5] }
+
+const narrow = Layout {
+  headings: "Leg to      GM Dep.trim Arr.trim List Lifts",
+  ends: [16, 24, 31, 39, 43],
+}
+
+const wide = Layout {
+  headings: "Leg to         GM   Departure trim   Arrival trim     List   Extra lifts",
+  ends: [18, 35, 50, 59, 72],
+}
+
+data Cell { reading: Text, fault: Fault? }
+
+// GM and list are those on arrival, since neither can be outside its limit only as she sails.
+fn cells_of(ends: Ends) -> [Cell; 4] {
+  // Each trim is its own end's, and each figure is flagged exactly if it's outside its limit.
+  claim result[1].reading == short_trim(ends.sailing)
+  claim result[2].reading == short_trim(ends.arriving)
+  claim (result[0].fault is none) == (ends.arriving.gm_cm >= 50)
+  claim (result[1].fault is none) == (-30 <= ends.sailing.trim_cm <= 120)
+  claim (result[2].fault is none) == (-30 <= ends.arriving.trim_cm <= 120)
+  claim (result[3].fault is none) == (ends.arriving.list_tenths is some(list) and -30 <= list <= 30)
+
+  Ends { sailing, arriving } = ends
+  [
+    Cell { reading: meters(arriving.gm_cm), fault: arriving.gm_fault() },
+    Cell { reading: short_trim(sailing), fault: sailing.trim_fault() },
+    Cell { reading: short_trim(arriving), fault: arriving.trim_fault() },
+    Cell { reading: short_list(arriving), fault: arriving.list_fault() },
+  ]
+}
+
 // A row for each leg, with the extra lifts at its end. The gauges are showing `current`.
 pub fn legs(departure: Stowage, current: Port?, size: (Int, Int)) -> Frame {
   var frame = Frame.new(size)
-  ends = [17, 24, 32, 43].map(end => end * min(frame.columns, 60) / 43)
-  frame.put(0, 0, "Leg to", styles.heading)
-  for index, title in ["GM ", "Trim ", "List ", "Extra lifts"] {
-    put_right(edit frame, ends[index], 0, title, styles.heading)
-  }
-
+  layout = if frame.columns >= wide.headings.size { wide } else { narrow }
+  frame.put(0, 0, layout.headings, styles.heading)
   for leg in Port.all {
     line = 1 + Int(leg)
     frame.put(0, line, leg.letter, styles.bound_for(leg))
     frame.put(2, line, leg.title, if leg == current { styles.highlight } else { styles.plain })
-    condition = stability.on_leg(departure, leg).arriving
-    readings = [meters(condition.gm_cm), short_trim(condition), short_list(condition)]
-    for index, gauge in gauges_of(condition) {
-      put_right(
-        edit frame,
-        ends[index],
-        line,
-        "{readings[index]}{flag(gauge.fault)}",
-        style_of(gauge.fault),
-      )
+    for index, cell in cells_of(stability.on_leg(departure, leg)) {
+      text = "{cell.reading}{flag(cell.fault)}"
+      put_right(edit frame, layout.ends[index], line, text, style_of(cell.fault))
     }
 
     lifts = voyage.extra_lifts(departure, leg)
     put_right(
       edit frame,
-      ends[3],
+      layout.ends[4],
       line,
       "{lifts}",
       if lifts > 0 { styles.warning } else { styles.plain },

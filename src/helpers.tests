@@ -22,6 +22,16 @@ pub fn plan_with(loads: [Load], waiting: [(Port, Tonnes)] = []) -> Plan {
   built
 }
 
+// Three boxes in bay 18, and one of this weight in bay 14. With 20 t she sails right on her limit.
+pub fn trimmed_by_the_stern(tonnes: Tonnes) -> Plan {
+  plan_with([
+    Load { stack: ship.stack_at(4, 2, :hold), destination: :dunmere, tonnes: 32 },
+    Load { stack: ship.stack_at(4, 3, :hold), destination: :dunmere, tonnes: 30 },
+    Load { stack: ship.stack_at(4, 4, :hold), destination: :dunmere, tonnes: 30 },
+    Load { stack: ship.stack_at(3, 1, :hold), destination: :dunmere, tonnes },
+  ])
+}
+
 pub fn numbers(boxes: [Container]) -> List<Int> { boxes.map(box => Int(box.number)) }
 
 // Returns the numbers of the boxes on the quay and aboard, in order.

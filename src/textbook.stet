@@ -38,6 +38,8 @@ pub spec fn of_box(box: Container, stack: Stack, height: Int) -> Moments {
 }
 
 pub spec fn of_stack(boxes: [Container], stack: Stack) -> Moments {
+  claim result.tonnes >= 0
+
   top = boxes.last() else return Moments { tonnes: 0, upward: 0, aftward: 0, to_starboard: 0 }
   of_stack(boxes[..boxes.size - 1], stack).plus(of_box(top, stack, boxes.size - 1))
 }
@@ -45,6 +47,7 @@ pub spec fn of_stack(boxes: [Container], stack: Stack) -> Moments {
 // The ship with these stacks aboard, and no fuel. She weighs 3,300 t herself.
 pub spec fn without_fuel(aboard: [List<Container>]) -> Moments {
   require aboard.size <= stack_count
+  claim result.tonnes >= 3300
 
   boxes = aboard.last()
     else return Moments { tonnes: 3300, upward: 3300 * 665, aftward: 3300 * 20, to_starboard: 0 }
@@ -75,9 +78,23 @@ pub spec fn Moments.scaled_list(self) -> Int { 573 * 22 * @to_starboard }
 // She needs 0.50 m of GM, a trim from 0.30 m by the head to 1.20 m by the stern, and at most 3
 // degrees of list. A moment of 6,000 trims her by a centimeter.
 pub spec fn Moments.is_within_limits(self) -> Bool {
-  @scaled_gm() >= 50 * 22 * @tonnes
-    and -30 * 6000 <= @aftward <= 120 * 6000
-    and -30 * @scaled_gm() <= @scaled_list() <= 30 * @scaled_gm()
+  @has_enough_gm() and -30 * 6000 <= @aftward <= 120 * 6000 and @is_upright_enough()
+}
+
+spec fn Moments.has_enough_gm(self) -> Bool { @scaled_gm() >= 50 * 22 * @tonnes }
+
+spec fn Moments.is_upright_enough(self) -> Bool {
+  -30 * @scaled_gm() <= @scaled_list() <= 30 * @scaled_gm()
+}
+
+// Her GM and her list are never outside their limits only as she sails, whatever is aboard.
+pub proof fn only_trim_can_be_worse_as_she_sails(aboard: [List<Container>], leg: Port) {
+  require aboard.size <= stack_count
+
+  spec sailing = of_ship(aboard, leg, :sailing)
+  spec arriving = of_ship(aboard, leg, :arriving)
+  claim if arriving.has_enough_gm() { sailing.has_enough_gm() }
+  claim if arriving.is_upright_enough() { sailing.is_upright_enough() }
 }
 
 pub spec fn is_stable_on(departure: [List<Container>], leg: Port) -> Bool {

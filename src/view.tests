@@ -98,8 +98,8 @@ test "trim, list and GM follow each box, on every leg" {
   screen = screen_after(plan_with([], [(:brora, 30)]), "1hh\r")
   expect screen.contains("GM   3.06 m") and screen.contains("Trim 0.65 m aft")
   expect screen.contains("List 1.0° port") and screen.contains("Within limits")
-  expect leg_row(screen, "A Alder") == "3.07 0.51A 1.1°P 0"
-  expect leg_row(screen, "C Corran") == "3.16 0.38A 0.0° 0"
+  expect leg_row(screen, "A Alder") == "3.07 0.65A 0.51A 1.1°P 0"
+  expect leg_row(screen, "C Corran") == "3.16 0.51A 0.38A 0.0° 0"
 }
 
 test "a fault on a later leg is flagged and explained before sailing" {
@@ -155,6 +155,40 @@ test "the gauges show her as she sails, and as she arrives when she's arriving" 
 test "after the last call, the gauges show her empty, with the fuel that she arrived with" {
   screen = screen_after(balanced_until_alder(), "v".repeat(8))
   expect screen.contains("GM   3.17 m ") and screen.contains("Trim 0.25 m aft ")
+}
+
+// Returns each leg's two trims in the table.
+fn trims_in_table(screen: Str) -> List<Text> {
+  cargo.Port.all.map(
+    leg => leg_row(screen, "{leg.letter} {leg.title}").words().list()[1..3].join(" ")
+  )
+}
+
+test "the table gives each leg's trim as she sails and then as she arrives, under its own heading" {
+  screen = screen_after(Plan.sample(), "")
+  expect trims_in_table(screen) == ["0.78A 0.65A", "0.65A 0.51A", "0.51A 0.38A", "0.38A 0.25A"]
+  expect leg_row(screen, "A Alder").starts_with("3.14 ")
+  expect leg_row(screen, "Leg to") == "GM Dep.trim Arr.trim List Lifts"
+  expect leg_row(screen_after(Plan.sample(), "", (116, 24)), "Leg to")
+    == "GM Departure trim Arrival trim List Extra lifts"
+}
+
+test "each trim in the table has its own flag" {
+  expect trims_in_table(screen_after(Plan.sample(), four_aft))[0] == "1.27A! 1.14A"
+  expect trims_in_table(screen_after(Plan.sample(), "{four_aft}s\r"))[0] == "1.15A 1.02A"
+  expect trims_in_table(screen_after(Plan.sample(), five_aft))[..2]
+    == ["1.38A! 1.24A!", "1.24A! 1.11A"]
+
+  screen = screen_after(balanced_until_alder(), "")
+  expect screen.contains("OUTSIDE LIMITS") and screen.contains("On the leg to Brora, she's too")
+  expect trims_in_table(screen)[1] == "1.27A! 1.14A"
+}
+
+test "she may sail right on her trim limit, but not with a tonne more" {
+  (last, trims, verdict) =
+    each((20, "1.20A 1.07A", "Within limits"), (21, "1.21A! 1.07A", "OUTSIDE LIMITS"))
+  screen = screen_after(helpers.trimmed_by_the_stern(last), "")
+  expect trims_in_table(screen)[0] == trims and screen.contains(verdict)
 }
 
 test "an overloaded stack is named from any bay" {
@@ -456,7 +490,7 @@ fn along_the_deck(row: ship.Row, counts: [Size; ship.bay_count]) -> Plan {
 fn lists_in_table(screen: Str) -> List<Text> {
   cargo.Port.all.map(leg => {
     row = leg_row(screen, "{leg.letter} {leg.title}")
-    row.words().get(2) else panic("{row} has no list")
+    row.words().get(3) else panic("{row} has no list")
   })
 }
 
@@ -464,14 +498,14 @@ test "a top-heavy ship's list has no figure, on the legs where it's beyond 15°"
   screen = screen_after(from_the_middle(113), "1hhkk")
   expect screen.contains("02-06-06 #123")
   expect screen.contains("List >15° port! ")
-  expect leg_row(screen, "A Alder").starts_with("0.02! 0.05F >15°P! ")
-  expect leg_row(screen, "B Brora").starts_with("0.73 0.48F! 5.8°P! ")
+  expect leg_row(screen, "A Alder").starts_with("0.02! 0.09A 0.05F >15°P! ")
+  expect leg_row(screen, "B Brora").starts_with("0.73 0.34F! 0.48F! 5.8°P! ")
 }
 
 test "with almost no GM left, the list stays clear of the trim" {
   screen = screen_after(from_the_middle(118), "1lllkk")
   expect screen.contains("02-05-06 #128")
-  expect leg_row(screen, "A Alder").starts_with("0.00! 0.25F >15°P! ")
+  expect leg_row(screen, "A Alder").starts_with("0.00! 0.12F 0.25F >15°P! ")
   expect screen.contains("On the leg to Alder, GM is too low. Move weight down into the holds.")
 }
 
@@ -505,7 +539,7 @@ test "the suggestions load the whole sample within limits, with no extra lifts" 
   screen = screen_after(Plan.sample(), "a")
   expect screen.contains("0 of 120 on the quay") and screen.contains("Placed 120 boxes")
   expect screen.contains("Within limits")
-  expect leg_row(screen, "A Alder") == "0.57 0.42A 0.1°P 0"
+  expect leg_row(screen, "A Alder") == "0.57 0.55A 0.42A 0.1°P 0"
   expect cargo.Port.all.all(leg => leg_row(screen, "{leg.letter} {leg.title}").ends_with(" 0"))
 }
 
@@ -594,7 +628,11 @@ fn expect_readable_figures(stowed: Plan, voyage_steps: Size, size: (Int, Int)) {
   expect screen.contains(" List {list.on_gauge} ") and screen.contains(" max 3.0°")
 
   for leg in cargo.Port.all {
-    cells = readings(stability.on_leg(stowed.stacks, leg).arriving).map(reading => reading.in_table)
+    ends = stability.on_leg(stowed.stacks, leg)
+    [gm_cell, trim_cell, list_cell] = readings(ends.arriving)
+    cells = [gm_cell, trim_reading(ends.sailing.trim_cm), trim_cell, list_cell].map(
+      reading => reading.in_table
+    )
     expect leg_row(screen, "{leg.letter} {leg.title}")
       == "{cells.join(" ")} {voyage.extra_lifts(stowed.stacks, leg)}"
   }
@@ -627,6 +665,10 @@ test "the widest figures can be read, on both sides of each size where the layou
     plan_of_blocks([Block { bays: (0, 4), rows: (0, 5), level: :deck }]),  // a GM far below zero
     from_the_middle(118),
     along_the_deck(0, [2, 3, 3, 3, 2]),
+    plan_with(ship.all_slots().map(slot => Load {  // over a hundred extra lifts at Alder
+      stack: slot.stack,
+      destination: if slot.height == 0 { :alder } else { :dunmere },
+    })),
   )
 
   for columns in [80, 115, 116, 175, 176, 400] {
