@@ -1,4 +1,4 @@
-// The help page, which fits the smallest screen.
+// The help page, which fills the smallest screen. One more line would cover the practice label.
 import extra/term_ui as ui
 import extra/tui { Run }
 import ./styles
@@ -12,9 +12,8 @@ const keys = [
   ("x, then x", "Swap two boxes, even between bays"),
   ("s", "Suggest a slot, and say why. Enter takes it"),
   ("a", "Take the suggestions for all of the boxes that are left"),
-  ("u", "Undo"),
   ("v b, Esc", "Step on or back through the voyage, return to the plan"),
-  ("w, q", "Save now (each change is saved anyway), quit"),
+  ("u, w, q", "Undo, save now (each change is saved anyway), quit"),
 ]
 
 const terms = [
@@ -25,6 +24,8 @@ const terms = [
   ("Trim F, A", "How much deeper she floats forward or aft, in meters"),
   ("List P, S", "How far she leans to port or starboard"),
   (">15°, keels", "Leans too far for the model to measure, can't stay upright"),
+  ("Gauges", "As she sails on the next leg. If arriving, as she arrives"),
+  ("Table", "Trim at departure, then arrival. GM and list on arrival"),
 ]
 
 fn entries(rows: [(Str, Str)]) {
@@ -36,7 +37,6 @@ fn entries(rows: [(Str, Str)]) {
 pub fn show() {
   ui.dialog("help", "Help (any key closes it)", width: :fixed(80), () => {
     entries(keys)
-    ui.separator()
     entries(terms)
     ui.label(
       "The ship is made up, and its model is simple. Never use it for real cargo.",

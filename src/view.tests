@@ -383,6 +383,14 @@ test "the help explains the lists that have no figure" {
     .contains(">15°, keels      Leans too far for the model to measure, can't stay upright")
 }
 
+test "the help says which moment the gauges and the table are for" {
+  screen = screen_after(Plan.sample(), "?")
+  expect screen.contains(
+    "Gauges           As she sails on the next leg. If arriving, as she arrives"
+  )
+  expect screen.contains("Table            Trim at departure, then arrival. GM and list on arrival")
+}
+
 test "a screen that's too small for the plan takes no changes, but can be quit" {
   var state = App { plan: Plan.sample() }
   expect frame_after(edit state, "\raq", (79, 24)).text().contains("Enlarge the terminal")
