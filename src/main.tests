@@ -4,6 +4,7 @@ import extra/tui
 import server/scenarios {
   HostProcess, becomes_true, main_host, read_file, run_command, start_command, write_file,
 }
+import ./helpers
 import ./plan { Plan }
 
 fn screen(program: HostProcess) -> Text {
@@ -139,6 +140,52 @@ test "a w that's pressed out of habit, just after a change, doesn't answer the w
     _ = tasks.sleep(150ms)
     press(program, "w]", "Bay 14")
     expect read_file("plan.json") == "someone else's"
+  })
+}
+
+fn delete(path: Str) {
+  main_host().edit_disk(disk => { _ = disk.files.swap_remove(path) })
+}
+
+test "q doesn't quit if the file has been deleted, and W writes the plan again" with scenarios {
+  set_time_limit(120s)
+  scenarios.run(main, autostart: false, () => {
+    program = start("")
+    press(program, "a", "Placed 120 boxes")
+    loaded = saved("plan.json")
+    delete("plan.json")
+    press(program, "q", "NOT SAVED")
+    expect program.exit_code() is none and read_file("plan.json") is none
+
+    press(program, "W", "Saved in plan.json.")
+    expect saved("plan.json") == loaded and loaded.quay.is_empty() and quit(program) == 0
+  })
+}
+
+test "q doesn't quit if another plan has been copied over the file, and Q leaves that alone"
+    with scenarios {
+  scenarios.run(main, autostart: false, () => {
+    program = start("")
+    press(program, "\r", "119 of 120")
+    other = plan_file.encode(helpers.trimmed_by_the_stern(20))
+    write_file("plan.json", other)
+    press(program, "q", "Another program changed the file.")
+    press(program, "q]", "Bay 14")
+    expect quit(program, "Q") == 1 and read_file("plan.json") == other
+  })
+}
+
+test "q quits if the file has been replaced by an exact copy, or a new plan was never changed"
+    with scenarios {
+  scenarios.run(main, autostart: false, () => {
+    expect quit(start("")) == 0 and read_file("plan.json") is none
+
+    program = start("")
+    press(program, "\r", "119 of 120")
+    contents = read_file("plan.json") else panic("it wasn't saved")
+    delete("plan.json")
+    write_file("plan.json", contents)
+    expect quit(program) == 0
   })
 }
 
