@@ -189,6 +189,54 @@ test "q quits if the file has been replaced by an exact copy, or a new plan was 
   })
 }
 
+// What may become of the file while the program is open.
+type Fate = kept | same_bytes | deleted | emptied | other_plan | hand_edited | unreadable
+
+fn meet(fate: Fate, contents: Str) {
+  match fate {
+    :kept => {}
+    :same_bytes => write_file("plan.json", contents)
+    :deleted => delete("plan.json")
+    :emptied => write_file("plan.json", "")
+    :other_plan => write_file("plan.json", plan_file.encode(Plan.sample()))
+    :hand_edited => write_file("plan.json", "{contents}\n")
+    :unreadable => main_host().edit_disk(disk => disk.denied = ["plan.json"])
+  }
+}
+
+const everyday_keys = "hjkl[]np\r\r xsauvbw"
+
+test "after any keys, at any size, q quits exactly if the file is as this run left it" (
+  choices: List<u8>,
+  fate: Fate,
+  is_shrunk: Bool,
+) with scenarios {
+  set_time_limit(120s)
+  scenarios.run(main, autostart: false, () => {
+    // The file is on one line, so it only has this run's layout once it's been saved.
+    opened = helpers.plan_with([], [(:alder, 32), (:corran, 18), (:dunmere, 4)])
+    write_file("plan.json", plan_file.encode(opened).replace("\n", ""))
+    program = start("")
+    for choice in choices.first_items(8) {
+      program.type_bytes([everyday_keys[choice % everyday_keys.size]])
+    }
+
+    if is_shrunk { program.resize(60, 10) }
+    _ = tasks.sleep(1s)
+
+    meet(fate, read_file("plan.json") else panic("it has a file"))
+    found = read_file("plan.json")
+    if fate is :kept | :same_bytes {
+      expect quit(program) == 0
+    } else {
+      press(program, "q", if is_shrunk { "Not saved. Q quits anyway." } else { "NOT SAVED" })
+      expect quit(program) is none and quit(program, "Q") == 1
+    }
+
+    expect read_file("plan.json") == found
+  })
+}
+
 test "a full disk keeps the last plan, and saving goes on when there's room" with scenarios {
   scenarios.run(main, autostart: false, () => {
     program = start("")
