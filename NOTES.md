@@ -1,7 +1,7 @@
 # Notes
 
 ## Open questions
-- **Should `q` look at the file again before it quits?** Another program's change is only noticed at the next save. If the file is replaced or deleted after the last one, the title still says "saved" and `q` quits, so the plan on the screen is lost. Looking again would warn of that, but would also refuse `q` to someone who has just edited the file by hand.
+None.
 
 ## Rules that must always hold
 1. No container ever vanishes or appears twice.
@@ -13,6 +13,7 @@
 7. The screen never gives a figure for a list beyond 15°, and such a list is always flagged, with its side.
 8. At any size of terminal that shows the plan, no figure on the gauges or in the table covers or runs into another, or loses its `!`.
 9. The screen says "Within limits" exactly when she's within them at both ends of every leg.
+10. `q` never quits on a plan that was changed or opened, unless the file held that plan when it was pressed.
 
 ## Other rules
 - All cargo is loaded at Hythe, and none along the way.
@@ -32,6 +33,8 @@
 - The plan can't be changed while the voyage is on show. Boxes with no slot stay on the quay, and don't count in any figure.
 - A new plan's file is made at the first change, or by `w`. Undo only goes back to the start of this run.
 - If another program has changed the file, nothing is saved until Shift-W is pressed after the warning. A plain `w` never replaces that file. A Shift-W that comes within 50 ms of a refused save was typed ahead, and doesn't count. If the plan isn't saved, `q` refuses and `Q` quits, with exit code 1.
+- `q` looks at the file before it quits. If that's gone, can't be read, or isn't byte for byte what this run last read or wrote, `q` leaves it alone, and it counts as a refused save. A `q` that finds the plan not saved tries to save it, as other keys do, and it takes another to quit.
+- `q` quits a new plan that was never changed or saved, whatever is in its file's place, unless a `w` was refused. `Q` and Ctrl-C don't look at the file.
 - While the plan isn't saved, the reason takes the last line of the message, even from a suggestion's explanation.
 - A file's containers are numbered from 1 to 999, and weigh 4 to 32 t. A file with a repeated number, a shared or unknown slot, or an unsupported box isn't opened.
 - On a terminal smaller than 80 by 24, the only keys that work are those that quit.

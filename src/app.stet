@@ -22,8 +22,8 @@ pub type Notice = done(Text) | refused(Text) | suggested(Slot, Text)
 pub type Saving = new | saved | conflict | failed(Text)
 
 // What the user has asked to have done with the file. Only `overwrite` may replace what another
-// program wrote.
-pub type Request = save | overwrite
+// program wrote, and `quit` is only granted if the file still holds the plan.
+pub type Request = save | overwrite | quit
 
 // What undo goes back to.
 pub data Version { plan: Frozen<Plan>, cursor: Cursor, selected: Size }
@@ -62,9 +62,12 @@ pub spec fn App.is_consistent(self) -> Bool {
 
 pub fn App.is_unsaved(self) -> Bool { @saving is :conflict | :failed(_) }
 
+pub const not_saved = "The plan isn't saved. Q quits without it."
+
+// This only asks to quit, since it takes a look at the file to know that the plan is safe.
 pub fn App.quit(edit self) {
-  if @is_unsaved() { return @refuse("The plan isn't saved. Q quits without it.") }
-  @has_quit = true
+  @request = :quit
+  if @is_unsaved() { @refuse(not_saved) }
 }
 
 // The cursor stops at the edges of the ship.

@@ -60,8 +60,12 @@ pub fn press(edit app: App, key: Key) {
   claim app.request == (old app).request or match app.request {
     some(:save) => key is :char('w')
     some(:overwrite) => key is :char('W') and app.saving is :conflict and not (old app).shows_help
+    some(:quit) => key is :char('q')
     none => false
   }
+
+  // Only Q quits without a look at the file.
+  claim app.has_quit == (old app).has_quit or key is :char('Q')
 
   // The plan can't be changed while the voyage is on show.
   claim (old app).stage is :planning or app.plan == (old app).plan
@@ -95,6 +99,8 @@ pub fn press(edit app: App, key: Key) {
 
 // Changes are saved at once, so only the keys that quit work while the plan can't be seen.
 pub fn press_while_hidden(edit app: App, key: Key) {
+  claim app.has_quit == (old app).has_quit or key is :char('Q')
+
   match key {
     :char('q') => app.quit()
     :char('Q') => app.has_quit = true

@@ -32,6 +32,7 @@ fn run_on_screen(path: Path, edit state: State) -> ui.Ending {
   (ending, received) = terminal.full_screen(time_to_stop, screen => with ScreenIo = screen.io() {
     ui.run(edit state, options, (edit draft, edit provider) => with ui.View = edit provider {
       if view.show(edit draft.app) { draft.storage.catch_up(path, edit draft.app) }
+      if draft.app.has_quit { ui.quit() }
     })
   })
 

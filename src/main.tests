@@ -155,6 +155,7 @@ test "q doesn't quit if the file has been deleted, and W writes the plan again" 
     loaded = saved("plan.json")
     delete("plan.json")
     press(program, "q", "NOT SAVED")
+    expect screen(program).contains("The file is gone.")
     expect program.exit_code() is none and read_file("plan.json") is none
 
     press(program, "W", "Saved in plan.json.")
@@ -186,6 +187,44 @@ test "q quits if the file has been replaced by an exact copy, or a new plan was 
     delete("plan.json")
     write_file("plan.json", contents)
     expect quit(program) == 0
+  })
+}
+
+test "a W that was typed along with q doesn't answer its warning" with scenarios {
+  scenarios.run(main, autostart: false, () => {
+    program = start("")
+    press(program, "\r", "119 of 120")
+    write_file("plan.json", "someone else's")
+    press(program, "qW]", "Bay 14")
+    expect read_file("plan.json") == "someone else's"
+  })
+}
+
+test "a key that's typed after q changes nothing" with scenarios {
+  scenarios.run(main, autostart: false, () => {
+    expect quit(start(""), "\rq\r") == 0 and saved("plan.json").quay.size == 119
+  })
+}
+
+test "a new plan that was never changed quits, even if another program has made its file"
+    with scenarios {
+  scenarios.run(main, autostart: false, () => {
+    program = start("")
+    write_file("plan.json", "someone else's")
+    expect quit(program, "]svq") == 0 and read_file("plan.json") == "someone else's"
+  })
+}
+
+test "q says that the file can't be read, and saves the plan once it can be" with scenarios {
+  scenarios.run(main, autostart: false, () => {
+    program = start("")
+    press(program, "\r", "119 of 120")
+    main_host().edit_disk(disk => disk.denied = ["plan.json"])
+    press(program, "q", "The file can't be read.")
+
+    main_host().edit_disk(disk => disk.denied = [])
+    press(program, "q", "Saved in plan.json.")
+    expect quit(program) == 0 and saved("plan.json").quay.size == 119
   })
 }
 

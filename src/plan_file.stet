@@ -35,6 +35,14 @@ spec fn describes(entries: [Entry], stowed: Plan) -> Bool {
     }
 }
 
+// Whether this text lists the plan's cargo, with each box where the plan has it. A byte-order
+// mark doesn't count.
+pub spec fn holds(source: [u8], stowed: Plan) -> Bool {
+  any saved: SavedPlan {
+    json.means_as_saved(json.unmarked(source), saved) and describes(saved.containers, stowed)
+  }
+}
+
 spec fn shares_no_slot(entries: [Entry]) -> Bool {
   every j in 0..entries.size {
     every i in 0..j {
@@ -103,6 +111,7 @@ fn entries_of(stowed: Plan) -> List<Entry> {
 pub fn encode(stowed: Plan) -> Text {
   // It reopens as it was.
   claim decode(result) == stowed
+  claim holds(result, stowed)
 
   saved = SavedPlan { containers: entries_of(stowed) }
   proof entries_reopen(saved.containers, stowed)
@@ -182,7 +191,7 @@ fn plan_of(entries: [Entry]) -> Plan {
 pub fn decode(source: [u8]) -> Plan {
   // A file that opens has each container where it says.
   claim if succeeds {
-    describes(json.decode_saved<SavedPlan>(source).containers, result)
+    describes(json.decode_saved<SavedPlan>(source).containers, result) and holds(source, result)
   }
 
   // It opens exactly if it's JSON of the right shape that keeps the rules.

@@ -1,15 +1,16 @@
 // Opens the plan's file, and keeps it up to date.
 import file_changes { Snapshot }
 import io
-import ./app { App }
+import ./app { App, Saving, not_saved }
 import ./plan { Plan }
 import ./plan_file
 
 pub type Storage {
   contents: Snapshot,  // the file as this run last read or wrote it
   plan: Plan,
-  refused_at: MonotonicTime? = none,  // when a save last failed
+  refused_at: MonotonicTime? = none,  // when a save or a quit was last refused
 }
+  claim if @contents.bytes is some(bytes) { plan_file.holds(bytes, @plan) }
 
 // Nobody reads a warning this quickly, so a W that comes sooner was typed before it was shown.
 const type_ahead = 50ms
@@ -51,11 +52,16 @@ spec fn has_written(contents: Snapshot) -> Bool {
     }
 }
 
+// Whether the file was read, and had just these contents.
+spec fn has_found(path: Path, contents: Snapshot) -> Bool {
+  any file_changes.snapshot(from, _) returned seen { from == path and seen == contents }
+}
+
 // Saves the plan if it has changed, if the user asked, or if the last try failed. What another
-// program wrote is only replaced if the user asks after being told of it.
+// program wrote is only replaced if the user asks after being told of it. It also answers q.
 pub fn Storage.catch_up(edit self, path: Path, edit app: App) {
   // The file is only replaced if it's as this run left it, or if W was pressed during a conflict.
-  claim never uses files except [io.save, Snapshot.replace_if_unchanged]
+  claim never uses files except [files.read, io.save, Snapshot.replace_if_unchanged]
   claim before Snapshot.replace_if_unchanged(seen, to, _) { seen == old @contents and to == path }
   claim before io.save(to, _, _) {
     (old app).request is some(:overwrite) and (old app).saving is :conflict and to == path
@@ -64,7 +70,7 @@ pub fn Storage.catch_up(edit self, path: Path, edit app: App) {
   claim app.request is none
 
   // It tries whenever there's something to save, and only reports a problem if that try failed.
-  claim if (old app).request is not none or (old app).plan != old @plan or (old app).is_unsaved() {
+  claim if (old app).request is some(:save | :overwrite) or (old self).is_behind(old app) {
     io.save called or Snapshot.replace_if_unchanged called
   }
 
@@ -82,13 +88,39 @@ pub fn Storage.catch_up(edit self, path: Path, edit app: App) {
   claim has_written(@contents) or (@plan == old @plan and @contents == old @contents)
   claim has_written(@contents) or app.is_unsaved() or app.saving == (old app).saving
 
+  // q quits exactly if the plan is saved and the file is found unchanged, or the plan is a new one
+  // that was never changed. Otherwise it's flagged as not saved, unless it has only now been saved.
+  claim if not (old app).has_quit {
+    app.has_quit
+      == ((old app).request is some(:quit)
+        and not (old self).is_behind(old app)
+        and (@contents.bytes is none or has_found(path, @contents)))
+  }
+
+  claim if (old app).request is some(:quit) {
+    app.has_quit or app.is_unsaved() or has_written(@contents)
+  }
+
+  // So it never quits on a plan that was opened or saved, unless that's the plan in the file.
+  claim if app.has_quit and not (old app).has_quit and (old @contents).bytes is not none {
+    any file_changes.snapshot(from, _) returned seen {
+      from == path and seen.bytes is some(bytes) and plan_file.holds(bytes, app.plan)
+    }
+  }
+
+  // Looking at the file never writes it.
+  claim if file_changes.snapshot called {
+    io.save never called and Snapshot.replace_if_unchanged never called
+  }
+
   // Saving never changes the plan, or what a suggestion is about.
   claim app.plan == (old app).plan
   claim if (old app).is_consistent() { app.is_consistent() }
 
   request = app.request.take()
+  if request is some(:quit) and not @is_behind(app) { return @quit_if_kept(path, edit app) }
   is_asked = request is not none
-  if not (is_asked or app.plan != @plan or app.is_unsaved()) { return }
+  if not (is_asked or @is_behind(app)) { return }
 
   is_answer = request is some(:overwrite)
     and app.saving is :conflict
@@ -106,4 +138,32 @@ pub fn Storage.catch_up(edit self, path: Path, edit app: App) {
   self = Storage { contents: Snapshot { bytes: text.into_bytes() }, plan: app.plan }
   app.saving = :saved
   if is_asked { app.notice = :done("Saved in {app.file_name}.") }
+}
+
+fn Storage.is_behind(self, app: App) -> Bool { app.plan != @plan or app.is_unsaved() }
+
+// Quits if the file is still as this run left it. If it isn't, that counts as a refused save.
+fn Storage.quit_if_kept(edit self, path: Path, edit app: App) {
+  // A new plan that has no file yet has nothing to lose.
+  if @contents.bytes is not none and mismatch(path, @contents) is some((saving, why)) {
+    app.saving = saving
+    app.refuse("{why} {not_saved}")
+    @refused_at = Clock.monotonic()
+  } else {
+    app.has_quit = true
+  }
+}
+
+// Says why the file doesn't have these contents, unless it does.
+fn mismatch(path: Path, contents: Snapshot) -> (Saving, Text)? {
+  found = read_again(path) catch e { return (:failed("{e.reason}"), "The file can't be read.") }
+
+  if found == contents { return none }
+  (:conflict, if found.bytes is none { "The file is gone." } else { "The file has changed." })
+}
+
+// Reading a named pipe would wait for a writer, with the screen frozen.
+fn read_again(path: Path) -> Snapshot {
+  if io.stat(path) is some(stat) and stat.kind is not :file { fail io.error(path, :not_file) }
+  file_changes.snapshot(path)
 }

@@ -41,6 +41,25 @@ test "whatever the disk does, another program's file stays as it is unless W is 
   expect app.is_unsaved() and Fs.files["plan.json"] == "someone else's".bytes
 }
 
+test "whatever the disk does, q only quits if the file holds the plan" {
+  io.save("plan.json", plan_file.encode(plan_with([], [(:alder, 10), (:brora, 20)])))
+  var (app, storage) = open("plan.json")
+  is_deleted = each(false, true)
+  simulate(() => {
+    app.place()
+    storage.catch_up("plan.json", edit app)
+  })
+
+  if is_deleted { io.remove("plan.json") }
+  held = Fs.files.get("plan.json").map(bytes => plan_file.decode(bytes))
+  simulate(() => {
+    app.quit()
+    storage.catch_up("plan.json", edit app)
+  })
+
+  expect held == app.plan or not app.has_quit
+}
+
 // The keys that have a job while nothing is wrong with the file.
 fn everyday_keys() -> List<Key> {
   others: List<Key> = [:enter, :tab, :escape, :left, :right, :up, :down, :page_up, :page_down]

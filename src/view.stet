@@ -43,7 +43,6 @@ pub fn show(edit app: App) -> Bool {
     if fits and app.shows_help { help.show() }
   })
 
-  if app.has_quit { ui.quit() }
   has_key
 }
 

@@ -394,14 +394,14 @@ test "the help says which moment the gauges and the table are for" {
 test "a screen that's too small for the plan takes no changes, but can be quit" {
   var state = App { plan: Plan.sample() }
   expect frame_after(edit state, "\raq", (79, 24)).text().contains("Enlarge the terminal")
-  expect state.plan == Plan.sample() and state.has_quit
+  expect state.plan == Plan.sample() and state.request == :quit
 }
 
 test "q quits a screen that was made too small while the help was open" {
   var state = App { plan: Plan.sample() }
   _ = frame_after(edit state, "?")
   expect frame_after(edit state, "q", (79, 24)).text().contains("press q to quit")
-  expect state.has_quit
+  expect state.request == :quit
 }
 
 const every_key = "hjkl[]15np\t\r\r\r  xxssauvvb?w"
@@ -442,8 +442,8 @@ test "whatever was on show, a screen that's too small quits as it says, and keep
     for key in ["q", "Q", "W", "\r"] {
       var shrunk = copy state
       _ = frame_after(edit shrunk, key, (79, 24))
-      expect shrunk.has_quit == (key == "Q" or (key == "q" and is_saved))
-      expect shrunk.plan == state.plan and shrunk.request == state.request
+      expect shrunk.has_quit == (key == "Q") and shrunk.plan == state.plan
+      expect shrunk.request == if key == "q" { :quit } else { state.request }
     }
   }
 }

@@ -1,5 +1,6 @@
 // Types into the built program, PROGRAM, on a terminal of its own, and checks what it draws.
 import exec
+import file_details
 import io
 import net
 import settings
@@ -14,8 +15,9 @@ fn wait_for(terminal: net.Conn, edit screen: tui.Pane, text: Str) {
   }
 }
 
-// Starts the program on plan.json, types each step's keys and waits for its text, and then quits.
-fn play(steps: [(Str, Str)]) {
+// Starts the program on plan.json, and calls `meddle` once that's open. Then it types each step's
+// keys and waits for its text, and returns the exit code that `last_key` gives.
+fn play_after(meddle: fn() fails io.Error, steps: [(Str, Str)], last_key: Str) -> Int {
   program = settings.program("PROGRAM") else panic("PROGRAM isn't set")
   options = exec.Start {
     input: :terminal,
@@ -29,16 +31,27 @@ fn play(steps: [(Str, Str)]) {
   terminal = Exec.stream(child, :input) else panic("it has no terminal")
   var screen = tui.Pane.new(80, 24, 0)
   wait_for(terminal, edit screen, "FOR PRACTICE ONLY")
+  meddle()
   for (keys, expected) in steps {
     terminal.add(keys.bytes)
     wait_for(terminal, edit screen, expected)
   }
 
-  terminal.add("q".bytes)
+  terminal.add(last_key.bytes)
 
   // Read to the end, since it can't end while the terminal's buffer is full.
   while tasks.limit_waits(10s, () => terminal.next()) is not none {}
-  if not exec.wait_for_end(child) is :exited(0) { panic("it didn't end cleanly") }
+  :exited(code) = exec.wait_for_end(child) else panic("it didn't exit")
+  code
+}
+
+fn play(steps: [(Str, Str)]) {
+  if play_after(() => {}, steps, "q") != 0 { panic("it didn't end cleanly") }
+}
+
+fn put_pipe_in_place_of_plan() {
+  io.remove("plan.json")
+  file_details.make_pipe("plan.json", 0o600)
 }
 
 // Returns a plan with as many containers as there are numbers, light enough to fill the ship.
@@ -61,4 +74,7 @@ fn main() {
   io.save("plan.json", largest_plan())
   play([("a", "Placed 164 boxes"), ("s", "The ship is full.")])
   play([("", "835 of 999 on the quay")])
+
+  code = play_after(put_pipe_in_place_of_plan, [("q", "The file can't be read.")], "Q")
+  if code != 1 { panic("it exited with {code}, though the plan wasn't saved") }
 }
