@@ -32,7 +32,7 @@ None.
 - GM is rounded down, and trim and list away from zero. So a list that's even slightly beyond 15° reads `>15°`.
 - The plan can't be changed while the voyage is on show. Boxes with no slot stay on the quay, and don't count in any figure.
 - A new plan's file is made at the first change, or by `w`. Undo only goes back to the start of this run.
-- If another program has changed the file, nothing is saved until Shift-W is pressed after the warning. A plain `w` never replaces that file. A Shift-W that comes within 50 ms of a refused save was typed ahead, and doesn't count. If the plan isn't saved, `q` refuses and `Q` quits, with exit code 1.
+- If another program has changed the file, nothing is saved until Shift-W is pressed after the warning. A plain `w` never replaces that file. A Shift-W that comes within 50 ms of a refused save was typed ahead, and doesn't count. If the plan isn't saved, `q` refuses and `Q` quits without writing, with exit code 1.
 - `q` looks at the file before it quits. If that's gone, can't be read, or isn't byte for byte what this run last read or wrote, `q` leaves it alone, and it counts as a refused save. A `q` that finds the plan not saved tries to save it, as other keys do, and it takes another to quit.
 - `q` quits a new plan that was never changed or saved, whatever is in its file's place, unless a `w` was refused. `Q` and Ctrl-C don't look at the file.
 - While the plan isn't saved, the reason takes the last line of the message, even from a suggestion's explanation.

@@ -228,6 +228,18 @@ test "q says that the file can't be read, and saves the plan once it can be" wit
   })
 }
 
+test "Q quits without writing, even if a save would now work" with scenarios {
+  scenarios.run(main, autostart: false, () => {
+    by_hand = "{plan_file.encode(Plan.sample())}\n"
+    write_file("plan.json", by_hand)
+    program = start("")
+    delete("plan.json")
+    press(program, "q", "NOT SAVED")
+    write_file("plan.json", by_hand)
+    expect quit(program, "Q") == 1 and read_file("plan.json") == by_hand
+  })
+}
+
 // What may become of the file while the program is open.
 type Fate = kept | same_bytes | deleted | emptied | other_plan | hand_edited | unreadable
 

@@ -69,8 +69,10 @@ pub fn Storage.catch_up(edit self, path: Path, edit app: App) {
 
   claim app.request is none
 
-  // It tries whenever there's something to save, and only reports a problem if that try failed.
-  claim if (old app).request is some(:save | :overwrite) or (old self).is_behind(old app) {
+  // Q writes nothing. Otherwise it tries whenever there's something to save.
+  claim if (old app).has_quit and (old app).is_unsaved() {
+    io.save never called and Snapshot.replace_if_unchanged never called and app.is_unsaved()
+  } else if (old app).request is some(:save | :overwrite) or (old self).is_behind(old app) {
     io.save called or Snapshot.replace_if_unchanged called
   }
 
@@ -118,6 +120,7 @@ pub fn Storage.catch_up(edit self, path: Path, edit app: App) {
   claim if (old app).is_consistent() { app.is_consistent() }
 
   request = app.request.take()
+  if app.has_quit and app.is_unsaved() { return }
   if request is some(:quit) and not @is_behind(app) { return @quit_if_kept(path, edit app) }
   is_asked = request is not none
   if not (is_asked or @is_behind(app)) { return }
