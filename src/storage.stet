@@ -160,7 +160,6 @@ fn Storage.quit_if_kept(edit self, path: Path, edit app: App) {
 // Says why the file doesn't have these contents, unless it does.
 fn mismatch(path: Path, contents: Snapshot) -> (Saving, Text)? {
   found = read_again(path) catch e { return (:failed("{e.reason}"), "The file can't be read.") }
-
   if found == contents { return none }
   (:conflict, if found.bytes is none { "The file is gone." } else { "The file has changed." })
 }
