@@ -32,6 +32,22 @@ pub fn trimmed_by_the_stern(tonnes: Tonnes) -> Plan {
   ])
 }
 
+// Fills the holds with 25 t boxes for Alder, and spreads this much more over the 30 stacks on deck.
+// With 550 t there, she sails right on her load line.
+pub fn deeply_laden(deck_tonnes: Int, waiting: [(Port, Tonnes)] = []) -> Plan {
+  loads = ship.all_slots().filter(slot => slot.tier() <= ship.hold_tiers).map(slot => Load {
+    stack: slot.stack,
+    destination: :alder,
+    tonnes: if ship.level_of(slot.stack) is :hold {
+      25
+    } else {
+      (deck_tonnes + slot.stack / 2) / 30
+    },
+  })
+
+  plan_with(loads, waiting)
+}
+
 pub fn numbers(boxes: [Container]) -> List<Int> { boxes.map(box => Int(box.number)) }
 
 // Returns the numbers of the boxes on the quay and aboard, in order.

@@ -12,6 +12,7 @@ pub const min_gm_cm = 50
 pub const max_head_trim_cm = 30
 pub const max_stern_trim_cm = 120
 pub const max_list_tenths = 30  // of a degree
+pub const max_draft_cm = 550    // her load line
 
 const tonnes_per_cm_of_draft = 11
 const trim_moment_per_cm = 6000      // in tonne-centimeters, like all of the moments here
@@ -94,7 +95,7 @@ pub data Condition {
   list_tenths: Int?,  // This is positive to starboard, and none if she can't stay upright at all.
 }
 
-pub type Fault = low_gm | by_head | by_stern | list_to_port | list_to_starboard
+pub type Fault = low_gm | by_head | by_stern | list_to_port | list_to_starboard | too_deep
 
 pub fn Condition.gm_fault(self) -> Fault? {
   if @gm_cm < min_gm_cm { :low_gm } else { none }
@@ -111,7 +112,12 @@ pub fn Condition.list_fault(self) -> Fault? {
   if list > max_list_tenths { :list_to_starboard } else { none }
 }
 
-pub fn Condition.fault(self) -> Fault? { @gm_fault() else @trim_fault() else @list_fault() }
+pub fn Condition.draft_fault(self) -> Fault? {
+  if @draft_cm > max_draft_cm { :too_deep } else { none }
+}
+
+fn Condition.balance_fault(self) -> Fault? { @gm_fault() else @trim_fault() else @list_fault() }
+pub fn Condition.fault(self) -> Fault? { @balance_fault() else @draft_fault() }
 
 // Whether `rounded` is `amount / divisor`, or the next whole number further from zero.
 spec fn is_rounded_outward(rounded: Int, amount: Int, divisor: Int) -> Bool {
@@ -126,6 +132,7 @@ spec fn is_rounded_outward(rounded: Int, amount: Int, divisor: Int) -> Bool {
 // hides a fault nor makes one up.
 pub spec fn Condition.matches(self, exact: Moments) -> Bool {
   @tonnes == exact.tonnes
+    and is_rounded_outward(@draft_cm, exact.tonnes, 11)
     and @gm_cm * 22 * exact.tonnes <= exact.scaled_gm() < (@gm_cm + 1) * 22 * exact.tonnes
     and is_rounded_outward(@trim_cm, exact.aftward, 6000)
     and match @list_tenths {
@@ -169,7 +176,11 @@ fn condition_of(weight: Weight) -> Condition {
 pub data Ends { sailing: Condition, arriving: Condition }
 
 pub fn Ends.both(self) -> [Condition; 2] { [@sailing, @arriving] }
-pub fn Ends.fault(self) -> Fault? { @arriving.fault() else @sailing.fault() }
+
+// The load line comes after GM, trim and list, whichever end those are at.
+pub fn Ends.fault(self) -> Fault? {
+  @arriving.balance_fault() else @sailing.fault() else @arriving.draft_fault()
+}
 
 // Returns how the ship floats with this cargo, and the fuel for the leg that ends at `port`.
 pub fn with_cargo(aboard: Stowage, port: Port) -> Ends {

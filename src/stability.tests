@@ -57,6 +57,15 @@ test "a figure that's exactly on its limit is allowed" {
   expect Condition { ..edge, list_tenths: 31 }.fault() == :list_to_starboard
 }
 
+test "she may float right on her load line, and it comes after any other fault at either end" {
+  level = Condition { tonnes: 6050, draft_cm: 550, gm_cm: 90, trim_cm: 110, list_tenths: 0 }
+  deep = Condition { ..level, tonnes: 6051, draft_cm: 551 }
+  expect Ends { sailing: level, arriving: level }.fault() is none
+  expect Ends { sailing: deep, arriving: level }.fault() == :too_deep
+  expect Ends { sailing: Condition { ..deep, trim_cm: 123 }, arriving: deep }.fault() == :by_stern
+  expect Ends { sailing: deep, arriving: Condition { ..deep, gm_cm: 49 } }.fault() == :low_gm
+}
+
 // The textbook's sums, in meters and degrees. Returns GM, trim and list.
 fn by_the_book(departure: Stowage, leg: Port, has_arrived: Bool) -> (F64, F64, F64) {
   bunkers = [200.0, 160.0, 120.0, 80.0][Int(leg)] - (if has_arrived { 40.0 } else { 0.0 })

@@ -76,9 +76,12 @@ pub spec fn Moments.scaled_gm(self) -> Int { @tonnes * @tonnes + 22 * (2_750_000
 pub spec fn Moments.scaled_list(self) -> Int { 573 * 22 * @to_starboard }
 
 // She needs 0.50 m of GM, a trim from 0.30 m by the head to 1.20 m by the stern, and at most 3
-// degrees of list. A moment of 6,000 trims her by a centimeter.
+// degrees of list. A moment of 6,000 trims her by a centimeter. Her draft may be 5.50 m at most.
 pub spec fn Moments.is_within_limits(self) -> Bool {
-  @has_enough_gm() and -30 * 6000 <= @aftward <= 120 * 6000 and @is_upright_enough()
+  @has_enough_gm()
+    and -30 * 6000 <= @aftward <= 120 * 6000
+    and @is_upright_enough()
+    and @tonnes <= 550 * 11
 }
 
 spec fn Moments.has_enough_gm(self) -> Bool { @scaled_gm() >= 50 * 22 * @tonnes }
@@ -88,7 +91,7 @@ spec fn Moments.is_upright_enough(self) -> Bool {
 }
 
 // Her GM and her list are never outside their limits only as she sails, whatever is aboard.
-pub proof fn only_trim_can_be_worse_as_she_sails(aboard: [List<Container>], leg: Port) {
+pub proof fn gm_and_list_are_worst_on_arrival(aboard: [List<Container>], leg: Port) {
   require aboard.size <= stack_count
 
   spec sailing = of_ship(aboard, leg, :sailing)

@@ -191,6 +191,20 @@ test "she may sail right on her trim limit, but not with a tonne more" {
   expect trims_in_table(screen)[0] == trims and screen.contains(verdict)
 }
 
+test "she may sail right on her load line, but not with a tonne more" {
+  expect screen_after(helpers.deeply_laden(550), "").contains("Within limits")
+  screen = screen_after(helpers.deeply_laden(551), "")
+  expect screen.contains("OUTSIDE LIMITS")
+  expect screen.contains(
+    "On the leg to Alder, she's over her load line. Take off cargo or ballast."
+  )
+}
+
+test "no slot is suggested that would put her over her load line" {
+  expect screen_after(helpers.deeply_laden(540, [(:alder, 10)]), "s").contains("Enter puts")
+  expect screen_after(helpers.deeply_laden(540, [(:alder, 11)]), "s").contains("No slot is safe")
+}
+
 test "an overloaded stack is named from any bay" {
   screen = screen_after(plan_with(List.filled(2, load_at(2, :deck, :alder, 26))), "5")
   expect screen.contains("The stack on deck in bay 10, row 02, is 2 t too heavy.")

@@ -47,13 +47,14 @@ table trouble(fault: Fault) -> Str {
   :by_stern          => "she's too deep at the stern. Move weight forward."
   :list_to_port      => "she lists too far to port. Move weight to starboard."
   :list_to_starboard => "she lists too far to starboard. Move weight to port."
+  :too_deep          => "she's over her load line. Take off cargo or ballast."
 }
 
 pub fn leg_fault(found: LegFault) -> Text {
   "On the leg to {found.leg.title}, {trouble(found.fault)}"
 }
 
-// Whether GM, trim, list and every stack's weight are within their limits, at both ends of
+// Whether GM, trim, list, draft and every stack's weight are within their limits, at both ends of
 // every leg.
 pub spec fn is_within_limits(departure: Stowage) -> Bool {
   textbook.is_stable_on_every_leg(departure) and every leg: Port {
