@@ -6,6 +6,7 @@ import ./cargo { Container, Port }
 import ./plan { Plan, Stowage }
 import ./ship { Slot, Stack, stack_count }
 import ./stability { Condition }
+import ./tanks { Ballast }
 import ./textbook
 import ./voyage
 
@@ -29,14 +30,14 @@ pub fn with_box(stacks: Stowage, box: Container, stack: Stack) -> Stowage {
 }
 
 // Whether the box can go on top of this stack, by the three rules for a suggestion.
-pub spec fn is_safe(stacks: Stowage, box: Container, stack: Stack) -> Bool {
+pub spec fn is_safe(stacks: Stowage, ballast: Ballast, box: Container, stack: Stack) -> Bool {
   stacks[stack].size < ship.capacity(stack)
     and stacks[stack].sum(below => below.tonnes) + box.tonnes <= plan.weight_limit(stack)
-    and textbook.is_stable_on_every_leg(stacked(stacks, box, stack))
+    and textbook.is_stable_on_every_leg(stacked(stacks, box, stack), ballast)
 }
 
-pub spec fn has_safe_slot(stacks: Stowage, box: Container) -> Bool {
-  any stack in 0..stack_count { is_safe(stacks, box, stack) }
+pub spec fn has_safe_slot(stacks: Stowage, ballast: Ballast, box: Container) -> Bool {
+  any stack in 0..stack_count { is_safe(stacks, ballast, box, stack) }
 }
 
 // How many more boxes would be in the way over the whole voyage, with the box on this stack.
@@ -45,9 +46,14 @@ pub spec fn lifts_added(stacks: Stowage, box: Container, stack: Stack) -> Int {
 }
 
 // Whether this stack is safe for the box, and no safe one would add fewer extra lifts.
-pub spec fn is_among_the_best(stacks: Stowage, box: Container, stack: Stack) -> Bool {
-  is_safe(stacks, box, stack) and every other in 0..stack_count {
-    if is_safe(stacks, box, other) {
+pub spec fn is_among_the_best(
+  stacks: Stowage,
+  ballast: Ballast,
+  box: Container,
+  stack: Stack,
+) -> Bool {
+  is_safe(stacks, ballast, box, stack) and every other in 0..stack_count {
+    if is_safe(stacks, ballast, box, other) {
       lifts_added(stacks, box, stack) <= lifts_added(stacks, box, other)
     }
   }
@@ -55,12 +61,15 @@ pub spec fn is_among_the_best(stacks: Stowage, box: Container, stack: Stack) -> 
 
 type Objection = full | too_heavy | outside_limits
 
-fn objection(stacks: Stowage, box: Container, stack: Stack) -> Objection? {
-  claim (result is none) == is_safe(stacks, box, stack)
+fn objection(stacks: Stowage, ballast: Ballast, box: Container, stack: Stack) -> Objection? {
+  claim (result is none) == is_safe(stacks, ballast, box, stack)
 
   if stacks[stack].size >= ship.capacity(stack) { return :full }
   if plan.tonnes(stacks[stack]) + box.tonnes > ship.max_tonnes(stack) { return :too_heavy }
-  if stability.first_fault(with_box(stacks, box, stack)) is not none { return :outside_limits }
+  if stability.first_fault(with_box(stacks, box, stack), ballast) is not none {
+    return :outside_limits
+  }
+
   none
 }
 
@@ -85,7 +94,13 @@ pub data Advice {
   equal_lifts: Int,  // not counting the best one
 }
 
-fn rate(stacks: Stowage, box: Container, stack: Stack, lifts_before: Int) -> Choice {
+fn rate(
+  stacks: Stowage,
+  ballast: Ballast,
+  box: Container,
+  stack: Stack,
+  lifts_before: Int,
+) -> Choice {
   claim result.slot == Slot { stack, height: stacks[stack].size }
   claim result.added_lifts == voyage.count_on_voyage(stacked(stacks, box, stack)) - lifts_before
 
@@ -93,14 +108,15 @@ fn rate(stacks: Stowage, box: Container, stack: Stack, lifts_before: Int) -> Cho
   Choice {
     slot: Slot { stack, height: stacks[stack].size },
     added_lifts: voyage.total_extra_lifts(trial) - lifts_before,
-    unease: stability.on_voyage(trial).map(condition => unease(condition)).sum(),
+    unease: stability.on_voyage(trial, ballast).map(condition => unease(condition)).sum(),
   }
 }
 
-pub fn advise(stacks: Stowage, box: Container) -> Advice {
+pub fn advise(stacks: Stowage, ballast: Ballast, box: Container) -> Advice {
   // The slot is right on top of its stack, and is safe at both ends of every leg.
   claim if result.best is some(best) {
-    best.slot.height == stacks[best.slot.stack].size and is_safe(stacks, box, best.slot.stack)
+    best.slot.height == stacks[best.slot.stack].size
+      and is_safe(stacks, ballast, box, best.slot.stack)
   }
 
   // Nor is that stack too heavy on any later leg.
@@ -115,27 +131,29 @@ pub fn advise(stacks: Stowage, box: Container) -> Advice {
   // It counts the extra lifts that the slot adds, and no safe slot adds fewer.
   claim if result.best is some(best) {
     best.added_lifts == lifts_added(stacks, box, best.slot.stack)
-      and is_among_the_best(stacks, box, best.slot.stack)
+      and is_among_the_best(stacks, ballast, box, best.slot.stack)
   }
 
   // It only gives up if no stack is safe.
-  claim (result.best is not none) == has_safe_slot(stacks, box)
+  claim (result.best is not none) == has_safe_slot(stacks, ballast, box)
 
   lifts_before = voyage.total_extra_lifts(stacks)
   var choices = List<Choice>(), too_heavy = 0, outside_limits = 0
   for stack in 0..stack_count {
     invariant every choice in choices {
       choice.slot.height == stacks[choice.slot.stack].size
-        and is_safe(stacks, box, choice.slot.stack)
+        and is_safe(stacks, ballast, box, choice.slot.stack)
         and choice.added_lifts == lifts_added(stacks, box, choice.slot.stack)
     }
 
     invariant every earlier in 0..stack {
-      if is_safe(stacks, box, earlier) { choices.any(choice => choice.slot.stack == earlier) }
+      if is_safe(stacks, ballast, box, earlier) {
+        choices.any(choice => choice.slot.stack == earlier)
+      }
     }
 
-    match objection(stacks, box, stack) {
-      none => choices.push(rate(stacks, box, stack, lifts_before))
+    match objection(stacks, ballast, box, stack) {
+      none => choices.push(rate(stacks, ballast, box, stack, lifts_before))
       some(:full) => {}
       some(:too_heavy) => too_heavy += 1
       some(:outside_limits) => outside_limits += 1
@@ -157,12 +175,13 @@ spec fn has_grown_into(earlier: Stowage, later: Stowage) -> Bool {
 // Takes the suggestion for each box on the quay in turn, and passes over any that has none.
 fn load_in_turn(edit stowed: Plan) {
   claim stowed.quay.size < (old stowed).quay.size or identical(stowed, old stowed)
-  claim (stowed.quay.size < (old stowed).quay.size)
-    == any box in (old stowed).quay { has_safe_slot((old stowed).stacks, box) }
+  claim (stowed.quay.size < (old stowed).quay.size) == any box in (old stowed).quay {
+    has_safe_slot((old stowed).stacks, (old stowed).ballast, box)
+  }
 
   waiting = copy stowed.quay
   for box in waiting {
-    best = advise(stowed.stacks, box).best else continue
+    best = advise(stowed.stacks, stowed.ballast, box).best else continue
     _ = stowed.place(box, best.slot.stack) catch _ { panic("a suggested slot is free") }
   }
 }
@@ -171,21 +190,27 @@ fn load_in_turn(edit stowed: Plan) {
 // another that was passed over, so it may go down the list several times.
 pub fn load_the_rest(edit stowed: Plan) {
   // Each box that it places goes in one of the best slots for it at the time.
-  claim before Plan.place(current, box, stack) { is_among_the_best(current.stacks, box, stack) }
+  claim before Plan.place(current, box, stack) {
+    is_among_the_best(current.stacks, current.ballast, box, stack)
+  }
 
   // No box that's left on the quay has a safe slot.
-  claim every box in stowed.quay { not has_safe_slot(stowed.stacks, box) }
+  claim every box in stowed.quay { not has_safe_slot(stowed.stacks, stowed.ballast, box) }
 
   // So it loads something if it can.
-  claim (stowed.quay.size < (old stowed).quay.size)
-    == any box in (old stowed).quay { has_safe_slot((old stowed).stacks, box) }
+  claim (stowed.quay.size < (old stowed).quay.size) == any box in (old stowed).quay {
+    has_safe_slot((old stowed).stacks, (old stowed).ballast, box)
+  }
 
   // The boxes that were aboard stay where they were.
   claim stowed.cargo == (old stowed).cargo and has_grown_into((old stowed).stacks, stowed.stacks)
 
+  // It counts the water as it's set, and never changes it.
+  claim stowed.ballast == (old stowed).ballast
+
   // It never makes a safe plan unsafe.
-  claim if textbook.is_stable_on_every_leg((old stowed).stacks) {
-    textbook.is_stable_on_every_leg(stowed.stacks)
+  claim if textbook.is_stable_on_every_leg((old stowed).stacks, (old stowed).ballast) {
+    textbook.is_stable_on_every_leg(stowed.stacks, stowed.ballast)
   }
 
   claim every stack in 0..stack_count {
@@ -195,8 +220,10 @@ pub fn load_the_rest(edit stowed: Plan) {
 
   loop {
     invariant identical(stowed, old stowed)
-      or (stowed.quay.size < (old stowed).quay.size
-        and any box in (old stowed).quay { has_safe_slot((old stowed).stacks, box) })
+      or (stowed.quay.size < (old stowed).quay.size and any box in (old stowed).quay {
+        has_safe_slot((old stowed).stacks, (old stowed).ballast, box)
+      })
+
     decreases stowed.quay.size
 
     waiting = stowed.quay.size

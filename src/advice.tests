@@ -1,5 +1,6 @@
 import ./cargo { Tonnes }
 import ./helpers { Load, plan_with }
+import ./tanks { no_ballast }
 
 fn box_for(destination: Port, tonnes: Tonnes) -> Container {
   Container { number: 999, destination, tonnes }
@@ -16,7 +17,8 @@ fn layer(level: ship.Level, boxes: Size, destination: Port, tonnes: Tonnes) -> L
 }
 
 test "the first box goes low, near the centerline" {
-  slot = advise(plan_with([]).stacks, box_for(:dunmere, 32)).best?.slot else panic("there's room")
+  slot = advise(plan_with([]).stacks, no_ballast, box_for(:dunmere, 32)).best?.slot
+    else panic("there's room")
   expect slot.tier() == 0 and ship.row_of(slot.stack) is 2 | 3
 }
 
@@ -24,15 +26,15 @@ test "a box goes to the high side of a ship that lists" {
   stacks = plan_with([
     Load { stack: ship.stack_at(2, 0, :hold), destination: :dunmere, tonnes: 30 },
   ]).stacks
-  slot = advise(stacks, box_for(:dunmere, 30)).best?.slot else panic("there's room")
+  slot = advise(stacks, no_ballast, box_for(:dunmere, 30)).best?.slot else panic("there's room")
   expect ship.side_of(ship.row_of(slot.stack)) is :starboard
 }
 
 test "a stack that would be overloaded is passed over" {
   stacks = plan_with(layer(:hold, 2, :dunmere, 30)).stacks
-  heavy = advise(stacks, box_for(:dunmere, 16))
+  heavy = advise(stacks, no_ballast, box_for(:dunmere, 16))
   expect heavy.too_heavy == 22 and heavy.best?.slot.tier() == 3
-  expect advise(stacks, box_for(:dunmere, 15)).best?.slot.tier() == 2
+  expect advise(stacks, no_ballast, box_for(:dunmere, 15)).best?.slot.tier() == 2
 }
 
 test "no slot is suggested if it's only safe on the first leg" {
@@ -49,13 +51,18 @@ test "no slot is suggested if it's only safe on the first leg" {
   }
 
   stacks = plan_with(loads).stacks
-  expect stability.on_leg(stacks, :alder).fault() is none
-  expect advise(stacks, box_for(:dunmere, 4)).best is none
+  expect stability.on_leg(stacks, no_ballast, :alder).fault() is none
+  expect advise(stacks, no_ballast, box_for(:dunmere, 4)).best is none
+}
+
+test "no slot is suggested if a later leg's water puts her outside her limits" {
+  stowed = helpers.ballasted(plan_with([]), :corran, [0, 200, 0, 0])
+  expect advise(stowed.stacks, stowed.ballast, box_for(:alder, 4)).outside_limits == 60
 }
 
 test "a full ship has no slot" {
   stacks = plan_with(layer(:hold, 3, :alder, 4) + layer(:deck, 3, :alder, 4)).stacks
-  expect advise(stacks, box_for(:alder, 4))
+  expect advise(stacks, no_ballast, box_for(:alder, 4))
     == Advice { best: none, too_heavy: 0, outside_limits: 0, more_lifts: 0, equal_lifts: 0 }
 }
 
@@ -64,15 +71,15 @@ test "the suggestions load the whole sample safely, with no extra lifts" {
   var stowed = Plan.sample()
   load_the_rest(edit stowed)
   expect stowed.quay.is_empty() and voyage.total_extra_lifts(stowed.stacks) == 0
-  expect stability.first_fault(stowed.stacks) is none
+  expect stability.first_fault(stowed.stacks, stowed.ballast) is none
 }
 
 // The squares of how far each figure is toward its limit, at both ends of all four legs. GM
 // counts 20 times.
-fn nearness_to_limits(stacks: Stowage) -> F64 {
+fn nearness_to_limits(stacks: Stowage, ballast: Ballast) -> F64 {
   var total = 0.0
   for leg in Port.all {
-    ends = stability.on_leg(stacks, leg)
+    ends = stability.on_leg(stacks, ballast, leg)
     for found in [ends.sailing, ends.arriving] {
       list = found.list_tenths else panic("she's upright")
       total += (F64(found.trim_cm - 45) / 75.0).powi(2) + (F64(list) / 30.0).powi(2)
@@ -87,22 +94,27 @@ test "the advice is what trying every stack by hand finds" (
   loads: List<Load>,
   port: Port,
   tonnes: Tonnes,
+  drawn: Ballast?,
 ) {
   set_time_limit(120s)
-  before = plan_with(loads.first_items(150), [(port, tonnes)])
+  before = helpers.roughly_level(
+    plan_with(loads.first_items(150), [(port, tonnes)]),
+    drawn else no_ballast,
+  )
   box = before.cargo[before.cargo.size - 1]
   var safe = List<(Slot, Int)>(), open = 0
   for stack in 0..stack_count {
     var trial = copy before
     slot = trial.place(box, stack) catch _ { continue }
     open += 1
-    if not plan.is_overloaded(trial.stacks, stack) and stability.first_fault(trial.stacks) is none {
+    if not plan.is_overloaded(trial.stacks, stack)
+        and stability.first_fault(trial.stacks, trial.ballast) is none {
       added = voyage.total_extra_lifts(trial.stacks) - voyage.total_extra_lifts(before.stacks)
       safe.push((slot, added))
     }
   }
 
-  found = advise(before.stacks, box)
+  found = advise(before.stacks, before.ballast, box)
   expect found.too_heavy + found.outside_limits == open - safe.size
   expect found.best?.added_lifts == safe.map(((_, added)) => added).min()
   if found.best is some(best) {
@@ -110,9 +122,10 @@ test "the advice is what trying every stack by hand finds" (
     expect found.more_lifts == safe.count(((_, added)) => added > best.added_lifts)
     expect found.more_lifts + found.equal_lifts + 1 == safe.size
 
-    chosen = nearness_to_limits(with_box(before.stacks, box, best.slot.stack))
+    chosen = nearness_to_limits(with_box(before.stacks, box, best.slot.stack), before.ballast)
     for (slot, _) in safe.filter(((_, added)) => added == best.added_lifts) {
-      expect chosen <= nearness_to_limits(with_box(before.stacks, box, slot.stack)) + 1e-9
+      expect chosen
+        <= nearness_to_limits(with_box(before.stacks, box, slot.stack), before.ballast) + 1e-9
     }
   }
 }

@@ -48,7 +48,7 @@ pub data App {
 pub spec fn App.suggestion_stands(self) -> Bool {
   some(:suggested(slot, _)) = @notice else return true
   @selected_box() is some(box)
-    and advice.is_among_the_best(@plan.stacks, box, slot.stack)
+    and advice.is_among_the_best(@plan.stacks, @plan.ballast, box, slot.stack)
     and slot.height == @plan.stacks[slot.stack].size
     and @cursor.slot() == slot
     and @stage is :planning
@@ -130,11 +130,11 @@ pub fn App.place(edit self) {
 // Moves the cursor to the best slot for the selected box, so that placing it takes the advice.
 pub fn App.suggest(edit self) {
   box = @selected_box() else return @refuse(nothing_to_load)
-  found = advice.advise(@plan.stacks, box)
+  found = advice.advise(@plan.stacks, @plan.ballast, box)
   best = found.best else return @refuse(explanation.why_none(box, found))
   @move_to(best.slot)
   @swap_from = none
-  @notice = :suggested(best.slot, explanation.why(@plan.stacks, box, found, best))
+  @notice = :suggested(best.slot, explanation.why(@plan.stacks, @plan.ballast, box, found, best))
 }
 
 pub fn App.load_the_rest(edit self) {

@@ -13,7 +13,7 @@ spec fn has_loaded_safely(before: App, after: App, slot: ship.Slot) -> Bool {
     and after.plan.stacks == advice.stacked(before.plan.stacks, box, slot.stack)
     and plan.box_at(after.plan.stacks, slot) == box
     and after.plan.stacks[slot.stack].sum(each => each.tonnes) <= plan.weight_limit(slot.stack)
-    and textbook.is_stable_on_every_leg(after.plan.stacks)
+    and textbook.is_stable_on_every_leg(after.plan.stacks, after.plan.ballast)
 }
 
 pub fn press(edit app: App, key: Key) {
@@ -28,7 +28,8 @@ pub fn press(edit app: App, key: Key) {
       and app.plan == (old app).plan
       and app.selected == (old app).selected
       and (app.notice is some(:suggested(_, _)))
-        == (app.selected_box() is some(box) and advice.has_safe_slot(app.plan.stacks, box))
+        == (app.selected_box() is some(box)
+          and advice.has_safe_slot(app.plan.stacks, app.plan.ballast, box))
   }
 
   // Enter then puts that box in that slot.
@@ -40,17 +41,21 @@ pub fn press(edit app: App, key: Key) {
 
   // a loads something if it can, and never makes a stable plan unstable.
   claim if key is :char('a') and (old app).stage is :planning and not (old app).shows_help {
-    (app.plan.quay.size < (old app).plan.quay.size)
-      == any box in (old app).plan.quay { advice.has_safe_slot((old app).plan.stacks, box) }
+    (app.plan.quay.size < (old app).plan.quay.size) == any box in (old app).plan.quay {
+      advice.has_safe_slot((old app).plan.stacks, (old app).plan.ballast, box)
+    }
   }
 
   // It leaves no box on the quay that s would find a slot for.
   claim if key is :char('a') and (old app).stage is :planning and not (old app).shows_help {
-    every box in app.plan.quay { not advice.has_safe_slot(app.plan.stacks, box) }
+    every box in app.plan.quay {
+      not advice.has_safe_slot(app.plan.stacks, app.plan.ballast, box)
+    }
   }
 
-  claim if key is :char('a') and textbook.is_stable_on_every_leg((old app).plan.stacks) {
-    textbook.is_stable_on_every_leg(app.plan.stacks)
+  claim if key is :char('a')
+      and textbook.is_stable_on_every_leg((old app).plan.stacks, (old app).plan.ballast) {
+    textbook.is_stable_on_every_leg(app.plan.stacks, app.plan.ballast)
   }
 
   // No key can clear the warning that the plan isn't saved.

@@ -4,6 +4,7 @@ import ./cargo { Container }
 import ./plan { Stowage }
 import ./ship
 import ./stability
+import ./tanks { Ballast }
 import ./wording
 
 // Lists the counts that aren't zero.
@@ -15,7 +16,7 @@ fn unsafe_stacks(found: Advice) -> List<(Int, Str)> {
   [(found.too_heavy, "overloaded"), (found.outside_limits, "outside limits")]
 }
 
-pub fn why(stacks: Stowage, box: Container, found: Advice, best: Choice) -> Text {
+pub fn why(stacks: Stowage, ballast: Ballast, box: Container, found: Advice, best: Choice) -> Text {
   lifts = if best.added_lifts == 0 {
     "no extra lifts"
   } else {
@@ -33,12 +34,12 @@ pub fn why(stacks: Stowage, box: Container, found: Advice, best: Choice) -> Text
   trial = advice.with_box(stacks, box, best.slot.stack)
   others = tally(unsafe_stacks(found) + [(found.more_lifts, "with more lifts")])
   passed_over = if others.is_empty() { "" } else { "\nStacks passed over: {others}." }
-  "{choice}\n{margins(trial, best.slot.stack)}{passed_over}"
+  "{choice}\n{margins(trial, ballast, best.slot.stack)}{passed_over}"
 }
 
 // The stack's weight, and the range of each figure over the whole voyage.
-fn margins(trial: Stowage, stack: ship.Stack) -> Text {
-  ends = stability.on_voyage(trial)
+fn margins(trial: Stowage, ballast: Ballast, stack: ship.Stack) -> Text {
+  ends = stability.on_voyage(trial, ballast)
   gm = ends.map(end => end.gm_cm).min() else panic("there are legs")
   trim = ends.map(end => end.trim_cm.abs()).max() else panic("there are legs")
   list = ends.map(end => (end.list_tenths else panic("she's upright")).abs()).max()
@@ -67,7 +68,9 @@ test "the longest explanations fit in three lines of 80 columns" {
     equal_lifts: each(0, 14),
   }
 
-  lines = why(plan.Plan.sample().stacks, box, found, best).lines().map(line => line.char_count())
+  lines = why(plan.Plan.sample().stacks, tanks.no_ballast, box, found, best)
+    .lines()
+    .map(line => line.char_count())
   expect lines.size == 3 and lines.all(width => width <= 80)
 
   // The third line is left for what's wrong with the plan.

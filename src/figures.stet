@@ -6,6 +6,7 @@ import ./stability {
   Condition, Ends, Fault, max_head_trim_cm, max_list_tenths, max_stern_trim_cm, min_gm_cm,
 }
 import ./styles { put_right }
+import ./tanks { Ballast }
 import ./voyage
 import ./wording { degrees, meters }
 
@@ -128,7 +129,7 @@ fn cells_of(ends: Ends) -> [Cell; 4] {
 }
 
 // A row for each leg, with the extra lifts at its end. The gauges are showing `current`.
-pub fn legs(departure: Stowage, current: Port?, size: (Int, Int)) -> Frame {
+pub fn legs(departure: Stowage, ballast: Ballast, current: Port?, size: (Int, Int)) -> Frame {
   var frame = Frame.new(size)
   layout = if frame.columns >= wide.headings.size { wide } else { narrow }
   frame.put(0, 0, layout.headings, styles.heading)
@@ -136,7 +137,7 @@ pub fn legs(departure: Stowage, current: Port?, size: (Int, Int)) -> Frame {
     line = 1 + Int(leg)
     frame.put(0, line, leg.letter, styles.bound_for(leg))
     frame.put(2, line, leg.title, if leg == current { styles.highlight } else { styles.plain })
-    for index, cell in cells_of(stability.on_leg(departure, leg)) {
+    for index, cell in cells_of(stability.on_leg(departure, ballast, leg)) {
       text = "{cell.reading}{flag(cell.fault)}"
       put_right(edit frame, layout.ends[index], line, text, style_of(cell.fault))
     }

@@ -2,6 +2,7 @@
 import ./cargo { Container, Port, Tonnes }
 import ./plan { Plan }
 import ./ship { Stack }
+import ./tanks { Tank, Water }
 
 pub data Load { stack: Stack, destination: Port, tonnes: Tonnes = 10 }
 
@@ -46,6 +47,38 @@ pub fn deeply_laden(deck_tonnes: Int, waiting: [(Port, Tonnes)] = []) -> Plan {
   })
 
   plan_with(loads, waiting)
+}
+
+// The tonnes are for Fore, Port, Stbd and Aft.
+pub fn water_of(tonnes: [Int; 4]) -> Water {
+  var water = tanks.no_water
+  for tank in Tank.all {
+    water = water.with_tonnes(tank, tonnes[Int(tank)]) else panic("the tank can't hold that")
+  }
+
+  water
+}
+
+pub fn ballasted(take stowed: Plan, leg: Port, tonnes: [Int; 4]) -> Plan {
+  stowed.ballast.set(leg, water_of(tonnes))
+  stowed
+}
+
+// Tanks that are filled at random nearly always break a limit. This keeps the sides within 30 t of
+// each other, and the ends too, so that there's often a safe slot.
+pub fn roughly_level(take stowed: Plan, drawn: tanks.Ballast) -> Plan {
+  for leg in Port.all {
+    [fore, port, starboard, aft] =
+      Tank.all.map(tank => drawn.on(leg).tonnes(tank)) else panic("there are four")
+    stowed.ballast.set(leg, water_of([
+      fore,
+      port,
+      starboard.clamp(port - 30, port + 30),
+      aft.clamp(fore - 30, fore + 30),
+    ]))
+  }
+
+  stowed
 }
 
 pub fn numbers(boxes: [Container]) -> List<Int> { boxes.map(box => Int(box.number)) }

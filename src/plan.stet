@@ -1,10 +1,12 @@
-// A stowage plan: which containers are aboard and where, and which are still on the quay.
+// A stowage plan: which containers are aboard and where, which are still on the quay, and
+// what water is in the tanks.
 //
 // A stack is a list of its boxes from the bottom up, so it can't have a gap in it.
 part proofs/plan
 
 import ./cargo { Container }
 import ./ship { Slot, Stack, stack_count }
+import ./tanks { Ballast }
 
 // What's aboard, by stack.
 pub type Stowage = [List<Container>; stack_count]
@@ -13,6 +15,7 @@ pub type Plan {
   pub readonly cargo: List<Container>,  // every container, wherever it is
   pub readonly quay: List<Container>,   // those that have no slot yet, in loading order
   pub readonly stacks: Stowage,
+  pub ballast: Ballast,
 }
   // No container vanishes or appears twice.
   claim every box: Container {
@@ -55,7 +58,7 @@ pub proof fn is_in_one_place(stowed: Plan, box: Container) {
 pub data RepeatedNumber { number: cargo.Number }
 pub type Refusal = not_on_quay | stack_full | empty_slot
 
-// Returns a plan with all of the containers on the quay.
+// Returns a plan with all of the containers on the quay, and the tanks empty.
 pub fn Plan.new(containers: [Container]) -> Plan {
   claim succeeds == has_distinct_numbers(containers)
   claim if succeeds {
@@ -76,6 +79,7 @@ pub fn Plan.new(containers: [Container]) -> Plan {
     cargo: containers,
     quay: containers.sorted_by(box => box.loading_order()),
     stacks: [List<Container>(); stack_count],
+    ballast: tanks.no_ballast,
   }
 }
 

@@ -64,11 +64,12 @@ pub fn of(app: App) -> Scene {
   }
 
   // The gauges are for those boxes, as she arrives or else as she sails on the next leg. After the
-  // last call, she has the fuel that she arrived with.
+  // last call, she has the water and the fuel that she arrived with.
   claim result.condition.matches(match result.leg {
-    some(leg) if app.stage is :arriving(_) => textbook.of_ship(result.aboard, leg, :arriving)
-    some(leg) => textbook.of_ship(result.aboard, leg, :sailing)
-    none => textbook.of_ship(result.aboard, :dunmere, :arriving)
+    some(leg) if app.stage is :arriving(_) =>
+      textbook.of_ship(result.aboard, app.plan.ballast.on(leg), leg, :arriving)
+    some(leg) => textbook.of_ship(result.aboard, app.plan.ballast.on(leg), leg, :sailing)
+    none => textbook.of_ship(result.aboard, app.plan.ballast.on(:dunmere), :dunmere, :arriving)
   })
 
   claim result.leg == match app.stage {
@@ -78,11 +79,12 @@ pub fn of(app: App) -> Scene {
   }
 
   departure = app.plan.stacks
+  ballast = app.plan.ballast
   match app.stage {
     :planning => Scene {
       aboard: departure,
       cursor: app.cursor,
-      condition: stability.on_leg(departure, :alder).sailing,
+      condition: stability.on_leg(departure, ballast, :alder).sailing,
       leg: :alder,
       shifts: Port.all.flat_map(call => shifts_at(departure, call)),
       swap_from: app.swap_from,
@@ -91,7 +93,7 @@ pub fn of(app: App) -> Scene {
     :arriving(call) => Scene {
       aboard: voyage.arriving_at(departure, call),
       cursor: app.cursor,
-      condition: stability.on_leg(departure, call).arriving,
+      condition: stability.on_leg(departure, ballast, call).arriving,
       leg: call,
       working: call,
       shifts: shifts_at(departure, call),
@@ -99,7 +101,7 @@ pub fn of(app: App) -> Scene {
     :after(call) => {
       aboard = voyage.after_call(departure, call)
       leg = Port.all.get(Int(call) + 1)
-      ends = stability.with_cargo(aboard, leg else call)
+      ends = stability.with_cargo(aboard, ballast.on(leg else call), leg else call)
       condition = if leg is none { ends.arriving } else { ends.sailing }
       Scene { aboard, cursor: app.cursor, condition, leg, shifts: shifts_at(departure, call) }
     }

@@ -5,6 +5,7 @@
 import ./cargo { Container, Port }
 import ./plan { Stowage }
 import ./ship { Slot, stack_count }
+import ./tanks { Ballast, Tank, Water }
 import ./textbook { Moments }
 import ./voyage
 
@@ -19,11 +20,18 @@ const trim_moment_per_cm = 6000      // in tonne-centimeters, like all of the mo
 const waterplane_moment = 2_750_000  // BM, the metacenter's height above buoyancy, times the weight
 const tenths_per_radian = 573
 
-// A weight, and its moments about the keel, the tipping center and the centerline.
-pub data Weight { tonnes: Int, upward: Int, aftward: Int, to_starboard: Int }
+// A weight, and its moments about the keel, the tipping center and the centerline. Water that
+// can run from side to side also has a free surface, which is a moment too.
+pub data Weight { tonnes: Int, upward: Int, aftward: Int, to_starboard: Int, free_surface: Int }
 
 spec fn Weight.exact(self) -> Moments {
-  Moments { tonnes: @tonnes, upward: @upward, aftward: @aftward, to_starboard: @to_starboard }
+  Moments {
+    tonnes: @tonnes,
+    upward: @upward,
+    aftward: @aftward,
+    to_starboard: @to_starboard,
+    free_surface: @free_surface,
+  }
 }
 
 fn weight_at(tonnes: Int, up_cm: Int, aft_cm: Int, starboard_cm: Int = 0) -> Weight {
@@ -32,6 +40,7 @@ fn weight_at(tonnes: Int, up_cm: Int, aft_cm: Int, starboard_cm: Int = 0) -> Wei
     upward: tonnes * up_cm,
     aftward: tonnes * aft_cm,
     to_starboard: tonnes * starboard_cm,
+    free_surface: 0,
   }
 }
 
@@ -41,10 +50,11 @@ fn Weight.plus(self, other: Weight) -> Weight {
     upward: @upward + other.upward,
     aftward: @aftward + other.aftward,
     to_starboard: @to_starboard + other.to_starboard,
+    free_surface: @free_surface + other.free_surface,
   }
 }
 
-// The ship herself, with her ballast.
+// The ship herself, with her tanks empty.
 const empty_ship = weight_at(3300, up_cm: 665, aft_cm: 20)
 
 // What she has as she sails on a leg, and as she arrives.
@@ -56,6 +66,27 @@ table fuel_tonnes(leg: Port) -> (Int, Int) {
 }
 
 fn fuel(tonnes: Int) -> Weight { weight_at(tonnes, up_cm: 80, aft_cm: 2000) }
+
+fn tank_weight(water: Water, tank: Tank) -> Weight {
+  tonnes = water.tonnes(tank)
+  (weight, free_surface) = match tank {
+    :fore => (weight_at(tonnes, up_cm: 200, aft_cm: -3600), 5000)
+    :port => (weight_at(tonnes, up_cm: 70, aft_cm: 0, starboard_cm: -450), 20_000)
+    :starboard => (weight_at(tonnes, up_cm: 70, aft_cm: 0, starboard_cm: 450), 20_000)
+    :aft => (weight_at(tonnes, up_cm: 200, aft_cm: 3600), 5000)
+  }
+
+  if water.is_slack(tank) { Weight { ..weight, free_surface } } else { weight }
+}
+
+fn water_weight(water: Water) -> Weight {
+  claim result.exact() == textbook.of_water(water)
+
+  tank_weight(water, :fore)
+    .plus(tank_weight(water, :port))
+    .plus(tank_weight(water, :starboard))
+    .plus(tank_weight(water, :aft))
+}
 
 fn box_weight(box: Container, slot: Slot) -> Weight {
   claim result.exact() == textbook.of_box(box, slot.stack, slot.height)
@@ -156,10 +187,11 @@ fn condition_of(weight: Weight) -> Condition {
   require weight.tonnes > 0
   claim result.matches(weight.exact())
 
-  // GM = KB + BM - KG, where KB is half the draft. This is GM times `scale` times the weight, which
-  // clears all of the fractions.
+  // GM = KB + BM - KG - free surface / weight, where KB is half the draft. This is GM times `scale`
+  // times the weight, which clears all of the fractions.
   scale = 2 * tonnes_per_cm_of_draft
-  scaled_gm = weight.tonnes * weight.tonnes + scale * (waterplane_moment - weight.upward)
+  scaled_gm = weight.tonnes * weight.tonnes
+    + scale * (waterplane_moment - weight.upward - weight.free_surface)
   heel = tenths_per_radian * scale * weight.to_starboard
   gm_cm = scaled_gm.floor_div(scale * weight.tonnes)
   Condition {
@@ -182,12 +214,12 @@ pub fn Ends.fault(self) -> Fault? {
   @arriving.balance_fault() else @sailing.fault() else @arriving.draft_fault()
 }
 
-// Returns how the ship floats with this cargo, and the fuel for the leg that ends at `port`.
-pub fn with_cargo(aboard: Stowage, port: Port) -> Ends {
-  claim result.sailing.matches(textbook.of_ship(aboard, port, :sailing))
-  claim result.arriving.matches(textbook.of_ship(aboard, port, :arriving))
+// Returns how the ship floats with this cargo and water, and the fuel for the leg to `port`.
+pub fn with_cargo(aboard: Stowage, water: Water, port: Port) -> Ends {
+  claim result.sailing.matches(textbook.of_ship(aboard, water, port, :sailing))
+  claim result.arriving.matches(textbook.of_ship(aboard, water, port, :arriving))
 
-  laden = weight_without_fuel(aboard)
+  laden = weight_without_fuel(aboard).plus(water_weight(water))
   (at_sailing, on_arrival) = fuel_tonnes(port)
   Ends {
     sailing: condition_of(laden.plus(fuel(at_sailing))),
@@ -196,27 +228,29 @@ pub fn with_cargo(aboard: Stowage, port: Port) -> Ends {
 }
 
 // Returns how the ship floats on the leg that ends at `port`.
-pub fn on_leg(departure: Stowage, port: Port) -> Ends {
-  claim result.sailing.matches(textbook.on_leg(departure, port, :sailing))
-  claim result.arriving.matches(textbook.on_leg(departure, port, :arriving))
+pub fn on_leg(departure: Stowage, ballast: Ballast, port: Port) -> Ends {
+  claim result.sailing.matches(textbook.on_leg(departure, ballast.on(port), port, :sailing))
+  claim result.arriving.matches(textbook.on_leg(departure, ballast.on(port), port, :arriving))
 
-  with_cargo(voyage.arriving_at(departure, port), port)
+  with_cargo(voyage.arriving_at(departure, port), ballast.on(port), port)
 }
 
 // Returns how the ship floats at both ends of every leg.
-pub fn on_voyage(departure: Stowage) -> List<Condition> {
-  Port.all.flat_map(leg => on_leg(departure, leg).both())
+pub fn on_voyage(departure: Stowage, ballast: Ballast) -> List<Condition> {
+  Port.all.flat_map(leg => on_leg(departure, ballast, leg).both())
 }
 
 pub data LegFault { leg: Port, fault: Fault }
 
 // Returns the first thing that's outside the limits, on the first leg that has one at either end.
-pub fn first_fault(departure: Stowage) -> LegFault? {
-  claim (result is none) == textbook.is_stable_on_every_leg(departure)
-  claim if result is some(found) { not textbook.is_stable_on(departure, found.leg) }
+pub fn first_fault(departure: Stowage, ballast: Ballast) -> LegFault? {
+  claim (result is none) == textbook.is_stable_on_every_leg(departure, ballast)
+  claim if result is some(found) {
+    not textbook.is_stable_on(departure, ballast.on(found.leg), found.leg)
+  }
 
   for leg in Port.all {
-    if on_leg(departure, leg).fault() is some(fault) { return LegFault { leg, fault } }
+    if on_leg(departure, ballast, leg).fault() is some(fault) { return LegFault { leg, fault } }
   }
 
   none

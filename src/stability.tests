@@ -1,4 +1,5 @@
 import ./helpers { Load, plan_with }
+import ./tanks { no_ballast }
 
 fn heavy(bay: ship.Bay, row: ship.Row, level: ship.Level, destination: Port = :dunmere) -> Load {
   Load { stack: ship.stack_at(bay, row, level), destination, tonnes: 32 }
@@ -8,23 +9,24 @@ fn heavy(bay: ship.Bay, row: ship.Row, level: ship.Level, destination: Port = :d
 fn piled(loads: [Load]) -> Stowage { plan_with(loads + loads + loads).stacks }
 
 test "the empty ship is upright, and within her limits on every leg" {
-  expect first_fault(piled([])) is none
-  expect on_leg(piled([]), :alder) == Ends {
+  expect first_fault(piled([]), no_ballast) is none
+  expect on_leg(piled([]), no_ballast, :alder) == Ends {
     sailing: Condition { tonnes: 3500, draft_cm: 319, gm_cm: 313, trim_cm: 78, list_tenths: 0 },
     arriving: Condition { tonnes: 3460, draft_cm: 315, gm_cm: 314, trim_cm: 65, list_tenths: 0 },
   }
 }
 
 test "weight at one end or on one side breaks a limit" {
-  expect first_fault(piled([
-    heavy(0, 2, :hold),
-    heavy(0, 3, :hold),
-    heavy(1, 2, :hold),
-    heavy(1, 3, :hold),
-  ]))?.fault == :by_head
-  expect first_fault(piled([heavy(4, 2, :hold), heavy(4, 3, :hold)]))?.fault == :by_stern
-  expect first_fault(piled([heavy(2, 0, :hold), heavy(2, 0, :deck)]))?.fault == :list_to_port
-  expect first_fault(piled([heavy(2, 5, :hold), heavy(2, 5, :deck)]))?.fault == :list_to_starboard
+  expect first_fault(
+    piled([heavy(0, 2, :hold), heavy(0, 3, :hold), heavy(1, 2, :hold), heavy(1, 3, :hold)]),
+    no_ballast,
+  )?.fault == :by_head
+  expect first_fault(piled([heavy(4, 2, :hold), heavy(4, 3, :hold)]), no_ballast)?.fault
+    == :by_stern
+  expect first_fault(piled([heavy(2, 0, :hold), heavy(2, 0, :deck)]), no_ballast)?.fault
+    == :list_to_port
+  expect first_fault(piled([heavy(2, 5, :hold), heavy(2, 5, :deck)]), no_ballast)?.fault
+    == :list_to_starboard
 }
 
 test "a full deck over empty holds capsizes her" {
@@ -33,7 +35,7 @@ test "a full deck over empty holds capsizes her" {
     for row in 0..ship.row_count { loads.push(heavy(bay, row, :deck)) }
   }
 
-  top_heavy = on_leg(piled(loads), :alder).arriving
+  top_heavy = on_leg(piled(loads), no_ballast, :alder).arriving
   expect top_heavy.gm_cm < 0 and top_heavy.list_tenths is none and top_heavy.fault() == :low_gm
 }
 
@@ -44,8 +46,8 @@ test "a ship that sails upright lists once her counterweight has left" {
     heavy(2, 5, :hold, :brora),
     heavy(2, 5, :deck, :brora),
   ])
-  expect on_leg(stacks, :alder).arriving.list_tenths == 0
-  expect first_fault(stacks) == LegFault { leg: :corran, fault: :list_to_port }
+  expect on_leg(stacks, no_ballast, :alder).arriving.list_tenths == 0
+  expect first_fault(stacks, no_ballast) == LegFault { leg: :corran, fault: :list_to_port }
 }
 
 test "a figure that's exactly on its limit is allowed" {
@@ -66,8 +68,21 @@ test "she may float right on her load line, and it comes after any other fault a
   expect Ends { sailing: deep, arriving: Condition { ..deep, gm_cm: 49 } }.fault() == :low_gm
 }
 
-// The textbook's sums, in meters and degrees. Returns GM, trim and list.
-fn by_the_book(departure: Stowage, leg: Port, has_arrived: Bool) -> (F64, F64, F64) {
+// Each tank's size, its place up, aft and to starboard in meters, and its free surface.
+const tank_table = [
+  (Tank.fore, 100.0, 2.0, -36.0, 0.0, 50.0),
+  (Tank.port, 200.0, 0.7, 0.0, -4.5, 200.0),
+  (Tank.starboard, 200.0, 0.7, 0.0, 4.5, 200.0),
+  (Tank.aft, 100.0, 2.0, 36.0, 0.0, 50.0),
+]
+
+// The textbook's sums, in meters and degrees. Returns GM, trim, list and draft.
+fn by_the_book(
+  departure: Stowage,
+  water: Water,
+  leg: Port,
+  has_arrived: Bool,
+) -> (F64, F64, F64, F64) {
   bunkers = [200.0, 160.0, 120.0, 80.0][Int(leg)] - (if has_arrived { 40.0 } else { 0.0 })
   var displacement = 3300.0 + bunkers, list_moment = 0.0
   var keel_moment = 3300.0 * 6.65 + bunkers * 0.8, trim_moment = 3300.0 * 0.2 + bunkers * 20.0
@@ -84,9 +99,19 @@ fn by_the_book(departure: Stowage, leg: Port, has_arrived: Bool) -> (F64, F64, F
     }
   }
 
+  var free_surface = 0.0
+  for (tank, size, up, aft, to_starboard, surface) in tank_table {
+    mass = F64(water.tonnes(tank))
+    displacement += mass
+    keel_moment += mass * up
+    trim_moment += mass * aft
+    list_moment += mass * to_starboard
+    if 0.0 < mass < size { free_surface += surface }
+  }
+
   draft = displacement / 1100.0
-  gm = draft / 2.0 + 27_500.0 / displacement - keel_moment / displacement
-  (gm, trim_moment / 60.0 / 100.0, list_moment / (displacement * gm) * 57.3)
+  gm = draft / 2.0 + 27_500.0 / displacement - (keel_moment + free_surface) / displacement
+  (gm, trim_moment / 60.0 / 100.0, list_moment / (displacement * gm) * 57.3, draft)
 }
 
 // Whether `rounded` is `exact` or the next whole number above it.
@@ -94,13 +119,15 @@ fn is_rounded_up(rounded: Int, exact: F64) -> Bool { -0.001 < F64(rounded) - exa
 
 test "the figures are the textbook's, rounded toward danger" (
   loads: List<Load>,
+  ballast: Ballast,
   leg: Port,
   has_arrived: Bool,
 ) {
   stacks = plan_with(loads.first_items(300)).stacks
-  (gm, trim, list) = by_the_book(stacks, leg, has_arrived)
-  ends = on_leg(stacks, leg)
+  (gm, trim, list, draft) = by_the_book(stacks, ballast.on(leg), leg, has_arrived)
+  ends = on_leg(stacks, ballast, leg)
   found = if has_arrived { ends.arriving } else { ends.sailing }
+  expect is_rounded_up(found.draft_cm, draft * 100.0)
   expect is_rounded_up(-found.gm_cm, -gm * 100.0)
   expect is_rounded_up(found.trim_cm * (if trim < 0.0 { -1 } else { 1 }), trim.abs() * 100.0)
   if gm > 0.01 {

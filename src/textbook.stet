@@ -2,10 +2,18 @@
 // use it. It shares no sum, table or limit with stability.stet, so that one slip can't change both.
 import ./cargo { Container, Port }
 import ./ship { Stack, stack_count }
+import ./tanks { Ballast, Water }
 import ./voyage
 
-// A weight in tonnes, and its moments about the keel, the tipping center and the centerline.
-pub spec data Moments { tonnes: Int, upward: Int, aftward: Int, to_starboard: Int }
+// A weight in tonnes, and its moments about the keel, the tipping center and the centerline, and
+// the moment of its free surface.
+pub spec data Moments {
+  tonnes: Int,
+  upward: Int,
+  aftward: Int,
+  to_starboard: Int,
+  free_surface: Int = 0,
+}
 
 pub spec fn Moments.plus(self, other: Moments) -> Moments {
   Moments {
@@ -13,6 +21,7 @@ pub spec fn Moments.plus(self, other: Moments) -> Moments {
     upward: @upward + other.upward,
     aftward: @aftward + other.aftward,
     to_starboard: @to_starboard + other.to_starboard,
+    free_surface: @free_surface + other.free_surface,
   }
 }
 
@@ -23,6 +32,22 @@ spec fn of_fuel(leg: Port, end: End) -> Moments {
   legs_behind_her = Int(leg) + Int(end is :arriving)
   tonnes = 200 - 40 * legs_behind_her
   Moments { tonnes, upward: tonnes * 80, aftward: tonnes * 2000, to_starboard: 0 }
+}
+
+// The end tanks hold 100 t, 2 m up and 36 m from the tipping center, with a free surface of 50 t·m.
+// The side tanks hold 200 t, 0.7 m up and 4.5 m from the centerline, with one of 200 t·m.
+pub spec fn of_water(water: Water) -> Moments {
+  (fore, aft) = (water.tonnes(:fore), water.tonnes(:aft))
+  (port, starboard) = (water.tonnes(:port), water.tonnes(:starboard))
+  slack_ends = Int(fore is not 0 | 100) + Int(aft is not 0 | 100)
+  slack_sides = Int(port is not 0 | 200) + Int(starboard is not 0 | 200)
+  Moments {
+    tonnes: fore + port + starboard + aft,
+    upward: 200 * (fore + aft) + 70 * (port + starboard),
+    aftward: 3600 * (aft - fore),
+    to_starboard: 450 * (starboard - port),
+    free_surface: 100 * (50 * slack_ends + 200 * slack_sides),
+  }
 }
 
 // Tiers are 2.6 m apart, bays 13 m and rows 2.5 m, and a hatch cover is 0.5 m thick.
@@ -44,7 +69,7 @@ pub spec fn of_stack(boxes: [Container], stack: Stack) -> Moments {
   of_stack(boxes[..boxes.size - 1], stack).plus(of_box(top, stack, boxes.size - 1))
 }
 
-// The ship with these stacks aboard, and no fuel. She weighs 3,300 t herself.
+// The ship with these stacks aboard, and no fuel or water. She weighs 3,300 t herself.
 pub spec fn without_fuel(aboard: [List<Container>]) -> Moments {
   require aboard.size <= stack_count
   claim result.tonnes >= 3300
@@ -55,22 +80,25 @@ pub spec fn without_fuel(aboard: [List<Container>]) -> Moments {
   without_fuel(aboard[..aboard.size - 1]).plus(of_stack(boxes, aboard.size - 1))
 }
 
-// The ship with these stacks aboard, and the fuel that she has at one end of a leg.
-pub spec fn of_ship(aboard: [List<Container>], leg: Port, end: End) -> Moments {
+// The ship with these stacks and this water aboard, and the fuel that she has at one end of a leg.
+pub spec fn of_ship(aboard: [List<Container>], water: Water, leg: Port, end: End) -> Moments {
   require aboard.size <= stack_count
 
-  without_fuel(aboard).plus(of_fuel(leg, end))
+  without_fuel(aboard).plus(of_water(water)).plus(of_fuel(leg, end))
 }
 
-pub spec fn on_leg(departure: [List<Container>], leg: Port, end: End) -> Moments {
+pub spec fn on_leg(departure: [List<Container>], water: Water, leg: Port, end: End) -> Moments {
   require departure.size <= stack_count
 
-  of_ship(voyage.cargo_on_leg(departure, leg), leg, end)
+  of_ship(voyage.cargo_on_leg(departure, leg), water, leg, end)
 }
 
 // GM in centimeters, times 22 times her weight. GM = KB + BM - KG, where KB is half the draft, she
-// sinks a centimeter for each 11 t, and BM is 2,750,000 divided by her weight.
-pub spec fn Moments.scaled_gm(self) -> Int { @tonnes * @tonnes + 22 * (2_750_000 - @upward) }
+// sinks a centimeter for each 11 t, and BM is 2,750,000 divided by her weight. Slack tanks lower
+// it by their free surface divided by her weight.
+pub spec fn Moments.scaled_gm(self) -> Int {
+  @tonnes * @tonnes + 22 * (2_750_000 - @upward) - 22 * @free_surface
+}
 
 // The list in tenths of a degree, times `scaled_gm`.
 pub spec fn Moments.scaled_list(self) -> Int { 573 * 22 * @to_starboard }
@@ -91,24 +119,24 @@ spec fn Moments.is_upright_enough(self) -> Bool {
 }
 
 // Her GM and her list are never outside their limits only as she sails, whatever is aboard.
-pub proof fn gm_and_list_are_worst_on_arrival(aboard: [List<Container>], leg: Port) {
+pub proof fn gm_and_list_are_worst_on_arrival(aboard: [List<Container>], water: Water, leg: Port) {
   require aboard.size <= stack_count
 
-  spec sailing = of_ship(aboard, leg, :sailing)
-  spec arriving = of_ship(aboard, leg, :arriving)
+  spec sailing = of_ship(aboard, water, leg, :sailing)
+  spec arriving = of_ship(aboard, water, leg, :arriving)
   claim if arriving.has_enough_gm() { sailing.has_enough_gm() }
   claim if arriving.is_upright_enough() { sailing.is_upright_enough() }
 }
 
-pub spec fn is_stable_on(departure: [List<Container>], leg: Port) -> Bool {
+pub spec fn is_stable_on(departure: [List<Container>], water: Water, leg: Port) -> Bool {
   require departure.size <= stack_count
 
-  on_leg(departure, leg, :sailing).is_within_limits()
-    and on_leg(departure, leg, :arriving).is_within_limits()
+  on_leg(departure, water, leg, :sailing).is_within_limits()
+    and on_leg(departure, water, leg, :arriving).is_within_limits()
 }
 
-pub spec fn is_stable_on_every_leg(departure: [List<Container>]) -> Bool {
+pub spec fn is_stable_on_every_leg(departure: [List<Container>], ballast: Ballast) -> Bool {
   require departure.size <= stack_count
 
-  every leg: Port { is_stable_on(departure, leg) }
+  every leg: Port { is_stable_on(departure, ballast.on(leg), leg) }
 }

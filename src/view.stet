@@ -83,7 +83,8 @@ fn draw(edit frame: Frame, app: App) {
   }
 
   frame.put_frame(0, cursor_line + 1, list)
-  legs = figures.legs(app.plan.stacks, shown.leg, (scale.picture_width(), panel_rows))
+  legs =
+    figures.legs(app.plan.stacks, app.plan.ballast, shown.leg, (scale.picture_width(), panel_rows))
   frame.put_frame(right, cursor_line + 1, legs)
   for offset, runs in message(app, frame.columns).first_items(message_rows) {
     frame.put_row(0, message_line + offset, runs)
@@ -110,14 +111,14 @@ fn draw_verdict(edit frame: Frame, app: App) {
   claim put_right called
   claim before put_right(_, _, _, text, _) {
     text
-      == if wording.is_within_limits(app.plan.stacks) {
+      == if wording.is_within_limits(app.plan.stacks, app.plan.ballast) {
         "Within limits"
       } else {
         " OUTSIDE LIMITS "
       }
   }
 
-  (verdict, style) = if wording.first_problem(app.plan.stacks) is none {
+  (verdict, style) = if wording.first_problem(app.plan.stacks, app.plan.ballast) is none {
     ("Within limits", styles.good)
   } else {
     (" OUTSIDE LIMITS ", styles.alarm)
@@ -143,7 +144,11 @@ fn message(app: App, columns: Int) -> List<List<Run>> {
 
 // A suggestion needs all of the room, and taking it brings the ship within her stability limits.
 fn plan_problem(app: App) -> Text? {
-  if app.notice is some(:suggested(_, _)) { none } else { wording.first_problem(app.plan.stacks) }
+  if app.notice is some(:suggested(_, _)) {
+    none
+  } else {
+    wording.first_problem(app.plan.stacks, app.plan.ballast)
+  }
 }
 
 fn save_problem(app: App) -> Text? {

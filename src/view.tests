@@ -3,6 +3,7 @@ import ./cargo
 import ./helpers { Load, plan_with }
 import ./plan { Plan }
 import ./stability
+import ./tanks
 import ./voyage
 
 const up = "\x1b[A"
@@ -157,6 +158,22 @@ test "after the last call, the gauges show her empty, with the fuel that she arr
   expect screen.contains("GM   3.17 m ") and screen.contains("Trim 0.25 m aft ")
 }
 
+test "the gauges count each leg's own water, and after Dunmere she keeps what she arrived with" {
+  var stowed = helpers.ballasted(Plan.sample(), :alder, [100, 0, 0, 0])
+  stowed = helpers.ballasted(stowed, :brora, [40, 0, 0, 30])
+  stowed = helpers.ballasted(stowed, :dunmere, [0, 0, 0, 50])
+  for (steps, trim) in [
+    (0, "0.18"),
+    (1, "0.05"),
+    (2, "0.59"),
+    (4, "0.51"),
+    (7, "0.55"),
+    (8, "0.55"),
+  ] {
+    expect screen_after(stowed, "v".repeat(steps)).contains("Trim {trim} m aft ")
+  }
+}
+
 // Returns each leg's two trims in the table.
 fn trims_in_table(screen: Str) -> List<Text> {
   cargo.Port.all.map(
@@ -298,7 +315,7 @@ test "Enter puts the box that the explanation names in the slot that it names" (
   [box, "in", slot, ..] = offer.cut(':').0.words().list() else panic("{offer} names no slot")
   screen = frame_after(edit state, "\r").text()
   expect screen.contains("\n{slot} {box} (") and state.plan.quay.size == before.quay.size - 1
-  expect stability.first_fault(state.plan.stacks) is none
+  expect stability.first_fault(state.plan.stacks, state.plan.ballast) is none
 }
 
 test "the bounds in an explanation are the worst figures at either end of any leg" (
@@ -314,7 +331,7 @@ test "the bounds in an explanation are the worst figures at either end of any le
   state.place()
   var gm = Int.max_value(), trim = 0, list = 0
   for leg in cargo.Port.all {
-    ends = stability.on_leg(state.plan.stacks, leg)
+    ends = stability.on_leg(state.plan.stacks, state.plan.ballast, leg)
     for found in [ends.sailing, ends.arriving] {
       gm = min(gm, found.gm_cm)
       trim = max(trim, found.trim_cm.abs())
@@ -650,7 +667,7 @@ fn expect_readable_figures(stowed: Plan, voyage_steps: Size, size: (Int, Int)) {
   expect screen.contains(" List {list.on_gauge} ") and screen.contains(" max 3.0°")
 
   for leg in cargo.Port.all {
-    ends = stability.on_leg(stowed.stacks, leg)
+    ends = stability.on_leg(stowed.stacks, stowed.ballast, leg)
     [gm_cell, trim_cell, list_cell] = readings(ends.arriving)
     cells = [gm_cell, trim_reading(ends.sailing.trim_cm), trim_cell, list_cell].map(
       reading => reading.in_table
@@ -664,12 +681,15 @@ type VoyageSteps = Int where 0 <= it <= 8
 
 test "however she's stowed, every figure can be read, and no list is beyond 15°" (
   blocks: List<Block>,
+  ballast: tanks.Ballast?,
   steps: VoyageSteps,
   wider: u8,
   taller: u8,
 ) {
   set_time_limit(120s)
-  expect_readable_figures(plan_of_blocks(blocks), steps, (80 + Int(wider), 24 + taller / 6))
+  var stowed = plan_of_blocks(blocks)
+  stowed.ballast = ballast else tanks.no_ballast
+  expect_readable_figures(stowed, steps, (80 + Int(wider), 24 + taller / 6))
 }
 
 // Fills both the hold and the deck with the heaviest boxes.

@@ -3,6 +3,7 @@ import ./cargo { Port }
 import ./plan { Stowage }
 import ./ship
 import ./stability { Condition, Fault, LegFault }
+import ./tanks { Ballast }
 import ./textbook
 import ./voyage
 
@@ -56,8 +57,8 @@ pub fn leg_fault(found: LegFault) -> Text {
 
 // Whether GM, trim, list, draft and every stack's weight are within their limits, at both ends of
 // every leg.
-pub spec fn is_within_limits(departure: Stowage) -> Bool {
-  textbook.is_stable_on_every_leg(departure) and every leg: Port {
+pub spec fn is_within_limits(departure: Stowage, ballast: Ballast) -> Bool {
+  textbook.is_stable_on_every_leg(departure, ballast) and every leg: Port {
     every stack in 0..ship.stack_count {
       voyage.cargo_on_leg(departure, leg)[stack].sum(box => box.tonnes) <= plan.weight_limit(stack)
     }
@@ -65,12 +66,12 @@ pub spec fn is_within_limits(departure: Stowage) -> Bool {
 }
 
 // Says what most needs mending in a plan, if anything does.
-pub fn first_problem(departure: Stowage) -> Text? {
-  claim (result is none) == is_within_limits(departure)
+pub fn first_problem(departure: Stowage, ballast: Ballast) -> Text? {
+  claim (result is none) == is_within_limits(departure, ballast)
 
   // Every box is aboard on the first leg, and stacks only get lighter after that.
   prove voyage.cargo_on_leg(departure, :alder) == departure
-  if stability.first_fault(departure) is some(found) { return leg_fault(found) }
+  if stability.first_fault(departure, ballast) is some(found) { return leg_fault(found) }
 
   stack = try plan.overloaded_stacks(departure).first()
   place = if ship.level_of(stack) is :hold { "in the hold" } else { "on deck" }

@@ -1,0 +1,76 @@
+// The ship's ballast tanks, and the water that's in them on each leg.
+import ./cargo { Port }
+
+pub const step_tonnes = 10
+
+// Water is counted in steps, so a tank can't be given an amount that it couldn't hold.
+type EndSteps = Int where 0 <= it <= 10
+type SideSteps = Int where 0 <= it <= 20
+
+pub table Tank | title: Str | max_tonnes: Int {
+  fore         | "Fore"     | 100
+  port         | "Port"     | 200
+  starboard    | "Stbd"     | 200
+  aft          | "Aft"      | 100
+}
+
+// What's in the four tanks on one leg.
+pub type Water { fore: EndSteps, port: SideSteps, starboard: SideSteps, aft: EndSteps }
+
+pub const no_water = Water { fore: 0, port: 0, starboard: 0, aft: 0 }
+
+// Whether the keys could give a tank this amount.
+pub spec fn can_hold(tank: Tank, tonnes: Int) -> Bool {
+  tonnes % 10 == 0 and 0 <= tonnes <= if tank is :fore | :aft { 100 } else { 200 }
+}
+
+pub fn Water.tonnes(self, tank: Tank) -> Int {
+  // No tank holds less than nothing, or more than its size.
+  claim can_hold(tank, result)
+
+  step_tonnes * match tank {
+    :fore => @fore
+    :port => @port
+    :starboard => @starboard
+    :aft => @aft
+  }
+}
+
+// Returns the water with this amount in one tank, or none if that tank can't hold it.
+pub fn Water.with_tonnes(self, tank: Tank, tonnes: Int) -> Water? {
+  claim (result is not none) == can_hold(tank, tonnes)
+  claim if result is some(water) {
+    every other: Tank {
+      water.tonnes(other) == if other == tank { tonnes } else { @tonnes(other) }
+    }
+  }
+
+  if tonnes % step_tonnes != 0 { return none }
+  steps = tonnes / step_tonnes
+  match tank {
+    :fore => Water { ..self, fore: try EndSteps.of(steps) }
+    :port => Water { ..self, port: try SideSteps.of(steps) }
+    :starboard => Water { ..self, starboard: try SideSteps.of(steps) }
+    :aft => Water { ..self, aft: try EndSteps.of(steps) }
+  }
+}
+
+pub fn Water.is_slack(self, tank: Tank) -> Bool { 0 < @tonnes(tank) < tank.max_tonnes }
+
+// The water for the whole voyage.
+pub data Ballast { legs: [Water; 4] }
+
+pub const no_ballast = Ballast { legs: [no_water; 4] }
+
+pub fn Ballast.on(self, leg: Port) -> Water { @legs[Int(leg)] }
+pub fn Ballast.set(edit self, leg: Port, water: Water) { @legs[Int(leg)] = water }
+
+test "a tank takes steps of 10 t, from nothing up to its size" {
+  tank = each(Tank.all)
+  for tonnes in [0, 10, tank.max_tonnes] {
+    expect no_water.with_tonnes(tank, tonnes)?.tonnes(tank) == tonnes
+    expect no_water.with_tonnes(tank, tonnes)?.is_slack(tank) == (tonnes == 10)
+  }
+
+  expect no_water.with_tonnes(tank, each(-10, -5, 15, tank.max_tonnes + 10)) is none
+}
