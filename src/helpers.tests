@@ -81,6 +81,14 @@ pub fn roughly_level(take stowed: Plan, drawn: tanks.Ballast) -> Plan {
   stowed
 }
 
+// Returns a file with no cargo, and an entry for each leg, tank and amount.
+pub fn file_with_tanks(entries: [(Str, Str, Int)]) -> Text {
+  listed = entries.map(
+    ((leg, tank, tonnes)) => "\{\"leg\":\"{leg}\",\"tank\":\"{tank}\",\"tonnes\":{tonnes}}"
+  )
+  `{"containers":[],"ballast":[` + listed.join(",") + "]}"
+}
+
 pub fn numbers(boxes: [Container]) -> List<Int> { boxes.map(box => Int(box.number)) }
 
 // Returns the numbers of the boxes on the quay and aboard, in order.

@@ -318,3 +318,24 @@ test "a file that isn't a plan is left alone" with scenarios {
     expect read_file("notes.txt") == "shopping list"
   })
 }
+
+test "a file whose ballast is damaged is left alone, and one with an empty tank opens"
+    with scenarios {
+  scenarios.run(main, autostart: false, () => {
+    for damaged in [
+      helpers.file_with_tanks([("alder", "fore", 110)]),
+      helpers.file_with_tanks([("alder", "fore", 15)]),
+      helpers.file_with_tanks([("alder", "fore", -10)]),
+      helpers.file_with_tanks([("alder", "wing", 10)]),
+      helpers.file_with_tanks([("alder", "fore", 10), ("alder", "fore", 10)]),
+    ] {
+      write_file("plan.json", damaged)
+      ended = run_command("")
+      expect ended.exit_code == 1 and ended.stderr.contains("isn't a plan")
+      expect read_file("plan.json") == damaged
+    }
+
+    write_file("plan.json", helpers.file_with_tanks([("alder", "fore", 0)]))
+    expect quit(start("")) == 0
+  })
+}

@@ -1,4 +1,5 @@
-// A plan as it's saved: JSON that lists every container, with its slot if it has one.
+// A plan as it's saved: JSON that lists every container, with its slot if it has one, and then the
+// tanks that have water.
 //
 // People may edit these files, so a plan is read by placing its boxes one by one. That way no file
 // can make a plan that the keys couldn't.
@@ -8,9 +9,11 @@ import json { Json }
 import ./cargo { Container, Number, Port, Tonnes }
 import ./plan { Plan }
 import ./ship { Slot }
+import ./tanks { Ballast, Tank }
 
 data Entry { number: Number, destination: Port, tonnes: Tonnes, slot: Text? }
-data SavedPlan { containers: List<Entry> }
+data TankEntry { leg: Port, tank: Tank, tonnes: Int }
+data SavedPlan { containers: List<Entry>, ballast: List<TankEntry>? }
 
 SavedPlan is Json { is_saved = true }
 
@@ -35,11 +38,34 @@ spec fn describes(entries: [Entry], stowed: Plan) -> Bool {
     }
 }
 
-// Whether this text lists the plan's cargo, with each box where the plan has it. A byte-order
-// mark doesn't count.
+fn TankEntry.is_for(self, leg: Port, tank: Tank) -> Bool { @leg == leg and @tank == tank }
+fn SavedPlan.tank_entries(self) -> List<TankEntry> { @ballast else [] }
+
+// Whether each tank that's listed has that much water, and the others are empty.
+spec fn describes_water(entries: [TankEntry], ballast: Ballast) -> Bool {
+  every entry in entries { ballast.on(entry.leg).tonnes(entry.tank) == entry.tonnes }
+    and every leg: Port {
+      every tank: Tank {
+        ballast.on(leg).tonnes(tank) == 0 or any entry in entries { entry.is_for(leg, tank) }
+      }
+    }
+}
+
+// Whether no tank is listed twice for a leg, or given an amount that the keys couldn't give it.
+spec fn fits_the_tanks(entries: [TankEntry]) -> Bool {
+  every j in 0..entries.size {
+    tanks.can_hold(entries[j].tank, entries[j].tonnes)
+      and every i in 0..j { not entries[i].is_for(entries[j].leg, entries[j].tank) }
+  }
+}
+
+// Whether this text lists the plan's cargo and water, with each box where the plan has it. A
+// byte-order mark doesn't count.
 pub spec fn holds(source: [u8], stowed: Plan) -> Bool {
   any saved: SavedPlan {
-    json.means_as_saved(json.unmarked(source), saved) and describes(saved.containers, stowed)
+    json.means_as_saved(json.unmarked(source), saved)
+      and describes(saved.containers, stowed)
+      and describes_water(saved.tank_entries(), stowed.ballast)
   }
 }
 
@@ -107,16 +133,36 @@ fn entries_of(stowed: Plan) -> List<Entry> {
   })
 }
 
-// Each container has a line of its own.
+fn tank_entries_of(ballast: Ballast) -> List<TankEntry> {
+  claim describes_water(result, ballast) and fits_the_tanks(result)
+
+  var entries = List<TankEntry>()
+  for leg in Port.all {
+    for tank in Tank.all {
+      tonnes = ballast.on(leg).tonnes(tank)
+      if tonnes > 0 { entries.push(TankEntry { leg, tank, tonnes }) }
+    }
+  }
+
+  entries
+}
+
+// Each container and each tank has a line of its own.
 pub fn encode(stowed: Plan) -> Text {
   // It reopens as it was.
   claim decode(result) == stowed
   claim holds(result, stowed)
 
-  saved = SavedPlan { containers: entries_of(stowed) }
+  filled = tank_entries_of(stowed.ballast)
+  saved = SavedPlan {
+    containers: entries_of(stowed),
+    ballast: if filled.is_empty() { none } else { filled },
+  }
+
   proof entries_reopen(saved.containers, stowed)
   one_line = json.encode(saved)
-  lines = one_line.replace(`{"number"`, "\n  " + `{"number"`) + "\n"
+  lines =
+    one_line.replace(`{"number"`, "\n  " + `{"number"`).replace(`{"leg"`, "\n  " + `{"leg"`) + "\n"
 
   // Nothing proves that the line breaks leave its meaning alone, so they're only kept if they do.
   if reads_as(lines, saved) { lines } else { one_line }
@@ -188,16 +234,49 @@ fn plan_of(entries: [Entry]) -> Plan {
   stowed
 }
 
+fn ballast_of(entries: [TankEntry]) -> Ballast {
+  claim never panics
+  claim succeeds == fits_the_tanks(entries)
+  claim if succeeds { describes_water(entries, result) }
+
+  var ballast = tanks.no_ballast
+  for at, entry in entries {
+    invariant fits_the_tanks(entries[..at]) and describes_water(entries[..at], ballast)
+
+    TankEntry { leg, tank, tonnes } = entry
+    if entries[..at].any(earlier => earlier.is_for(leg, tank)) {
+      fail Invalid { reason: "the {tank.title} tank for {leg.title} is listed twice" }
+    }
+
+    water = ballast.on(leg).with_tonnes(tank, tonnes) else fail Invalid {
+      reason: "the {tank.title} tank for {leg.title} takes 0 to {tank.max_tonnes} t in steps of {tanks.step_tonnes}, not {tonnes}",
+    }
+
+    ballast.set(leg, water)
+  }
+
+  ballast
+}
+
 pub fn decode(source: [u8]) -> Plan {
   // A file that opens has each container where it says.
   claim if succeeds {
     describes(json.decode_saved<SavedPlan>(source).containers, result) and holds(source, result)
   }
 
+  // And each tank has the water that it says.
+  claim if succeeds {
+    describes_water(json.decode_saved<SavedPlan>(source).tank_entries(), result.ballast)
+  }
+
   // It opens exactly if it's JSON of the right shape that keeps the rules.
   claim succeeds
-    == (json.decode_saved<SavedPlan>(source) returns saved and keeps_the_rules(saved.containers))
+    == (json.decode_saved<SavedPlan>(source) returns saved
+      and keeps_the_rules(saved.containers)
+      and fits_the_tanks(saved.tank_entries()))
 
   saved = json.decode_saved<SavedPlan>(source) catch e { fail Invalid { reason: "{e}" } }
-  plan_of(saved.containers)
+  var stowed = plan_of(saved.containers)
+  stowed.ballast = ballast_of(saved.tank_entries())
+  stowed
 }

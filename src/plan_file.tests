@@ -1,4 +1,4 @@
-import ./helpers { Load, plan_with }
+import ./helpers { Load, file_with_tanks, plan_with }
 
 fn entry(number: Int, slot: Str, tonnes: Int = 20) -> Text {
   `{"number":`
@@ -59,4 +59,42 @@ test "a file is either refused or has each box where it says" (heights: List<(u8
 
   expect stowed.cargo.size == placed.size and stowed.quay.is_empty()
   for (number, slot) in placed { expect plan.box_at(stowed.stacks, slot)?.number == number }
+}
+
+test "any ballast reopens as it was" (loads: List<Load>, ballast: Ballast) {
+  var stowed = plan_with(loads.first_items(10))
+  stowed.ballast = ballast
+  expect decode(encode(stowed)) == stowed
+}
+
+test "each tank that has water is saved on a line of its own" {
+  expect encode(helpers.ballasted(plan_with([], [(:corran, 7)]), :brora, [40, 0, 200, 0])).lines()
+    == [
+      `{"containers":[`,
+      `  {"number":1,"destination":"corran","tonnes":7}],"ballast":[`,
+      `  {"leg":"brora","tank":"fore","tonnes":40},`,
+      `  {"leg":"brora","tank":"starboard","tonnes":200}]}`,
+    ]
+}
+
+test "a tank that isn't listed is empty, and so is one that's given 0 t" {
+  source = each(file_of([]), file_with_tanks([]), file_with_tanks([("alder", "fore", 0)]))
+  expect decode(source).ballast == tanks.no_ballast
+}
+
+test "an old plan opens, even if it's now too deep" {
+  text = encode(helpers.deeply_laden(600))
+  expect not text.contains("ballast") and decode(text) == helpers.deeply_laden(600)
+}
+
+test "ballast that the keys couldn't give is refused, with the reason" {
+  for tonnes in [110, 15, -10, Int.max_value(), Int.min_value()] {
+    expect refusal(file_with_tanks([("alder", "fore", tonnes)]))
+      == "the Fore tank for Alder takes 0 to 100 t in steps of 10, not {tonnes}"
+  }
+
+  expect refusal(file_with_tanks([("brora", "aft", 0), ("alder", "aft", 10), ("brora", "aft", 0)]))
+    == "the Aft tank for Brora is listed twice"
+  expect refusal(file_with_tanks([("alder", "wing", 10)])).contains("ballast[0].tank")
+  expect refusal(file_with_tanks([("hythe", "fore", 10)])).contains("ballast[0].leg")
 }
