@@ -4,6 +4,7 @@ import ./cargo { Container, Port }
 import ./explanation
 import ./plan { Plan }
 import ./ship { Bay, Row, Slot, Stack, Tier }
+import ./tanks { Tank }
 import ./wording
 
 // The cursor goes anywhere in the cross section, even where the ship has no slot.
@@ -12,8 +13,19 @@ pub data Cursor { bay: Bay, row: Row, tier: Tier }
 pub fn Cursor.slot(self) -> Slot? { ship.slot_at(@bay, @row, @tier) }
 pub fn Cursor.stack(self) -> Stack { ship.stack_at(@bay, @row, ship.level_of_tier(@tier)) }
 
-// The part of the voyage that's on show. Each call is shown twice: before its work, and after.
-pub type Stage = planning | arriving(Port) | after(Port)
+pub data TankCursor { leg: Port, tank: Tank }
+
+// The cursor stops at the edges of the ballast panel.
+pub fn TankCursor.moved(self, right: Int, down: Int) -> TankCursor {
+  TankCursor {
+    leg: Port.all.get(Int(@leg) + down) else @leg,
+    tank: Tank.all.get(Int(@tank) + right) else @tank,
+  }
+}
+
+// The part of the voyage that's on show. Before sailing, the user works on the boxes or in the
+// ballast panel. Each call is shown twice: before its work, and after.
+pub type Stage = planning | ballasting(TankCursor) | arriving(Port) | after(Port)
 
 // What came of the last key.
 pub type Notice = done(Text) | refused(Text) | suggested(Slot, Text)
@@ -185,6 +197,10 @@ pub fn App.swap(edit self) {
 // Drops a swap that's half made, and goes back to planning.
 pub fn App.cancel(edit self) { (@swap_from, @stage) = (none, :planning) }
 
+pub fn App.open_ballast_panel(edit self) {
+  (@swap_from, @stage) = (none, :ballasting(TankCursor { leg: :alder, tank: :fore }))
+}
+
 pub fn App.undo(edit self) {
   version = @past.pop() else return @refuse("There's nothing to undo.")
   (@plan, @cursor, @selected) = (version.plan, version.cursor, version.selected)
@@ -197,7 +213,8 @@ pub fn App.step_voyage(edit self, steps: Int) {
   var stages: List<Stage> = [:planning]
   for call in Port.all { stages.extend([:arriving(call), :after(call)]) }
 
-  current = stages.find(@stage) else panic("every stage is listed")
+  here: Stage = if @stage is :ballasting(_) { :planning } else { @stage }
+  current = stages.find(here) else panic("every stage is listed")
   @stage = stages.get(current + steps) else return
   @swap_from = none
 }

@@ -79,10 +79,10 @@ pub fn press(edit app: App, key: Key) {
 
   app.notice = none
   match key {
-    :left | :char('h') => app.move_cursor(rows: -1)
-    :right | :char('l') => app.move_cursor(rows: 1)
-    :up | :char('k') => app.move_cursor(tiers: 1)
-    :down | :char('j') => app.move_cursor(tiers: -1)
+    :left | :char('h') => steer(edit app, right: -1)
+    :right | :char('l') => steer(edit app, right: 1)
+    :up | :char('k') => steer(edit app, up: 1)
+    :down | :char('j') => steer(edit app, up: -1)
     :char('[') | :page_up => app.move_cursor(bays: -1)
     :char(']') | :page_down => app.move_cursor(bays: 1)
     :char(digit) if digit is '1'..='5' => app.cursor.bay = Int(digit) - Int('1')
@@ -94,11 +94,21 @@ pub fn press(edit app: App, key: Key) {
     :char('W') if app.saving is :conflict => app.request = :overwrite
     :char('q') => app.quit()
     :char('Q') => app.has_quit = true
-    else => if app.stage is :planning {
-      press_while_planning(edit app, key)
-    } else {
-      app.refuse("The ship has sailed. Press Esc to go back and change the plan.")
+    else => match app.stage {
+      :planning => press_while_planning(edit app, key)
+      :ballasting(_) => press_while_ballasting(edit app, key)
+      :arriving(_) | :after(_) =>
+        app.refuse("The ship has sailed. Press Esc to go back and change the plan.")
     }
+  }
+}
+
+// Moves the ballast panel's cursor if that's open, or else the one in the bay.
+fn steer(edit app: App, right: Int = 0, up: Int = 0) {
+  if app.stage is :ballasting(cursor) {
+    app.stage = :ballasting(cursor.moved(right, -up))
+  } else {
+    app.move_cursor(rows: right, tiers: up)
   }
 }
 
@@ -124,7 +134,17 @@ fn press_while_planning(edit app: App, key: Key) {
     :char('x') => app.swap()
     :char('s') => app.suggest()
     :char('a') => app.load_the_rest()
+    :char('t') => app.open_ballast_panel()
     :char('u') => app.undo()
+    else => {}
+  }
+}
+
+fn press_while_ballasting(edit app: App, key: Key) {
+  match key {
+    :char('t') => app.cancel()
+    :char('n' | 'p' | ' ' | 'x') | :tab =>
+      app.refuse("That key is for boxes. Press Esc to close the panel first.")
     else => {}
   }
 }

@@ -59,11 +59,11 @@ fn gauges_of(condition: Condition) -> [Gauge; gauge_rows] {
   ]
 }
 
-fn flag(fault: Fault?) -> Str {
+pub fn flag(fault: Fault?) -> Str {
   if fault is none { " " } else { "!" }
 }
 
-fn style_of(fault: Fault?) -> Style {
+pub fn style_of(fault: Fault?) -> Style {
   if fault is none { styles.plain } else { styles.danger }
 }
 

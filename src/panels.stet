@@ -33,7 +33,7 @@ fn shift_note(scene: Scene, slot: ship.Slot) -> Text {
 
 // The ports in order, with a sign where the ship is. This is also the key to the colors.
 pub fn route(stage: Stage) -> List<Run> {
-  var runs: List<Run> = [place_name(cargo.home_port, stage is :planning)]
+  var runs: List<Run> = [place_name(cargo.home_port, stage is :planning | :ballasting(_))]
   for call in Port.all {
     is_approaching = stage == :arriving(call)
     runs.push(Run {

@@ -30,14 +30,16 @@ fn shifts_at(departure: Stowage, call: Port) -> List<(Port, voyage.Shift)> {
 // Before sailing, the marks are for the whole voyage. After that, they're for the port on show.
 spec fn needs_shifting(app: App, box: Container) -> Bool {
   match app.stage {
-    :planning => any call: Port { voyage.is_shifted_at(app.plan.stacks, box, call) }
+    :planning | :ballasting(_) => any call: Port {
+      voyage.is_shifted_at(app.plan.stacks, box, call)
+    }
     :arriving(call) | :after(call) => voyage.is_shifted_at(app.plan.stacks, box, call)
   }
 }
 
 spec fn is_still_aboard(box: Container, stage: Stage) -> Bool {
   match stage {
-    :planning => true
+    :planning | :ballasting(_) => true
     :arriving(call) => Int(box.destination) >= Int(call)
     :after(call) => Int(box.destination) > Int(call)
   }
@@ -64,8 +66,11 @@ pub fn of(app: App) -> Scene {
   }
 
   // The gauges are for those boxes, as she arrives or else as she sails on the next leg. After the
-  // last call, she has the water and the fuel that she arrived with.
+  // last call, she has the water and the fuel that she arrived with. In the ballast panel they're
+  // for the cursor's leg as she sails, with the boxes that she has then.
   claim result.condition.matches(match result.leg {
+    some(leg) if app.stage is :ballasting(_) =>
+      textbook.on_leg(app.plan.stacks, app.plan.ballast.on(leg), leg, :sailing)
     some(leg) if app.stage is :arriving(_) =>
       textbook.of_ship(result.aboard, app.plan.ballast.on(leg), leg, :arriving)
     some(leg) => textbook.of_ship(result.aboard, app.plan.ballast.on(leg), leg, :sailing)
@@ -74,6 +79,7 @@ pub fn of(app: App) -> Scene {
 
   claim result.leg == match app.stage {
     :planning => Port.all.first()
+    :ballasting(cursor) => cursor.leg
     :arriving(call) => call
     :after(call) => Port.all.get(Int(call) + 1)
   }
@@ -89,6 +95,13 @@ pub fn of(app: App) -> Scene {
       shifts: Port.all.flat_map(call => shifts_at(departure, call)),
       swap_from: app.swap_from,
       suggested: if app.notice is some(:suggested(slot, _)) { slot } else { none },
+    }
+    :ballasting(cursor) => Scene {
+      aboard: departure,
+      cursor: app.cursor,
+      condition: stability.on_leg(departure, ballast, cursor.leg).sailing,
+      leg: cursor.leg,
+      shifts: Port.all.flat_map(call => shifts_at(departure, call)),
     }
     :arriving(call) => Scene {
       aboard: voyage.arriving_at(departure, call),

@@ -2,6 +2,7 @@
 import extra/term_ui as ui
 import extra/tui { Frame, Run }
 import ./app { App }
+import ./ballast_panel
 import ./controls
 import ./cross_section
 import ./figures
@@ -79,6 +80,7 @@ fn draw(edit frame: Frame, app: App) {
   list_size = (cell.picture_width(), panel_rows)
   list = match app.stage {
     :planning => panels.load_list(app, list_size)
+    :ballasting(cursor) => ballast_panel.draw(app.plan, cursor, list_size)
     :arriving(call) | :after(call) => panels.shift_list(shown, call, list_size)
   }
 
@@ -162,6 +164,7 @@ fn save_problem(app: App) -> Text? {
 fn hint(app: App) -> Text {
   match app.stage {
     :planning => planning_hint(app)
+    :ballasting(cursor) => "The {cursor.tank.title} tank holds up to {cursor.tank.max_tonnes} t. The gauges show her sailing for {cursor.leg.title}."
     :arriving(call) => wording.arrival(app.plan.stacks, call)
     :after(call) =>
       wording.after_call(app.plan.stacks, call) + wording.left_behind(app.plan.quay.size)
@@ -184,10 +187,13 @@ const planning_keys = [
   ("Space", "lift"),
   ("x", "swap"),
   ("s", "suggest"),
+  ("t", "tanks"),
   ("v", "sail"),
   ("?", "help"),
   ("q", "quit"),
 ]
+
+const ballast_keys = [("Esc", "close"), ("v", "sail"), ("?", "help"), ("q", "quit")]
 
 const voyage_keys = [
   ("[ ]", "bay"),
@@ -199,11 +205,19 @@ const voyage_keys = [
 ]
 
 fn draw_keys(edit frame: Frame, app: App) {
-  keys = if app.stage is :planning { planning_keys[..] } else { voyage_keys[..] }
+  keys = match app.stage {
+    :planning => planning_keys[..]
+    :ballasting(_) => ballast_keys[..]
+    :arriving(_) | :after(_) => voyage_keys[..]
+  }
+
+  // The keys close up before any is left out.
+  spread_width = keys.map(((key, action)) => "{key} {action}").join("  ").size
+  gap = if spread_width <= frame.columns { "  " } else { " " }
   frame.put(0, frame.rows - 1, "", styles.plain)
   for (key, action) in keys {
     if frame.write_position().0 + key.size + 1 + action.size > frame.columns { break }
     frame.append(key, styles.heading)
-    frame.append(" {action}  ", styles.muted)
+    frame.append(" {action}{gap}", styles.muted)
   }
 }

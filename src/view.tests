@@ -1,25 +1,13 @@
-// A Session runs the view with no terminal.
 import ./cargo
 import ./helpers { Load, plan_with }
 import ./plan { Plan }
+import ./screens { frame_after, leg_row, screen_after, trims_in_table }
 import ./stability
 import ./tanks
 import ./voyage
 
 const up = "\x1b[A"
 const right = "\x1b[C"
-
-fn frame_after(edit state: App, keys: Str, size: (Int, Int) = (80, 24)) -> Frame {
-  var session = ui.Session.new(size)
-  session.send_keys(keys)
-  session.render((edit provider) => with ui.View = edit provider { _ = show(edit state) })
-}
-
-// Returns the text on the screen after these keys are typed.
-fn screen_after(start: Plan, keys: Str, size: (Int, Int) = (80, 24)) -> Text {
-  var state = App { plan: start }
-  frame_after(edit state, keys, size).text()
-}
 
 fn load_at(
   row: ship.Row,
@@ -86,12 +74,6 @@ test "the side view shows the boxes of every bay, and flags an overloaded one" {
   screen = screen_after(stowed, "1")
   expect screen.contains("·AC···") and screen.contains("·A····")
   expect screen.contains("[02]") and screen.contains(" 10! ")
-}
-
-// Returns the words in the table's row for a leg.
-fn leg_row(screen: Str, start: Str) -> Text {
-  row = screen.lines().last_where(line => line.contains(start)) else panic("no row has {start}")
-  (row.cut_text(start).1 else "").words().list().join(" ")
 }
 
 test "trim, list and GM follow each box, on every leg" {
@@ -172,13 +154,6 @@ test "the gauges count each leg's own water, and after Dunmere she keeps what sh
   ] {
     expect screen_after(stowed, "v".repeat(steps)).contains("Trim {trim} m aft ")
   }
-}
-
-// Returns each leg's two trims in the table.
-fn trims_in_table(screen: Str) -> List<Text> {
-  cargo.Port.all.map(
-    leg => leg_row(screen, "{leg.letter} {leg.title}").words().list()[1..3].join(" ")
-  )
 }
 
 test "the table gives each leg's trim as she sails and then as she arrives, under its own heading" {
@@ -400,6 +375,12 @@ test "a also loads the boxes that only have a safe slot once later ones are aboa
   screen = screen_after(Plan.sample(), "\t\t\thh\r\rkkk\r]\ra")
   expect screen.contains("Placed 116 boxes in suggested slots.")
   expect screen.contains("All aboard.") and screen.contains("Within limits")
+}
+
+test "the key bar has room for t, and still shows the other keys" {
+  expect screen_after(Plan.sample(), "").lines()[23]
+    == "[ ] bay n p list Enter place Space lift x swap s suggest t tanks v sail ? help"
+  expect screen_after(Plan.sample(), "", (94, 24)).contains("t tanks  v sail  ? help  q quit")
 }
 
 test "the help fits the smallest screen, and the key that closes it does nothing else" {

@@ -1,0 +1,88 @@
+// These tests type into the whole view, and read the panel back.
+import ./app { App }
+import ./helpers { ballasted }
+import ./screens { frame_after, leg_row, screen_after }
+
+// Returns each leg's tanks and draft, without the cursor.
+fn panel_rows(screen: Str) -> List<Text> {
+  lines = screen.lines()
+  top = lines.find_where(line => line.starts_with("Ballast  Fore Port Stbd Aft   Draft "))
+    else panic("the panel isn't open")
+  Port.all.map(leg => {
+    row = lines[top + 1 + Int(leg)].strip_prefix(leg.title) else panic("the leg has no line")
+    row.cut_text(" {leg.letter} ").0.replace("[", " ").replace("]", " ").words().list().join(" ")
+  })
+}
+
+test "t opens the panel in place of the load list, with empty tanks and each leg's draft" {
+  screen = screen_after(Plan.sample(), "t")
+  expect panel_rows(screen) == ["0 0 0 0 3.19", "0 0 0 0 3.15", "0 0 0 0 3.11", "0 0 0 0 3.08"]
+  expect screen.contains("Alder   [  0 ]") and not screen.contains("Load list")
+}
+
+test "the cursor stops at the panel's edges, and the gauges show its leg as she sails" {
+  far = screen_after(Plan.sample(), "t" + each("jl", "\x1b[B\x1b[C").repeat(5))
+  expect far.contains("Dunmere    0    0    0 [  0 ] 3.08") and far.contains("Trim 0.38 m aft ")
+  expect screen_after(Plan.sample(), "tjl" + each("kh", "\x1b[A\x1b[D").repeat(5))
+    == screen_after(Plan.sample(), "t")
+}
+
+test "Esc or t closes the panel, v closes it and sails, and it reopens on Alder's Fore tank" {
+  expect screen_after(Plan.sample(), each("tjl\x1b", "tjlt", "tvb"))
+    == screen_after(Plan.sample(), "")
+  expect screen_after(Plan.sample(), "tjv") == screen_after(Plan.sample(), "v")
+  expect screen_after(Plan.sample(), each("tjltt", "tb", "t?t")) == screen_after(Plan.sample(), "t")
+  expect screen_after(Plan.sample(), "vt").contains("The ship has sailed.")
+}
+
+test "the keys for boxes are refused in the panel, and opening it calls off a swap" {
+  var state = App { plan: Plan.sample() }
+  expect frame_after(edit state, "\rxt" + each(" ", "x", "n"))
+    .text()
+    .contains("Press Esc to close the panel")
+  expect state.plan.quay.size == 119 and state.swap_from is none and state.selected == 0
+}
+
+test "slack tanks cost the loaded sample some GM, and too much water sinks her load line" {
+  set_time_limit(120s)
+  var state = App { plan: Plan.sample() }
+  state.load_the_rest()
+  for (water, row, gm) in [
+    ([0, 0, 0, 0], "0 0 0 0 5.03", "0.57"),
+    ([0, 10, 10, 0], "0 10~ 10~ 0 5.05", "0.51"),
+    ([0, 190, 190, 0], "0 190~ 190~ 0 5.38", "0.75"),
+    ([0, 200, 200, 0], "0 200 200 0 5.39", "0.83"),
+  ] {
+    screen = screen_after(ballasted(state.plan, :alder, water), "t")
+    expect panel_rows(screen)[0] == row and leg_row(screen, "A Alder").starts_with("{gm} ")
+  }
+
+  level = screen_after(ballasted(state.plan, :alder, [60, 200, 200, 60]), "t")
+  expect panel_rows(level)[0] == "60~ 200 200 60~ 5.50" and level.contains("Within limits")
+  deep = screen_after(ballasted(state.plan, :alder, [60, 200, 200, 70]), "t")
+  expect panel_rows(deep)[0] == "60~ 200 200 70~ 5.51!" and deep.contains("OUTSIDE LIMITS")
+  expect deep.contains("On the leg to Alder, she's over her load line. Take off cargo or ballast.")
+}
+
+test "at any size, the panel gives each tank's water and the draft that her weight makes" (
+  ballast: tanks.Ballast,
+  more_cargo: u8,
+  wider: u8,
+  taller: u8,
+) {
+  set_time_limit(120s)
+  var stowed = helpers.deeply_laden(120 + Int(more_cargo))
+  stowed.ballast = ballast
+  rows = panel_rows(screen_after(stowed, "t", (80 + Int(wider), 24 + taller / 6)))
+  for index, dry in [5620 + Int(more_cargo), 3460, 3420, 3380] {
+    var weight = dry, cells = ""
+    for at, size in [100, 200, 200, 100] {
+      tonnes = ballast.legs[index].tonnes(Tank.all[at])
+      weight += tonnes
+      cells.add(if tonnes == 0 or tonnes == size { "{tonnes} " } else { "{tonnes}~ " })
+    }
+
+    draft = ((F64(weight) / 11.0).ceil() / 100.0).to_fixed(2)
+    expect rows[index] == "{cells}{draft}{if weight > 6050 { "!" } else { "" }}"
+  }
+}
