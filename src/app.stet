@@ -4,7 +4,7 @@ import ./cargo { Container, Port }
 import ./explanation
 import ./plan { Plan }
 import ./ship { Bay, Row, Slot, Stack, Tier }
-import ./tanks { Tank }
+import ./tanks { Ballast, Tank, Water }
 import ./wording
 
 // The cursor goes anywhere in the cross section, even where the ship has no slot.
@@ -199,6 +199,30 @@ pub fn App.cancel(edit self) { (@swap_from, @stage) = (none, :planning) }
 
 pub fn App.open_ballast_panel(edit self) {
   (@swap_from, @stage) = (none, :ballasting(TankCursor { leg: :alder, tank: :fore }))
+}
+
+// Every change of water goes through here, so one that changes nothing leaves nothing to undo.
+fn App.change_ballast(edit self, ballast: Ballast, report: Str, if_unchanged: Str) {
+  if ballast == @plan.ballast { return @refuse("Nothing changed. {if_unchanged}") }
+  var changed = @plan
+  changed.ballast = ballast
+  @change_to(changed, report)
+}
+
+fn App.change_water(edit self, leg: Port, water: Water, report: Str, if_unchanged: Str) {
+  var ballast = copy @plan.ballast
+  ballast.set(leg, water)
+  @change_ballast(ballast, report, if_unchanged)
+}
+
+// Pumps water in, or out if `tonnes` is negative. The pump stops when the tank is full or empty.
+pub fn App.pump(edit self, cursor: TankCursor, tonnes: Int) {
+  TankCursor { leg, tank } = cursor
+  level = (@plan.ballast.on(leg).tonnes(tank) + tonnes).clamp(0, tank.max_tonnes)
+  water = @plan.ballast.on(leg).with_tonnes(tank, level) else panic("it pumps in whole steps")
+  name = "{leg.title}'s {tank.title} tank"
+  stop = if tonnes > 0 { "full" } else { "empty" }
+  @change_water(leg, water, "{name} now has {level} t.", "{name} is already {stop}.")
 }
 
 pub fn App.undo(edit self) {

@@ -1,7 +1,7 @@
 // These tests type into the whole view, and read the panel back.
 import ./app { App }
 import ./helpers { ballasted }
-import ./screens { frame_after, leg_row, screen_after }
+import ./screens { frame_after, leg_row, screen_after, trims_in_table }
 
 // Returns each leg's tanks and draft, without the cursor.
 fn panel_rows(screen: Str) -> List<Text> {
@@ -85,4 +85,59 @@ test "at any size, the panel gives each tank's water and the draft that her weig
     draft = ((F64(weight) / 11.0).ceil() / 100.0).to_fixed(2)
     expect rows[index] == "{cells}{draft}{if weight > 6050 { "!" } else { "" }}"
   }
+}
+
+test "pumping changes one leg's figures, and a pump that changes nothing isn't something to undo" {
+  slack = screen_after(Plan.sample(), "t+")
+  expect slack.contains("[ 10~]")
+    and slack.contains("GM   3.11 m ")
+    and slack.contains("Trim 0.72 m aft ")
+
+  full = screen_after(Plan.sample(), "t+f")
+  expect full.contains("[100 ]") and full.contains("GM   3.07 m ")
+  expect trims_in_table(full)[..2] == ["0.18A 0.05A", "0.65A 0.51A"]
+
+  expect screen_after(Plan.sample(), "t+f+")
+    .contains("Nothing changed. Alder's Fore tank is already full.")
+  expect screen_after(Plan.sample(), "t+f+u").contains("[ 10~]")
+}
+
+test "- and e pump out, and stop when the tank is empty" {
+  expect screen_after(Plan.sample(), "tlf-").contains("[190~]")
+  expect screen_after(Plan.sample(), "tlf-e").contains("Alder's Port tank now has 0 t.")
+  key = each("-", "e")
+  expect screen_after(Plan.sample(), "t{key}").contains("Alder's Fore tank is already empty.")
+  expect screen_after(Plan.sample(), "t{key}u").contains("There's nothing to undo.")
+}
+
+test "pumping may break a limit, which is flagged" {
+  screen = screen_after(Plan.sample(), "tjlf")
+  expect screen.contains("List 4.6° port! ") and screen.contains("OUTSIDE LIMITS")
+  expect panel_rows(screen)[1] == "0 200 0 0 3.33"
+}
+
+test "full side tanks let a load the boxes that it had left behind" {
+  set_time_limit(120s)
+  var state = App { plan: helpers.plan_with([], List.filled(164, (:alder, 10))) }
+  _ = frame_after(edit state, "a")
+  expect state.plan.quay.size == 10 and state.plan.ballast == tanks.no_ballast
+
+  screen = frame_after(edit state, "tlflftat").text()
+  expect state.plan.quay.is_empty() and screen.contains("Within limits")
+  expect leg_row(screen, "A Alder").starts_with("0.54 0.98A 0.85A ")
+  expect panel_rows(screen)[0] == "0 200 200 0 5.04"
+}
+
+test "the message gives the water that's pumped at a call, and only where it changes" {
+  keys = "tfj++++lll+++"
+  expect screen_after(Plan.sample(), "{keys}vv").contains("Ballast: 30 t pumped in and 60 t out.")
+  expect screen_after(Plan.sample(), "{keys}vvvv").contains("Ballast: 0 t pumped in and 70 t out.")
+  expect not screen_after(Plan.sample(), keys + "v".repeat(each(1, 6))).contains("pumped")
+  expect not screen_after(Plan.sample(), "tjjjf" + "v".repeat(8)).contains("pumped")
+}
+
+test "a warning doesn't crowd out the water that was pumped, or the boxes that were left" {
+  screen = screen_after(Plan.sample(), "tflfjlflfvv")
+  expect screen.contains("300 t pumped in and 300 t out. She left 120 boxes on the quay.")
+  expect screen.contains("On the leg to Alder, she lists too far to port.")
 }

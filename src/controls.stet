@@ -1,9 +1,11 @@
 // What each key does.
 import extra/tui { Key }
 import ./advice
-import ./app { App }
+import ./app { App, TankCursor }
+import ./cargo { Port }
 import ./plan
 import ./ship
+import ./tanks { Tank }
 import ./textbook
 
 // Whether the only change to the ship is that the selected box is now in this slot, and that's
@@ -14,6 +16,29 @@ spec fn has_loaded_safely(before: App, after: App, slot: ship.Slot) -> Bool {
     and plan.box_at(after.plan.stacks, slot) == box
     and after.plan.stacks[slot.stack].sum(each => each.tonnes) <= plan.weight_limit(slot.stack)
     and textbook.is_stable_on_every_leg(after.plan.stacks, after.plan.ballast)
+}
+
+// Whether the cursor's tank now has what this key asks for, and every other tank is as it was.
+spec fn has_pumped(before: App, after: App, cursor: TankCursor, key: Key) -> Bool {
+  had = before.plan.ballast.on(cursor.leg).tonnes(cursor.tank)
+  size = if cursor.tank is :fore | :aft { 100 } else { 200 }
+  asked = match key {
+    :char('+') => min(had + 10, size)
+    :char('-') => max(had - 10, 0)
+    :char('f') => size
+    else => 0
+  }
+
+  every leg: Port {
+    every tank: Tank {
+      after.plan.ballast.on(leg).tonnes(tank)
+        == if cursor == TankCursor { leg, tank } {
+          asked
+        } else {
+          before.plan.ballast.on(leg).tonnes(tank)
+        }
+    }
+  }
 }
 
 pub fn press(edit app: App, key: Key) {
@@ -58,6 +83,21 @@ pub fn press(edit app: App, key: Key) {
     textbook.is_stable_on_every_leg(app.plan.stacks, app.plan.ballast)
   }
 
+  // These keys pump the cursor's tank, and no other.
+  claim if key is :char('+' | '-' | 'f' | 'e')
+      and (old app).stage is :ballasting(cursor)
+      and not (old app).shows_help {
+    has_pumped(old app, app, cursor, key)
+  }
+
+  // Apart from undo, no key moves a box in the ballast panel, or changes the water outside it.
+  claim key is :char('u')
+    or if (old app).stage is :ballasting(_) {
+      app.plan.stacks == (old app).plan.stacks and app.plan.quay == (old app).plan.quay
+    } else {
+      app.plan.ballast == (old app).plan.ballast
+    }
+
   // No key can clear the warning that the plan isn't saved.
   claim app.saving == (old app).saving
 
@@ -73,7 +113,7 @@ pub fn press(edit app: App, key: Key) {
   claim app.has_quit == (old app).has_quit or key is :char('Q')
 
   // The plan can't be changed while the voyage is on show.
-  claim (old app).stage is :planning or app.plan == (old app).plan
+  claim (old app).stage is :planning | :ballasting(_) or app.plan == (old app).plan
 
   if replace(edit app.shows_help, false) { return }
 
@@ -96,7 +136,7 @@ pub fn press(edit app: App, key: Key) {
     :char('Q') => app.has_quit = true
     else => match app.stage {
       :planning => press_while_planning(edit app, key)
-      :ballasting(_) => press_while_ballasting(edit app, key)
+      :ballasting(cursor) => press_while_ballasting(edit app, key, cursor)
       :arriving(_) | :after(_) =>
         app.refuse("The ship has sailed. Press Esc to go back and change the plan.")
     }
@@ -140,8 +180,13 @@ fn press_while_planning(edit app: App, key: Key) {
   }
 }
 
-fn press_while_ballasting(edit app: App, key: Key) {
+fn press_while_ballasting(edit app: App, key: Key, cursor: TankCursor) {
   match key {
+    :char('+') => app.pump(cursor, tanks.step_tonnes)
+    :char('-') => app.pump(cursor, -tanks.step_tonnes)
+    :char('f') => app.pump(cursor, cursor.tank.max_tonnes)
+    :char('e') => app.pump(cursor, -cursor.tank.max_tonnes)
+    :char('u') => app.undo()
     :char('t') => app.cancel()
     :char('n' | 'p' | ' ' | 'x') | :tab =>
       app.refuse("That key is for boxes. Press Esc to close the panel first.")

@@ -78,6 +78,23 @@ test "a plan is saved as it changes, and reopens after a kill" with scenarios {
   })
 }
 
+test "water is saved as it's pumped, and is there for the voyage once the plan reopens"
+    with scenarios {
+  scenarios.run(main, autostart: false, () => {
+    first = start("")
+    press(first, "tfj++++lll+++", "Brora's Aft tank now has 30 t.")
+    expect saved("plan.json").ballast.on(:brora) == helpers.water_of([40, 0, 0, 30])
+    expect quit(first) == 0
+
+    second = start("")
+    press(second, "t", "Alder   [100 ]  0    0    0 ")
+    press(second, "", "Brora     40~   0    0   30~")
+    press(second, "v", "Trim 0.05 m aft")
+    press(second, "v", "Trim 0.59 m aft")
+    expect screen(second).contains("30 t pumped in and 60 t out")
+  })
+}
+
 test "looking around makes no file, and w does" with scenarios {
   scenarios.run(main, autostart: false, () => {
     program = start("")
@@ -255,7 +272,7 @@ fn meet(fate: Fate, contents: Str) {
   }
 }
 
-const everyday_keys = "hjkl[]np\r\r xsauvbw"
+const everyday_keys = "hjkl[]np\r\r xsauvbwtt+f"
 
 test "after any keys, at any size, q quits exactly if the file is as this run left it" (
   choices: List<u8>,

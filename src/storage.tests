@@ -63,7 +63,7 @@ test "whatever the disk does, q only quits if the file holds the plan" {
 // The keys that have a job while nothing is wrong with the file.
 fn everyday_keys() -> List<Key> {
   others: List<Key> = [:enter, :tab, :escape, :left, :right, :up, :down, :page_up, :page_down]
-  others + "hjkl[]12345np xsauvbw?qQ".char_list().map(letter => Key.char(letter))
+  others + "hjkl[]12345np xsauvbw?qQt+-fe".char_list().map(letter => Key.char(letter))
 }
 
 // A key of any kind, or the one that saves, and the pause before it.

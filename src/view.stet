@@ -166,8 +166,9 @@ fn hint(app: App) -> Text {
     :planning => planning_hint(app)
     :ballasting(cursor) => "The {cursor.tank.title} tank holds up to {cursor.tank.max_tonnes} t. The gauges show her sailing for {cursor.leg.title}."
     :arriving(call) => wording.arrival(app.plan.stacks, call)
-    :after(call) =>
-      wording.after_call(app.plan.stacks, call) + wording.left_behind(app.plan.quay.size)
+    :after(call) => wording.after_call(app.plan.stacks, call)
+      + wording.pumping(app.plan.ballast, call)
+      + wording.left_behind(app.plan.quay.size)
   }
 }
 
@@ -193,7 +194,15 @@ const planning_keys = [
   ("q", "quit"),
 ]
 
-const ballast_keys = [("Esc", "close"), ("v", "sail"), ("?", "help"), ("q", "quit")]
+const ballast_keys = [
+  ("+ -", "pump"),
+  ("f", "fill"),
+  ("e", "empty"),
+  ("Esc", "close"),
+  ("v", "sail"),
+  ("?", "help"),
+  ("q", "quit"),
+]
 
 const voyage_keys = [
   ("[ ]", "bay"),

@@ -416,7 +416,7 @@ test "q quits a screen that was made too small while the help was open" {
   expect state.request == :quit
 }
 
-const every_key = "hjkl[]15np\t\r\r\r  xxssauvvb?w"
+const every_key = "hjkl[]15np\t\r\r\r  xxssauvvb?wtt+-fe"
 
 test "any keys at any size keep every container, and the practice label" (
   loads: List<Load>,

@@ -3,7 +3,7 @@ import ./cargo { Port }
 import ./plan { Stowage }
 import ./ship
 import ./stability { Condition, Fault, LegFault }
-import ./tanks { Ballast }
+import ./tanks { Ballast, Tank }
 import ./textbook
 import ./voyage
 
@@ -103,6 +103,16 @@ pub fn after_call(departure: Stowage, call: Port) -> Text {
   if call != Port.all.last() { return work }
 
   "{work} The voyage took {extra_lifts(voyage.total_extra_lifts(departure))} in all."
+}
+
+// Says how much water is pumped at a call to be ready for the next leg, if any is.
+pub fn pumping(ballast: Ballast, call: Port) -> Text {
+  next = Port.all.get(Int(call) + 1) else return ""
+  if ballast.on(next) == ballast.on(call) { return "" }
+
+  gains = Tank.all.map(tank => ballast.on(next).tonnes(tank) - ballast.on(call).tonnes(tank))
+  (pumped_in, pumped_out) = (gains.sum(gain => max(gain, 0)), gains.sum(gain => max(-gain, 0)))
+  " Ballast: {pumped_in} t pumped in and {pumped_out} t out."
 }
 
 pub fn left_behind(count: Size) -> Text {
