@@ -75,7 +75,7 @@ fn objection(stacks: Stowage, ballast: Ballast, box: Container, stack: Stack) ->
 
 // Says how far a safe condition is from an ideal one. Each part is a share of the way to its limit.
 // They're squared, so that whichever is nearest to its limit counts the most.
-fn unease(condition: Condition) -> F64 {
+pub fn unease(condition: Condition) -> F64 {
   ideal_trim_cm = (stability.max_stern_trim_cm - stability.max_head_trim_cm) / 2
   trim = F64(condition.trim_cm - ideal_trim_cm) / F64(stability.max_stern_trim_cm - ideal_trim_cm)
   list = F64(condition.list_tenths else panic("she's upright")) / F64(stability.max_list_tenths)

@@ -1,19 +1,9 @@
 import ./cargo { Tonnes }
-import ./helpers { Load, plan_with }
+import ./helpers { Load, layer, plan_with }
 import ./tanks { no_ballast }
 
 fn box_for(destination: Port, tonnes: Tonnes) -> Container {
   Container { number: 999, destination, tonnes }
-}
-
-// Returns loads that put this many boxes in every stack on one level.
-fn layer(level: ship.Level, boxes: Size, destination: Port, tonnes: Tonnes) -> List<Load> {
-  var loads = List<Load>()
-  for stack in 0..stack_count {
-    if ship.level_of(stack) == level { loads.grow_by(boxes, Load { stack, destination, tonnes }) }
-  }
-
-  loads
 }
 
 test "the first box goes low, near the centerline" {
@@ -74,20 +64,8 @@ test "the suggestions load the whole sample safely, with no extra lifts" {
   expect stability.first_fault(stowed.stacks, stowed.ballast) is none
 }
 
-// The squares of how far each figure is toward its limit, at both ends of all four legs. GM
-// counts 20 times.
 fn nearness_to_limits(stacks: Stowage, ballast: Ballast) -> F64 {
-  var total = 0.0
-  for leg in Port.all {
-    ends = stability.on_leg(stacks, ballast, leg)
-    for found in [ends.sailing, ends.arriving] {
-      list = found.list_tenths else panic("she's upright")
-      total += (F64(found.trim_cm - 45) / 75.0).powi(2) + (F64(list) / 30.0).powi(2)
-      total += 20.0 * (50.0 / F64(found.gm_cm)).powi(2)
-    }
-  }
-
-  total
+  Port.all.map(leg => helpers.nearness_to_limits(stability.on_leg(stacks, ballast, leg))).sum()
 }
 
 test "the advice is what trying every stack by hand finds" (

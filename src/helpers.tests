@@ -2,6 +2,7 @@
 import ./cargo { Container, Port, Tonnes }
 import ./plan { Plan }
 import ./ship { Stack }
+import ./stability
 import ./tanks { Tank, Water }
 
 pub data Load { stack: Stack, destination: Port, tonnes: Tonnes = 10 }
@@ -22,6 +23,19 @@ pub fn plan_with(loads: [Load], waiting: [(Port, Tonnes)] = []) -> Plan {
 
   built
 }
+
+// Returns loads that put this many boxes in every stack on one level.
+pub fn layer(level: ship.Level, boxes: Size, destination: Port, tonnes: Tonnes) -> List<Load> {
+  var loads = List<Load>()
+  for stack in 0..ship.stack_count {
+    if ship.level_of(stack) == level { loads.grow_by(boxes, Load { stack, destination, tonnes }) }
+  }
+
+  loads
+}
+
+// Sixty boxes for Alder, in tiers 82 and 84 of every row of every bay.
+pub fn two_high_on_deck(tonnes: Tonnes) -> Plan { plan_with(layer(:deck, 2, :alder, tonnes)) }
 
 // Three boxes in bay 18, and one of this weight in bay 14. With 20 t she sails right on her limit.
 pub fn trimmed_by_the_stern(tonnes: Tonnes) -> Plan {
@@ -87,6 +101,19 @@ pub fn file_with_tanks(entries: [(Str, Str, Int)]) -> Text {
     ((leg, tank, tonnes)) => "\{\"leg\":\"{leg}\",\"tank\":\"{tank}\",\"tonnes\":{tonnes}}"
   )
   `{"containers":[],"ballast":[` + listed.join(",") + "]}"
+}
+
+// The squares of how far each figure is toward its limit, at both ends of a leg. GM counts 20
+// times.
+pub fn nearness_to_limits(ends: stability.Ends) -> F64 {
+  var total = 0.0
+  for found in [ends.sailing, ends.arriving] {
+    list = found.list_tenths else panic("she's upright")
+    total += (F64(found.trim_cm - 45) / 75.0).powi(2) + (F64(list) / 30.0).powi(2)
+    total += 20.0 * (50.0 / F64(found.gm_cm)).powi(2)
+  }
+
+  total
 }
 
 pub fn numbers(boxes: [Container]) -> List<Int> { boxes.map(box => Int(box.number)) }

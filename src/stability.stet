@@ -24,7 +24,7 @@ const tenths_per_radian = 573
 // can run from side to side also has a free surface, which is a moment too.
 pub data Weight { tonnes: Int, upward: Int, aftward: Int, to_starboard: Int, free_surface: Int }
 
-spec fn Weight.exact(self) -> Moments {
+pub spec fn Weight.exact(self) -> Moments {
   Moments {
     tonnes: @tonnes,
     upward: @upward,
@@ -99,7 +99,8 @@ fn box_weight(box: Container, slot: Slot) -> Weight {
   )
 }
 
-fn weight_without_fuel(aboard: Stowage) -> Weight {
+// Returns the weight of the ship and her cargo, with no fuel or water.
+pub fn weight_without_fuel(aboard: Stowage) -> Weight {
   // Every box is counted once, in its own slot, along with the ship herself.
   claim result.exact() == textbook.without_fuel(aboard)
 
@@ -214,17 +215,26 @@ pub fn Ends.fault(self) -> Fault? {
   @arriving.balance_fault() else @sailing.fault() else @arriving.draft_fault()
 }
 
-// Returns how the ship floats with this cargo and water, and the fuel for the leg to `port`.
-pub fn with_cargo(aboard: Stowage, water: Water, port: Port) -> Ends {
-  claim result.sailing.matches(textbook.of_ship(aboard, water, port, :sailing))
-  claim result.arriving.matches(textbook.of_ship(aboard, water, port, :arriving))
+// Returns how the ship floats once this water and a leg's fuel are added to her `dry` weight.
+pub fn afloat(dry: Weight, water: Water, port: Port) -> Ends {
+  require dry.tonnes > 0
+  claim result.sailing.matches(textbook.afloat(dry.exact(), water, port, :sailing))
+  claim result.arriving.matches(textbook.afloat(dry.exact(), water, port, :arriving))
 
-  laden = weight_without_fuel(aboard).plus(water_weight(water))
+  laden = dry.plus(water_weight(water))
   (at_sailing, on_arrival) = fuel_tonnes(port)
   Ends {
     sailing: condition_of(laden.plus(fuel(at_sailing))),
     arriving: condition_of(laden.plus(fuel(on_arrival))),
   }
+}
+
+// Returns how the ship floats with this cargo and water, and the fuel for the leg to `port`.
+pub fn with_cargo(aboard: Stowage, water: Water, port: Port) -> Ends {
+  claim result.sailing.matches(textbook.of_ship(aboard, water, port, :sailing))
+  claim result.arriving.matches(textbook.of_ship(aboard, water, port, :arriving))
+
+  afloat(weight_without_fuel(aboard), water, port)
 }
 
 // Returns how the ship floats on the leg that ends at `port`.

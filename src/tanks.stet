@@ -2,10 +2,13 @@
 import ./cargo { Port }
 
 pub const step_tonnes = 10
+const end_steps = 10
+const side_steps = 20
+pub const max_steps = 2 * end_steps + 2 * side_steps  // with all four tanks full
 
 // Water is counted in steps, so a tank can't be given an amount that it couldn't hold.
-type EndSteps = Int where 0 <= it <= 10
-type SideSteps = Int where 0 <= it <= 20
+type EndSteps = Int where 0 <= it <= end_steps
+type SideSteps = Int where 0 <= it <= side_steps
 
 pub table Tank | title: Str | max_tonnes: Int {
   fore         | "Fore"     | 100
@@ -56,6 +59,27 @@ pub fn Water.with_tonnes(self, tank: Tank, tonnes: Int) -> Water? {
 }
 
 pub fn Water.is_slack(self, tank: Tank) -> Bool { 0 < @tonnes(tank) < tank.max_tonnes }
+
+pub spec fn Water.total_tonnes(self) -> Int {
+  @tonnes(:fore) + @tonnes(:port) + @tonnes(:starboard) + @tonnes(:aft)
+}
+
+// Returns every way to share this many steps of water among the tanks.
+pub fn ways_to_share(steps: Size) -> List<Water> {
+  claim every water: Water { result.has(water) == (water.total_tonnes() == 10 * steps) }
+
+  var ways = List<Water>()
+  for fore in 0..end_steps + 1 {
+    for aft in 0..end_steps + 1 {
+      for port in 0..side_steps + 1 {
+        starboard = SideSteps.of(steps - fore - aft - port) else continue
+        ways.push(Water { fore, port, starboard, aft })
+      }
+    }
+  }
+
+  ways
+}
 
 // The water for the whole voyage.
 pub data Ballast { legs: [Water; 4] }

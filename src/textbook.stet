@@ -80,11 +80,15 @@ pub spec fn without_fuel(aboard: [List<Container>]) -> Moments {
   without_fuel(aboard[..aboard.size - 1]).plus(of_stack(boxes, aboard.size - 1))
 }
 
+pub spec fn afloat(dry: Moments, water: Water, leg: Port, end: End) -> Moments {
+  dry.plus(of_water(water)).plus(of_fuel(leg, end))
+}
+
 // The ship with these stacks and this water aboard, and the fuel that she has at one end of a leg.
 pub spec fn of_ship(aboard: [List<Container>], water: Water, leg: Port, end: End) -> Moments {
   require aboard.size <= stack_count
 
-  without_fuel(aboard).plus(of_water(water)).plus(of_fuel(leg, end))
+  afloat(without_fuel(aboard), water, leg, end)
 }
 
 pub spec fn on_leg(departure: [List<Container>], water: Water, leg: Port, end: End) -> Moments {

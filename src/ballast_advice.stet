@@ -1,0 +1,44 @@
+// Proposes water for a leg: the least that keeps her within limits, and of that, the steadiest.
+//
+// More water isn't always better or worse, since a tank costs GM until it's full. So it tries
+// every setting, from the least water up.
+import ./advice
+import ./cargo { Port }
+import ./plan { Stowage }
+import ./stability { Ends }
+import ./tanks { Water }
+import ./textbook
+import ./voyage
+
+pub spec fn can_be_ballasted(stacks: Stowage, leg: Port) -> Bool {
+  any water: Water { textbook.is_stable_on(stacks, water, leg) }
+}
+
+// Whether this water keeps her within limits at both ends of the leg, and no less would.
+pub spec fn is_least_that_will_do(stacks: Stowage, water: Water, leg: Port) -> Bool {
+  textbook.is_stable_on(stacks, water, leg) and every other: Water {
+    if textbook.is_stable_on(stacks, other, leg) { water.total_tonnes() <= other.total_tonnes() }
+  }
+}
+
+fn unease(ends: Ends) -> F64 { advice.unease(ends.sailing) + advice.unease(ends.arriving) }
+
+pub fn propose(stacks: Stowage, leg: Port) -> Water? {
+  claim if result is some(water) { is_least_that_will_do(stacks, water, leg) }
+
+  // It only gives up if no water will do.
+  claim (result is not none) == can_be_ballasted(stacks, leg)
+
+  dry = stability.weight_without_fuel(voyage.arriving_at(stacks, leg))
+  for steps in 0..tanks.max_steps + 1 {
+    invariant every water: Water {
+      if textbook.is_stable_on(stacks, water, leg) { water.total_tonnes() >= 10 * steps }
+    }
+
+    safe =
+      tanks.ways_to_share(steps).filter(water => stability.afloat(dry, water, leg).fault() is none)
+    if safe.min_by(water => unease(stability.afloat(dry, water, leg))) is some(best) { return best }
+  }
+
+  none
+}
