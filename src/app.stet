@@ -1,5 +1,6 @@
 // The state of the interface, and what the user can do to it. Nothing here draws or saves.
 import ./advice
+import ./ballast_advice
 import ./cargo { Container, Port }
 import ./explanation
 import ./plan { Plan }
@@ -28,7 +29,7 @@ pub fn TankCursor.moved(self, right: Int, down: Int) -> TankCursor {
 pub type Stage = planning | ballasting(TankCursor) | arriving(Port) | after(Port)
 
 // What came of the last key.
-pub type Notice = done(Text) | refused(Text) | suggested(Slot, Text)
+pub type Notice = done(Text) | refused(Text) | suggested(Slot, Text) | proposed(Water, Text)
 
 // How the file compares with the plan. A `conflict` means that another program has changed it.
 pub type Saving = new | saved | conflict | failed(Text)
@@ -67,9 +68,19 @@ pub spec fn App.suggestion_stands(self) -> Bool {
     and not @shows_help
 }
 
-// What's true between keys: any suggestion stands, and undo can't change the cargo.
+// A proposal that's on show is the least water that will do for the leg at the panel's cursor.
+pub spec fn App.proposal_stands(self) -> Bool {
+  some(:proposed(water, _)) = @notice else return true
+  @stage is :ballasting(cursor)
+    and ballast_advice.is_least_that_will_do(@plan.stacks, water, cursor.leg)
+    and not @shows_help
+}
+
+// What's true between keys: any suggestion or proposal stands, and undo can't change the cargo.
 pub spec fn App.is_consistent(self) -> Bool {
-  @suggestion_stands() and every version in @past { version.plan.cargo == @plan.cargo }
+  @suggestion_stands()
+    and @proposal_stands()
+    and every version in @past { version.plan.cargo == @plan.cargo }
 }
 
 pub fn App.is_unsaved(self) -> Bool { @saving is :conflict | :failed(_) }
@@ -223,6 +234,30 @@ pub fn App.pump(edit self, cursor: TankCursor, tonnes: Int) {
   name = "{leg.title}'s {tank.title} tank"
   stop = if tonnes > 0 { "full" } else { "empty" }
   @change_water(leg, water, "{name} now has {level} t.", "{name} is already {stop}.")
+}
+
+pub fn App.propose_water(edit self, leg: Port) {
+  water = ballast_advice.propose(@plan.stacks, leg) else return @refuse(explanation.no_water([leg]))
+  @notice = :proposed(water, explanation.proposal(@plan.stacks, water, leg))
+}
+
+// `shown` is the notice that was on the screen when the key was pressed.
+pub fn App.take_proposal(edit self, leg: Port, shown: Notice?) {
+  some(:proposed(water, _)) =
+    shown else return @refuse("There's no proposal to take. Press s for one.")
+  @change_water(
+    leg,
+    water,
+    "{leg.title}'s tanks now have {wording.tank_levels(water)}.",
+    "{leg.title}'s tanks already have that water.",
+  )
+}
+
+pub fn App.ballast_every_leg(edit self) {
+  var ballast = copy @plan.ballast
+  hopeless = ballast_advice.take_proposals(@plan.stacks, edit ballast)
+  outcome = explanation.every_leg(hopeless)
+  @change_ballast(ballast, "{outcome} Press u to undo that.", outcome)
 }
 
 pub fn App.undo(edit self) {

@@ -6,7 +6,7 @@ import ./advice
 import ./cargo { Port }
 import ./plan { Stowage }
 import ./stability { Ends }
-import ./tanks { Water }
+import ./tanks { Ballast, Water }
 import ./textbook
 import ./voyage
 
@@ -41,4 +41,28 @@ pub fn propose(stacks: Stowage, leg: Port) -> Water? {
   }
 
   none
+}
+
+// Whether each leg now has the least water that will do, or has kept its water if none will.
+pub spec fn has_taken_proposals(stacks: Stowage, before: Ballast, after: Ballast) -> Bool {
+  every leg: Port {
+    if can_be_ballasted(stacks, leg) {
+      is_least_that_will_do(stacks, after.on(leg), leg)
+    } else {
+      after.on(leg) == before.on(leg)
+    }
+  }
+}
+
+// Takes the proposal for every leg, and returns the legs that have none.
+pub fn take_proposals(stacks: Stowage, edit ballast: Ballast) -> List<Port> {
+  claim has_taken_proposals(stacks, old ballast, ballast)
+  claim every leg: Port { result.has(leg) == not can_be_ballasted(stacks, leg) }
+
+  var hopeless = List<Port>()
+  for leg in Port.all {
+    if propose(stacks, leg) is some(water) { ballast.set(leg, water) } else { hopeless.push(leg) }
+  }
+
+  hopeless
 }

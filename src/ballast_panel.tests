@@ -141,3 +141,71 @@ test "a warning doesn't crowd out the water that was pumped, or the boxes that w
   expect screen.contains("300 t pumped in and 300 t out. She left 120 boxes on the quay.")
   expect screen.contains("On the leg to Alder, she lists too far to port.")
 }
+
+test "s proposes empty tanks if she needs no water, whatever is in them now" {
+  expect screen_after(Plan.sample(), "tjlfs")
+    .contains("Enter sets Brora's tanks to Fore 0 t, Port 0 t, Stbd 0 t, Aft 0 t.")
+  expect screen_after(Plan.sample(), "tjlfs\r").contains("Within limits")
+}
+
+test "Enter only takes a proposal that's on show, and never places a box" {
+  var state = App { plan: ballasted(Plan.sample(), :brora, [0, 200, 0, 0]) }
+  expect frame_after(edit state, each("tj\r", "tsj\r", "tjs??\r"))
+    .text()
+    .contains("There's no proposal to take.")
+  expect state.past.is_empty()
+}
+
+test "a proposal that changes nothing says so, and isn't something to undo" {
+  var state = App { plan: Plan.sample() }
+  expect frame_after(edit state, each("ts\r", "ta")).text().contains("Nothing changed.")
+  expect state.past.is_empty()
+}
+
+// These keys put five of the sample's boxes in bay 18.
+const five_aft = "5\r\rl\r\rl\r"
+
+test "a proposal gives its figures, and a takes every leg's as one change" {
+  proposed = screen_after(Plan.sample(), "{five_aft}ts")
+  expect proposed.contains("Enter sets Alder's tanks to Fore 30 t, Port 0 t, Stbd 0 t, Aft 0 t.")
+  expect proposed.contains(
+    "That gives GM 2.96 m, trim 1.20A then 1.06A, list 0.5° stbd, draft 3.34 m."
+  )
+
+  screen = screen_after(Plan.sample(), "{five_aft}tsa")
+  expect panel_rows(screen) == ["30~ 0 0 0 3.34", "10~ 0 0 0 3.29", "0 0 0 0 3.24", "0 0 0 0 3.21"]
+  expect screen.contains("Within limits")
+  expect leg_row(screen, "A Alder") == "2.96 1.20A 1.06A 0.5°S 0"
+  expect trims_in_table(screen)[1] == "1.18A 1.05A"
+
+  var state = App { plan: Plan.sample() }
+  _ = frame_after(edit state, "{five_aft}tsa\x1b")
+  expect frame_after(edit state, "s").text().contains("Enter puts #406")
+  _ = frame_after(edit state, "u")
+  expect state.plan.ballast == tanks.no_ballast and state.plan.quay.size == 115
+}
+
+test "a gives a tender ship enough water to bring her GM up" {
+  expect leg_row(screen_after(helpers.two_high_on_deck(18), ""), "A Alder").starts_with("0.30! ")
+  screen = screen_after(helpers.two_high_on_deck(18), "ta")
+  expect panel_rows(screen)[0].starts_with("0 180~ 200 0 ")
+  expect leg_row(screen, "A Alder").starts_with("0.52 ")
+}
+
+test "a leg that no water will do for is named, and keeps its water" {
+  stowed = ballasted(helpers.two_high_on_deck(20), :alder, [10, 0, 0, 0])
+  expect screen_after(stowed, "ts").contains("No water will do for Alder.")
+  expect screen_after(stowed, "ta").contains("Nothing changed. No water will do for Alder.")
+
+  screen = screen_after(stowed, "tjfa")
+  expect screen.contains("\nNo water will do for Alder.") and screen.contains("Press u to undo")
+  expect panel_rows(screen)[..2] == ["10~ 0 0 0 4.29", "0 0 0 0 3.15"]
+
+  capsized = helpers.plan_with(helpers.layer(:deck, 2, :dunmere, 25))
+  expect screen_after(capsized, "ta").contains("for Alder or Brora or Corran or Dunmere.")
+}
+
+test "an overloaded stack doesn't stop a proposal" {
+  screen = screen_after(Plan.sample(), "kkk\r\rts")
+  expect screen.contains("Enter sets Alder's tanks") and screen.contains("is 12 t too heavy.")
+}

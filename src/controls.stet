@@ -1,7 +1,8 @@
 // What each key does.
 import extra/tui { Key }
 import ./advice
-import ./app { App, TankCursor }
+import ./app { App, Notice, TankCursor }
+import ./ballast_advice
 import ./cargo { Port }
 import ./plan
 import ./ship
@@ -90,6 +91,32 @@ pub fn press(edit app: App, key: Key) {
     has_pumped(old app, app, cursor, key)
   }
 
+  // In the panel, s proposes water whenever some will do, and changes nothing.
+  claim if key is :char('s')
+      and (old app).stage is :ballasting(cursor)
+      and not (old app).shows_help {
+    app.proposal_stands()
+      and app.plan == (old app).plan
+      and app.stage == (old app).stage
+      and (app.notice is some(:proposed(_, _)))
+        == ballast_advice.can_be_ballasted(app.plan.stacks, cursor.leg)
+  }
+
+  // Enter then gives that water to that leg, and to no other.
+  claim if key is :enter
+      and (old app).proposal_stands()
+      and (old app).notice is some(:proposed(water, _))
+      and (old app).stage is :ballasting(cursor) {
+    every leg: Port {
+      app.plan.ballast.on(leg)
+        == if leg == cursor.leg { water } else { (old app).plan.ballast.on(leg) }
+    }
+  }
+
+  claim if key is :char('a') and (old app).stage is :ballasting(_) and not (old app).shows_help {
+    ballast_advice.has_taken_proposals(app.plan.stacks, (old app).plan.ballast, app.plan.ballast)
+  }
+
   // Apart from undo, no key moves a box in the ballast panel, or changes the water outside it.
   claim key is :char('u')
     or if (old app).stage is :ballasting(_) {
@@ -117,7 +144,7 @@ pub fn press(edit app: App, key: Key) {
 
   if replace(edit app.shows_help, false) { return }
 
-  app.notice = none
+  shown = app.notice.take()
   match key {
     :left | :char('h') => steer(edit app, right: -1)
     :right | :char('l') => steer(edit app, right: 1)
@@ -136,7 +163,7 @@ pub fn press(edit app: App, key: Key) {
     :char('Q') => app.has_quit = true
     else => match app.stage {
       :planning => press_while_planning(edit app, key)
-      :ballasting(cursor) => press_while_ballasting(edit app, key, cursor)
+      :ballasting(cursor) => press_while_ballasting(edit app, key, cursor, shown)
       :arriving(_) | :after(_) =>
         app.refuse("The ship has sailed. Press Esc to go back and change the plan.")
     }
@@ -180,12 +207,15 @@ fn press_while_planning(edit app: App, key: Key) {
   }
 }
 
-fn press_while_ballasting(edit app: App, key: Key, cursor: TankCursor) {
+fn press_while_ballasting(edit app: App, key: Key, cursor: TankCursor, shown: Notice?) {
   match key {
     :char('+') => app.pump(cursor, tanks.step_tonnes)
     :char('-') => app.pump(cursor, -tanks.step_tonnes)
     :char('f') => app.pump(cursor, cursor.tank.max_tonnes)
     :char('e') => app.pump(cursor, -cursor.tank.max_tonnes)
+    :char('s') => app.propose_water(cursor.leg)
+    :enter => app.take_proposal(cursor.leg, shown)
+    :char('a') => app.ballast_every_leg()
     :char('u') => app.undo()
     :char('t') => app.cancel()
     :char('n' | 'p' | ' ' | 'x') | :tab =>

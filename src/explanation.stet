@@ -1,10 +1,12 @@
-// Says why a slot was suggested, or why none was. It all has to fit in three lines of 80 columns.
+// Explains a suggested slot or proposed water, or says why there's none. It all has to fit in three
+// lines of 80 columns.
 import ./advice { Advice, Choice }
-import ./cargo { Container }
+import ./cargo { Container, Port }
 import ./plan { Stowage }
 import ./ship
 import ./stability
-import ./tanks { Ballast }
+import ./tanks { Ballast, Water }
+import ./voyage
 import ./wording
 
 // Lists the counts that aren't zero.
@@ -55,6 +57,30 @@ pub fn why_none(box: Container, found: Advice) -> Text {
   }
 
   "No slot is safe for {box.description()}. Lift or swap others first.\nThe stacks with room would end up: {reasons}."
+}
+
+// The figures are those that the table and the panel would then give.
+pub fn proposal(stacks: Stowage, water: Water, leg: Port) -> Text {
+  ends = stability.with_cargo(voyage.arriving_at(stacks, leg), water, leg)
+  figures = [
+    "GM {wording.meters(ends.arriving.gm_cm)} m",
+    "trim {wording.short_trim(ends.sailing).trim()} then {wording.short_trim(ends.arriving).trim()}",
+    "list {wording.list(ends.arriving)}",
+    "draft {wording.meters(ends.sailing.draft_cm)} m",
+  ]
+
+  "Enter sets {leg.title}'s tanks to {wording.tank_levels(water)}.\nThat gives {figures.join(", ")}."
+}
+
+pub fn no_water(legs: [Port]) -> Text {
+  "No water will do for {legs.map(leg => leg.title).join(" or ")}. Move or lift boxes."
+}
+
+// Says what came of taking every leg's proposal, when these legs had none.
+pub fn every_leg(hopeless: [Port]) -> Text {
+  if hopeless.is_empty() { return "Each leg has the least water that will do." }
+  if hopeless.size == Port.all.size { return no_water(hopeless) }
+  "{no_water(hopeless)}\nEach other leg has the least water that will do."
 }
 
 test "the longest explanations fit in three lines of 80 columns" {

@@ -8,7 +8,7 @@ import ./stability {
 import ./styles { put_right }
 import ./tanks { Ballast }
 import ./voyage
-import ./wording { degrees, meters }
+import ./wording { degrees, meters, short_trim }
 
 pub const gauge_rows = 3
 
@@ -153,10 +153,6 @@ pub fn legs(departure: Stowage, ballast: Ballast, current: Port?, size: (Int, In
   }
 
   frame
-}
-
-fn short_trim(condition: Condition) -> Text {
-  "{meters(condition.trim_cm.abs())}{wording.by_sign(condition.trim_cm, "F", " ", "A")}"
 }
 
 fn short_list(condition: Condition) -> Text {

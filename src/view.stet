@@ -133,7 +133,7 @@ fn draw_verdict(edit frame: Frame, app: App) {
 // never crowded out, since it may be the warning that W will replace another program's file.
 fn message(app: App, columns: Int) -> List<List<Run>> {
   news = match app.notice {
-    some(:done(text)) | some(:suggested(_, text)) => Run { text }
+    some(:done(text)) | some(:suggested(_, text)) | some(:proposed(_, text)) => Run { text }
     some(:refused(reason)) => Run { text: reason, style: styles.warning }
     none => Run { text: hint(app) }
   }
@@ -198,6 +198,8 @@ const ballast_keys = [
   ("+ -", "pump"),
   ("f", "fill"),
   ("e", "empty"),
+  ("s", "propose"),
+  ("a", "all"),
   ("Esc", "close"),
   ("v", "sail"),
   ("?", "help"),

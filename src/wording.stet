@@ -3,7 +3,7 @@ import ./cargo { Port }
 import ./plan { Stowage }
 import ./ship
 import ./stability { Condition, Fault, LegFault }
-import ./tanks { Ballast, Tank }
+import ./tanks { Ballast, Tank, Water }
 import ./textbook
 import ./voyage
 
@@ -27,6 +27,10 @@ pub fn degrees(tenths: Size) -> Text {
 
 pub fn trim(condition: Condition) -> Text {
   "{meters(condition.trim_cm.abs())} m{by_sign(condition.trim_cm, " fwd", "", " aft")}"
+}
+
+pub fn short_trim(condition: Condition) -> Text {
+  "{meters(condition.trim_cm.abs())}{by_sign(condition.trim_cm, "F", " ", "A")}"
 }
 
 pub fn list(condition: Condition) -> Text {
@@ -103,6 +107,10 @@ pub fn after_call(departure: Stowage, call: Port) -> Text {
   if call != Port.all.last() { return work }
 
   "{work} The voyage took {extra_lifts(voyage.total_extra_lifts(departure))} in all."
+}
+
+pub fn tank_levels(water: Water) -> Text {
+  Tank.all.map(tank => "{tank.title} {water.tonnes(tank)} t").join(", ")
 }
 
 // Says how much water is pumped at a call to be ready for the next leg, if any is.
