@@ -73,6 +73,18 @@ fn objection(stacks: Stowage, ballast: Ballast, box: Container, stack: Stack) ->
   none
 }
 
+// Whether a stack has the room and the strength for a box on the quay, and it's only GM, trim, list
+// or draft that rules it out.
+pub fn is_held_back_by_limits(stowed: Plan) -> Bool {
+  for box in stowed.quay {
+    for stack in 0..stack_count {
+      if objection(stowed.stacks, stowed.ballast, box, stack) == :outside_limits { return true }
+    }
+  }
+
+  false
+}
+
 // Says how far a safe condition is from an ideal one. Each part is a share of the way to its limit.
 // They're squared, so that whichever is nearest to its limit counts the most.
 pub fn unease(condition: Condition) -> F64 {

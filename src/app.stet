@@ -165,14 +165,16 @@ pub fn App.load_the_rest(edit self) {
   var changed = @plan
   advice.load_the_rest(edit changed)
   (left, placed) = (changed.quay.size, @plan.quay.size - changed.quay.size)
+  is_held_back = advice.is_held_back_by_limits(changed)
   if placed == 0 {
-    return @refuse("No box on the quay has a safe slot. Lift or swap others first.")
+    return @refuse("No box on the quay has a safe slot. {explanation.remedy(is_held_back)}")
   }
 
   remainder = if left == 0 { "" } else { ", and found none for {left}" }
+  or_ballast = if is_held_back { ", or t for ballast" } else { "" }
   @change_to(
     changed,
-    "Placed {wording.boxes(placed)} in suggested slots{remainder}. Press u to undo that.",
+    "Placed {wording.boxes(placed)} in suggested slots{remainder}. Press u to undo that{or_ballast}.",
   )
 }
 

@@ -119,7 +119,7 @@ test "pumping may break a limit, which is flagged" {
 test "full side tanks let a load the boxes that it had left behind" {
   set_time_limit(120s)
   var state = App { plan: helpers.plan_with([], List.filled(164, (:alder, 10))) }
-  _ = frame_after(edit state, "a")
+  expect frame_after(edit state, "a").text().contains("or t for ballast.")
   expect state.plan.quay.size == 10 and state.plan.ballast == tanks.no_ballast
 
   screen = frame_after(edit state, "tlflftat").text()

@@ -50,13 +50,18 @@ fn margins(trial: Stowage, ballast: Ballast, stack: ship.Stack) -> Text {
   "{weight} On every leg: GM ≥ {wording.meters(gm)} m, trim ≤ {wording.meters(trim)} m, list ≤ {wording.degrees(list)}."
 }
 
+// Ballast is no help if the stacks are full, or would be overloaded.
+pub fn remedy(is_owed_to_limits: Bool) -> Str {
+  if is_owed_to_limits { "Restow, or press t for ballast." } else { "Lift or swap others first." }
+}
+
 pub fn why_none(box: Container, found: Advice) -> Text {
   reasons = tally(unsafe_stacks(found))
   if reasons.is_empty() {
     return "There's no slot for {box.description()}. The ship is full."
   }
 
-  "No slot is safe for {box.description()}. Lift or swap others first.\nThe stacks with room would end up: {reasons}."
+  "No slot is safe for {box.description()}. {remedy(found.outside_limits > 0)}\nThe stacks with room would end up: {reasons}."
 }
 
 // The figures are those that the table and the panel would then give.

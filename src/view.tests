@@ -364,6 +364,22 @@ test "if no slot is safe, it says so and says what to mend" {
   expect screen_after(stowed, "a").contains("No box on the quay has a safe slot.")
 }
 
+test "a refusal that's owed to the limits mentions t" {
+  key = each("s", "a")
+  expect screen_after(Plan.sample(), "{five_aft}{key}").contains("press t for ballast")
+  expect screen_after(helpers.deeply_laden(550, [(:alder, 4)]), key).contains("press t for ballast")
+}
+
+test "a refusal doesn't mention t if every stack is full or would be overloaded" {
+  (top_tier, tonnes) = each((5, 4), (3, 20))
+  loads = ship.all_slots()
+    .filter(slot => slot.tier() <= top_tier)
+    .map(slot => Load { stack: slot.stack, destination: :alder, tonnes })
+  var state = App { plan: plan_with(loads, [(:alder, 32)]) }
+  screen = frame_after(edit state, each("s", "a")).text()
+  expect state.notice is some(:refused(_)) and not screen.contains("t for ballast")
+}
+
 test "a loads the rest as one change" {
   stowed = plan_with([], [(:alder, 20), (:brora, 20), (:corran, 20)])
   expect screen_after(stowed, "a").contains("Placed 3 boxes in suggested slots.")
