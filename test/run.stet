@@ -73,7 +73,7 @@ fn main() {
 
   io.save("plan.json", largest_plan())
   play([("a", "Placed 164 boxes"), ("s", "The ship is full.")])
-  play([("", "835 of 999 on the quay")])
+  play([("", "835 of 999 on the quay"), ("tf", "now has 100 t"), ("a", "Each leg has the least")])
 
   code = play_after(put_pipe_in_place_of_plan, [("q", "The file can't be read.")], "Q")
   if code != 1 { panic("it exited with {code}, though the plan wasn't saved") }
