@@ -35,8 +35,16 @@ pub fn propose(stacks: Stowage, leg: Port) -> Water? {
       if textbook.is_stable_on(stacks, water, leg) { water.total_tonnes() >= 10 * steps }
     }
 
-    safe =
-      tanks.ways_to_share(steps).filter(water => stability.afloat(dry, water, leg).fault() is none)
+    var safe = List<Water>()
+    ways = tanks.ways_to_share(steps)
+    for at, water in ways {
+      invariant every each: Water {
+        safe.has(each) == (ways[..at].has(each) and textbook.is_stable_on(stacks, each, leg))
+      }
+
+      if stability.afloat(dry, water, leg).fault() is none { safe.push(water) }
+    }
+
     if safe.min_by(water => unease(stability.afloat(dry, water, leg))) is some(best) { return best }
   }
 

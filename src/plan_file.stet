@@ -160,6 +160,7 @@ pub fn encode(stowed: Plan) -> Text {
   }
 
   proof entries_reopen(saved.containers, stowed)
+  proof water_reopens(saved.tank_entries(), stowed.ballast)
   one_line = json.encode(saved)
   lines =
     one_line.replace(`{"number"`, "\n  " + `{"number"`).replace(`{"leg"`, "\n  " + `{"leg"`) + "\n"

@@ -64,14 +64,29 @@ pub spec fn Water.total_tonnes(self) -> Int {
   @tonnes(:fore) + @tonnes(:port) + @tonnes(:starboard) + @tonnes(:aft)
 }
 
+// Whether these are the ways to share the steps that come before this point in the search.
+spec fn has_ways_before(ways: [Water], steps: Int, fore: Int, aft: Int, port: Int) -> Bool {
+  every water: Water {
+    ways.has(water)
+      == (water.total_tonnes() == 10 * steps
+        and (water.fore, water.aft, water.port) < (fore, aft, port))
+  }
+}
+
 // Returns every way to share this many steps of water among the tanks.
 pub fn ways_to_share(steps: Size) -> List<Water> {
   claim every water: Water { result.has(water) == (water.total_tonnes() == 10 * steps) }
 
   var ways = List<Water>()
   for fore in 0..end_steps + 1 {
+    invariant has_ways_before(ways, steps, fore, 0, 0)
+
     for aft in 0..end_steps + 1 {
+      invariant has_ways_before(ways, steps, fore, aft, 0)
+
       for port in 0..side_steps + 1 {
+        invariant has_ways_before(ways, steps, fore, aft, port)
+
         starboard = SideSteps.of(steps - fore - aft - port) else continue
         ways.push(Water { fore, port, starboard, aft })
       }

@@ -34,7 +34,7 @@ proof fn agree_at(first: Stowage, second: Stowage, slot: Slot) {
 
 // The cargo and the slots settle what's on the quay and its order, so a file needn't give those.
 pub proof fn slots_settle_the_plan(first: Plan, second: Plan) {
-  require first.cargo == second.cargo
+  require first.cargo == second.cargo, first.ballast == second.ballast
   require every slot: Slot { box_at(first.stacks, slot) == box_at(second.stacks, slot) }
   claim first == second
 

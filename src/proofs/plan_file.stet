@@ -59,7 +59,7 @@ proof fn entries_reopen(entries: [Entry], stowed: Plan) {
   require describes(entries, stowed)
   claim keeps_the_rules(entries)
   claim every other: Plan {
-    if describes(entries, other) { other == stowed }
+    if describes(entries, other) and other.ballast == stowed.ballast { other == stowed }
   } by {
     describes_one_plan(entries, other, stowed)
   }
@@ -72,8 +72,16 @@ proof fn entries_reopen(entries: [Entry], stowed: Plan) {
 }
 
 proof fn describes_one_plan(entries: [Entry], first: Plan, second: Plan) {
-  require describes(entries, first), describes(entries, second)
+  require describes(entries, first), describes(entries, second), first.ballast == second.ballast
   claim first == second
 
   plan.slots_settle_the_plan(first, second)
+}
+
+// The entries for some ballast describe no other.
+proof fn water_reopens(entries: [TankEntry], ballast: Ballast) {
+  require describes_water(entries, ballast)
+  claim every other: Ballast {
+    if describes_water(entries, other) { other == ballast }
+  }
 }
