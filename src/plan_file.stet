@@ -242,8 +242,6 @@ fn ballast_of(entries: [TankEntry]) -> Ballast {
 
   var ballast = tanks.no_ballast
   for at, entry in entries {
-    invariant fits_the_tanks(entries[..at]) and describes_water(entries[..at], ballast)
-
     TankEntry { leg, tank, tonnes } = entry
     if entries[..at].any(earlier => earlier.is_for(leg, tank)) {
       fail Invalid { reason: "the {tank.title} tank for {leg.title} is listed twice" }

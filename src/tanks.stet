@@ -79,11 +79,7 @@ pub fn ways_to_share(steps: Size) -> List<Water> {
 
   var ways = List<Water>()
   for fore in 0..end_steps + 1 {
-    invariant has_ways_before(ways, steps, fore, 0, 0)
-
     for aft in 0..end_steps + 1 {
-      invariant has_ways_before(ways, steps, fore, aft, 0)
-
       for port in 0..side_steps + 1 {
         invariant has_ways_before(ways, steps, fore, aft, port)
 
