@@ -1,5 +1,5 @@
 # Container ship stowage planner
-Arrange 120 containers for four ports on a made-up ship, and watch trim, list, stability, stack weights and the extra lifts that your plan causes. **It's for practice only.** The stability model is simplified, and mustn't be used for real cargo.
+Arrange 120 containers for four ports on a made-up ship, and watch trim, list, stability, stack weights and the extra lifts that your plan causes. Pump ballast to keep her within her limits. **It's for practice only.** The stability model is simplified, and mustn't be used for real cargo.
 
 ```
 MV Halcyon  plan.json saved                 FOR PRACTICE ONLY: simplified model
@@ -42,6 +42,7 @@ It needs a terminal of at least 80 by 24, and grows with a larger one.
 | `x`, then `x` | Swap two boxes, even between bays |
 | `s` | Suggest a slot for the selected box, and say why. Enter takes it |
 | `a` | Take the suggestions for all of the boxes that are left |
+| `t` | Open the ballast panel |
 | `u` | Undo |
 | `v` `b`, Esc | Step on or back through the voyage, or return to the plan |
 | `w`, `?`, `q` | Save now, help, quit |
@@ -54,8 +55,36 @@ The gauges show her as she sails on the next leg, or as she arrives when she's a
 
 The plan is saved after each change, and `q` only quits if the file still holds it. The file is JSON with a line for each container, so you can edit it to set cargo of your own. If you do that while the plan is open, Shift-Q quits and keeps your edit.
 
+## Ballast
+`t` opens this panel in place of the load list. It gives the tonnes in each tank on each leg, and her draft as she sails, with a `!` if that's too deep. The gauges show the cursor's leg as she sails.
+
+```
+Ballast  Fore Port Stbd Aft   Draft
+Alder     10~ 200 [190~]100   5.48
+Brora      0    0    0    0   4.49
+Corran     0    0    0    0   4.02
+Dunmere    0    0    0    0   3.53
+```
+
+| Key | What it does in the panel |
+|-|-|
+| Arrows, or `h` `j` `k` `l` | Move between tanks and legs |
+| `+` `-`, `f`, `e` | Pump 10 t in or out, fill the tank, empty it |
+| `s` | Propose the least water that keeps this leg within limits. Enter takes it |
+| `a` | Take the proposal for every leg that has one, as one change |
+| Esc or `t`, `v` | Close the panel, or close it and sail |
+
+Undo, saving, help and quitting work as usual. `~` marks a slack tank, which is neither empty nor full. It lowers GM by its free surface divided by her whole weight.
+
+| Tank | Holds | Above the keel | Where | Free surface |
+|-|-|-|-|-|
+| Fore, Aft | 100 t each | 2.0 m | 36 m forward and aft of the tipping center | 50 t·m |
+| Port, Stbd | 200 t each | 0.7 m | 4.5 m either side of the centerline | 200 t·m |
+
+Beside "containers", the file may have `"ballast":[{"leg":"alder","tank":"fore","tonnes":40}]`. The other tanks are "port", "starboard" and "aft", and one that isn't listed is empty.
+
 ## The ship
-MV Halcyon has 164 slots for 40-foot boxes, in five bays of six rows. Each bay has two hatch covers, of three rows each. A stack may weigh 75 t in the hold and 50 t on deck. At both ends of every leg she needs a GM of at least 0.50 m, a trim from 0.30 m by the head to 1.20 m by the stern, and a list of at most 3°. She leaves Hythe with 200 t of fuel and burns 40 t on each leg, so she sails about 0.13 m deeper by the stern than she arrives.
+MV Halcyon has 164 slots for 40-foot boxes, in five bays of six rows. Each bay has two hatch covers, of three rows each. A stack may weigh 75 t in the hold and 50 t on deck. At both ends of every leg she needs a GM of at least 0.50 m, a trim from 0.30 m by the head to 1.20 m by the stern, a list of at most 3°, and a draft of at most 5.50 m, which is her load line. She sinks a centimeter for each 11 t. She leaves Hythe with 200 t of fuel and burns 40 t on each leg, so she sails about 0.13 m deeper by the stern than she arrives.
 
 The model treats angles as small, so it gives no list beyond 15°. A larger one has no figure, just its side: `>15° port!` or `>15° stbd!` on the gauge, and `>15°P!` or `>15°S!` in the table. If she can't stay upright at all, the gauge reads `capsizes!` and the table `keels!`.
 
@@ -64,14 +93,17 @@ The proofs take the ship's shape from src/ship.stet, and the stability model fro
 
 - **No container vanishes or appears twice.** In every plan, each container of the cargo is either on the quay or in one slot, and no key changes the cargo, even undo. Placing, lifting and swapping leave the other boxes in their stacks and in order, and the load list stays in order. On the voyage, a box stays in its stack until its own port, and no longer.
 - **No stack is taller than the ship has room for,** at any stage of the voyage. A stack is a list from the bottom up, so a box can't hang in the air.
-- **GM, trim and list are the model's,** with each box that's aboard on that leg counted once, in its own slot, and the fuel that she has at that end of it. Each is rounded toward danger, and rounding never hides a fault or makes one up. The gauges are given the figures for the stage on show. GM and list are never outside their limits only as she sails, so the table hides no fault by giving those on arrival.
-- **A suggested slot is safe, and no safe slot adds fewer extra lifts.** It's right on top of a stack that has room, and on every leg that stack is within its weight, and GM, trim and list are within the limits. This holds because each stack is checked on every request. A suggestion is only refused if no stack is safe.
+- **GM, trim, list and draft are the model's,** with each box that's aboard on that leg counted once, in its own slot, that leg's water and slack tanks, and the fuel that she has at that end of it. Each is rounded toward danger, and rounding never hides a fault or makes one up. The gauges are given the figures for the stage on show, or for the ballast panel's leg. GM and list are never outside their limits only as she sails, so the table hides no fault by giving those on arrival.
+- **A suggested slot is safe, and no safe slot adds fewer extra lifts.** It's right on top of a stack that has room, and on every leg that stack is within its weight, and GM, trim, list and draft are within the limits, with the water as it's set. This holds because each stack is checked on every request. A suggestion is only refused if no stack is safe.
 - **`s` and then Enter puts that box in that slot,** and moves no other. No key leaves a suggestion on show that's out of date.
 - **Loading the rest gives each box such a slot,** and no box that it leaves on the quay has a safe slot. It doesn't move a box that's aboard, or make a safe plan unsafe.
+- **Proposed water keeps GM, trim, list and draft within limits at both ends of its leg, and no less water would.** That's among all of the settings in steps of 10 t, and holds because they're checked on every request, from the least up. A proposal is only refused if no setting will do. Enter gives it to that leg and no other, and no key leaves one on show that's out of date. In the panel, `a` gives each leg such water, and a leg that has none keeps what it had.
+- **No tank holds less than nothing, or more than its size.** `+`, `-`, `f` and `e` pump the cursor's tank as they say, and no other.
+- **Pumping never moves a box.** Apart from undo, no key moves a box while the ballast panel is open, and none changes the water while it's closed.
 - **The extra lifts at a port are exactly the boxes in the way,** each counted once: those that stay aboard, and are above a box that leaves, or on the hatch cover over one.
 - **The boxes that get a `*` are those same boxes:** for any port before sailing, and for the port on show after that. A box that's been picked for a swap gets an `x` instead.
-- **The verdict is "Within limits" exactly if** GM, trim, list and every stack's weight are within their limits on every leg. Each GM, trim and list on the gauges or in the table is flagged exactly if it's outside its own limit, and a list beyond 15° is put into words with its side and no figure.
-- **A saved plan reopens as it was.** A file opens exactly if it's JSON of the right shape, with no repeated number, shared or unknown slot, or unsupported box, and each container is then where the file says.
+- **The verdict is "Within limits" exactly if** GM, trim, list, draft and every stack's weight are within their limits on every leg. Each GM, trim and list on the gauges or in the table is flagged exactly if it's outside its own limit, and a list beyond 15° is put into words with its side and no figure.
+- **A saved plan reopens as it was.** A file opens exactly if it's JSON of the right shape, with no repeated number, shared or unknown slot, unsupported box, repeated tank or amount that a tank can't hold. Each container is then where the file says, and each tank has the water that it says.
 - **A save only replaces the file as this run last read or wrote it,** unless Shift-W asked for it after a conflict was found. Nothing else writes a file. After a try at saving, either the plan is flagged as not saved, or it's the one that was last read or written. Another program may have changed the file since.
 - **`q` only quits a plan that was opened or changed if it has just read the file, and that holds the plan.** If it finds the file gone or different, or can't read it, it writes nothing and flags the plan as not saved. If the plan is saved and it reads the same bytes, it quits. So it does on a new plan that was never changed or saved, unless a save was refused. Shift-Q on a plan that isn't saved writes nothing.
 
@@ -84,6 +116,8 @@ The proofs about the screen stop at the words and marks that are chosen, and tho
 ## What's only tested
 - The model's figures are compared with the formulas in meters and degrees, the extra lifts with a simulated crane, and the ship's shape with a drawing of it.
 - That the suggestion is the steadiest of the slots with the fewest extra lifts, and the counts in its explanation, are compared with trying every stack. The explanation's bounds are compared with both ends of every leg. That the explanation names the box and slot that Enter uses, and that `a` does what `s` and Enter would, are tried on generated plans.
+- That proposed water is the steadiest of the settings with the least is compared with trying them all. The panel's tonnes, `~`, drafts and `!` are read back for generated water and sizes of terminal.
+- The words and figures of a proposal, the legs that `a` names, the tonnes pumped at a call, the mention of `t` in a refusal, the order of the warnings, and undoing a change of water are tried on examples.
 - That both pictures show each box and its mark in the right place, and that the stack weights are right and flagged. They're read back and compared with the crane, for generated plans, stages and sizes of terminal.
 - That the screen gives no figure for a list beyond 15° anywhere, and that each figure on the gauges and in the table is whole, has its flag, and is clear of the next. They're read back in the same way.
 - What happens on the disk: a full or failing one, a power cut, a damaged file, and several copies of the program on one file, even saving at once.
