@@ -1,7 +1,8 @@
 # Notes
 
 ## Open questions
-None.
+- A suggestion is meant to stay when its box's weight is corrected, but the new weight can make its slot unsafe. Rule 3 wins there: the message says so, and suggests what `s` would, or says that no slot is safe. Would you rather it only withdrew the suggestion?
+- A corrected weight can also make a slot with fewer extra lifts safe. The suggestion stays, and its explanation says that `s` finds one with fewer. Would you rather it moved?
 
 ## Rules that must always hold
 1. No container ever vanishes or appears twice.
@@ -17,6 +18,8 @@ None.
 11. Proposed ballast keeps GM, trim, list and draft within limits at both ends of its leg, and no less water would.
 12. No tank holds less than nothing, or more than its size.
 13. Pumping never moves a box.
+14. Correcting a weight changes no other box's weight, no box's number, port or slot, and no water.
+15. Every box weighs from 4 t to 32 t.
 
 ## Other rules
 - All cargo is loaded at Hythe, and none along the way.
@@ -27,7 +30,10 @@ None.
 - A stack that the user has overloaded doesn't stop suggestions for the other stacks.
 - When a box is lifted from the middle of a stack, those above it come down. Editing the plan never counts as an extra lift, and a hold can be edited while its cover is loaded.
 - The load list is ordered by last port first, and then heaviest first.
-- Of the safe slots with the fewest extra lifts, the one suggested leaves GM, trim and list furthest from their limits over both ends of all four legs. It doesn't plan for later boxes, so loading out of order can cost lifts.
+- While planning, `+` and `-` correct the selected box's weight by 1 t. Like any other change, that calls off a swap that's half made. Undoing it doesn't bring a suggestion back.
+- A suggestion stays through `+` and `-` for as long as its slot is safe. Its explanation is for the new weight, and only calls it the steadiest if it still is.
+- If `+` at 32 t or `-` at 4 t is refused, a suggestion stays too. The reason goes above its explanation, which loses the line about the stacks passed over. So does the news that the last slot is no longer safe.
+- Of the safe slots with the fewest extra lifts, the one that `s` suggests leaves GM, trim and list furthest from their limits over both ends of all four legs. It doesn't plan for later boxes, so loading out of order can cost lifts.
 - `a` goes down the load list, and then again for the boxes that it passed over, until none of them has a safe slot.
 - Each leg is judged at both ends. She sails with 200, 160, 120 and 80 t of fuel, and arrives with 40 t less. She isn't judged while she's being worked in port.
 - The warning is about the first leg that's outside a limit. It gives a fault of GM, trim or list on arrival, or else one as she sails, or else the load line. An overloaded stack comes after all of the legs.
@@ -37,7 +43,7 @@ None.
 - The ballast panel always opens on Alder's Fore tank, and calls off a swap that's half made. While it's open, the gauges show the cursor's leg as she sails, and the pictures still show her at Hythe. The keys that change bays still work, and those for boxes and the load list are refused.
 - Of the settings with the least water, the one proposed is the steadiest over both ends of its leg, judged as for slots, so draft doesn't count. A tie goes to the least in Fore, then in Aft, and then in Port. Its GM and list are given on arrival, and its draft as she sails.
 - In the panel, Enter only takes a proposal that's on show, and any other key drops it.
-- Undo takes back the last change, of boxes or of water, whether or not the panel is open. It doesn't open or close the panel, or move the panel's cursor.
+- Undo takes back the last change, of boxes, of a weight or of water, whether or not the panel is open. It doesn't open or close the panel, or move the panel's cursor.
 - Pumping that changes nothing says so, and leaves nothing to undo. After a call where the water changes, the message gives the tonnes pumped in and out, summed over the tanks.
 - The plan can't be changed while the voyage is on show. Boxes with no slot stay on the quay, and don't count in any figure.
 - A new plan's file is made at the first change, or by `w`. Undo only goes back to the start of this run.
