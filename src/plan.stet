@@ -4,7 +4,7 @@
 // A stack is a list of its boxes from the bottom up, so it can't have a gap in it.
 part proofs/plan
 
-import ./cargo { Container }
+import ./cargo { Container, Tonnes }
 import ./ship { Slot, Stack, stack_count }
 import ./tanks { Ballast }
 
@@ -184,4 +184,33 @@ pub fn Plan.swap(edit self, first: Slot, second: Slot) {
   second_box = box_at(@stacks, second) else fail Refusal.empty_slot
   @stacks[first.stack][first.height] = second_box
   @stacks[second.stack][second.height] = first_box
+}
+
+// Whether this box has that weight in the later plan, and the cargo, the slots and the water are
+// otherwise the same.
+pub spec fn is_reweighed(earlier: Plan, later: Plan, box: Container, weight: Tonnes) -> Bool {
+  later.stacks == earlier.stacks
+    and later.ballast == earlier.ballast
+    and later.cargo.size == earlier.cargo.size
+    and every i, each in earlier.cargo {
+      later.cargo[i] == if each == box { Container { ..box, tonnes: weight } } else { each }
+    }
+}
+
+// Corrects the weight of a box on the quay, and returns the box as it now is.
+pub fn Plan.reweigh(edit self, box: Container, weight: Tonnes) -> Container {
+  claim succeeds == (old @quay).has(box)
+  claim if fails { identical(self, old self) }
+  claim if succeeds { is_reweighed(old self, self, box, weight) }
+  claim if succeeds {
+    result == Container { ..box, tonnes: weight } and @quay.has(result)
+  }
+
+  on_quay = @quay.find(box) else fail Refusal.not_on_quay
+  in_cargo = @cargo.find(box) else panic("a box on the quay is part of the cargo")
+  corrected = Container { ..box, tonnes: weight }
+  @cargo[in_cargo] = corrected
+  @quay[on_quay] = corrected
+  @quay.sort_by(each => each.loading_order())
+  corrected
 }

@@ -39,6 +39,19 @@ test "two boxes swap, and a box can't swap with thin air" {
   ) fails :empty_slot
 }
 
+test "a box that's reweighed moves on the quay, and keeps its place in the cargo" {
+  var stowed = plan_with([], [(:alder, 9), (:alder, 10), (:brora, 4)])
+  expect stowed.reweigh(stowed.cargo[0], 10).description() == "#001 (10 t for Alder)"
+  expect numbers(stowed.quay) == [3, 1, 2]
+  expect stowed == plan_with([], [(:alder, 10), (:alder, 10), (:brora, 4)])
+}
+
+test "a box that's aboard can't be reweighed" {
+  var stowed = three_high()
+  expect stowed.reweigh(stowed.cargo[0], 11) fails :not_on_quay
+  expect stowed == three_high()
+}
+
 test "a stack may carry exactly its limit" {
   deck = ship.stack_at(2, 2, :deck)
   load = Load { stack: deck, destination: :alder, tonnes: 25 }
@@ -47,7 +60,7 @@ test "a stack may carry exactly its limit" {
 }
 
 type Few = Int where 0 <= it < 4  // With few stacks and heights, the steps often meet.
-type Step = place(u8, Few) | lift(Few, Few) | swap(Few, Few, Few, Few)
+type Step = place(u8, Few) | lift(Few, Few) | swap(Few, Few, Few, Few) | reweigh(u8, Tonnes)
 
 test "any steps keep each container in one place" (steps: List<Step>) {
   var stowed = Plan.sample()
@@ -57,6 +70,7 @@ test "any steps keep each container in one place" (steps: List<Step>) {
         :place(index, stack) => _ = stowed.place(stowed.cargo[index % 120], stack)
         :lift(stack, height) => _ = stowed.lift(Slot { stack, height })
         :swap(a, b, c, d) => stowed.swap(Slot { stack: a, height: b }, Slot { stack: c, height: d })
+        :reweigh(index, weight) => _ = stowed.reweigh(stowed.cargo[index % 120], weight)
       }
     } catch _ {}
 
