@@ -1,7 +1,7 @@
 // The state of the interface, and what the user can do to it. Nothing here draws or saves.
 import ./advice
 import ./ballast_advice
-import ./cargo { Container, Port }
+import ./cargo { Container, Port, Tonnes }
 import ./explanation
 import ./plan { Plan }
 import ./ship { Bay, Row, Slot, Stack, Tier }
@@ -76,11 +76,12 @@ pub spec fn App.proposal_stands(self) -> Bool {
     and not @shows_help
 }
 
-// What's true between keys: any suggestion or proposal stands, and undo can't change the cargo.
+// What's true between keys: any suggestion or proposal stands, and undo can't change the cargo,
+// apart from its weights.
 pub spec fn App.is_consistent(self) -> Bool {
   @suggestion_stands()
     and @proposal_stands()
-    and every version in @past { version.plan.cargo == @plan.cargo }
+    and every version in @past { plan.are_same_boxes(version.plan.cargo, @plan.cargo) }
 }
 
 pub fn App.is_unsaved(self) -> Bool { @saving is :conflict | :failed(_) }
@@ -158,6 +159,20 @@ pub fn App.suggest(edit self) {
   @move_to(best.slot)
   @swap_from = none
   @notice = :suggested(best.slot, explanation.why(@plan.stacks, @plan.ballast, box, found, best))
+}
+
+// Makes the selected box heavier, or lighter if `tonnes` is negative. It stays selected.
+pub fn App.correct_weight(edit self, tonnes: Int) {
+  box = @selected_box() else return @refuse("Every box is aboard. Lift one to correct its weight.")
+  weight = Tonnes.of(box.tonnes + tonnes) else {
+    extreme = if tonnes > 0 { "heavy" } else { "light" }
+    return @refuse("Nothing changed. {box.description()} is as {extreme} as a box can be.")
+  }
+
+  var changed = @plan
+  corrected = changed.reweigh(box, weight) catch _ { panic("the selected box is on the quay") }
+  @change_to(changed, "{box.label()} now weighs {weight} t.")
+  @selected = @plan.quay.find(corrected) else panic("it's still on the quay")
 }
 
 pub fn App.load_the_rest(edit self) {

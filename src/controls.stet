@@ -3,7 +3,7 @@ import extra/tui { Key }
 import ./advice
 import ./app { App, Notice, TankCursor }
 import ./ballast_advice
-import ./cargo { Port }
+import ./cargo { Container, Port }
 import ./plan
 import ./ship
 import ./tanks { Tank }
@@ -42,10 +42,37 @@ spec fn has_pumped(before: App, after: App, cursor: TankCursor, key: Key) -> Boo
   }
 }
 
+// Whether the selected box is heavier by this much and is still selected, and nothing else in the
+// plan has changed. If there's no box, or it can't weigh that, there's no change to undo.
+spec fn has_corrected(before: App, after: App, tonnes: Int) -> Bool {
+  if before.selected_box() is some(box) and 4 <= box.tonnes + tonnes <= 32 {
+    plan.is_reweighed(before.plan, after.plan, box, box.tonnes + tonnes)
+      and after.selected_box() == Container { ..box, tonnes: box.tonnes + tonnes }
+      and after.past.size == before.past.size + 1
+      and after.past.last() is some(version)
+      and version.plan == before.plan
+  } else {
+    after.plan == before.plan and after.selected == before.selected and after.past == before.past
+  }
+}
+
 pub fn press(edit app: App, key: Key) {
   // No key adds a container or takes one away, or leaves a suggestion on show that's out of date.
   claim if (old app).is_consistent() {
-    app.is_consistent() and app.plan.cargo == (old app).plan.cargo
+    app.is_consistent() and plan.are_same_boxes(app.plan.cargo, (old app).plan.cargo)
+  }
+
+  // While planning, + and - correct the selected box's weight. Apart from undo, nothing else does.
+  claim if key is :char('+' | '-') and (old app).stage is :planning and not (old app).shows_help {
+    has_corrected(old app, app, if key is :char('+') { 1 } else { -1 })
+  } else {
+    key is :char('u') or app.plan.cargo == (old app).plan.cargo
+  }
+
+  // Undo can only go back to the last version.
+  claim if key is :char('u') {
+    app.plan == (old app).plan
+      or ((old app).past.last() is some(version) and app.plan == version.plan)
   }
 
   // s suggests a slot for the selected box whenever one is safe, and changes nothing.
@@ -196,6 +223,8 @@ fn press_while_planning(edit app: App, key: Key) {
     :char('n') => app.select_by(1)
     :char('p') => app.select_by(-1)
     :tab => app.select_next_port()
+    :char('+') => app.correct_weight(1)
+    :char('-') => app.correct_weight(-1)
     :enter => app.place()
     :char(' ') => app.lift()
     :char('x') => app.swap()

@@ -6,7 +6,7 @@ import ./styles
 const keys = [
   ("Arrows, h j k l", "Move around the bay or the tanks. [ ] or 1 to 5 picks a bay"),
   ("n p, Tab", "Next or previous box on the list, next port's boxes"),
-  ("Enter", "Place that box on top of the stack at the cursor"),
+  ("Enter, + -", "Stack that box at the cursor, correct its weight by 1 t"),
   ("Space, x then x", "Lift a box back to the quay, swap two even between bays"),
   ("s, a", "Suggest a slot (Enter takes it), load the rest that way"),
   ("t", "Ballast panel: + - pump 10 t, f fill, e empty, Esc close"),

@@ -95,6 +95,23 @@ test "water is saved as it's pumped, and is there for the voyage once the plan r
   })
 }
 
+test "a corrected weight is saved, and can be corrected again once the plan reopens"
+    with scenarios {
+  scenarios.run(main, autostart: false, () => {
+    first = start("")
+    press(first, "-", "▶  D  #401 31 t")
+    expect quit(first) == 0
+
+    second = start("")
+    press(second, "", "▶  D  #401 31 t")
+    press(second, "+", "#401 now weighs 32 t.")
+    press(second, "+", "Nothing changed.")
+    expect saved("plan.json") == Plan.sample()
+    press(second, "u", "▶  D  #401 31 t")
+    expect quit(second) == 0 and saved("plan.json").quay[0].tonnes == 31
+  })
+}
+
 test "looking around makes no file, and w does" with scenarios {
   scenarios.run(main, autostart: false, () => {
     program = start("")

@@ -38,6 +38,13 @@ pub spec fn has_distinct_numbers(boxes: [Container]) -> Bool {
   }
 }
 
+// Whether these are the same containers for the same ports, whatever they weigh.
+pub spec fn are_same_boxes(boxes: [Container], others: [Container]) -> Bool {
+  boxes.size == others.size and every i, box in boxes {
+    box.number == others[i].number and box.destination == others[i].destination
+  }
+}
+
 // The last port's boxes come first, then the heaviest, and then the lowest number.
 pub spec fn is_loaded_no_later(box: Container, other: Container) -> Bool {
   if box.destination != other.destination { return Int(box.destination) > Int(other.destination) }

@@ -8,6 +8,7 @@ import ./cross_section
 import ./figures
 import ./help
 import ./panels
+import ./plan
 import ./scene
 import ./ship
 import ./side_view { Scale }
@@ -22,7 +23,7 @@ const practice_notice = " FOR PRACTICE ONLY: simplified model "
 // Returns true if a key was pressed.
 pub fn show(edit app: App) -> Bool {
   claim if (old app).is_consistent() {
-    app.is_consistent() and app.plan.cargo == (old app).plan.cargo
+    app.is_consistent() and plan.are_same_boxes(app.plan.cargo, (old app).plan.cargo)
   }
 
   var has_key = false
