@@ -99,11 +99,19 @@ pub data Choice { slot: Slot, added_lifts: Int, unease: F64 }
 
 pub data Advice {
   best: Choice?,
-  // These count the stacks that have room, by what was found there.
+  choices: List<Choice>,  // every safe slot, including the best
+  // These count the other stacks that have room, by what was found there.
   too_heavy: Int,
   outside_limits: Int,
-  more_lifts: Int,
-  equal_lifts: Int,  // not counting the best one
+}
+
+// The safe slots that add as many extra lifts as this one, including itself.
+pub fn Advice.level_with(self, chosen: Choice) -> List<Choice> {
+  @choices.filter(choice => choice.added_lifts == chosen.added_lifts)
+}
+
+pub fn Advice.count_with_more_lifts(self, chosen: Choice) -> Int {
+  @choices.count(choice => choice.added_lifts > chosen.added_lifts)
 }
 
 fn rate(
@@ -174,9 +182,7 @@ pub fn advise(stacks: Stowage, ballast: Ballast, box: Container) -> Advice {
 
   fewest = choices.map(choice => choice.added_lifts).min()
   best = choices.filter(choice => choice.added_lifts == fewest).min_by(choice => choice.unease)
-  more_lifts = choices.count(choice => choice.added_lifts != fewest)
-  equal_lifts = choices.count(choice => choice.slot != best?.slot) - more_lifts
-  Advice { best, too_heavy, outside_limits, more_lifts, equal_lifts }
+  Advice { best, choices, too_heavy, outside_limits }
 }
 
 // Whether boxes have only been added, on top of those that were there.

@@ -53,7 +53,7 @@ test "no slot is suggested if a later leg's water puts her outside her limits" {
 test "a full ship has no slot" {
   stacks = plan_with(layer(:hold, 3, :alder, 4) + layer(:deck, 3, :alder, 4)).stacks
   expect advise(stacks, no_ballast, box_for(:alder, 4))
-    == Advice { best: none, too_heavy: 0, outside_limits: 0, more_lifts: 0, equal_lifts: 0 }
+    == Advice { best: none, choices: [], too_heavy: 0, outside_limits: 0 }
 }
 
 test "the suggestions load the whole sample safely, with no extra lifts" {
@@ -97,8 +97,8 @@ test "the advice is what trying every stack by hand finds" (
   expect found.best?.added_lifts == safe.map(((_, added)) => added).min()
   if found.best is some(best) {
     expect safe.has((best.slot, best.added_lifts))
-    expect found.more_lifts == safe.count(((_, added)) => added > best.added_lifts)
-    expect found.more_lifts + found.equal_lifts + 1 == safe.size
+    expect found.count_with_more_lifts(best) == safe.count(((_, added)) => added > best.added_lifts)
+    expect found.count_with_more_lifts(best) + found.level_with(best).size == safe.size
 
     chosen = nearness_to_limits(with_box(before.stacks, box, best.slot.stack), before.ballast)
     for (slot, _) in safe.filter(((_, added)) => added == best.added_lifts) {

@@ -25,8 +25,9 @@ pub fn why(stacks: Stowage, ballast: Ballast, box: Container, found: Advice, bes
     wording.extra_lifts(best.added_lifts)
   }
 
-  rank = if found.equal_lifts > 0 {
-    "the steadiest of {found.equal_lifts + 1} such slots"
+  level = found.level_with(best)
+  rank = if level.size > 1 {
+    "the steadiest of {level.size} such slots"
   } else {
     "the only such slot that's safe"
   }
@@ -34,7 +35,7 @@ pub fn why(stacks: Stowage, ballast: Ballast, box: Container, found: Advice, bes
   choice = "Enter puts {box.label()} in {best.slot.label()}: {lifts}, {rank}."
 
   trial = advice.with_box(stacks, box, best.slot.stack)
-  others = tally(unsafe_stacks(found) + [(found.more_lifts, "with more lifts")])
+  others = tally(unsafe_stacks(found) + [(found.count_with_more_lifts(best), "with more lifts")])
   passed_over = if others.is_empty() { "" } else { "\nStacks passed over: {others}." }
   "{choice}\n{margins(trial, ballast, best.slot.stack)}{passed_over}"
 }
@@ -93,10 +94,9 @@ test "the longest explanations fit in three lines of 80 columns" {
   best = Choice { slot: ship.Slot { stack: 28, height: 0 }, added_lifts: 18, unease: 0.0 }
   found = Advice {
     best,
+    choices: List.filled(each(1, 15), best) + List.filled(15, Choice { ..best, added_lifts: 19 }),
     too_heavy: 15,
     outside_limits: 15,
-    more_lifts: 15,
-    equal_lifts: each(0, 14),
   }
 
   lines = why(plan.Plan.sample().stacks, tanks.no_ballast, box, found, best)
