@@ -154,6 +154,18 @@ pub fn advise(stacks: Stowage, ballast: Ballast, box: Container) -> Advice {
       and is_among_the_best(stacks, ballast, box, best.slot.stack)
   }
 
+  // The choices are the tops of the safe stacks, and none is left out.
+  claim every choice in result.choices {
+    choice.slot.height == stacks[choice.slot.stack].size
+      and is_safe(stacks, ballast, box, choice.slot.stack)
+  }
+
+  claim every stack in 0..stack_count {
+    if is_safe(stacks, ballast, box, stack) {
+      result.choices.any(choice => choice.slot.stack == stack)
+    }
+  }
+
   // It only gives up if no stack is safe.
   claim (result.best is not none) == has_safe_slot(stacks, ballast, box)
 

@@ -1,5 +1,5 @@
 // The state of the interface, and what the user can do to it. Nothing here draws or saves.
-import ./advice
+import ./advice { Advice, Choice }
 import ./ballast_advice
 import ./cargo { Container, Port, Tonnes }
 import ./explanation
@@ -56,12 +56,11 @@ pub data App {
   has_quit: Bool = false,
 }
 
-// A suggestion that's on show is one of the best slots for the selected box, and is where Enter
-// would put it.
+// A suggestion that's on show is a safe slot for the selected box, and is where Enter would put it.
 pub spec fn App.suggestion_stands(self) -> Bool {
   some(:suggested(slot, _)) = @notice else return true
   @selected_box() is some(box)
-    and advice.is_among_the_best(@plan.stacks, @plan.ballast, box, slot.stack)
+    and advice.is_safe(@plan.stacks, @plan.ballast, box, slot.stack)
     and slot.height == @plan.stacks[slot.stack].size
     and @cursor.slot() == slot
     and @stage is :planning
@@ -155,24 +154,50 @@ pub fn App.place(edit self) {
 pub fn App.suggest(edit self) {
   box = @selected_box() else return @refuse(nothing_to_load)
   found = advice.advise(@plan.stacks, @plan.ballast, box)
-  best = found.best else return @refuse(explanation.why_none(box, found))
-  @move_to(best.slot)
+  @offer(box, found, found.best)
+}
+
+// Shows a slot and explains it, or says why there's none. `preface` goes before either.
+fn App.offer(edit self, box: Container, found: Advice, choice: Choice?, preface: Str = "") {
+  chosen = choice else return @refuse(preface + explanation.why_none(box, found))
+  @move_to(chosen.slot)
   @swap_from = none
-  @notice = :suggested(best.slot, explanation.why(@plan.stacks, @plan.ballast, box, found, best))
+  why = explanation.why(@plan.stacks, @plan.ballast, box, found, chosen)
+  @notice = :suggested(chosen.slot, preface + why)
+}
+
+// Brings a suggestion that was on show up to date. It only leaves its slot if that's now unsafe.
+fn App.renew_suggestion(edit self, box: Container, shown: Notice?, preface: Str = "") {
+  some(:suggested(slot, _)) = shown else return
+  found = advice.advise(@plan.stacks, @plan.ballast, box)
+  if found.choices.first_where(choice => choice.slot == slot) is some(kept) {
+    @offer(box, found, kept, preface)
+  } else {
+    @offer(
+      box,
+      found,
+      found.best,
+      "{slot.label()} isn't safe for {box.label()} at {box.tonnes} t.\n",
+    )
+  }
 }
 
 // Makes the selected box heavier, or lighter if `tonnes` is negative. It stays selected.
-pub fn App.correct_weight(edit self, tonnes: Int) {
+// `shown` is the notice that was on the screen when the key was pressed.
+pub fn App.correct_weight(edit self, tonnes: Int, shown: Notice?) {
   box = @selected_box() else return @refuse("Every box is aboard. Lift one to correct its weight.")
   weight = Tonnes.of(box.tonnes + tonnes) else {
     extreme = if tonnes > 0 { "heavy" } else { "light" }
-    return @refuse("Nothing changed. {box.description()} is as {extreme} as a box can be.")
+    reason = "Nothing changed. {box.description()} is as {extreme} as a box can be."
+    @refuse(reason)
+    return @renew_suggestion(box, shown, "{reason}\n")
   }
 
   var changed = @plan
   corrected = changed.reweigh(box, weight) catch _ { panic("the selected box is on the quay") }
   @change_to(changed, "{box.label()} now weighs {weight} t.")
   @selected = @plan.quay.find(corrected) else panic("it's still on the quay")
+  @renew_suggestion(corrected, shown)
 }
 
 pub fn App.load_the_rest(edit self) {

@@ -56,6 +56,10 @@ spec fn has_corrected(before: App, after: App, tonnes: Int) -> Bool {
   }
 }
 
+spec fn suggests(app: App, slot: ship.Slot) -> Bool {
+  app.notice is some(:suggested(shown, _)) and shown == slot
+}
+
 pub fn press(edit app: App, key: Key) {
   // No key adds a container or takes one away, or leaves a suggestion on show that's out of date.
   claim if (old app).is_consistent() {
@@ -83,6 +87,24 @@ pub fn press(edit app: App, key: Key) {
       and (app.notice is some(:suggested(_, _)))
         == (app.selected_box() is some(box)
           and advice.has_safe_slot(app.plan.stacks, app.plan.ballast, box))
+  }
+
+  // + and - keep a suggestion exactly if its slot is safe at the new weight. If it isn't, they
+  // suggest another whenever one is safe.
+  claim if key is :char('+' | '-')
+      and (old app).suggestion_stands()
+      and (old app).notice is some(:suggested(slot, _)) {
+    app.selected_box() is some(box)
+      and suggests(app, slot) == advice.is_safe(app.plan.stacks, app.plan.ballast, box, slot.stack)
+      and (app.notice is some(:suggested(_, _)))
+        == advice.has_safe_slot(app.plan.stacks, app.plan.ballast, box)
+  }
+
+  // Unless it was kept in that way, no safe slot adds fewer extra lifts than the one suggested.
+  claim if not (old app).shows_help and app.notice is some(:suggested(slot, _)) {
+    (key is :char('+' | '-') and suggests(old app, slot))
+      or (app.selected_box() is some(box)
+        and advice.is_among_the_best(app.plan.stacks, app.plan.ballast, box, slot.stack))
   }
 
   // Enter then puts that box in that slot.
@@ -189,7 +211,7 @@ pub fn press(edit app: App, key: Key) {
     :char('q') => app.quit()
     :char('Q') => app.has_quit = true
     else => match app.stage {
-      :planning => press_while_planning(edit app, key)
+      :planning => press_while_planning(edit app, key, shown)
       :ballasting(cursor) => press_while_ballasting(edit app, key, cursor, shown)
       :arriving(_) | :after(_) =>
         app.refuse("The ship has sailed. Press Esc to go back and change the plan.")
@@ -218,13 +240,13 @@ pub fn press_while_hidden(edit app: App, key: Key) {
 }
 
 // These keys only work before sailing, since the boxes are in other slots later on.
-fn press_while_planning(edit app: App, key: Key) {
+fn press_while_planning(edit app: App, key: Key, shown: Notice?) {
   match key {
     :char('n') => app.select_by(1)
     :char('p') => app.select_by(-1)
     :tab => app.select_next_port()
-    :char('+') => app.correct_weight(1)
-    :char('-') => app.correct_weight(-1)
+    :char('+') => app.correct_weight(1, shown)
+    :char('-') => app.correct_weight(-1, shown)
     :enter => app.place()
     :char(' ') => app.lift()
     :char('x') => app.swap()

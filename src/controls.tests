@@ -2,6 +2,8 @@
 import ./plan { Plan }
 import ./screens { frame_after, screen_after }
 import ./helpers
+import ./stability
+import ./voyage
 
 // Returns the boxes on show in the load list, with a ▶ before the selected one.
 fn load_list(screen: Str) -> List<Text> {
@@ -74,4 +76,110 @@ test "+ and - still pump in the ballast panel, and are refused on the voyage" {
   expect frame_after(edit state, "v-").text().contains("The ship has sailed.")
   expect load_list(frame_after(edit state, "\x1b").text())[0] == "▶#401 32 t"
   expect state.plan == helpers.ballasted(Plan.sample(), :alder, [10, 0, 0, 0])
+}
+
+// These keys load #401 and #402 as suggested, and then ask about #403.
+const third_suggestion = "s\rs\rs"
+
+test "a suggestion stays through a correction, though another slot is now steadier" {
+  asked = screen_after(Plan.sample(), third_suggestion)
+  expect asked.contains("Enter puts #403 in 10-02-02") and asked.contains("Stack 28 of 75 t")
+
+  kept = screen_after(Plan.sample(), "{third_suggestion}++")
+  expect kept.contains("Enter puts #403 in 10-02-02: no extra lifts, one of 60 such slots.")
+  expect kept.contains("Stack 30 of 75 t") and kept.contains("[▒▒▒▒]")
+  expect not kept.contains("steadiest") and not kept.contains("now weighs")
+
+  expect screen_after(Plan.sample(), "{third_suggestion}++\r").contains("10-02-02 #403 (30 t")
+  expect screen_after(Plan.sample(), "{third_suggestion}++s")
+    .contains("Enter puts #403 in 14-01-02")
+}
+
+test "a suggestion that's still the best is explained as s would" {
+  expect screen_after(Plan.sample(), "s-") == screen_after(Plan.sample(), "-s")
+  expect screen_after(Plan.sample(), "{third_suggestion}++--")
+    == screen_after(Plan.sample(), third_suggestion)
+}
+
+test "a suggestion stays with its box as that moves down the load list" {
+  expect screen_after(Plan.sample(), "s-----\r").contains("06-02-02 #401 (27 t")
+}
+
+test "a correction that's refused says why, and keeps the suggestion" {
+  screen = screen_after(Plan.sample(), each("s+", "s++"))
+  expect screen.count("Nothing changed.") == 1 and screen.contains("[▒▒▒▒]")
+  expect screen.contains("Enter puts #401 in 06-02-02") and screen.contains("Stack 32 of 75 t")
+  expect screen_after(Plan.sample(), "s+u").contains("There's nothing to undo.")
+}
+
+// Each stack in the holds has 60 t, so only a box of up to 15 t can go on top. Each stack on deck
+// has a box for Alder, so there it would cost an extra lift.
+fn holds_nearly_full(waiting: cargo.Tonnes) -> Plan {
+  in_holds = ship.all_slots()
+    .filter(slot => ship.level_of(slot.stack) is :hold and slot.height < 2)
+    .map(slot => helpers.Load { stack: slot.stack, destination: :dunmere, tonnes: 30 })
+  helpers.plan_with(in_holds + helpers.layer(:deck, 1, :alder, 4), [(:dunmere, waiting)])
+}
+
+test "a suggestion moves if the new weight would overload its stack, and says so" {
+  var state = App { plan: holds_nearly_full(14) }
+  expect frame_after(edit state, "s+").text().contains("Stack 75 of 75 t")
+  first = state.cursor.slot() else panic("it's on the suggestion")
+
+  moved = frame_after(edit state, "+").text()
+  expect moved.contains("{first.label()} isn't safe for #089 at 16 t.")
+  expect moved.contains("Enter puts #089") and moved.contains("Stack 20 of 50 t")
+  expect frame_after(edit state, "\r").text().contains("Within limits")
+}
+
+test "a suggestion is withdrawn if no slot is safe at the new weight" {
+  var state = App { plan: helpers.deeply_laden(540, [(:alder, 10)]) }
+  screen = frame_after(edit state, "s+").text()
+  expect screen.contains("No slot is safe") and state.selected_box()?.tonnes == 11
+  expect not screen.contains("Enter puts") and not screen.contains("▒")
+}
+
+test "a suggestion that stays says if a slot with fewer extra lifts has become safe" {
+  kept = screen_after(holds_nearly_full(16), "s-")
+  expect kept.contains("06-02-84: 1 extra lift, but s now finds a slot with fewer.")
+  expect kept.contains("Stack 19 of 50 t") and not kept.contains("with more lifts")
+  expect screen_after(holds_nearly_full(16), "s-s").contains("-06: no extra lifts")
+}
+
+test "after any corrections, the suggestion is kept and ranked as trying every stack would have it" (
+  loads: List<helpers.Load>,
+  port: cargo.Port,
+  tonnes: cargo.Tonnes,
+  is_heavier: Bool,
+  presses: u8,
+) {
+  set_time_limit(120s)
+  var state = App { plan: helpers.plan_with(loads.first_items(100), [(port, tonnes)]) }
+  key = if is_heavier { "+" } else { "-" }
+  _ = frame_after(edit state, "s" + key.repeat(presses % 6))
+  some(:suggested(shown, _)) = copy state.notice else return
+  screen = frame_after(edit state, key).text()
+
+  box = state.selected_box() else panic("it stays selected")
+  var safe = Map<ship.Slot, (Int, F64)>()
+  for stack in 0..ship.stack_count {
+    var trial = copy state.plan
+    slot = trial.place(box, stack) catch _ { continue }
+    if plan.is_overloaded(trial.stacks, stack) { continue }
+    if stability.first_fault(trial.stacks, trial.ballast) is not none { continue }
+    nearness = Port.all.map(
+      leg => helpers.nearness_to_limits(stability.on_leg(trial.stacks, trial.ballast, leg))
+    )
+    safe[slot] = (voyage.total_extra_lifts(trial.stacks), nearness.sum())
+  }
+
+  expect screen.contains("Enter puts {box.label()} in {shown.label()}") == safe.has(shown)
+  expect screen.contains("No slot is safe") == safe.is_empty()
+  some(:suggested(offered, _)) = state.notice else return
+  (lifts, nearness) = safe.get(offered) else panic("the suggestion isn't safe")
+  has_fewer = safe.values().any(other => other.0 < lifts)
+  has_steadier = safe.values().any(other => other.0 == lifts and other.1 < nearness - 1e-9)
+  expect screen.contains("a slot with fewer") == has_fewer
+  expect not (screen.contains("steadiest") and (has_fewer or has_steadier))
+  expect screen.contains("Stack {plan.tonnes(state.plan.stacks[offered.stack]) + box.tonnes} of ")
 }

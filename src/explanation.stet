@@ -18,26 +18,40 @@ fn unsafe_stacks(found: Advice) -> List<(Int, Str)> {
   [(found.too_heavy, "overloaded"), (found.outside_limits, "outside limits")]
 }
 
-pub fn why(stacks: Stowage, ballast: Ballast, box: Container, found: Advice, best: Choice) -> Text {
-  lifts = if best.added_lifts == 0 {
-    "no extra lifts"
-  } else {
-    wording.extra_lifts(best.added_lifts)
-  }
-
-  level = found.level_with(best)
-  rank = if level.size > 1 {
+// Says how a safe slot compares with the others. One that was kept through a change of weight may
+// no longer be the best.
+fn rank(found: Advice, chosen: Choice) -> Text {
+  level = found.level_with(chosen)
+  if found.choices.any(other => other.added_lifts < chosen.added_lifts) {
+    "but s now finds a slot with fewer"
+  } else if level.any(other => other.unease < chosen.unease) {
+    "one of {level.size} such slots"
+  } else if level.size > 1 {
     "the steadiest of {level.size} such slots"
   } else {
     "the only such slot that's safe"
   }
+}
 
-  choice = "Enter puts {box.label()} in {best.slot.label()}: {lifts}, {rank}."
+pub fn why(
+  stacks: Stowage,
+  ballast: Ballast,
+  box: Container,
+  found: Advice,
+  chosen: Choice,
+) -> Text {
+  lifts = if chosen.added_lifts == 0 {
+    "no extra lifts"
+  } else {
+    wording.extra_lifts(chosen.added_lifts)
+  }
 
-  trial = advice.with_box(stacks, box, best.slot.stack)
-  others = tally(unsafe_stacks(found) + [(found.count_with_more_lifts(best), "with more lifts")])
+  choice = "Enter puts {box.label()} in {chosen.slot.label()}: {lifts}, {rank(found, chosen)}."
+
+  trial = advice.with_box(stacks, box, chosen.slot.stack)
+  others = tally(unsafe_stacks(found) + [(found.count_with_more_lifts(chosen), "with more lifts")])
   passed_over = if others.is_empty() { "" } else { "\nStacks passed over: {others}." }
-  "{choice}\n{margins(trial, ballast, best.slot.stack)}{passed_over}"
+  "{choice}\n{margins(trial, ballast, chosen.slot.stack)}{passed_over}"
 }
 
 // The stack's weight, and the range of each figure over the whole voyage.
@@ -92,9 +106,12 @@ pub fn every_leg(hopeless: [Port]) -> Text {
 test "the longest explanations fit in three lines of 80 columns" {
   box = Container { number: 999, destination: :dunmere, tonnes: 32 }
   best = Choice { slot: ship.Slot { stack: 28, height: 0 }, added_lifts: 18, unease: 0.0 }
+  rival = each(best, Choice { ..best, unease: -1.0 }, Choice { ..best, added_lifts: 17 })
   found = Advice {
     best,
-    choices: List.filled(each(1, 15), best) + List.filled(15, Choice { ..best, added_lifts: 19 }),
+    choices: List.filled(each(0, 14), rival)
+      + [best]
+      + List.filled(15, Choice { ..best, added_lifts: 19 }),
     too_heavy: 15,
     outside_limits: 15,
   }

@@ -72,6 +72,7 @@ fn main() {
   play([("", "All aboard."), ("v", "30 boxes to discharge"), ("vvvvvvv", "0 extra lifts in all")])
 
   io.save("plan.json", largest_plan())
+  play([("s", "Stack 8 of"), ("+", "Stack 9 of"), ("n", "Next is"), ("p-", "now weighs 8 t")])
   play([("a", "Placed 164 boxes"), ("s", "The ship is full.")])
   play([("", "835 of 999 on the quay"), ("tf", "now has 100 t"), ("a", "Each leg has the least")])
 
