@@ -61,7 +61,7 @@ spec fn suggests(app: App, slot: ship.Slot) -> Bool {
 }
 
 pub fn press(edit app: App, key: Key) {
-  // No key adds a container or takes one away, or leaves a suggestion on show that's out of date.
+  // No key adds a container or takes one away, or leaves a suggestion on show that doesn't stand.
   claim if (old app).is_consistent() {
     app.is_consistent() and plan.are_same_boxes(app.plan.cargo, (old app).plan.cargo)
   }
