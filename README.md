@@ -95,13 +95,14 @@ The model treats angles as small, so it gives no list beyond 15°. A larger one 
 The proofs take the ship's shape from src/ship.stet, and the stability model from src/textbook.stet, which gives it exactly and shares no sum or limit with the code. They're about calls that return, and don't rule out a panic. "On every leg" means at both of its ends: as she sails, and as she arrives.
 
 - **No container vanishes or appears twice.** In every plan, each container of the cargo is either on the quay or in one slot, and no key adds one, removes one or changes its number or port, even undo. Placing, lifting and swapping leave the other boxes in their stacks and in order, and the load list stays in order. On the voyage, a box stays in its stack until its own port, and no longer.
-- **Correcting a weight changes nothing else in the plan.** While planning, `+` and `-` change the selected box by 1 t, keep it selected, and keep the plan as it was for undo. They change no other box's weight, no box's number, port or slot, and no water. Apart from undo, no other key changes a weight.
+- **Correcting a weight changes nothing else in the plan.** While planning, `+` and `-` change the selected box by 1 t, keep it selected, and remember the earlier plan for undo. They change no other box's weight, no box's number, port or slot, and no water. Apart from undo, no other key changes a weight.
 - **Every box weighs from 4 t to 32 t.** A weight's type allows no other. A `+` or `-` that would go beyond that, or that has no box to correct, leaves the plan alone and adds nothing to undo.
 - **No stack is taller than the ship has room for,** at any stage of the voyage. A stack is a list from the bottom up, so a box can't hang in the air.
 - **GM, trim, list and draft are the model's,** with each box that's aboard on that leg counted once, in its own slot, that leg's water and slack tanks, and the fuel that she has at that end of it. Each is rounded toward danger, and rounding never hides a fault or makes one up. The gauges are given the figures for the stage on show, or for the ballast panel's leg. GM and list are never outside their limits only as she sails, so the table hides no fault by giving those on arrival.
 - **A suggested slot is safe, and when it's first suggested, no safe slot adds fewer extra lifts.** It's right on top of a stack that has room, and on every leg that stack is within its weight, and GM, trim, list and draft are within the limits, with the water as it's set. This holds because each stack is checked on every request. A suggestion is only refused if no stack is safe.
-- **`s` and then Enter puts that box in that slot,** and moves no other. `+` and `-` keep a suggestion exactly if its slot is safe at the new weight, and otherwise suggest another whenever one is safe. Enter takes those too. No key leaves a suggestion on show that's unsafe for the selected box, or isn't where Enter would put it.
-- **Loading the rest gives each box such a slot,** and no box that it leaves on the quay has a safe slot. It doesn't move a box that's aboard, or make a safe plan unsafe.
+- **`s` and then Enter puts that box in that slot,** and moves no other. No key leaves a suggestion on show that's unsafe for the selected box, or isn't where Enter would put it.
+- **A suggestion stays through `+` and `-` exactly if its slot is safe at the new weight.** Otherwise they suggest another, whenever one is safe. Enter takes either. One that stays may no longer have the fewest extra lifts.
+- **Loading the rest gives each box a safe slot with the fewest extra lifts at its turn,** which may not be the fewest for the whole load. No box that it leaves on the quay has a safe slot. It doesn't move a box that's aboard, or make a safe plan unsafe.
 - **Proposed water keeps GM, trim, list and draft within limits at both ends of its leg, and no less water would.** That's among all of the settings in steps of 10 t, and holds because they're checked on every request, from the least up. A proposal is only refused if no setting will do. Enter gives it to that leg and no other, and no key leaves one on show that's out of date. In the panel, `a` gives each leg such water, and a leg that has none keeps what it had.
 - **No tank holds less than nothing, or more than its size.** `+`, `-`, `f` and `e` pump the cursor's tank as they say, and no other.
 - **Pumping never moves a box.** Apart from undo, no key moves a box while the ballast panel is open, and none changes the water while it's closed.
@@ -109,10 +110,13 @@ The proofs take the ship's shape from src/ship.stet, and the stability model fro
 - **The boxes that get a `*` are those same boxes:** for any port before sailing, and for the port on show after that. A box that's been picked for a swap gets an `x` instead.
 - **The verdict is "Within limits" exactly if** GM, trim, list, draft and every stack's weight are within their limits on every leg. Each GM, trim and list on the gauges or in the table is flagged exactly if it's outside its own limit, and a list beyond 15° is put into words with its side and no figure.
 - **A saved plan reopens as it was.** A file opens exactly if it's JSON of the right shape, with no repeated number, shared or unknown slot, unsupported box, repeated tank or amount that a tank can't hold. Each container is then where the file says, and each tank has the water that it says.
-- **A save only replaces the file as this run last read or wrote it,** unless Shift-W asked for it after a conflict was found. Nothing else writes a file. After a try at saving, either the plan is flagged as not saved, or it's the one that was last read or written. Another program may have changed the file since.
-- **`q` only quits a plan that was opened or changed if it has just read the file, and that holds the plan.** If it finds the file gone or different, or can't read it, it writes nothing and flags the plan as not saved. If the plan is saved and it reads the same bytes, it quits. So it does on a new plan that was never changed or saved, unless a save was refused. Shift-Q on a plan that isn't saved writes nothing.
+- **A save only replaces the file if it's unchanged since this run last read or wrote it,** unless you press Shift-W after a change was found. That relies on a check as it runs, described below. Nothing else writes a file. After a try at saving, either the plan is flagged as not saved, or it's the one that this run last read or wrote. Another program may have changed the file since.
+- **`q` only quits a plan that was opened or changed if it has just read the file, and that holds the plan.** If it finds the file gone or different, or can't read it, it writes nothing and flags the plan as not saved. It does quit if the plan is saved and the file is unchanged. It also quits a new plan that was never changed or saved, unless a save was refused. Shift-Q on a plan that isn't saved writes nothing.
 
-The proofs about the screen stop at the words and marks that are chosen, and those about keys cover one key at a time. Drawing them, the terminal library's loop from one key to the next, that a save is tried after each change, and that the program ends just when a quit is granted, are only tested.
+### Where the proofs stop
+- **The screen.** It's proved what the figures are, and which flags, marks and verdict they call for. Writing the figures out, putting each in its place with its `!` or `*`, and what the messages and explanations say are only tested.
+- **The keys.** The proofs cover one key at a time, with the help closed, on a terminal of at least 80 by 24. Getting the keys from the terminal, and that they change nothing on a smaller one, are only tested. So is that Enter, Space and `x` act at the cursor, and that `u` takes a change back.
+- **Saving and quitting.** It's proved what a save or a request to quit does. That each change starts a save, that `w`, Shift-W, `q` and Shift-Q are acted on, and that the program ends just when it's allowed to quit, are only tested.
 
 ## What's checked as it runs
 - Each save reads back its text once the line breaks are in, and writes the JSON on one line if they changed its meaning. The proof that a plan reopens relies on that check.
