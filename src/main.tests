@@ -234,6 +234,54 @@ test "a W that was typed along with q doesn't answer its warning" with scenarios
   })
 }
 
+// Types the keys once there's been time to read the screen, and returns the screen that they leave.
+fn after_pause(program: HostProcess, keys: Str) -> Text {
+  _ = tasks.sleep(1s)
+  program.type_text(keys)
+  _ = tasks.sleep(1s)
+  screen(program)
+}
+
+test "W asks again if a second copy has saved a plan since the file was found gone" with scenarios {
+  set_time_limit(120s)
+  scenarios.run(main, autostart: false, () => {
+    first = start("")
+    press(first, "-", "#401 now weighs 31 t.")
+    delete("plan.json")
+    press(first, "q", "The file is gone.")
+    second = start("")
+    press(second, "a", "Placed 120 boxes")
+    expect quit(second) == 0
+
+    warned = after_pause(first, "W")
+    expect saved("plan.json").quay.is_empty()
+    expect warned.contains("The file has changed again.") and warned.contains("NOT SAVED")
+
+    expect after_pause(first, "W").contains("Saved in plan.json.")
+    expect saved("plan.json").quay.size == 120 and saved("plan.json").quay[0].tonnes == 31
+  })
+}
+
+test "no key but W renews the warning, and W writes at once if the file is gone" with scenarios {
+  scenarios.run(main, autostart: false, () => {
+    program = start("")
+    press(program, "-", "#401 now weighs 31 t.")
+    write_file("plan.json", "one")
+    press(program, "-", "Another program changed the file.")
+    write_file("plan.json", "two")
+    for key in ["l", "q", "W"] { _ = after_pause(program, key) }
+    expect read_file("plan.json") == "two"
+
+    write_file("plan.json", "three")
+    expect after_pause(program, "W").contains("The file has changed again.")
+    expect read_file("plan.json") == "three"
+
+    delete("plan.json")
+    expect after_pause(program, "W").contains("Saved in plan.json.")
+    expect saved("plan.json").quay[0].description() == "#401 (30 t for Dunmere)"
+  })
+}
+
 test "a key that's typed after q changes nothing" with scenarios {
   scenarios.run(main, autostart: false, () => {
     expect quit(start(""), "\rq\r") == 0 and saved("plan.json").quay.size == 119
