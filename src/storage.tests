@@ -4,6 +4,7 @@ import tasks
 import extra/tui { Key }
 import ./controls
 import ./helpers { plan_with }
+import ./screens { frame_after }
 
 with Fs, Disk, FileInfo, FileControl = FakeDisk.new()
 
@@ -99,4 +100,65 @@ test "of three copies that save at the same time, one succeeds and the others ar
     expect ends.first_where(app => app.saving is :saved)?.plan
       == plan_file.decode(Fs.files["plan.json"])
   })
+}
+
+// What may be done to the file between two keys. `restore` puts back what this run last saved.
+type Meddling = nothing | write_one | write_two | delete | restore | deny
+
+// The keys are typed together, after a pause in which the screen is read. None stands for W.
+data Turn { meddling: Meddling, key: u8?, typed_ahead: List<u8?> }
+
+fn key_of(choice: u8?) -> Text {
+  keys = "l-+suwvq".char_list()
+  "{choice.map(index => keys[index % keys.size]) else 'W'}"
+}
+
+fn file_text() -> Text? { Fs.files.get("plan.json").map(bytes => bytes.utf8_lossy()) }
+
+fn meddle(meddling: Meddling, own: Str) {
+  Fs.denied = []
+  match meddling {
+    :nothing => {}
+    :write_one => io.save("plan.json", "one")
+    :write_two => io.save("plan.json", "two")
+    :delete => io.remove("plan.json")
+    :restore => io.save("plan.json", own)
+    :deny => Fs.denied = ["plan.json"]
+  }
+}
+
+test "whatever is done to the file, W replaces just what it held when the warning appeared" (
+  turns: List<Turn>,
+) {
+  set_time_limit(120s)
+  var own = plan_file.encode(plan_with([], [(:alder, 10)]))
+  io.save("plan.json", own)
+  var (app, storage) = open("plan.json")
+  var is_warning_shown = false, warned_of: Text? = none
+  for turn in turns.first_items(30) {
+    _ = tasks.sleep(1s)
+    meddle(turn.meddling, own)
+    held = file_text()
+    for choice in [turn.key] + turn.typed_ahead.first_items(2) {
+      _ = frame_after(edit app, key_of(choice))
+      storage.catch_up("plan.json", edit app)
+      if app.has_quit { return }
+    }
+
+    screen = frame_after(edit app, "").text()
+    is_answer = turn.key is none and turn.meddling is not :deny
+    if held is not none and held != own {
+      expect (file_text() != held) == (is_answer and held == warned_of)
+      if is_answer and is_warning_shown {
+        expect screen.contains("The file has changed again.") == (held != warned_of)
+      }
+    } else if is_answer and is_warning_shown {
+      expect screen.contains("plan.json saved")
+    }
+
+    was_shown = replace(edit is_warning_shown, screen.contains("Press Shift-W"))
+    if is_warning_shown and (is_answer or not was_shown) { warned_of = held }
+    if not screen.contains("NOT SAVED") { warned_of = none }
+    if file_text() != held { own = file_text() else panic("it never removes the file") }
+  }
 }
