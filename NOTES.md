@@ -1,6 +1,7 @@
 # Notes
 
 ## Open questions
+- If the file is put back just as this run last read or wrote it, any key saves the plan. So Shift-W does too, though the warning was about other contents. Nobody else's work is lost by that. Would you rather it said "The file has changed again."?
 - A suggestion is meant to stay when its box's weight is corrected, but the new weight can make its slot unsafe. Rule 3 wins there: the message says so, and suggests what `s` would, or says that no slot is safe. Would you rather it only withdrew the suggestion?
 - A corrected weight can also make a slot with fewer extra lifts safe. The suggestion stays, and its explanation says that `s` finds one with fewer. Would you rather it moved?
 
@@ -20,6 +21,7 @@
 13. Pumping never moves a box.
 14. Correcting a weight changes no other box's weight, no box's number, port or slot, and no water.
 15. Every box weighs from 4 t to 32 t.
+16. Shift-W never replaces contents that the user hasn't been warned about, save for an editor's write in the very instant of saving.
 
 ## Other rules
 - All cargo is loaded at Hythe, and none along the way.
@@ -48,6 +50,9 @@
 - The plan can't be changed while the voyage is on show. Boxes with no slot stay on the quay, and don't count in any figure.
 - A new plan's file is made at the first change, or by `w`. Undo only goes back to the start of this run.
 - If another program has changed the file, nothing is saved until Shift-W is pressed after the warning. A plain `w` never replaces that file. A Shift-W that comes within 50 ms of a refused save was typed ahead, and doesn't count. If the plan isn't saved, `q` refuses and `Q` quits without writing, with exit code 1.
+- A warning is about what the file held when it appeared. If Shift-W finds other contents, it writes nothing, and says "The file has changed again." That's a new warning, about those contents. Those words stay until a key that wasn't typed ahead.
+- No other key renews a warning that's on show, or is only covered by the help or a small terminal. One that comes back after "Can't save" is a new one.
+- If the file is gone, Shift-W writes at once, unless it was typed ahead. If the file can't be read, it writes nothing and says why, and a later Shift-W can still answer the warning.
 - `q` looks at the file before it quits. If that's gone, can't be read, or isn't byte for byte what this run last read or wrote, `q` leaves it alone, and it counts as a refused save. A `q` that finds the plan not saved tries to save it, as other keys do, and it takes another to quit.
 - `q` quits a new plan that was never changed or saved, whatever is in its file's place, unless a `w` was refused. `Q` and Ctrl-C don't look at the file.
 - While the plan isn't saved, the reason takes the last line of the message, even from a suggestion's explanation.

@@ -47,7 +47,7 @@ It needs a terminal of at least 80 by 24, and grows with a larger one.
 | `u` | Undo |
 | `v` `b`, Esc | Step on or back through the voyage, or return to the plan |
 | `w`, `?`, `q` | Save now, help, quit |
-| Shift-W | After a warning that another program has changed or deleted the file, write this plan there |
+| Shift-W | After a warning that another program has changed or deleted the file, write this plan there. If the file has changed again, it asks again |
 | Shift-Q | Quit without writing, even if the plan isn't saved |
 
 `B25` is a 25-tonne box for port B. `*` marks a box that has to be shifted, `↑` one that leaves at this port, and `!` a figure that's outside its limit.
@@ -110,7 +110,7 @@ The proofs take the ship's shape from src/ship.stet, and the stability model fro
 - **The boxes that get a `*` are those same boxes:** for any port before sailing, and for the port on show after that. A box that's been picked for a swap gets an `x` instead.
 - **The verdict is "Within limits" exactly if** GM, trim, list, draft and every stack's weight are within their limits on every leg. Each GM, trim and list on the gauges or in the table is flagged exactly if it's outside its own limit, and a list beyond 15° is put into words with its side and no figure.
 - **A saved plan reopens as it was.** A file opens exactly if it's JSON of the right shape, with no repeated number, shared or unknown slot, unsupported box, repeated tank or amount that a tank can't hold. Each container is then where the file says, and each tank has the water that it says.
-- **A save only replaces the file if it's unchanged since this run last read or wrote it,** unless you press Shift-W after a change was found. That relies on a check as it runs, described below. Nothing else writes a file. After a try at saving, either the plan is flagged as not saved, or it's the one that this run last read or wrote. Another program may have changed the file since.
+- **A save only replaces the file if it's unchanged since this run last read or wrote it,** unless Shift-W finds it gone, or holding what was read from it when the latest warning was raised. Only Shift-W renews a warning that still stands, and it then gives "The file has changed again." as its news. That relies on a check as it runs, described below. Nothing else writes a file. After a try at saving, either the plan is flagged as not saved, or it's the one that this run last read or wrote. Another program may have changed the file since.
 - **`q` only quits a plan that was opened or changed if it has just read the file, and that holds the plan.** If it finds the file gone or different, or can't read it, it writes nothing and flags the plan as not saved. It does quit if the plan is saved and the file is unchanged. It also quits a new plan that was never changed or saved, unless a save was refused. Shift-Q on a plan that isn't saved writes nothing.
 
 ### Where the proofs stop
@@ -132,5 +132,5 @@ The proofs take the ship's shape from src/ship.stet, and the stability model fro
 - That the screen gives no figure for a list beyond 15° anywhere, and that each figure on the gauges and in the table is whole, has its flag, and is clear of the next. They're read back in the same way.
 - What happens on the disk: a full or failing one, a power cut, a damaged file, and several copies of the program on one file, even saving at once.
 - The warnings and exit codes when `q` finds the file deleted, changed or unreadable, also on a terminal that's too small.
-- That the warning about another program's file is on show before Shift-W can replace it.
+- That the warning about another program's file is on show before Shift-W can replace it, that Shift-W then does, and that keys which were typed ahead neither answer a warning nor wipe it. The screen and the file are read back after generated keys and changes to the file.
 - The other keys and the rest of the screen, including the practice label.

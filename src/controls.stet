@@ -177,10 +177,10 @@ pub fn press(edit app: App, key: Key) {
   // No key can clear the warning that the plan isn't saved.
   claim app.saving == (old app).saving
 
-  // w only asks for a save. It takes W to overwrite, and only as the answer to a conflict.
+  // w only asks for a save. It takes W to overwrite, and only after a save has been refused.
   claim app.request == (old app).request or match app.request {
     some(:save) => key is :char('w')
-    some(:overwrite) => key is :char('W') and app.saving is :conflict and not (old app).shows_help
+    some(:overwrite) => key is :char('W') and app.is_unsaved() and not (old app).shows_help
     some(:quit) => key is :char('q')
     none => false
   }
@@ -207,7 +207,7 @@ pub fn press(edit app: App, key: Key) {
     :escape => app.cancel()
     :char('?') => app.shows_help = true
     :char('w') => app.request = :save
-    :char('W') if app.saving is :conflict => app.request = :overwrite
+    :char('W') if app.is_unsaved() => app.request = :overwrite
     :char('q') => app.quit()
     :char('Q') => app.has_quit = true
     else => match app.stage {

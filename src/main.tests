@@ -282,6 +282,49 @@ test "no key but W renews the warning, and W writes at once if the file is gone"
   })
 }
 
+// Starts a new plan, and has it warn of a file that reads "one".
+fn warned_of_one() -> HostProcess {
+  program = start("")
+  write_file("plan.json", "one")
+  press(program, "-", "Another program changed the file.")
+  program
+}
+
+test "keys that were typed ahead neither answer nor wipe the new warning" with scenarios {
+  scenarios.run(main, autostart: false, () => {
+    program = warned_of_one()
+    write_file("plan.json", "two")
+    expect after_pause(program, each("WW", "WlW", "Wq")).contains("The file has changed again.")
+    expect read_file("plan.json") == "two"
+    expect after_pause(program, "W").contains("Saved in plan.json.")
+  })
+}
+
+test "the help doesn't renew the warning that it covers" with scenarios {
+  scenarios.run(main, autostart: false, () => {
+    program = warned_of_one()
+    press(program, "?", "Help")
+    write_file("plan.json", "two")
+    expect not after_pause(program, "W").contains("Help")
+    expect after_pause(program, "W").contains("The file has changed again.")
+    expect read_file("plan.json") == "two"
+  })
+}
+
+test "W says why it can't read the file, and still answers the warning once it can" with scenarios {
+  scenarios.run(main, autostart: false, () => {
+    program = warned_of_one()
+    main_host().edit_disk(disk => disk.denied = ["plan.json"])
+    refused = after_pause(program, "W")
+    expect refused.contains("The file can't be read.") and refused.contains("access is denied")
+
+    main_host().edit_disk(disk => disk.denied = [])
+    expect read_file("plan.json") == "one"
+    if each(false, true) { delete("plan.json") }
+    expect after_pause(program, "W").contains("Saved in plan.json.")
+  })
+}
+
 test "a key that's typed after q changes nothing" with scenarios {
   scenarios.run(main, autostart: false, () => {
     expect quit(start(""), "\rq\r") == 0 and saved("plan.json").quay.size == 119

@@ -9,11 +9,15 @@ pub type Storage {
   contents: Snapshot,  // the file as this run last read or wrote it
   plan: Plan,
   refused_at: MonotonicTime? = none,  // when a save or a quit was last refused
+  warned_of: Snapshot? = none,        // what the file held when the latest warning appeared
+  has_changed_again: Bool = false,    // whether the last refusal said so
 }
   claim if @contents.bytes is some(bytes) { plan_file.holds(bytes, @plan) }
 
 // Nobody reads a warning this quickly, so a W that comes sooner was typed before it was shown.
 const type_ahead = 50ms
+
+const changed_again = "The file has changed again."
 
 // A file that doesn't exist yet starts with the sample cargo, and is made at the first change.
 pub fn open(path: Path) -> (App, Storage) {
@@ -46,10 +50,9 @@ pub fn open(path: Path) -> (App, Storage) {
 }
 
 spec fn has_written(contents: Snapshot) -> Bool {
-  any io.save(_, bytes, _) returned _ { contents.bytes is some(kept) and kept == bytes }
-    or any Snapshot.replace_if_unchanged(_, _, bytes) returned _ {
-      contents.bytes is some(kept) and kept == bytes
-    }
+  any Snapshot.replace_if_unchanged(_, _, bytes) returned _ {
+    contents.bytes is some(kept) and kept == bytes
+  }
 }
 
 // Whether the file was read, and had just these contents.
@@ -60,20 +63,40 @@ spec fn has_found(path: Path, contents: Snapshot) -> Bool {
 // Saves the plan if it has changed, if the user asked, or if the last try failed. What another
 // program wrote is only replaced if the user asks after being told of it. It also answers q.
 pub fn Storage.catch_up(edit self, path: Path, edit app: App) {
-  // The file is only replaced if it's as this run left it, or if W was pressed during a conflict.
-  claim never uses files except [files.read, io.save, Snapshot.replace_if_unchanged]
-  claim before Snapshot.replace_if_unchanged(seen, to, _) { seen == old @contents and to == path }
-  claim before io.save(to, _, _) {
-    (old app).request is some(:overwrite) and (old app).saving is :conflict and to == path
+  // The file is only written if it's as this run left it, or if W finds it gone or as it was when
+  // the warning appeared.
+  claim never uses files except [files.read, Snapshot.replace_if_unchanged]
+  claim before Snapshot.replace_if_unchanged(seen, to, _) {
+    to == path
+      and (seen == old @contents
+        or ((old app).request is some(:overwrite)
+          and (seen.bytes is none or seen == old @warned_of)))
+  }
+
+  // A warning is about what the file has just been found to hold.
+  claim if @warned_of is some(found) and @warned_of != old @warned_of {
+    has_found(path, found) and app.saving is :conflict
+  }
+
+  // One that's on show is only renewed by W, which says so.
+  claim if (old app).saving is :conflict
+      and (old @warned_of) is some(shown)
+      and @warned_of is some(found)
+      and found != shown {
+    (old app).request is some(:overwrite) and app.notice == :refused(changed_again)
   }
 
   claim app.request is none
 
-  // Q writes nothing. Otherwise it tries whenever there's something to save.
+  // Q writes nothing. Otherwise it tries whenever there's something to save, unless W can't read
+  // the file.
   claim if (old app).has_quit and (old app).is_unsaved() {
-    io.save never called and Snapshot.replace_if_unchanged never called and app.is_unsaved()
+    Snapshot.replace_if_unchanged never called and app.is_unsaved()
   } else if (old app).request is some(:save | :overwrite) or (old self).is_behind(old app) {
-    io.save called or Snapshot.replace_if_unchanged called
+    Snapshot.replace_if_unchanged called
+      or ((old app).request is some(:overwrite)
+        and read_again failed _
+        and app.saving is :failed(_))
   }
 
   claim not has_written(@contents) or app.saving is :saved
@@ -82,8 +105,6 @@ pub fn Storage.catch_up(edit self, path: Path, edit app: App) {
   claim before Snapshot.replace_if_unchanged(_, _, bytes) {
     plan_file.decode(bytes) == (old app).plan
   }
-
-  claim before io.save(_, bytes, _) { plan_file.decode(bytes) == (old app).plan }
 
   // Unless the screen says that it isn't saved, the plan is the one that was last read or written.
   claim app.is_unsaved() or @plan == app.plan
@@ -110,9 +131,9 @@ pub fn Storage.catch_up(edit self, path: Path, edit app: App) {
     }
   }
 
-  // Looking at the file never writes it.
-  claim if file_changes.snapshot called {
-    io.save never called and Snapshot.replace_if_unchanged never called
+  // When q looks at the file, it never writes it.
+  claim if (old app).request is some(:quit) and not (old self).is_behind(old app) {
+    Snapshot.replace_if_unchanged never called
   }
 
   // Saving never changes the plan, or what a suggestion is about.
@@ -125,17 +146,18 @@ pub fn Storage.catch_up(edit self, path: Path, edit app: App) {
   is_asked = request is not none
   if not (is_asked or @is_behind(app)) { return }
 
-  is_answer = request is some(:overwrite)
-    and app.saving is :conflict
-    and @refused_at is some(then)
-    and Clock.monotonic() - then >= type_ahead
+  is_typed_ahead = @refused_at is some(then) and Clock.monotonic() - then < type_ahead
+  is_answer = request is some(:overwrite) and not is_typed_ahead
+  expected = if is_answer {
+    @replaceable(path) catch e { return @refuse_unreadable(e, edit app) }
+  } else {
+    @contents
+  }
+
   text = plan_file.encode(app.plan)
-  {
-    if is_answer { io.save(path, text) } else { @contents.replace_if_unchanged(path, text) }
-  } catch e {
-    app.saving = if e.reason is :changed { :conflict } else { :failed("{e.reason}") }
-    @refused_at = Clock.monotonic()
-    return
+  expected.replace_if_unchanged(path, text) catch e {
+    if e.reason is :changed { return @warn(path, edit app, is_answer, is_typed_ahead) }
+    return @refuse(:failed("{e.reason}"), edit app)
   }
 
   self = Storage { contents: Snapshot { bytes: text.into_bytes() }, plan: app.plan }
@@ -145,23 +167,49 @@ pub fn Storage.catch_up(edit self, path: Path, edit app: App) {
 
 fn Storage.is_behind(self, app: App) -> Bool { app.plan != @plan or app.is_unsaved() }
 
+// Returns what the file has to hold for W to write it.
+fn Storage.replaceable(self, path: Path) -> Snapshot {
+  found = read_again(path)
+  if found.bytes is none or found == @warned_of { found } else { @contents }
+}
+
+// Warns that another program has changed the file. Only W renews a warning that's on show.
+fn Storage.warn(edit self, path: Path, edit app: App, is_answer: Bool, is_typed_ahead: Bool) {
+  is_renewed = is_answer and @warned_of is not none
+  if is_answer or app.saving is not :conflict {
+    @warned_of = read_again(path) catch e { return @refuse_unreadable(e, edit app) }
+  }
+
+  // A key that was typed ahead mustn't wipe the new warning before it can be read.
+  @has_changed_again = is_renewed or (is_typed_ahead and @has_changed_again)
+  @refuse(:conflict, edit app)
+  if @has_changed_again { app.refuse(changed_again) }
+}
+
+fn Storage.refuse(edit self, saving: Saving, edit app: App) {
+  app.saving = saving
+  @refused_at = Clock.monotonic()
+}
+
+fn Storage.refuse_unreadable(edit self, problem: io.Error, edit app: App) {
+  @refuse(:failed("{problem.reason}"), edit app)
+  app.refuse("The file can't be read. {not_saved}")
+}
+
 // Quits if the file is still as this run left it. If it isn't, that counts as a refused save.
 fn Storage.quit_if_kept(edit self, path: Path, edit app: App) {
   // A new plan that has no file yet has nothing to lose.
-  if @contents.bytes is not none and mismatch(path, @contents) is some((saving, why)) {
-    app.saving = saving
-    app.refuse("{why} {not_saved}")
-    @refused_at = Clock.monotonic()
-  } else {
-    app.has_quit = true
+  if @contents.bytes is not none {
+    found = read_again(path) catch e { return @refuse_unreadable(e, edit app) }
+    if found != @contents {
+      why = if found.bytes is none { "The file is gone." } else { "The file has changed." }
+      @warned_of = found
+      @refuse(:conflict, edit app)
+      return app.refuse("{why} {not_saved}")
+    }
   }
-}
 
-// Says why the file doesn't have these contents, unless it does.
-fn mismatch(path: Path, contents: Snapshot) -> (Saving, Text)? {
-  found = read_again(path) catch e { return (:failed("{e.reason}"), "The file can't be read.") }
-  if found == contents { return none }
-  (:conflict, if found.bytes is none { "The file is gone." } else { "The file has changed." })
+  app.has_quit = true
 }
 
 // Reading a named pipe would wait for a writer, with the screen frozen.
