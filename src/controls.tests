@@ -1,6 +1,6 @@
 // These tests correct weights by typing into the whole view.
 import ./plan { Plan }
-import ./screens { frame_after, screen_after }
+import ./screens { frame_after, message_after, screen_after }
 import ./helpers
 import ./stability
 import ./voyage
@@ -182,4 +182,44 @@ test "after any corrections, the suggestion is kept and ranked as trying every s
   expect screen.contains("a slot with fewer") == has_fewer
   expect not (screen.contains("steadiest") and (has_fewer or has_steadier))
   expect screen.contains("Stack {plan.tonnes(state.plan.stacks[offered.stack]) + box.tonnes} of ")
+}
+
+// These keys load her to within 2 t of her load line, and lift #417, which weighs 15 t.
+const nearly_too_deep = "at++lflflfth "
+
+test "the news of a lost slot stays first through a correction, until it's suggested again" {
+  set_time_limit(120s)
+  var state = App { plan: Plan.sample() }
+  offer = "Enter puts #417 in 10-06-04"
+  expect message_after(edit state, "{nearly_too_deep}s")[0].starts_with(offer)
+
+  lost = message_after(edit state, "+++++")
+  expect lost[0] == "10-06-04 isn't safe for #417 at 18 t."
+  expect lost[1].starts_with("No slot is safe for #417 (20 t for Dunmere).")
+
+  regained = message_after(edit state, "---")
+  expect regained[0].starts_with(offer) and regained[1].starts_with("Stack 21 of 75 t")
+  placed = frame_after(edit state, "\r").text()
+  expect placed.contains("10-06-04 #417 (17 t") and placed.contains("Within limits")
+}
+
+test "advice goes on through a correction, even if s found no slot" {
+  set_time_limit(120s)
+  var state = App { plan: Plan.sample() }
+  expect message_after(edit state, "{nearly_too_deep}+++")[0] == "#417 now weighs 18 t."
+  expect message_after(edit state, each("s", "]s"))[0].starts_with("No slot is safe for #417")
+  expect message_after(edit state, "-")[0].starts_with("Enter puts #417 in 10-06-04")
+  expect state.cursor.slot()?.label() == "10-06-04"
+}
+
+test "a refused correction takes the lost slot's line, for that press alone" {
+  set_time_limit(120s)
+  var state = App { plan: Plan.sample() }
+  refused = message_after(edit state, "a s+++++")
+  expect refused[0] == "Nothing changed. #403 (32 t for Dunmere) is as heavy as a box can be."
+  expect refused[1].starts_with("Enter puts #403 in 10-02-06")
+  expect message_after(edit state, "-")[..2] == [
+    "10-06-04 isn't safe for #403 at 32 t.",
+    "Enter puts #403 in 10-02-06: 1 extra lift, but s now finds a slot with fewer.",
+  ]
 }

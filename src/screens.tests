@@ -18,6 +18,11 @@ pub fn screen_after(start: Plan, keys: Str, size: (Int, Int) = (80, 24)) -> Text
   frame_after(edit state, keys, size).text()
 }
 
+// Returns the three lines of the message after these keys are typed.
+pub fn message_after(edit state: App, keys: Str) -> List<Text> {
+  frame_after(edit state, keys).text().lines()[20..23].map(line => "{line}")
+}
+
 // Returns the words in the table's row for a leg.
 pub fn leg_row(screen: Str, start: Str) -> Text {
   row = screen.lines().last_where(line => line.contains(start)) else panic("no row has {start}")
