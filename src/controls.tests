@@ -146,6 +146,23 @@ test "a suggestion that stays says if a slot with fewer extra lifts has become s
   expect screen_after(holds_nearly_full(16), "s-s").contains("-06: no extra lifts")
 }
 
+// Tries every stack, and returns each safe slot with its extra lifts and nearness to the limits.
+fn safe_slots(stowed: Plan, box: Container) -> Map<ship.Slot, (Int, F64)> {
+  var safe = Map<ship.Slot, (Int, F64)>()
+  for stack in 0..ship.stack_count {
+    var trial = copy stowed
+    slot = trial.place(box, stack) catch _ { continue }
+    if plan.is_overloaded(trial.stacks, stack) { continue }
+    if stability.first_fault(trial.stacks, trial.ballast) is not none { continue }
+    nearness = Port.all.map(
+      leg => helpers.nearness_to_limits(stability.on_leg(trial.stacks, trial.ballast, leg))
+    )
+    safe[slot] = (voyage.total_extra_lifts(trial.stacks), nearness.sum())
+  }
+
+  safe
+}
+
 test "after any corrections, the suggestion is kept and ranked as trying every stack would have it" (
   loads: List<helpers.Load>,
   port: cargo.Port,
@@ -161,18 +178,7 @@ test "after any corrections, the suggestion is kept and ranked as trying every s
   screen = frame_after(edit state, key).text()
 
   box = state.selected_box() else panic("it stays selected")
-  var safe = Map<ship.Slot, (Int, F64)>()
-  for stack in 0..ship.stack_count {
-    var trial = copy state.plan
-    slot = trial.place(box, stack) catch _ { continue }
-    if plan.is_overloaded(trial.stacks, stack) { continue }
-    if stability.first_fault(trial.stacks, trial.ballast) is not none { continue }
-    nearness = Port.all.map(
-      leg => helpers.nearness_to_limits(stability.on_leg(trial.stacks, trial.ballast, leg))
-    )
-    safe[slot] = (voyage.total_extra_lifts(trial.stacks), nearness.sum())
-  }
-
+  safe = safe_slots(state.plan, box)
   expect screen.contains("Enter puts {box.label()} in {shown.label()}") == safe.has(shown)
   expect screen.contains("No slot is safe") == safe.is_empty()
   some(:suggested(offered, _)) = state.notice else return
@@ -222,4 +228,59 @@ test "a refused correction takes the lost slot's line, for that press alone" {
     "10-06-04 isn't safe for #403 at 32 t.",
     "Enter puts #403 in 10-02-06: 1 extra lift, but s now finds a slot with fewer.",
   ]
+}
+
+// A few tonnes more cost a box its slot if the holds are nearly full, and every slot if she's near
+// her load line.
+type Setting = nearly_full | near_load_line(room: cargo.Tonnes) | scattered(List<helpers.Load>)
+
+fn Setting.with_waiting(self, tonnes: cargo.Tonnes) -> Plan {
+  match self {
+    :nearly_full => holds_nearly_full(tonnes)
+    :near_load_line(room) => helpers.deeply_laden(550 - room, [(:alder, tonnes)])
+    :scattered(loads) => helpers.plan_with(loads.first_items(100), [(:brora, tonnes)])
+  }
+}
+
+fn suggested_slot(state: App) -> ship.Slot? {
+  if state.notice is some(:suggested(slot, _)) { slot } else { none }
+}
+
+test "after s, each + and - gives advice, below the news of the last slot that was lost" (
+  setting: Setting,
+  tonnes: cargo.Tonnes,
+  runs: (u8, u8, u8),
+) {
+  set_time_limit(120s)
+  var state = App { plan: setting.with_waiting(tonnes) }, lost: (ship.Slot, Text)? = none
+  press(edit state, :char('s'))
+  keys = "+".repeat(runs.0 % 10) + "-".repeat(runs.1 % 10) + "+".repeat(runs.2 % 3)
+  for key in keys.chars {
+    (shown, earlier) = (suggested_slot(state), state.selected_box())
+    message = message_after(edit state, "{key}")
+    box = state.selected_box() else panic("it stays selected")
+    is_kept = shown is some(slot) and safe_slots(state.plan, box).has(slot)
+    if shown is some(slot) and not is_kept {
+      lost = (slot, "{slot.label()} isn't safe for {box.label()} at {box.tonnes} t.")
+    }
+
+    var asked = App { plan: state.plan }
+    answer = message_after(edit asked, "s")
+    expected = if is_kept { shown } else { suggested_slot(asked) }
+    expect suggested_slot(state) == expected
+    if lost is some((slot, _)) and expected == slot { lost = none }
+
+    if box == earlier {
+      expect message[0].starts_with("Nothing changed.")
+    } else if lost is some((_, line)) {
+      expect message[0] == line
+    }
+
+    advised = message[Int(box == earlier or lost is not none)]
+    expect is_kept or advised == answer[0]
+    if expected is some(slot) {
+      expect advised.starts_with("Enter puts {box.label()} in {slot.label()}")
+      expect state.cursor.slot() == slot
+    }
+  }
 }
