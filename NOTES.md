@@ -2,8 +2,6 @@
 
 ## Open questions
 - If the file is put back just as this run last read or wrote it, any key saves the plan. So Shift-W does too, though the warning was about other contents. Nobody else's work is lost by that. Would you rather it said "The file has changed again."?
-- A suggestion is meant to stay when its box's weight is corrected, but the new weight can make its slot unsafe. Rule 3 wins there: the message says so, and suggests what `s` would, or says that no slot is safe. Would you rather it only withdrew the suggestion?
-- A corrected weight can also make a slot with fewer extra lifts safe. The suggestion stays, and its explanation says that `s` finds one with fewer. Would you rather it moved?
 
 ## Rules that must always hold
 1. No container ever vanishes or appears twice.
@@ -33,8 +31,10 @@
 - When a box is lifted from the middle of a stack, those above it come down. Editing the plan never counts as an extra lift, and a hold can be edited while its cover is loaded.
 - The load list is ordered by last port first, and then heaviest first.
 - While planning, `+` and `-` correct the selected box's weight by 1 t. Like any other change, that calls off a swap that's half made. Undoing it doesn't bring a suggestion back.
-- A suggestion stays through `+` and `-` for as long as its slot is safe. Its explanation is for the new weight, and only calls it the steadiest if it still is.
-- If `+` at 32 t or `-` at 4 t is refused, a suggestion stays too. The reason goes above its explanation, which loses the line about the stacks passed over. So does the news that the last slot is no longer safe.
+- After `s` on a box, whether or not it found a slot, every `+` and `-` gives advice, until any other key. With no suggestion on show, each answers as `s` would at the new weight. Enter may still place a box unsafely.
+- A suggestion stays through `+` and `-` for as long as its slot is safe, and then gives way to what `s` would say. Its explanation is for the new weight, only calls it the steadiest if it still is, and says if another slot now has fewer lifts.
+- Once a slot is lost, the line that says so stays first, with the weight at which it was lost, until that slot is suggested again or another is lost. Another `s` starts afresh, without that line.
+- If `+` at 32 t or `-` at 4 t is refused, the reason takes that line's place for that press alone, above the same advice. Either line pushes out the one about the stacks passed over.
 - Of the safe slots with the fewest extra lifts, the one that `s` suggests leaves GM, trim and list furthest from their limits over both ends of all four legs. It doesn't plan for later boxes, so loading out of order can cost lifts.
 - `a` goes down the load list, and then again for the boxes that it passed over, until none of them has a safe slot.
 - Each leg is judged at both ends. She sails with 200, 160, 120 and 80 t of fuel, and arrives with 40 t less. She isn't judged while she's being worked in port.

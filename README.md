@@ -52,7 +52,7 @@ It needs a terminal of at least 80 by 24, and grows with a larger one.
 
 `B25` is a 25-tonne box for port B. `*` marks a box that has to be shifted, `↑` one that leaves at this port, and `!` a figure that's outside its limit.
 
-If you correct a weight while a suggestion is on show, the suggestion stays, with its explanation brought up to date. If the new weight makes that slot unsafe, the message says so, and suggests another if there is one.
+After `s`, the advice follows each `+` and `-`, even if no slot was safe, until you press another key. A suggestion stays, with its explanation brought up to date. If the new weight makes that slot unsafe, the message says so, and suggests another if there is one. That news stays first until the slot is suggested again or another is lost.
 
 The gauges show her as she sails on the next leg, or as she arrives when she's arriving. The table gives each leg's trim at departure and on arrival, and its GM and list on arrival.
 
@@ -101,7 +101,7 @@ The proofs take the ship's shape from src/ship.stet, and the stability model fro
 - **GM, trim, list and draft are the model's,** with each box that's aboard on that leg counted once, in its own slot, that leg's water and slack tanks, and the fuel that she has at that end of it. Each is rounded toward danger, and rounding never hides a fault or makes one up. The gauges are given the figures for the stage on show, or for the ballast panel's leg. GM and list are never outside their limits only as she sails, so the table hides no fault by giving those on arrival.
 - **A suggested slot is safe, and when it's first suggested, no safe slot adds fewer extra lifts.** It's right on top of a stack that has room, and on every leg that stack is within its weight, and GM, trim, list and draft are within the limits, with the water as it's set. This holds because each stack is checked on every request. A suggestion is only refused if no stack is safe.
 - **`s` and then Enter puts that box in that slot,** and moves no other. No key leaves a suggestion on show that's unsafe for the selected box, or isn't where Enter would put it.
-- **A suggestion stays through `+` and `-` exactly if its slot is safe at the new weight.** Otherwise they suggest another, whenever one is safe. Enter takes either. One that stays may no longer have the fewest extra lifts.
+- **A suggestion stays through `+` and `-` exactly if its slot is safe at the new weight.** Otherwise they suggest another, whenever one is safe. Enter takes either. One that stays may no longer have the fewest extra lifts. If no slot was safe, they go on advising, and suggest one as soon as it is. The advice remembers the last slot that was lost, and at what weight, until it's suggested again.
 - **Loading the rest gives each box a safe slot with the fewest extra lifts at its turn,** which may not be the fewest for the whole load. No box that it leaves on the quay has a safe slot. It doesn't move a box that's aboard, or make a safe plan unsafe.
 - **Proposed water keeps GM, trim, list and draft within limits at both ends of its leg, and no less water would.** That's among all of the settings in steps of 10 t, and holds because they're checked on every request, from the least up. A proposal is only refused if no setting will do. Enter gives it to that leg and no other, and no key leaves one on show that's out of date. In the panel, `a` gives each leg such water, and a leg that has none keeps what it had.
 - **No tank holds less than nothing, or more than its size.** `+`, `-`, `f` and `e` pump the cursor's tank as they say, and no other.
@@ -125,7 +125,7 @@ The proofs take the ship's shape from src/ship.stet, and the stability model fro
 ## What's only tested
 - The model's figures are compared with the formulas in meters and degrees, the extra lifts with a simulated crane, and the ship's shape with a drawing of it.
 - That a new suggestion is the steadiest of the slots with the fewest extra lifts, and the counts in its explanation, are compared with trying every stack. The explanation's bounds are compared with both ends of every leg. That the explanation names the box and slot that Enter uses, and that `a` does what `s` and Enter would, are tried on generated plans.
-- After a correction, the explanation's stack weight, and what it says about steadier slots and fewer lifts, are compared with trying every stack. The messages of `+` and `-`, and undoing them, are tried on examples.
+- After a correction, the explanation's stack weight, and what it says about steadier slots and fewer lifts, are compared with trying every stack. So is the line about a lost slot, after each press of generated corrections. The other messages of `+` and `-`, and undoing them, are tried on examples.
 - That proposed water is the steadiest of the settings with the least is compared with trying them all. The panel's tonnes, `~`, drafts and `!` are read back for generated water and sizes of terminal.
 - The words and figures of a proposal, the legs that `a` names, the tonnes pumped at a call, the mention of `t` in a refusal, the order of the warnings, and undoing a change of water are tried on examples.
 - That both pictures show each box and its mark in the right place, and that the stack weights are right and flagged. They're read back and compared with the crane, for generated plans, stages and sizes of terminal.

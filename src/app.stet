@@ -28,8 +28,19 @@ pub fn TankCursor.moved(self, right: Int, down: Int) -> TankCursor {
 // ballast panel. Each call is shown twice: before its work, and after.
 pub type Stage = planning | ballasting(TankCursor) | arriving(Port) | after(Port)
 
+// A slot that was suggested, and the corrected weight that made it unsafe.
+pub data Loss { slot: Slot, tonnes: Tonnes }
+
+// The words of the advice about a box, and the loss that they go on reporting as it's corrected.
+pub data Answer { text: Text, lost: Loss? }
+
 // What came of the last key.
-pub type Notice = done(Text) | refused(Text) | suggested(Slot, Text) | proposed(Water, Text)
+pub type Notice =
+  | done(Text)
+  | refused(Text)
+  | suggested(Slot, Answer)
+  | no_slot(Answer)
+  | proposed(Water, Text)
 
 // How the file compares with the plan. A `conflict` means that another program has changed it.
 pub type Saving = new | saved | conflict | failed(Text)
@@ -157,28 +168,49 @@ pub fn App.suggest(edit self) {
   @offer(box, found, found.best)
 }
 
-// Shows a slot and explains it, or says why there's none. `preface` goes before either.
-fn App.offer(edit self, box: Container, found: Advice, choice: Choice?, preface: Str = "") {
-  chosen = choice else return @refuse(preface + explanation.why_none(box, found))
+// Shows a slot and explains it, or says why there's none. A line goes above either for the reason
+// that a key was refused, or else for a slot that was lost.
+fn App.offer(
+  edit self,
+  box: Container,
+  found: Advice,
+  choice: Choice?,
+  lost: Loss? = none,
+  refusal: Text? = none,
+) {
+  preface = if refusal is some(reason) {
+    "{reason}\n"
+  } else if lost is some(loss) {
+    "{loss.slot.label()} isn't safe for {box.label()} at {loss.tonnes} t.\n"
+  } else {
+    ""
+  }
+
+  chosen = choice else {
+    @notice = :no_slot(Answer { text: preface + explanation.why_none(box, found), lost })
+    return
+  }
+
   @move_to(chosen.slot)
   @swap_from = none
   why = explanation.why(@plan.stacks, @plan.ballast, box, found, chosen)
-  @notice = :suggested(chosen.slot, preface + why)
+  @notice = :suggested(chosen.slot, Answer { text: preface + why, lost })
 }
 
-// Brings a suggestion that was on show up to date. It only leaves its slot if that's now unsafe.
-fn App.renew_suggestion(edit self, box: Container, shown: Notice?, preface: Str = "") {
-  some(:suggested(slot, _)) = shown else return
+// Brings any advice that was on show up to date. A suggestion only leaves its slot if that's now
+// unsafe.
+fn App.renew_advice(edit self, box: Container, shown: Notice?, refusal: Text? = none) {
+  some(:suggested(_, answer) | :no_slot(answer)) = shown else return
   found = advice.advise(@plan.stacks, @plan.ballast, box)
-  if found.choices.first_where(choice => choice.slot == slot) is some(kept) {
-    @offer(box, found, kept, preface)
+  if shown is some(:suggested(slot, _)) {
+    if found.choices.first_where(choice => choice.slot == slot) is some(kept) {
+      @offer(box, found, kept, answer.lost, refusal)
+    } else {
+      @offer(box, found, found.best, Loss { slot, tonnes: box.tonnes }, refusal)
+    }
   } else {
-    @offer(
-      box,
-      found,
-      found.best,
-      "{slot.label()} isn't safe for {box.label()} at {box.tonnes} t.\n",
-    )
+    is_regained = found.best?.slot == answer.lost?.slot
+    @offer(box, found, found.best, if is_regained { none } else { answer.lost }, refusal)
   }
 }
 
@@ -190,14 +222,14 @@ pub fn App.correct_weight(edit self, tonnes: Int, shown: Notice?) {
     extreme = if tonnes > 0 { "heavy" } else { "light" }
     reason = "Nothing changed. {box.description()} is as {extreme} as a box can be."
     @refuse(reason)
-    return @renew_suggestion(box, shown, "{reason}\n")
+    return @renew_advice(box, shown, reason)
   }
 
   var changed = @plan
   corrected = changed.reweigh(box, weight) catch _ { panic("the selected box is on the quay") }
   @change_to(changed, "{box.label()} now weighs {weight} t.")
   @selected = @plan.quay.find(corrected) else panic("it's still on the quay")
-  @renew_suggestion(corrected, shown)
+  @renew_advice(corrected, shown)
 }
 
 pub fn App.load_the_rest(edit self) {

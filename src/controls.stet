@@ -1,7 +1,7 @@
 // What each key does.
 import extra/tui { Key }
 import ./advice
-import ./app { App, Notice, TankCursor }
+import ./app { App, Loss, Notice, TankCursor }
 import ./ballast_advice
 import ./cargo { Container, Port }
 import ./plan
@@ -60,6 +60,12 @@ spec fn suggests(app: App, slot: ship.Slot) -> Bool {
   app.notice is some(:suggested(shown, _)) and shown == slot
 }
 
+spec fn is_advising(app: App) -> Bool { app.notice is some(:suggested(_, _) | :no_slot(_)) }
+
+spec fn loss_in(app: App) -> Loss? {
+  if app.notice is some(:suggested(_, answer) | :no_slot(answer)) { answer.lost } else { none }
+}
+
 pub fn press(edit app: App, key: Key) {
   // No key adds a container or takes one away, or leaves a suggestion on show that doesn't stand.
   claim if (old app).is_consistent() {
@@ -100,7 +106,30 @@ pub fn press(edit app: App, key: Key) {
         == advice.has_safe_slot(app.plan.stacks, app.plan.ballast, box)
   }
 
-  // Unless it was kept in that way, no safe slot adds fewer extra lifts than the one suggested.
+  // They also go on advising after no slot was safe, and suggest one as soon as it is.
+  claim if key is :char('+' | '-')
+      and (old app).stage is :planning
+      and not (old app).shows_help
+      and is_advising(old app)
+      and app.selected_box() is some(box) {
+    is_advising(app)
+      and (app.notice is some(:suggested(_, _)))
+        == advice.has_safe_slot(app.plan.stacks, app.plan.ballast, box)
+  }
+
+  // The advice keeps the last slot that was lost, and the weight then, until it's suggested again.
+  claim if key is :char('+' | '-')
+      and not (old app).shows_help
+      and is_advising(app)
+      and app.selected_box() is some(box) {
+    loss_in(app) == match (old app).notice {
+      some(:suggested(slot, _)) if not suggests(app, slot) => Loss { slot, tonnes: box.tonnes }
+      some(:no_slot(answer)) if answer.lost is some(loss) and suggests(app, loss.slot) => none
+      else => loss_in(old app)
+    }
+  }
+
+  // Unless + or - kept it, no safe slot adds fewer extra lifts than the one suggested.
   claim if not (old app).shows_help and app.notice is some(:suggested(slot, _)) {
     (key is :char('+' | '-') and suggests(old app, slot))
       or (app.selected_box() is some(box)

@@ -284,3 +284,18 @@ test "after s, each + and - gives advice, below the news of the last slot that w
     }
   }
 }
+
+test "any other key ends the advice, and s starts it afresh" {
+  var state = App { plan: helpers.deeply_laden(540, [(:alder, 10)]) }
+  expect message_after(edit state, "s++")[0].ends_with(" at 11 t.")
+  key = each("l", "n", "w", "z", "??", "tt", "vb", "s")
+  expect message_after(edit state, "{key}-")[0]
+    .contains(if key == "s" { "No slot is safe" } else { "now weighs 11 t." })
+}
+
+test "the reason that the plan isn't saved takes the last line, below a lost slot and its advice" {
+  var state = App { plan: holds_nearly_full(15), saving: :conflict }
+  [lost, advised, reason] = message_after(edit state, "s++") else panic("it has three lines")
+  expect lost.ends_with("isn't safe for #089 at 16 t.") and advised.starts_with("Enter puts #089")
+  expect reason.starts_with("Another program changed the file.")
+}

@@ -134,7 +134,9 @@ fn draw_verdict(edit frame: Frame, app: App) {
 // never crowded out, since it may be the warning that W will replace another program's file.
 fn message(app: App, columns: Int) -> List<List<Run>> {
   news = match app.notice {
-    some(:done(text)) | some(:suggested(_, text)) | some(:proposed(_, text)) => Run { text }
+    some(:done(text)) | some(:proposed(_, text)) => Run { text }
+    some(:suggested(_, answer)) => Run { text: answer.text }
+    some(:no_slot(answer)) => Run { text: answer.text, style: styles.warning }
     some(:refused(reason)) => Run { text: reason, style: styles.warning }
     none => Run { text: hint(app) }
   }

@@ -301,7 +301,7 @@ test "the bounds in an explanation are the worst figures at either end of any le
   set_time_limit(120s)
   var state = App { plan: plan_with(loads.first_items(150), [(port, tonnes)]) }
   advised = frame_after(edit state, "s").text()
-  if state.notice is some(:refused(_)) { return }
+  if state.notice is some(:no_slot(_)) { return }
 
   state.place()
   var gm = Int.max_value(), trim = 0, list = 0
@@ -376,8 +376,13 @@ test "a refusal doesn't mention t if every stack is full or would be overloaded"
     .filter(slot => slot.tier() <= top_tier)
     .map(slot => Load { stack: slot.stack, destination: :alder, tonnes })
   var state = App { plan: plan_with(loads, [(:alder, 32)]) }
-  screen = frame_after(edit state, each("s", "a")).text()
-  expect state.notice is some(:refused(_)) and not screen.contains("t for ballast")
+  key = each("s", "a")
+  expect not frame_after(edit state, key).text().contains("t for ballast")
+  expect if key == "s" {
+    state.notice is some(:no_slot(_))
+  } else {
+    state.notice is some(:refused(_))
+  }
 }
 
 test "a loads the rest as one change" {
