@@ -1,7 +1,7 @@
 import ./cargo
 import ./helpers { Load, plan_with }
 import ./plan { Plan }
-import ./screens { frame_after, leg_row, screen_after, trims_in_table }
+import ./screens { frame_after, leg_row, message_after, screen_after, trims_in_table }
 import ./stability
 import ./tanks
 import ./voyage
@@ -812,4 +812,14 @@ test "both pictures show each box in its slot, and mark just those that a crane 
 
     expect line.words().list()[1..7].join(" ") == weights.join(" ")
   }
+}
+
+test "the warning is about the leg on the gauges if that's outside a limit, or else the first" {
+  alder = "On the leg to Alder, she lists too far to port. Move weight to starboard."
+  dunmere = "On the leg to Dunmere, she lists too far to starboard. Move weight to port."
+  var state = App { plan: Plan.sample() }
+  screen = frame_after(edit state, "tlfjjjlf").text()
+  expect screen.contains("List 4.7° stbd!") and screen.contains(dunmere)
+  for key in "kvvvvv".chars { expect message_after(edit state, "{key}").has(alder) }
+  for _ in 0..2 { expect message_after(edit state, "v").has(dunmere) }
 }
