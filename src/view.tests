@@ -823,3 +823,32 @@ test "the warning is about the leg on the gauges if that's outside a limit, or e
   for key in "kvvvvv".chars { expect message_after(edit state, "{key}").has(alder) }
   for _ in 0..2 { expect message_after(edit state, "v").has(dunmere) }
 }
+
+test "however she's stowed and ballasted, the warning is about the gauges' leg if that's at fault" (
+  blocks: List<Block>,
+  ballast: tanks.Ballast,
+) {
+  set_time_limit(120s)
+  var stowed = plan_of_blocks(blocks.first_items(3))
+  stowed.ballast = ballast
+  at_fault = cargo.Port.all.filter(
+    leg => stability.on_leg(stowed.stacks, ballast, leg).both().any(end => end.fault() is not none)
+  )
+
+  for leg in cargo.Port.all {
+    named = if at_fault.has(leg) { leg } else { at_fault.first() else return }
+    sailing = "vv".repeat(Int(leg))
+    for keys in [sailing, "{sailing}v", "t" + "j".repeat(Int(leg))] {
+      screen = screen_after(stowed, keys)
+      expect screen.contains("On the leg to {named.title}, ")
+      for (flag, harm) in [
+        (" fwd!", "forward"),
+        (" aft!", "aft"),
+        (" port!", "to port"),
+        (" stbd!", "to starboard"),
+      ] {
+        expect not (screen.contains(flag) and screen.contains("Move weight {harm}."))
+      }
+    }
+  }
+}
