@@ -264,7 +264,7 @@ test "after s, each + and - gives advice, below the news of the last slot that w
       lost = (slot, "{slot.label()} isn't safe for {box.label()} at {box.tonnes} t.")
     }
 
-    var asked = App { plan: state.plan }
+    var asked = App { plan: state.plan, selected: state.selected }
     answer = message_after(edit asked, "s")
     expected = if is_kept { shown } else { suggested_slot(asked) }
     expect suggested_slot(state) == expected
@@ -283,6 +283,13 @@ test "after s, each + and - gives advice, below the news of the last slot that w
       expect state.cursor.slot() == slot
     }
   }
+}
+
+test "that no slot is safe is said of the corrected box, as that moves down the load list" {
+  var state = App { plan: helpers.deeply_laden(550, [(:alder, 4), (:alder, 5)]) }
+  box = state.selected_box() else panic("two are waiting")
+  expect message_after(edit state, "s-")[0].starts_with("No slot is safe for {box.label()} (4 t")
+  expect state.selected == 1
 }
 
 test "any other key ends the advice, and s starts it afresh" {
