@@ -20,6 +20,7 @@
 14. Correcting a weight changes no other box's weight, no box's number, port or slot, and no water.
 15. Every box weighs from 4 t to 32 t.
 16. Shift-W never replaces contents that the user hasn't been warned about, save for an editor's write in the very instant of saving.
+17. While the leg on the gauges is outside a limit, the warning is never about another leg.
 
 ## Other rules
 - All cargo is loaded at Hythe, and none along the way.
@@ -38,7 +39,7 @@
 - Of the safe slots with the fewest extra lifts, the one that `s` suggests leaves GM, trim and list furthest from their limits over both ends of all four legs. It doesn't plan for later boxes, so loading out of order can cost lifts.
 - `a` goes down the load list, and then again for the boxes that it passed over, until none of them has a safe slot.
 - Each leg is judged at both ends. She sails with 200, 160, 120 and 80 t of fuel, and arrives with 40 t less. She isn't judged while she's being worked in port.
-- The warning is about the first leg that's outside a limit. It gives a fault of GM, trim or list on arrival, or else one as she sails, or else the load line. An overloaded stack comes after all of the legs.
+- The warning is about the leg on the gauges if that's outside a limit at either end, or else the first leg that is. It gives a fault of GM, trim or list on arrival, or else one as she sails, or else the load line. An overloaded stack comes after all of the legs.
 - The gauges show her as she sails on the next leg, while planning and after a call, and as she arrives when she's arriving. After Dunmere she has the water and the 40 t of fuel that she arrived with.
 - GM is rounded down, draft up, and trim and list away from zero. So a list that's even slightly beyond 15° reads `>15°`.
 - Suggestions for boxes count the water as it's set, and never change it. `s` and `a` mention `t` if a box is refused a stack only because of GM, trim, list or draft, even when `a` has placed others. They don't if every stack is full or would be overloaded.

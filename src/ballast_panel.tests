@@ -139,7 +139,7 @@ test "the message gives the water that's pumped at a call, and only where it cha
 test "a warning doesn't crowd out the water that was pumped, or the boxes that were left" {
   screen = screen_after(Plan.sample(), "tflfjlflfvv")
   expect screen.contains("300 t pumped in and 300 t out. She left 120 boxes on the quay.")
-  expect screen.contains("On the leg to Alder, she lists too far to port.")
+  expect screen.contains("On the leg to Brora, she lists too far to starboard.")
 }
 
 test "s proposes empty tanks if she needs no water, whatever is in them now" {

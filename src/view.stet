@@ -9,10 +9,12 @@ import ./figures
 import ./help
 import ./panels
 import ./plan
-import ./scene
+import ./scene { Scene }
 import ./ship
 import ./side_view { Scale }
+import ./stability { LegFault }
 import ./styles { put_right }
+import ./textbook
 import ./wording
 
 const min_columns = 80
@@ -89,7 +91,7 @@ fn draw(edit frame: Frame, app: App) {
   legs =
     figures.legs(app.plan.stacks, app.plan.ballast, shown.leg, (scale.picture_width(), panel_rows))
   frame.put_frame(right, cursor_line + 1, legs)
-  for offset, runs in message(app, frame.columns).first_items(message_rows) {
+  for offset, runs in message(app, shown, frame.columns).first_items(message_rows) {
     frame.put_row(0, message_line + offset, runs)
   }
 
@@ -132,7 +134,7 @@ fn draw_verdict(edit frame: Frame, app: App) {
 
 // Says what came of the last key, or else what to do next, and then what's wrong. A problem is
 // never crowded out, since it may be the warning that W will replace another program's file.
-fn message(app: App, columns: Int) -> List<List<Run>> {
+fn message(app: App, shown: Scene, columns: Int) -> List<List<Run>> {
   news = match app.notice {
     some(:done(text)) | some(:proposed(_, text)) => Run { text }
     some(:suggested(_, answer)) => Run { text: answer.text }
@@ -142,18 +144,28 @@ fn message(app: App, columns: Int) -> List<List<Run>> {
   }
 
   lines = tui.wrap([news], columns)
-  problem = save_problem(app) else plan_problem(app) else return lines
+  problem = save_problem(app) else plan_problem(app, shown) else return lines
   warning = tui.wrap([Run { text: problem, style: styles.danger }], columns)
   lines.first_items(max(message_rows - warning.size, 0)) + warning
 }
 
-// A suggestion needs all of the room, and taking it brings the ship within her stability limits.
-fn plan_problem(app: App) -> Text? {
-  if app.notice is some(:suggested(_, _)) {
-    none
-  } else {
-    wording.first_problem(app.plan.stacks, app.plan.ballast)
+// What's wrong on the gauges comes first, so that the warning never seems to contradict them.
+fn plan_problem(app: App, shown: Scene) -> Text? {
+  claim if app.notice is not some(:suggested(_, _))
+      and shown.leg is some(leg)
+      and not textbook.is_stable_on(app.plan.stacks, app.plan.ballast.on(leg), leg) {
+    result is some(warning) and warning.starts_with("On the leg to {leg.title}, ")
   }
+
+  // A suggestion needs all of the room, and taking it brings the ship within her stability limits.
+  if app.notice is some(:suggested(_, _)) { return none }
+
+  if shown.leg is some(leg)
+      and stability.on_leg(app.plan.stacks, app.plan.ballast, leg).fault() is some(fault) {
+    return wording.leg_fault(LegFault { leg, fault })
+  }
+
+  wording.first_problem(app.plan.stacks, app.plan.ballast)
 }
 
 fn save_problem(app: App) -> Text? {
