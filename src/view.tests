@@ -824,6 +824,30 @@ test "the warning is about the leg on the gauges if that's outside a limit, or e
   for _ in 0..2 { expect message_after(edit state, "v").has(dunmere) }
 }
 
+test "a list that's flagged after Dunmere is explained, though she's within limits" {
+  var state = App { plan: Plan.sample() }
+  expect message_after(edit state, "lll\r\rh\r\rtlfjfjfjfvvvvvvv")[1..] == ["", ""]
+
+  screen = frame_after(edit state, "v").text()
+  expect screen.contains("List 4.7° port!") and screen.contains("Within limits")
+  expect message_after(edit state, "") == [
+    "After Dunmere: 4 boxes discharged, 0 shifted and put back (*), 0 still aboard.",
+    "The voyage took 0 extra lifts in all. She left 116 boxes on the quay.",
+    "Now that she's empty, she lists too far to port. Pump out ballast.",
+  ]
+}
+
+test "a trim that's flagged after Dunmere is explained" {
+  screen = screen_after(Plan.sample(), "5\rl\rtjjjfvvvvvvvv")
+  expect screen.contains("Trim 0.36 m fwd!")
+  expect screen.contains("Now that she's empty, she's too deep at the bow. Pump out ballast.")
+}
+
+test "a gauge that's flagged after Dunmere comes ahead of any leg" {
+  expect screen_after(Plan.sample(), "tlfjjjlfkvvvvvvvv")
+    .contains("Now that she's empty, she lists too far to starboard. Pump out ballast.")
+}
+
 test "however she's stowed and ballasted, the warning is about the gauges' leg if that's at fault" (
   blocks: List<Block>,
   ballast: tanks.Ballast,
