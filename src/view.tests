@@ -876,3 +876,33 @@ test "however she's stowed and ballasted, the warning is about the gauges' leg i
     }
   }
 }
+
+// In the order that a warning takes them. An empty ship has too much GM for that to be flagged.
+const flags_and_faults = [
+  (" fwd!", "she's too deep at the bow."),
+  (" aft!", "she's too deep at the stern."),
+  (" port!", "she lists too far to port."),
+  (" stbd!", "she lists too far to starboard."),
+]
+
+test "at every stage a flagged gauge has a warning, which after Dunmere names its fault" (
+  blocks: List<Block>,
+  ballast: tanks.Ballast,
+) {
+  set_time_limit(120s)
+  var state = App { plan: plan_of_blocks(blocks.first_items(3)) }
+  state.plan.ballast = ballast
+  is_within_limits = frame_after(edit state, "").text().contains("Within limits")
+  for steps in 1..=8 {
+    lines = frame_after(edit state, "v").text().lines()
+    (gauges, message) = (lines[11..14].join("\n"), lines[20..23].join("\n"))
+    expect lines[1].contains("Within limits") == is_within_limits
+    flagged_fault = flags_and_faults.first_where(((flag, _)) => gauges.contains(flag))
+    if steps == 8 and flagged_fault is some((_, fault)) {
+      expect message.ends_with("\nNow that she's empty, {fault} Pump out ballast.")
+    } else {
+      expect not message.contains("Now that she's empty")
+      expect flagged_fault is none or message.contains("\nOn the leg to ")
+    }
+  }
+}
