@@ -41,6 +41,7 @@
 - Each leg is judged at both ends. She sails with 200, 160, 120 and 80 t of fuel, and arrives with 40 t less. She isn't judged while she's being worked in port.
 - The warning is about the leg on the gauges if that's outside a limit at either end, or else the first leg that is. It gives a fault of GM, trim or list on arrival, or else one as she sails, or else the load line. An overloaded stack comes after all of the legs.
 - The gauges show her as she sails on the next leg, while planning and after a call, and as she arrives when she's arriving. After Dunmere she has the water and the 40 t of fuel that she arrived with.
+- If a gauge is flagged after Dunmere, the warning names the first of GM, trim and list that is, ahead of any leg or stack, and says to pump out ballast. That doesn't count in the verdict, a suggestion or a proposal.
 - GM is rounded down, draft up, and trim and list away from zero. So a list that's even slightly beyond 15° reads `>15°`.
 - Suggestions for boxes count the water as it's set, and never change it. `s` and `a` mention `t` if a box is refused a stack only because of GM, trim, list or draft, even when `a` has placed others. They don't if every stack is full or would be overloaded.
 - The ballast panel always opens on Alder's Fore tank, and calls off a swap that's half made. While it's open, the gauges show the cursor's leg as she sails, and the pictures still show her at Hythe. The keys that change bays still work, and those for boxes and the load list are refused.

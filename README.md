@@ -54,7 +54,7 @@ It needs a terminal of at least 80 by 24, and grows with a larger one.
 
 After `s`, the advice follows each `+` and `-`, even if no slot was safe, until you press another key. A suggestion stays, with its explanation brought up to date. If the new weight makes that slot unsafe, the message says so, and suggests another if there is one. That news stays first until the slot is suggested again or another is lost.
 
-The gauges show her as she sails on the next leg, or as she arrives when she's arriving. The table gives each leg's trim at departure and on arrival, and its GM and list on arrival. If the leg on the gauges is outside a limit, the warning is about that leg. Otherwise it's about the first one that is.
+The gauges show her as she sails on the next leg, or as she arrives when she's arriving. The table gives each leg's trim at departure and on arrival, and its GM and list on arrival. If the leg on the gauges is outside a limit, the warning is about that leg. Otherwise it's about the first one that is. After Dunmere, the ballast that balanced her cargo may put a gauge outside its limit. The warning then says so, though she isn't judged in port, and the verdict stays as it was.
 
 The plan is saved after each change, and `q` only quits if the file still holds it. The file is JSON with a line for each container, so you can edit it to set cargo of your own. If you do that while the plan is open, Shift-Q quits and keeps your edit.
 
@@ -109,7 +109,7 @@ The proofs take the ship's shape from src/ship.stet, and the stability model fro
 - **The extra lifts at a port are exactly the boxes in the way,** each counted once: those that stay aboard, and are above a box that leaves, or on the hatch cover over one.
 - **The boxes that get a `*` are those same boxes:** for any port before sailing, and for the port on show after that. A box that's been picked for a swap gets an `x` instead.
 - **The verdict is "Within limits" exactly if** GM, trim, list, draft and every stack's weight are within their limits on every leg. Each GM, trim and list on the gauges or in the table is flagged exactly if it's outside its own limit, and a list beyond 15° is put into words with its side and no figure.
-- **While the leg on the gauges is outside a limit, the warning that's chosen names that leg.** There's none beside a suggestion.
+- **While the leg on the gauges is outside a limit, the warning that's chosen names that leg.** If a gauge is flagged after Dunmere, it's the one that begins "Now that she's empty". That leaves out the times when a suggestion, or the reason that the plan isn't saved, takes the warning's place.
 - **A saved plan reopens as it was.** A file opens exactly if it's JSON of the right shape, with no repeated number, shared or unknown slot, unsupported box, repeated tank or amount that a tank can't hold. Each container is then where the file says, and each tank has the water that it says.
 - **A save only replaces the file if it's unchanged since this run last read or wrote it,** unless Shift-W finds it gone, or holding what was read from it when the latest warning was raised. Only Shift-W renews a warning that still stands, and it then gives "The file has changed again." as its news. That relies on a check as it runs, described below. Nothing else writes a file. After a try at saving, either the plan is flagged as not saved, or it's the one that this run last read or wrote. Another program may have changed the file since.
 - **`q` only quits a plan that was opened or changed if it has just read the file, and that holds the plan.** If it finds the file gone or different, or can't read it, it writes nothing and flags the plan as not saved. It does quit if the plan is saved and the file is unchanged. It also quits a new plan that was never changed or saved, unless a save was refused. Shift-Q on a plan that isn't saved writes nothing.
@@ -131,7 +131,7 @@ The proofs take the ship's shape from src/ship.stet, and the stability model fro
 - The words and figures of a proposal, the legs that `a` names, the tonnes pumped at a call, the mention of `t` in a refusal, the order of the warnings, and undoing a change of water are tried on examples.
 - That both pictures show each box and its mark in the right place, and that the stack weights are right and flagged. They're read back and compared with the crane, for generated plans, stages and sizes of terminal.
 - That the screen gives no figure for a list beyond 15° anywhere, and that each figure on the gauges and in the table is whole, has its flag, and is clear of the next. They're read back in the same way.
-- That the warning on the screen is about the gauges' leg, and never sends weight toward a side or an end that's flagged. It's read back for generated plans and water, on every leg.
+- That the warning on the screen is about the gauges' leg, and never sends weight toward a side or an end that's flagged. It's read back for generated plans and water, on every leg. So is the fault that it names after Dunmere.
 - What happens on the disk: a full or failing one, a power cut, a damaged file, and several copies of the program on one file, even saving at once.
 - The warnings and exit codes when `q` finds the file deleted, changed or unreadable, also on a terminal that's too small.
 - That the warning about another program's file is on show before Shift-W can replace it, that Shift-W then does, and that keys which were typed ahead neither answer a warning nor wipe it. The screen and the file are read back after generated keys and changes to the file.

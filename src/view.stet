@@ -157,12 +157,25 @@ fn plan_problem(app: App, shown: Scene) -> Text? {
     result is some(warning) and warning.starts_with("On the leg to {leg.title}, ")
   }
 
+  // After Dunmere the gauges show her on no leg, and any that's flagged is explained.
+  claim if app.notice is not some(:suggested(_, _))
+      and shown.leg is none
+      and (shown.condition.gm_fault() is not none
+        or shown.condition.trim_fault() is not none
+        or shown.condition.list_fault() is not none) {
+    result is some(warning) and warning.starts_with("Now that she's empty, ")
+  }
+
   // A suggestion needs all of the room, and taking it brings the ship within her stability limits.
   if app.notice is some(:suggested(_, _)) { return none }
 
   if shown.leg is some(leg)
       and stability.on_leg(app.plan.stacks, app.plan.ballast, leg).fault() is some(fault) {
     return wording.leg_fault(LegFault { leg, fault })
+  }
+
+  if shown.leg is none and shown.condition.fault() is some(fault) {
+    return wording.fault_when_empty(fault)
   }
 
   wording.first_problem(app.plan.stacks, app.plan.ballast)

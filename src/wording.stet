@@ -46,17 +46,24 @@ pub fn list(condition: Condition) -> Text {
   "{degrees(tenths.abs())}{by_sign(tenths, " port", "", " stbd")}"
 }
 
-table trouble(fault: Fault) -> Str {
-  :low_gm            => "GM is too low. Move weight down into the holds."
-  :by_head           => "she's too deep at the bow. Move weight aft."
-  :by_stern          => "she's too deep at the stern. Move weight forward."
-  :list_to_port      => "she lists too far to port. Move weight to starboard."
-  :list_to_starboard => "she lists too far to starboard. Move weight to port."
-  :too_deep          => "she's over her load line. Take off cargo or ballast."
+// What's wrong, and what would mend it while she has cargo.
+table trouble(fault: Fault) -> (Str, Str) {
+  :low_gm            => ("GM is too low.", "Move weight down into the holds.")
+  :by_head           => ("she's too deep at the bow.", "Move weight aft.")
+  :by_stern          => ("she's too deep at the stern.", "Move weight forward.")
+  :list_to_port      => ("she lists too far to port.", "Move weight to starboard.")
+  :list_to_starboard => ("she lists too far to starboard.", "Move weight to port.")
+  :too_deep          => ("she's over her load line.", "Take off cargo or ballast.")
 }
 
 pub fn leg_fault(found: LegFault) -> Text {
-  "On the leg to {found.leg.title}, {trouble(found.fault)}"
+  (problem, remedy) = trouble(found.fault)
+  "On the leg to {found.leg.title}, {problem} {remedy}"
+}
+
+// With no cargo, only her ballast can put her outside a limit.
+pub fn fault_when_empty(fault: Fault) -> Text {
+  "Now that she's empty, {trouble(fault).0} Pump out ballast."
 }
 
 // Whether GM, trim, list, draft and every stack's weight are within their limits, at both ends of
