@@ -325,6 +325,27 @@ test "W says why it can't read the file, and still answers the warning once it c
   })
 }
 
+test "once a key saves the plan on a small terminal, the message no longer says that it isn't saved"
+    with scenarios {
+  scenarios.run(main, autostart: false, () => {
+    program = start("")
+    press(program, "-", "#401 now weighs 31 t.")
+    contents = read_file("plan.json") else panic("it wasn't saved")
+    delete("plan.json")
+    press(program, "q", "The file is gone. The plan isn't saved. Q quits without it.")
+
+    program.resize(70, 20)
+    press(program, "", "Not saved. Q quits anyway.")
+    write_file("plan.json", contents)
+    expect not after_pause(program, "j").contains("Not saved")
+
+    program.resize(80, 24)
+    press(program, "", "plan.json saved")
+    expect screen(program).lines()[20..23]
+      == ["Next is #401 (31 t for Dunmere). Pick a stack and press Enter, or s for advice.", "", ""]
+  })
+}
+
 test "a key that's typed after q changes nothing" with scenarios {
   scenarios.run(main, autostart: false, () => {
     expect quit(start(""), "\rq\r") == 0 and saved("plan.json").quay.size == 119
