@@ -162,3 +162,37 @@ test "whatever is done to the file, W replaces just what it held when the warnin
     if file_text() != held { own = file_text() else panic("it never removes the file") }
   }
 }
+
+// A key that's typed by itself, on a terminal that may be too small to show the plan.
+data SizedTurn { meddling: Meddling, key: u8, is_small: Bool }
+
+const words_for_saved = ["plan.json saved", "Saved in"]
+const words_for_unsaved = ["NOT SAVED", "Not saved", "isn't saved", "Can't save", "The file"]
+
+test "whatever is done to the file, at any size, the screen's words agree on whether it's saved" (
+  turns: List<SizedTurn>,
+) {
+  set_time_limit(120s)
+  var own = plan_file.encode(plan_with([], [(:alder, 10)]))
+  io.save("plan.json", own)
+  var (app, storage) = open("plan.json")
+  keys = "qjW-w?".char_list()
+  for turn in turns.first_items(30) {
+    _ = tasks.sleep(1s)
+    meddle(turn.meddling, own)
+    held = file_text()
+    key = keys[turn.key % keys.size]
+    _ = frame_after(edit app, "{key}", if turn.is_small { (70, 20) } else { (80, 24) })
+    storage.catch_up("plan.json", edit app)
+    if app.has_quit { return }
+    if file_text() != held { own = file_text() else panic("it never removes the file") }
+
+    // The help would cover the message.
+    var uncovered = App { ..app, shows_help: false }
+    for size in [(80, 24), (70, 20)] {
+      screen = frame_after(edit uncovered, "", size).text()
+      expect words_for_unsaved.any(words => screen.contains(words)) == app.is_unsaved()
+      expect not (app.is_unsaved() and words_for_saved.any(words => screen.contains(words)))
+    }
+  }
+}
