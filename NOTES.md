@@ -21,6 +21,7 @@
 15. Every box weighs from 4 t to 32 t.
 16. Shift-W never replaces contents that the user hasn't been warned about, save for an editor's write in the very instant of saving.
 17. While the leg on the gauges is outside a limit, the warning is never about another leg.
+18. The screen never says both that the plan is saved and that it isn't.
 
 ## Other rules
 - All cargo is loaded at Hythe, and none along the way.
@@ -57,7 +58,7 @@
 - If the file is gone, Shift-W writes at once, unless it was typed ahead. If the file can't be read, it writes nothing and says why, and a later Shift-W can still answer the warning.
 - `q` looks at the file before it quits. If that's gone, can't be read, or isn't byte for byte what this run last read or wrote, `q` leaves it alone, and it counts as a refused save. A `q` that finds the plan not saved tries to save it, as other keys do, and it takes another to quit.
 - `q` quits a new plan that was never changed or saved, whatever is in its file's place, unless a `w` was refused. `Q` and Ctrl-C don't look at the file.
-- While the plan isn't saved, the reason takes the last line of the message, even from a suggestion's explanation.
+- While the plan isn't saved, the reason takes the last line of the message, even from a suggestion's explanation. Once it's saved, every word that it isn't goes, even if a key saved it on a terminal that's too small.
 - A file's containers are numbered from 1 to 999, and weigh 4 to 32 t. A file with a repeated number, a shared or unknown slot, or an unsupported box isn't opened. Nor is one whose ballast lists a leg's tank twice, even with 0 t, names an unknown leg or tank, or gives an amount that the keys couldn't. A plan that's too deep still opens.
 - A save lists only the tanks that have water, and leaves out "ballast" if none has.
-- On a terminal smaller than 80 by 24, the only keys that work are those that quit.
+- On a terminal smaller than 80 by 24, the only keys that work are those that quit. Any other still tries again to save a plan that isn't saved.

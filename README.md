@@ -113,6 +113,7 @@ The proofs take the ship's shape from src/ship.stet, and the stability model fro
 - **A saved plan reopens as it was.** A file opens exactly if it's JSON of the right shape, with no repeated number, shared or unknown slot, unsupported box, repeated tank or amount that a tank can't hold. Each container is then where the file says, and each tank has the water that it says.
 - **A save only replaces the file if it's unchanged since this run last read or wrote it,** unless Shift-W finds it gone, or holding what was read from it when the latest warning was raised. Only Shift-W renews a warning that still stands, and it then gives "The file has changed again." as its news. That relies on a check as it runs, described below. Nothing else writes a file. After a try at saving, either the plan is flagged as not saved, or it's the one that this run last read or wrote. Another program may have changed the file since.
 - **`q` only quits a plan that was opened or changed if it has just read the file, and that holds the plan.** If it finds the file gone or different, or can't read it, it writes nothing and flags the plan as not saved. It does quit if the plan is saved and the file is unchanged. It also quits a new plan that was never changed or saved, unless a save was refused. Shift-Q on a plan that isn't saved writes nothing.
+- **The news of a refused save or quit only stays while the plan is flagged as not saved.** No key or save leaves it behind, at any size of terminal.
 
 ### Where the proofs stop
 - **The screen.** It's proved what the figures are, and which flags, marks and verdict they call for. Writing the figures out, putting each in its place with its `!` or `*`, and what the messages and explanations say are only tested.
@@ -135,4 +136,5 @@ The proofs take the ship's shape from src/ship.stet, and the stability model fro
 - What happens on the disk: a full or failing one, a power cut, a damaged file, and several copies of the program on one file, even saving at once.
 - The warnings and exit codes when `q` finds the file deleted, changed or unreadable, also on a terminal that's too small.
 - That the warning about another program's file is on show before Shift-W can replace it, that Shift-W then does, and that keys which were typed ahead neither answer a warning nor wipe it. The screen and the file are read back after generated keys and changes to the file.
+- That the screen's words never say both that the plan is saved and that it isn't. They're read back at two sizes, after generated keys and changes to the file.
 - The other keys and the rest of the screen, including the practice label.

@@ -34,10 +34,12 @@ pub data Loss { slot: Slot, tonnes: Tonnes }
 // The words of the advice about a box, and the loss that they go on reporting as it's corrected.
 pub data Answer { text: Text, lost: Loss? }
 
-// What came of the last key.
+// What came of the last key. Words about a plan that isn't saved are `unsaved`, so that they go
+// once it is.
 pub type Notice =
   | done(Text)
   | refused(Text)
+  | unsaved(Text)
   | suggested(Slot, Answer)
   | no_slot(Answer)
   | proposed(Water, Text)
@@ -96,12 +98,17 @@ pub spec fn App.is_consistent(self) -> Bool {
 
 pub fn App.is_unsaved(self) -> Bool { @saving is :conflict | :failed(_) }
 
+// The message only says that the plan isn't saved while the title does.
+pub spec fn App.unsaved_news_stands(self) -> Bool {
+  @notice is not some(:unsaved(_)) or @is_unsaved()
+}
+
 pub const not_saved = "The plan isn't saved. Q quits without it."
 
 // This only asks to quit, since it takes a look at the file to know that the plan is safe.
 pub fn App.quit(edit self) {
   @request = :quit
-  if @is_unsaved() { @refuse(not_saved) }
+  if @is_unsaved() { @notice = :unsaved(not_saved) }
 }
 
 // The cursor stops at the edges of the ship.

@@ -203,8 +203,9 @@ pub fn press(edit app: App, key: Key) {
       app.plan.ballast == (old app).plan.ballast
     }
 
-  // No key can clear the warning that the plan isn't saved.
+  // No key can clear the warning that the plan isn't saved, or give it for one that is.
   claim app.saving == (old app).saving
+  claim if (old app).unsaved_news_stands() { app.unsaved_news_stands() }
 
   // w only asks for a save. It takes W to overwrite, and only after a save has been refused.
   claim app.request == (old app).request or match app.request {

@@ -83,7 +83,7 @@ pub fn Storage.catch_up(edit self, path: Path, edit app: App) {
       and (old @warned_of) is some(shown)
       and @warned_of is some(found)
       and found != shown {
-    (old app).request is some(:overwrite) and app.notice == :refused(changed_again)
+    (old app).request is some(:overwrite) and app.notice == :unsaved(changed_again)
   }
 
   claim app.request is none
@@ -136,6 +136,9 @@ pub fn Storage.catch_up(edit self, path: Path, edit app: App) {
     Snapshot.replace_if_unchanged never called
   }
 
+  // Once the plan is saved, no word that it isn't is left behind.
+  claim if (old app).unsaved_news_stands() { app.unsaved_news_stands() }
+
   // Saving never changes the plan, or what a suggestion is about.
   claim app.plan == (old app).plan
   claim if (old app).is_consistent() { app.is_consistent() }
@@ -162,6 +165,7 @@ pub fn Storage.catch_up(edit self, path: Path, edit app: App) {
 
   self = Storage { contents: Snapshot { bytes: text.into_bytes() }, plan: app.plan }
   app.saving = :saved
+  if app.notice is some(:unsaved(_)) { app.notice = none }
   if is_asked { app.notice = :done("Saved in {app.file_name}.") }
 }
 
@@ -183,7 +187,7 @@ fn Storage.warn(edit self, path: Path, edit app: App, is_answer: Bool, is_typed_
   // A key that was typed ahead mustn't wipe the new warning before it can be read.
   @has_changed_again = is_renewed or (is_typed_ahead and @has_changed_again)
   @refuse(:conflict, edit app)
-  if @has_changed_again { app.refuse(changed_again) }
+  if @has_changed_again { app.notice = :unsaved(changed_again) }
 }
 
 fn Storage.refuse(edit self, saving: Saving, edit app: App) {
@@ -193,7 +197,7 @@ fn Storage.refuse(edit self, saving: Saving, edit app: App) {
 
 fn Storage.refuse_unreadable(edit self, problem: io.Error, edit app: App) {
   @refuse(:failed("{problem.reason}"), edit app)
-  app.refuse("The file can't be read. {not_saved}")
+  app.notice = :unsaved("The file can't be read. {not_saved}")
 }
 
 // Quits if the file is still as this run left it. If it isn't, that counts as a refused save.
@@ -205,7 +209,8 @@ fn Storage.quit_if_kept(edit self, path: Path, edit app: App) {
       why = if found.bytes is none { "The file is gone." } else { "The file has changed." }
       @warned_of = found
       @refuse(:conflict, edit app)
-      return app.refuse("{why} {not_saved}")
+      app.notice = :unsaved("{why} {not_saved}")
+      return
     }
   }
 

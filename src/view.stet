@@ -28,6 +28,8 @@ pub fn show(edit app: App) -> Bool {
     app.is_consistent() and plan.are_same_boxes(app.plan.cargo, (old app).plan.cargo)
   }
 
+  claim if (old app).unsaved_news_stands() { app.unsaved_news_stands() }
+
   var has_key = false
   ui.with_size((columns, rows) => {
     fits = columns >= min_columns and rows >= min_rows
@@ -139,7 +141,7 @@ fn message(app: App, shown: Scene, columns: Int) -> List<List<Run>> {
     some(:done(text)) | some(:proposed(_, text)) => Run { text }
     some(:suggested(_, answer)) => Run { text: answer.text }
     some(:no_slot(answer)) => Run { text: answer.text, style: styles.warning }
-    some(:refused(reason)) => Run { text: reason, style: styles.warning }
+    some(:refused(reason) | :unsaved(reason)) => Run { text: reason, style: styles.warning }
     none => Run { text: hint(app) }
   }
 
