@@ -1,8 +1,5 @@
 # Notes
 
-## Open questions
-- If the file is put back just as this run last read or wrote it, any key saves the plan. So Shift-W does too, though the warning was about other contents. Nobody else's work is lost by that. Would you rather it said "The file has changed again."?
-
 ## Rules that must always hold
 1. No container ever vanishes or appears twice.
 2. No box hangs in the air or sticks out of the ship, on any leg.
@@ -55,6 +52,7 @@
 - If another program has changed the file, nothing is saved until Shift-W is pressed after the warning. A plain `w` never replaces that file. A Shift-W that comes within 50 ms of a refused save was typed ahead, and doesn't count. If the plan isn't saved, `q` refuses and `Q` quits without writing, with exit code 1.
 - A warning is about what the file held when it appeared. If Shift-W finds other contents, it writes nothing, and says "The file has changed again." That's a new warning, about those contents. Those words stay until a key that wasn't typed ahead.
 - No other key renews a warning that's on show, or is only covered by the help or a small terminal. One that comes back after "Can't save" is a new one.
+- If the file is put back just as this run last read or wrote it, Shift-W saves the plan, like any other key.
 - If the file is gone, Shift-W writes at once, unless it was typed ahead. If the file can't be read, it writes nothing and says why, and a later Shift-W can still answer the warning.
 - `q` looks at the file before it quits. If that's gone, can't be read, or isn't byte for byte what this run last read or wrote, `q` leaves it alone, and it counts as a refused save. A `q` that finds the plan not saved tries to save it, as other keys do, and it takes another to quit.
 - `q` quits a new plan that was never changed or saved, whatever is in its file's place, unless a `w` was refused. `Q` and Ctrl-C don't look at the file.
