@@ -1,7 +1,7 @@
 // These tests type into the whole view, and read the panel back.
 import ./app { App }
 import ./helpers { ballasted }
-import ./screens { frame_after, leg_row, screen_after, trims_in_table }
+import ./screens { frame_after, leg_row, message_after, screen_after, trims_in_table }
 
 // Returns each leg's tanks and draft, without the cursor.
 fn panel_rows(screen: Str) -> List<Text> {
@@ -41,6 +41,20 @@ test "the keys for boxes are refused in the panel, and opening it calls off a sw
     .text()
     .contains("Press Esc to close the panel")
   expect state.plan.quay.size == 119 and state.swap_from is none and state.selected == 0
+}
+
+test "changing bays and undoing leave the panel open, and its cursor where it was" {
+  var state = App { plan: Plan.sample() }
+  pumped = frame_after(edit state, "\rtjl+]").text()
+  expect panel_rows(pumped)[1].starts_with("0 10~ 0 0 ") and pumped.contains("Bay 14")
+  expect message_after(edit state, "")[0]
+    == "The Port tank holds up to 200 t. The gauges show her sailing for Brora."
+  expect panel_rows(frame_after(edit state, "u").text())[1].starts_with("0 0 0 0 ")
+
+  expect message_after(edit state, "u")[0] == "Undid the last change."
+  undone = frame_after(edit state, "").text()
+  expect undone.contains("Bay 10") and undone.contains("Brora      0 [  0 ]")
+  expect state.plan == Plan.sample()
 }
 
 test "slack tanks cost the loaded sample some GM, and too much water sinks her load line" {

@@ -306,3 +306,39 @@ test "the reason that the plan isn't saved takes the last line, below a lost slo
   expect lost.ends_with("isn't safe for #089 at 16 t.") and advised.starts_with("Enter puts #089")
   expect reason.starts_with("Another program changed the file.")
 }
+
+test "undoing a correction puts back the weight and the cursor, but not the advice" {
+  var state = App { plan: Plan.sample() }
+  screen = frame_after(edit state, "s-u").text()
+  expect screen.contains("▶  D  #401 32 t") and screen.contains("\n06-02-02 empty")
+  expect not screen.contains("▒")
+  expect message_after(edit state, "-") == ["#401 now weighs 31 t.", "", ""]
+}
+
+const page_up = "\x1b[5~"
+const page_down = "\x1b[6~"
+
+test "Page Up and Page Down change bays, and keys that can't act at the cursor say why" {
+  var state = App { plan: Plan.sample() }
+  expect frame_after(edit state, page_down).text().contains("Bay 14")
+  expect frame_after(edit state, page_up.repeat(4)).text().contains("Bay 02")
+  expect frame_after(edit state, "hh").text().contains("\nNo slot here")
+  expect message_after(edit state, " ")[0] == "There's no box here to lift."
+  expect message_after(edit state, "x")[0] == "There's no box here to swap."
+  expect message_after(edit state, "\r")[0] == "Placed #401 (32 t for Dunmere) in 02-06-06."
+  expect message_after(edit state, "\r")[0]
+    == "That stack is full. Move to another, or lift a box from it."
+  expect frame_after(edit state, "").text().contains("119 of 120 on the quay")
+}
+
+test "a second x on the same box calls off a swap, and so does a correction" {
+  var state = App { plan: Plan.sample() }
+  expect frame_after(edit state, "\r\rx").text().contains("D30x")
+  expect message_after(edit state, "x")[0].starts_with("Next is #403")
+  expect not frame_after(edit state, "x-").text().contains("D30x")
+  expect message_after(edit state, "")[0] == "#403 now weighs 27 t."
+
+  expect message_after(edit state, "jx")[0].starts_with("Swapping the box in 10-02-02.")
+  expect message_after(edit state, "kx")[0] == "Swapped the boxes in 10-02-02 and 10-02-04."
+  expect frame_after(edit state, "").text().contains("\n10-02-04 #401 ")
+}

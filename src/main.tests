@@ -122,6 +122,19 @@ test "looking around makes no file, and w does" with scenarios {
   })
 }
 
+test "a long file name is cut short in the title, and is whole in the message" with scenarios {
+  scenarios.run(main, autostart: false, () => {
+    name = "monday-morning-practice-for-the-second-mate.json"
+    program = start(name)
+    title = screen(program).lines()[0]
+    expect title.starts_with("MV Halcyon  monday-morning-practice… (new)")
+    expect title.ends_with(" FOR PRACTICE ONLY: simplified model")
+
+    press(program, "w", "Saved in {name}.")
+    expect screen(program).starts_with("MV Halcyon  monday-morning-practice… saved")
+  })
+}
+
 test "two copies on one file don't overwrite each other unless they're told to" with scenarios {
   scenarios.run(main, autostart: false, () => {
     (first, second) = (start(""), start(""))
@@ -279,6 +292,21 @@ test "no key but W renews the warning, and W writes at once if the file is gone"
     delete("plan.json")
     expect after_pause(program, "W").contains("Saved in plan.json.")
     expect saved("plan.json").quay[0].description() == "#401 (30 t for Dunmere)"
+  })
+}
+
+test "W saves the plan if the file has been put back as this run left it" with scenarios {
+  scenarios.run(main, autostart: false, () => {
+    program = start("")
+    press(program, "-", "#401 now weighs 31 t.")
+    contents = read_file("plan.json") else panic("it wasn't saved")
+    write_file("plan.json", "one")
+    press(program, "-", "Another program changed the file.")
+
+    write_file("plan.json", contents)
+    expect after_pause(program, "W").contains("Saved in plan.json.")
+    expect saved("plan.json").quay[0].description() == "#401 (30 t for Dunmere)"
+    expect quit(program) == 0
   })
 }
 

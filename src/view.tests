@@ -906,3 +906,12 @@ test "at every stage a flagged gauge has a warning, which after Dunmere names it
     }
   }
 }
+
+test "a leg that's outside a limit comes ahead of an overloaded stack" {
+  stack = "The stack on deck in bay 10, row 02, is 12 t too heavy."
+  var state = App { plan: Plan.sample() }
+  expect message_after(edit state, "kkk\r\r")[1] == stack
+  expect message_after(edit state, "tjjlft")[1..]
+    == ["On the leg to Corran, she lists too far to port. Move weight to starboard.", ""]
+  expect message_after(edit state, "u")[1] == stack
+}
