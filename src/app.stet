@@ -4,6 +4,7 @@ import ./ballast_advice
 import ./cargo { Container, Port, Tonnes }
 import ./explanation
 import ./plan { Plan }
+import ./saving { Saving }
 import ./ship { Bay, Row, Slot, Stack, Tier }
 import ./tanks { Ballast, Tank, Water }
 import ./wording
@@ -39,13 +40,10 @@ pub data Answer { text: Text, lost: Loss? }
 pub type Notice =
   | done(Text)
   | refused(Text)
-  | unsaved(Text)
+  | unsaved(saving.News)
   | suggested(Slot, Answer)
   | no_slot(Answer)
   | proposed(Water, Text)
-
-// How the file compares with the plan. A `conflict` means that another program has changed it.
-pub type Saving = new | saved | conflict | failed(Text)
 
 // What the user has asked to have done with the file. Only `overwrite` may replace what another
 // program wrote, and `quit` is only granted if the file still holds the plan.
@@ -103,12 +101,10 @@ pub spec fn App.unsaved_news_stands(self) -> Bool {
   @notice is not some(:unsaved(_)) or @is_unsaved()
 }
 
-pub const not_saved = "The plan isn't saved. Q quits without it."
-
 // This only asks to quit, since it takes a look at the file to know that the plan is safe.
 pub fn App.quit(edit self) {
   @request = :quit
-  if @is_unsaved() { @notice = :unsaved(not_saved) }
+  if @is_unsaved() { @notice = :unsaved(:not_saved) }
 }
 
 // The cursor stops at the edges of the ship.

@@ -1,9 +1,10 @@
 // Opens the plan's file, and keeps it up to date.
 import file_changes { Snapshot }
 import io
-import ./app { App, Saving, not_saved }
+import ./app { App }
 import ./plan { Plan }
 import ./plan_file
+import ./saving { Saving }
 
 pub type Storage {
   contents: Snapshot,  // the file as this run last read or wrote it
@@ -16,8 +17,6 @@ pub type Storage {
 
 // Nobody reads a warning this quickly, so a W that comes sooner was typed before it was shown.
 const type_ahead = 50ms
-
-const changed_again = "The file has changed again."
 
 // A file that doesn't exist yet starts with the sample cargo, and is made at the first change.
 pub fn open(path: Path) -> (App, Storage) {
@@ -83,7 +82,7 @@ pub fn Storage.catch_up(edit self, path: Path, edit app: App) {
       and (old @warned_of) is some(shown)
       and @warned_of is some(found)
       and found != shown {
-    (old app).request is some(:overwrite) and app.notice == :unsaved(changed_again)
+    (old app).request is some(:overwrite) and app.notice == :unsaved(:changed_again)
   }
 
   claim app.request is none
@@ -166,7 +165,7 @@ pub fn Storage.catch_up(edit self, path: Path, edit app: App) {
   self = Storage { contents: Snapshot { bytes: text.into_bytes() }, plan: app.plan }
   app.saving = :saved
   if app.notice is some(:unsaved(_)) { app.notice = none }
-  if is_asked { app.notice = :done("Saved in {app.file_name}.") }
+  if is_asked { app.notice = :done(saving.confirmation(app.file_name)) }
 }
 
 fn Storage.is_behind(self, app: App) -> Bool { app.plan != @plan or app.is_unsaved() }
@@ -187,17 +186,17 @@ fn Storage.warn(edit self, path: Path, edit app: App, is_answer: Bool, is_typed_
   // A key that was typed ahead mustn't wipe the new warning before it can be read.
   @has_changed_again = is_renewed or (is_typed_ahead and @has_changed_again)
   @refuse(:conflict, edit app)
-  if @has_changed_again { app.notice = :unsaved(changed_again) }
+  if @has_changed_again { app.notice = :unsaved(:changed_again) }
 }
 
-fn Storage.refuse(edit self, saving: Saving, edit app: App) {
-  app.saving = saving
+fn Storage.refuse(edit self, outcome: Saving, edit app: App) {
+  app.saving = outcome
   @refused_at = Clock.monotonic()
 }
 
 fn Storage.refuse_unreadable(edit self, problem: io.Error, edit app: App) {
   @refuse(:failed("{problem.reason}"), edit app)
-  app.notice = :unsaved("The file can't be read. {not_saved}")
+  app.notice = :unsaved(:unreadable)
 }
 
 // Quits if the file is still as this run left it. If it isn't, that counts as a refused save.
@@ -206,10 +205,9 @@ fn Storage.quit_if_kept(edit self, path: Path, edit app: App) {
   if @contents.bytes is not none {
     found = read_again(path) catch e { return @refuse_unreadable(e, edit app) }
     if found != @contents {
-      why = if found.bytes is none { "The file is gone." } else { "The file has changed." }
       @warned_of = found
       @refuse(:conflict, edit app)
-      app.notice = :unsaved("{why} {not_saved}")
+      app.notice = :unsaved(if found.bytes is none { :gone } else { :changed })
       return
     }
   }

@@ -9,6 +9,7 @@ import ./figures
 import ./help
 import ./panels
 import ./plan
+import ./saving
 import ./scene { Scene }
 import ./ship
 import ./side_view { Scale }
@@ -56,7 +57,7 @@ fn draw_too_small(edit frame: Frame, app: App) {
   frame.put(0, 0, practice_notice, styles.practice_label)
   frame.put(0, 1, "This needs {min_columns} columns by {min_rows} rows.", styles.plain)
   frame.put(0, 2, "Enlarge the terminal, or press q to quit.", styles.plain)
-  if app.is_unsaved() { frame.put(0, 3, "Not saved. Q quits anyway.", styles.danger) }
+  if app.is_unsaved() { frame.put(0, 3, saving.short_warning, styles.danger) }
 }
 
 fn draw(edit frame: Frame, app: App) {
@@ -102,15 +103,10 @@ fn draw(edit frame: Frame, app: App) {
 
 fn draw_title(edit frame: Frame, app: App) {
   frame.put(0, 0, ship.name, styles.heading)
-  (status, style) = match app.saving {
-    :new => ("(new)", styles.muted)
-    :saved => ("saved", styles.muted)
-    :conflict | :failed(_) => ("NOT SAVED", styles.alarm)
-  }
-
+  status = app.saving.status()
   room = frame.columns - ship.name.size - practice_notice.size - status.size - 4
   frame.append("  {tui.truncate(app.file_name, room)} ", styles.plain)
-  frame.append(status, style)
+  frame.append(status, if app.is_unsaved() { styles.alarm } else { styles.muted })
   put_right(edit frame, frame.columns, 0, practice_notice, styles.practice_label)
 }
 
@@ -141,12 +137,13 @@ fn message(app: App, shown: Scene, columns: Int) -> List<List<Run>> {
     some(:done(text)) | some(:proposed(_, text)) => Run { text }
     some(:suggested(_, answer)) => Run { text: answer.text }
     some(:no_slot(answer)) => Run { text: answer.text, style: styles.warning }
-    some(:refused(reason) | :unsaved(reason)) => Run { text: reason, style: styles.warning }
+    some(:refused(reason)) => Run { text: reason, style: styles.warning }
+    some(:unsaved(why)) => Run { text: why.text, style: styles.warning }
     none => Run { text: hint(app) }
   }
 
   lines = tui.wrap([news], columns)
-  problem = save_problem(app) else plan_problem(app, shown) else return lines
+  problem = app.saving.warning() else plan_problem(app, shown) else return lines
   warning = tui.wrap([Run { text: problem, style: styles.danger }], columns)
   lines.first_items(max(message_rows - warning.size, 0)) + warning
 }
@@ -181,14 +178,6 @@ fn plan_problem(app: App, shown: Scene) -> Text? {
   }
 
   wording.first_problem(app.plan.stacks, app.plan.ballast)
-}
-
-fn save_problem(app: App) -> Text? {
-  match app.saving {
-    :new | :saved => none
-    :conflict => "Another program changed the file. Press Shift-W to replace it with this plan."
-    :failed(reason) => "Can't save: {reason}. Press w to try again."
-  }
 }
 
 fn hint(app: App) -> Text {
