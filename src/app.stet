@@ -94,7 +94,7 @@ pub spec fn App.is_consistent(self) -> Bool {
     and every version in @past { plan.are_same_boxes(version.plan.cargo, @plan.cargo) }
 }
 
-pub fn App.is_unsaved(self) -> Bool { @saving is :conflict | :failed(_) }
+pub fn App.is_unsaved(self) -> Bool { @saving is :conflict(_, _) | :failed(_, _, _) }
 
 // The message only says that the plan isn't saved while the title does.
 pub spec fn App.unsaved_news_stands(self) -> Bool {

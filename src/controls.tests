@@ -301,7 +301,7 @@ test "any other key ends the advice, and s starts it afresh" {
 }
 
 test "the reason that the plan isn't saved takes the last line, below a lost slot and its advice" {
-  var state = App { plan: holds_nearly_full(15), saving: :conflict }
+  var state = App { plan: holds_nearly_full(15), saving: helpers.conflict() }
   [lost, advised, reason] = message_after(edit state, "s++") else panic("it has three lines")
   expect lost.ends_with("isn't safe for #089 at 16 t.") and advised.starts_with("Enter puts #089")
   expect reason.starts_with("Another program changed the file.")

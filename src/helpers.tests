@@ -1,6 +1,8 @@
 // Builds plans for the other tests.
+import file_changes { Snapshot }
 import ./cargo { Container, Port, Tonnes }
 import ./plan { Plan }
+import ./saving { Conflict, Saving }
 import ./ship { Stack }
 import ./stability
 import ./tanks { Tank, Water }
@@ -101,6 +103,14 @@ pub fn file_with_tanks(entries: [(Str, Str, Int)]) -> Text {
     ((leg, tank, tonnes)) => "\{\"leg\":\"{leg}\",\"tank\":\"{tank}\",\"tonnes\":{tonnes}}"
   )
   `{"containers":[],"ballast":[` + listed.join(",") + "]}"
+}
+
+// How saving stands once the file has been found gone.
+pub fn conflict() -> Saving {
+  :conflict(Clock.monotonic(), Conflict {
+    found: Frozen.of(Snapshot { bytes: none }),
+    has_changed_again: false,
+  })
 }
 
 // The squares of how far each figure is toward its limit, at both ends of a leg. GM counts 20

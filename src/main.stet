@@ -19,7 +19,7 @@ data Options {
 Options is cli.Cli { file as "FILE" }
 
 // These two have the claims about what's read and what's overwritten.
-claim never uses files except [storage.open, Storage.catch_up]
+claim never uses files except [storage.open, Storage.save_or_quit]
 
 data State { app: App, storage: Storage }
 
@@ -31,7 +31,7 @@ fn run_on_screen(path: Path, edit state: State) -> ui.Ending {
   options = ui.Options { uses_mouse: false, uses_alt: false }
   (ending, received) = terminal.full_screen(time_to_stop, screen => with ScreenIo = screen.io() {
     ui.run(edit state, options, (edit draft, edit provider) => with ui.View = edit provider {
-      if view.show(edit draft.app) { draft.storage.catch_up(path, edit draft.app) }
+      if view.show(edit draft.app) { draft.storage.save_or_quit(path, edit draft.app) }
       if draft.app.has_quit { ui.quit() }
     })
   })
@@ -57,7 +57,7 @@ fn main() -> u8 {
   }
 
   // A signal may have cut the last save short.
-  state.storage.catch_up(path, edit state.app)
+  state.storage.save_or_quit(path, edit state.app)
   if state.app.is_unsaved() {
     return io.report(1, "stowage: the last changes weren't saved in {path}")
   }

@@ -4,19 +4,13 @@ import io
 import ./app { App }
 import ./plan { Plan }
 import ./plan_file
-import ./saving { Saving }
+import ./saving { Conflict, News }
 
 pub type Storage {
   contents: Snapshot,  // the file as this run last read or wrote it
   plan: Plan,
-  refused_at: MonotonicTime? = none,  // when a save or a quit was last refused
-  warned_of: Snapshot? = none,        // what the file held when the latest warning appeared
-  has_changed_again: Bool = false,    // whether the last refusal said so
 }
   claim if @contents.bytes is some(bytes) { plan_file.holds(bytes, @plan) }
-
-// Nobody reads a warning this quickly, so a W that comes sooner was typed before it was shown.
-const type_ahead = 50ms
 
 // A file that doesn't exist yet starts with the sample cargo, and is made at the first change.
 pub fn open(path: Path) -> (App, Storage) {
@@ -59,9 +53,18 @@ spec fn has_found(path: Path, contents: Snapshot) -> Bool {
   any file_changes.snapshot(from, _) returned seen { from == path and seen == contents }
 }
 
-// Saves the plan if it has changed, if the user asked, or if the last try failed. What another
-// program wrote is only replaced if the user asks after being told of it. It also answers q.
-pub fn Storage.catch_up(edit self, path: Path, edit app: App) {
+// What the file held when the latest warning about it appeared.
+spec fn warned_of(app: App) -> Snapshot? {
+  if app.saving is :conflict(_, conflict) | :failed(_, _, some(conflict)) {
+    conflict.found
+  } else {
+    none
+  }
+}
+
+// Acts on a request to save, overwrite or quit, and otherwise saves the plan if the file is behind
+// it. It's called after every key.
+pub fn Storage.save_or_quit(edit self, path: Path, edit app: App) {
   // The file is only written if it's as this run left it, or if W finds it gone or as it was when
   // the warning appeared.
   claim never uses files except [files.read, Snapshot.replace_if_unchanged]
@@ -69,19 +72,18 @@ pub fn Storage.catch_up(edit self, path: Path, edit app: App) {
     to == path
       and (seen == old @contents
         or ((old app).request is some(:overwrite)
-          and (seen.bytes is none or seen == old @warned_of)))
+          and (seen.bytes is none or seen == warned_of(old app))))
   }
 
   // A warning is about what the file has just been found to hold.
-  claim if @warned_of is some(found) and @warned_of != old @warned_of {
-    has_found(path, found) and app.saving is :conflict
+  claim if warned_of(app) is some(found) and found != warned_of(old app) {
+    has_found(path, found) and app.saving is :conflict(_, _)
   }
 
   // One that's on show is only renewed by W, which says so.
-  claim if (old app).saving is :conflict
-      and (old @warned_of) is some(shown)
-      and @warned_of is some(found)
-      and found != shown {
+  claim if (old app).saving is :conflict(_, shown)
+      and warned_of(app) is some(found)
+      and found != shown.found {
     (old app).request is some(:overwrite) and app.notice == :unsaved(:changed_again)
   }
 
@@ -95,7 +97,7 @@ pub fn Storage.catch_up(edit self, path: Path, edit app: App) {
     Snapshot.replace_if_unchanged called
       or ((old app).request is some(:overwrite)
         and read_again failed _
-        and app.saving is :failed(_))
+        and app.saving is :failed(_, _, _))
   }
 
   claim not has_written(@contents) or app.saving is :saved
@@ -143,80 +145,106 @@ pub fn Storage.catch_up(edit self, path: Path, edit app: App) {
   claim if (old app).is_consistent() { app.is_consistent() }
 
   request = app.request.take()
-  if app.has_quit and app.is_unsaved() { return }
-  if request is some(:quit) and not @is_behind(app) { return @quit_if_kept(path, edit app) }
-  is_asked = request is not none
-  if not (is_asked or @is_behind(app)) { return }
+  if app.has_quit and app.is_unsaved() { return }  // Shift-Q
 
-  is_typed_ahead = @refused_at is some(then) and Clock.monotonic() - then < type_ahead
-  is_answer = request is some(:overwrite) and not is_typed_ahead
-  expected = if is_answer {
-    @replaceable(path) catch e { return @refuse_unreadable(e, edit app) }
-  } else {
-    @contents
+  is_typed_ahead = app.saving.is_typed_ahead(Clock.monotonic())
+  {
+    match request {
+      none if not @is_behind(app) => return
+      some(:quit) if not @is_behind(app) => return @quit_if_kept(path, edit app)
+      some(:overwrite) if not is_typed_ahead => @overwrite(path, edit app)
+      else => @save(path, edit app, is_typed_ahead)
+    }
+  } catch e {
+    match e {
+      io.Error(unwritten) => note_failure(edit app, unwritten)
+      Unreadable(unread) => {
+        note_failure(edit app, unread.cause)
+        app.notice = :unsaved(:unreadable)
+      }
+    }
   }
 
-  text = plan_file.encode(app.plan)
-  expected.replace_if_unchanged(path, text) catch e {
-    if e.reason is :changed { return @warn(path, edit app, is_answer, is_typed_ahead) }
-    return @refuse(:failed("{e.reason}"), edit app)
+  if request is not none and app.saving is :saved {
+    app.notice = :done(saving.confirmation(app.file_name))
   }
-
-  self = Storage { contents: Snapshot { bytes: text.into_bytes() }, plan: app.plan }
-  app.saving = :saved
-  if app.notice is some(:unsaved(_)) { app.notice = none }
-  if is_asked { app.notice = :done(saving.confirmation(app.file_name)) }
 }
 
 fn Storage.is_behind(self, app: App) -> Bool { app.plan != @plan or app.is_unsaved() }
 
-// Returns what the file has to hold for W to write it.
-fn Storage.replaceable(self, path: Path) -> Snapshot {
-  found = read_again(path)
-  if found.bytes is none or found == @warned_of { found } else { @contents }
-}
-
-// Warns that another program has changed the file. Only W renews a warning that's on show.
-fn Storage.warn(edit self, path: Path, edit app: App, is_answer: Bool, is_typed_ahead: Bool) {
-  is_renewed = is_answer and @warned_of is not none
-  if is_answer or app.saving is not :conflict {
-    @warned_of = read_again(path) catch e { return @refuse_unreadable(e, edit app) }
+// An ordinary save only replaces the file as this run left it.
+fn Storage.save(edit self, path: Path, edit app: App, is_typed_ahead: Bool) {
+  if write_over(@contents, path, app.plan) is some(written) {
+    return @note_saved(written, edit app)
   }
 
-  // A key that was typed ahead mustn't wipe the new warning before it can be read.
-  @has_changed_again = is_renewed or (is_typed_ahead and @has_changed_again)
-  @refuse(:conflict, edit app)
-  if @has_changed_again { app.notice = :unsaved(:changed_again) }
+  // Only Shift-W renews a warning that's on show.
+  found = if app.saving is :conflict(_, shown) { shown.found } else { Frozen.of(read_again(path)) }
+
+  // A key that was typed ahead mustn't wipe this news before it can be read.
+  keeps_news = is_typed_ahead and app.saving.last_conflict()?.has_changed_again == true
+  warn(edit app, found, if keeps_news { :changed_again } else { none })
 }
 
-fn Storage.refuse(edit self, outcome: Saving, edit app: App) {
-  app.saving = outcome
-  @refused_at = Clock.monotonic()
-}
+// Shift-W may also write a file that's gone, or that holds what the user was warned about. With any
+// other it tries an ordinary save, which works if the file has been put back as this run left it.
+fn Storage.overwrite(edit self, path: Path, edit app: App) {
+  found = read_again(path)
+  answered = app.saving.last_conflict()
+  was_warned_of = answered is some(conflict) and found.bytes == conflict.found.bytes
+  expected = if found.bytes is none or was_warned_of { found } else { @contents }
+  if write_over(expected, path, app.plan) is some(written) { return @note_saved(written, edit app) }
 
-fn Storage.refuse_unreadable(edit self, problem: io.Error, edit app: App) {
-  @refuse(:failed("{problem.reason}"), edit app)
-  app.notice = :unsaved(:unreadable)
+  warn(edit app, Frozen.of(read_again(path)), if answered is none { none } else { :changed_again })
 }
 
 // Quits if the file is still as this run left it. If it isn't, that counts as a refused save.
-fn Storage.quit_if_kept(edit self, path: Path, edit app: App) {
+fn Storage.quit_if_kept(self, path: Path, edit app: App) {
   // A new plan that has no file yet has nothing to lose.
   if @contents.bytes is not none {
-    found = read_again(path) catch e { return @refuse_unreadable(e, edit app) }
+    found = read_again(path)
     if found != @contents {
-      @warned_of = found
-      @refuse(:conflict, edit app)
-      app.notice = :unsaved(if found.bytes is none { :gone } else { :changed })
-      return
+      news: News = if found.bytes is none { :gone } else { :changed }
+      return warn(edit app, Frozen.of(found), news)
     }
   }
 
   app.has_quit = true
 }
 
+// Writes the plan, and returns what the file then holds. If it didn't hold what was expected, this
+// writes nothing and returns none.
+fn write_over(expected: Snapshot, path: Path, stowed: Plan) -> Storage? {
+  text = plan_file.encode(stowed)
+  expected.replace_if_unchanged(path, text) catch io.Error { reason: :changed, .. } { return none }
+  Storage { contents: Snapshot { bytes: text.into_bytes() }, plan: stowed }
+}
+
+fn Storage.note_saved(edit self, take written: Storage, edit app: App) {
+  self = written
+  app.saving = :saved
+  if app.notice is some(:unsaved(_)) { app.notice = none }
+}
+
+// Warns that another program has left the file like this. Any news replaces the key's own notice.
+fn warn(edit app: App, take found: Frozen<Snapshot>, news: News?) {
+  conflict = Conflict { found, has_changed_again: news is some(:changed_again) }
+  app.saving = :conflict(Clock.monotonic(), conflict)
+  if news is some(why) { app.notice = :unsaved(why) }
+}
+
+fn note_failure(edit app: App, cause: io.Error) {
+  app.saving = :failed(Clock.monotonic(), "{cause.reason}", app.saving.last_conflict())
+}
+
+data Unreadable { cause: io.Error }
+
 // Reading a named pipe would wait for a writer, with the screen frozen.
 fn read_again(path: Path) -> Snapshot {
-  if io.stat(path) is some(stat) and stat.kind is not :file { fail io.error(path, :not_file) }
-  file_changes.snapshot(path)
+  {
+    if io.stat(path) is some(stat) and stat.kind is not :file { fail io.error(path, :not_file) }
+    file_changes.snapshot(path)
+  } catch cause {
+    fail Unreadable { cause }
+  }
 }

@@ -17,7 +17,7 @@ test "whatever the disk does, the file is a whole plan, and it's current if the 
     for _ in 0..3 {
       app.place()
       versions.push(app.plan)
-      storage.catch_up("plan.json", edit app)
+      storage.save_or_quit("plan.json", edit app)
     }
   })
 
@@ -34,7 +34,7 @@ test "whatever the disk does, another program's file stays as it is unless W is 
   simulate(
     () => for _ in 0..3 {
       app.place()
-      storage.catch_up("plan.json", edit app)
+      storage.save_or_quit("plan.json", edit app)
       _ = tasks.sleep(1s)
     }
   )
@@ -48,14 +48,14 @@ test "whatever the disk does, q only quits if the file holds the plan" {
   is_deleted = each(false, true)
   simulate(() => {
     app.place()
-    storage.catch_up("plan.json", edit app)
+    storage.save_or_quit("plan.json", edit app)
   })
 
   if is_deleted { io.remove("plan.json") }
   held = Fs.files.get("plan.json").map(bytes => plan_file.decode(bytes))
   simulate(() => {
     app.quit()
-    storage.catch_up("plan.json", edit app)
+    storage.save_or_quit("plan.json", edit app)
   })
 
   expect held == app.plan or not app.has_quit
@@ -79,7 +79,7 @@ test "no everyday keys, at any pace, replace another program's file" (strokes: L
   for stroke in strokes.first_items(30) {
     _ = tasks.sleep(Duration.from_ms(stroke.pause_ms))
     controls.press(edit app, stroke.choice.map(choice => keys[choice % keys.size]) else :char('w'))
-    storage.catch_up("plan.json", edit app)
+    storage.save_or_quit("plan.json", edit app)
     expect Fs.files["plan.json"] == "someone else's".bytes
   }
 }
@@ -92,11 +92,11 @@ test "of three copies that save at the same time, one succeeds and the others ar
       var (app, storage) = copy opened
       app.select_by(index)
       app.place()
-      storage.catch_up("plan.json", edit app)
+      storage.save_or_quit("plan.json", edit app)
       app
     })
 
-    expect ends.count(app => app.saving is :conflict) == 2
+    expect ends.count(app => app.saving is :conflict(_, _)) == 2
     expect ends.first_where(app => app.saving is :saved)?.plan
       == plan_file.decode(Fs.files["plan.json"])
   })
@@ -141,7 +141,7 @@ test "whatever is done to the file, W replaces just what it held when the warnin
     held = file_text()
     for choice in [turn.key] + turn.typed_ahead.first_items(2) {
       _ = frame_after(edit app, key_of(choice))
-      storage.catch_up("plan.json", edit app)
+      storage.save_or_quit("plan.json", edit app)
       if app.has_quit { return }
     }
 
@@ -183,7 +183,7 @@ test "whatever is done to the file, at any size, the screen's words agree on whe
     held = file_text()
     key = keys[turn.key % keys.size]
     _ = frame_after(edit app, "{key}", if turn.is_small { (70, 20) } else { (80, 24) })
-    storage.catch_up("plan.json", edit app)
+    storage.save_or_quit("plan.json", edit app)
     if app.has_quit { return }
     if file_text() != held { own = file_text() else panic("it never removes the file") }
 

@@ -29,6 +29,8 @@ pub fn show(edit app: App) -> Bool {
     app.is_consistent() and plan.are_same_boxes(app.plan.cargo, (old app).plan.cargo)
   }
 
+  // Only storage changes how saving stands, and so what Shift-W may replace.
+  claim app.saving == (old app).saving
   claim if (old app).unsaved_news_stands() { app.unsaved_news_stands() }
 
   var has_key = false

@@ -466,7 +466,7 @@ test "whatever was on show, a screen that's too small quits as it says, and keep
   set_time_limit(120s)
   var state = App {
     plan: plan_with([], [(:alder, 32), (:dunmere, 4)]),
-    saving: if is_saved { :saved } else { :conflict },
+    saving: if is_saved { :saved } else { helpers.conflict() },
   }
 
   for choice in choices.first_items(10) {
@@ -487,7 +487,7 @@ test "the warning that W will replace another program's file is on show after an
 ) {
   set_time_limit(120s)
   start = plan_with(loads.first_items(150), [(:alder, 32), (:dunmere, 4)])
-  var state = App { plan: start, saving: :conflict }
+  var state = App { plan: start, saving: helpers.conflict() }
   for choice in choices.first_items(20) {
     at = choice % every_key.size
     screen = frame_after(edit state, every_key[at..at + 1]).text()
