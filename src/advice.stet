@@ -105,6 +105,11 @@ pub data Advice {
   outside_limits: Int,
 }
 
+// Returns none if the slot isn't one of the safe ones.
+pub fn Advice.choice_at(self, slot: Slot) -> Choice? {
+  @choices.first_where(choice => choice.slot == slot)
+}
+
 // The safe slots that add as many extra lifts as this one, including itself.
 pub fn Advice.level_with(self, chosen: Choice) -> List<Choice> {
   @choices.filter(choice => choice.added_lifts == chosen.added_lifts)

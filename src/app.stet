@@ -1,8 +1,9 @@
 // The state of the interface, and what the user can do to it. Nothing here draws or saves.
-import ./advice { Advice, Choice }
+import ./advice
 import ./ballast_advice
 import ./cargo { Container, Port, Tonnes }
 import ./explanation
+import ./offer { Offer }
 import ./plan { Plan }
 import ./saving { Saving }
 import ./ship { Bay, Row, Slot, Stack, Tier }
@@ -29,20 +30,13 @@ pub fn TankCursor.moved(self, right: Int, down: Int) -> TankCursor {
 // ballast panel. Each call is shown twice: before its work, and after.
 pub type Stage = planning | ballasting(TankCursor) | arriving(Port) | after(Port)
 
-// A slot that was suggested, and the corrected weight that made it unsafe.
-pub data Loss { slot: Slot, tonnes: Tonnes }
-
-// The words of the advice about a box, and the loss that they go on reporting as it's corrected.
-pub data Answer { text: Text, lost: Loss? }
-
 // What came of the last key. Words about a plan that isn't saved are `unsaved`, so that they go
 // once it is.
 pub type Notice =
   | done(Text)
   | refused(Text)
   | unsaved(saving.News)
-  | suggested(Slot, Answer)
-  | no_slot(Answer)
+  | advised(Offer, Text)
   | proposed(Water, Text)
 
 // What the user has asked to have done with the file. Only `overwrite` may replace what another
@@ -67,9 +61,13 @@ pub data App {
   has_quit: Bool = false,
 }
 
+pub fn App.suggested_slot(self) -> Slot? {
+  if @notice is some(:advised(offered, _)) { offered.slot } else { none }
+}
+
 // A suggestion that's on show is a safe slot for the selected box, and is where Enter would put it.
 pub spec fn App.suggestion_stands(self) -> Bool {
-  some(:suggested(slot, _)) = @notice else return true
+  slot = @suggested_slot() else return true
   @selected_box() is some(box)
     and advice.is_safe(@plan.stacks, @plan.ballast, box, slot.stack)
     and slot.height == @plan.stacks[slot.stack].size
@@ -138,7 +136,7 @@ pub fn App.select_next_port(edit self) {
 pub fn App.refuse(edit self, reason: Str) { @notice = :refused(reason) }
 
 // Every change to the plan goes through here, so that it can be undone.
-fn App.change_to(edit self, take changed: Plan, report: Str) {
+fn App.replace_plan(edit self, take changed: Plan) {
   @past.push(Version {
     plan: Frozen.of(replace(edit @plan, changed)),
     cursor: @cursor,
@@ -147,6 +145,10 @@ fn App.change_to(edit self, take changed: Plan, report: Str) {
 
   @swap_from = none
   @select_by(0)
+}
+
+fn App.change_to(edit self, take changed: Plan, report: Str) {
+  @replace_plan(changed)
   @notice = :done(report)
 }
 
@@ -164,75 +166,54 @@ pub fn App.place(edit self) {
   @move_to(slot)
 }
 
-// Moves the cursor to the best slot for the selected box, so that placing it takes the advice.
 pub fn App.suggest(edit self) {
   box = @selected_box() else return @refuse(nothing_to_load)
   found = advice.advise(@plan.stacks, @plan.ballast, box)
-  @offer(box, found, found.best)
+  offered = Offer { slot: found.best?.slot }
+  @show_advice(offered, explanation.of_offer(@plan, box, found, offered))
 }
 
-// Shows a slot and explains it, or says why there's none. A line goes above either for the reason
-// that a key was refused, or else for a slot that was lost.
-fn App.offer(
-  edit self,
-  box: Container,
-  found: Advice,
-  choice: Choice?,
-  lost: Loss? = none,
-  refusal: Text? = none,
-) {
-  preface = if refusal is some(reason) {
-    "{reason}\n"
-  } else if lost is some(loss) {
-    "{loss.slot.label()} isn't safe for {box.label()} at {loss.tonnes} t.\n"
-  } else {
-    ""
-  }
-
-  chosen = choice else {
-    @notice = :no_slot(Answer { text: preface + explanation.why_none(box, found), lost })
-    return
-  }
-
-  @move_to(chosen.slot)
-  @swap_from = none
-  why = explanation.why(@plan.stacks, @plan.ballast, box, found, chosen)
-  @notice = :suggested(chosen.slot, Answer { text: preface + why, lost })
-}
-
-// Brings any advice that was on show up to date. A suggestion only leaves its slot if that's now
-// unsafe.
-fn App.renew_advice(edit self, box: Container, shown: Notice?, refusal: Text? = none) {
-  some(:suggested(_, answer) | :no_slot(answer)) = shown else return
+// `refusal` is the reason that the box's weight couldn't be corrected, if it couldn't.
+fn App.renew_advice(edit self, box: Container, earlier: Offer, refusal: Text? = none) {
   found = advice.advise(@plan.stacks, @plan.ballast, box)
-  if shown is some(:suggested(slot, _)) {
-    if found.choices.first_where(choice => choice.slot == slot) is some(kept) {
-      @offer(box, found, kept, answer.lost, refusal)
-    } else {
-      @offer(box, found, found.best, Loss { slot, tonnes: box.tonnes }, refusal)
-    }
-  } else {
-    is_regained = found.best?.slot == answer.lost?.slot
-    @offer(box, found, found.best, if is_regained { none } else { answer.lost }, refusal)
-  }
+  offered = earlier.after_correction(box, found)
+  preface = explanation.preface(box, offered.lost, refusal)
+  @show_advice(offered, preface + explanation.of_offer(@plan, box, found, offered))
 }
 
-// Makes the selected box heavier, or lighter if `tonnes` is negative. It stays selected.
-// `shown` is the notice that was on the screen when the key was pressed.
+// The cursor goes to a suggested slot, so that placing the box takes the advice.
+fn App.show_advice(edit self, offered: Offer, take words: Text) {
+  if offered.slot is some(slot) {
+    @move_to(slot)
+    @swap_from = none
+  }
+
+  @notice = :advised(offered, words)
+}
+
+// Makes the selected box heavier, or lighter if `tonnes` is negative. `shown` is the notice that
+// was on the screen when the key was pressed. If that was advice, so is the new one.
 pub fn App.correct_weight(edit self, tonnes: Int, shown: Notice?) {
   box = @selected_box() else return @refuse("Every box is aboard. Lift one to correct its weight.")
   weight = Tonnes.of(box.tonnes + tonnes) else {
     extreme = if tonnes > 0 { "heavy" } else { "light" }
     reason = "Nothing changed. {box.description()} is as {extreme} as a box can be."
-    @refuse(reason)
-    return @renew_advice(box, shown, reason)
+    if shown is some(:advised(earlier, _)) { return @renew_advice(box, earlier, reason) }
+    return @refuse(reason)
   }
 
+  corrected = @reweigh(box, weight)
+  if shown is some(:advised(earlier, _)) { return @renew_advice(corrected, earlier) }
+  @notice = :done("{box.label()} now weighs {weight} t.")
+}
+
+// Returns the box as it now is. It stays selected as it moves in the load list.
+fn App.reweigh(edit self, box: Container, weight: Tonnes) -> Container {
   var changed = @plan
   corrected = changed.reweigh(box, weight) catch _ { panic("the selected box is on the quay") }
-  @change_to(changed, "{box.label()} now weighs {weight} t.")
+  @replace_plan(changed)
   @selected = @plan.quay.find(corrected) else panic("it's still on the quay")
-  @renew_advice(corrected, shown)
+  corrected
 }
 
 pub fn App.load_the_rest(edit self) {

@@ -1,9 +1,10 @@
 // What each key does.
 import extra/tui { Key }
 import ./advice
-import ./app { App, Loss, Notice, TankCursor }
+import ./app { App, Notice, TankCursor }
 import ./ballast_advice
 import ./cargo { Container, Port }
+import ./offer { Loss }
 import ./plan
 import ./ship
 import ./tanks { Tank }
@@ -56,14 +57,11 @@ spec fn has_corrected(before: App, after: App, tonnes: Int) -> Bool {
   }
 }
 
-spec fn suggests(app: App, slot: ship.Slot) -> Bool {
-  app.notice is some(:suggested(shown, _)) and shown == slot
-}
-
-spec fn is_advising(app: App) -> Bool { app.notice is some(:suggested(_, _) | :no_slot(_)) }
+spec fn suggests(app: App, slot: ship.Slot) -> Bool { app.suggested_slot() == slot }
+spec fn is_advising(app: App) -> Bool { app.notice is some(:advised(_, _)) }
 
 spec fn loss_in(app: App) -> Loss? {
-  if app.notice is some(:suggested(_, answer) | :no_slot(answer)) { answer.lost } else { none }
+  if app.notice is some(:advised(offered, _)) { offered.lost } else { none }
 }
 
 pub fn press(edit app: App, key: Key) {
@@ -90,7 +88,7 @@ pub fn press(edit app: App, key: Key) {
     app.suggestion_stands()
       and app.plan == (old app).plan
       and app.selected == (old app).selected
-      and (app.notice is some(:suggested(_, _)))
+      and (app.suggested_slot() is not none)
         == (app.selected_box() is some(box)
           and advice.has_safe_slot(app.plan.stacks, app.plan.ballast, box))
   }
@@ -99,10 +97,10 @@ pub fn press(edit app: App, key: Key) {
   // suggest another whenever one is safe.
   claim if key is :char('+' | '-')
       and (old app).suggestion_stands()
-      and (old app).notice is some(:suggested(slot, _)) {
+      and (old app).suggested_slot() is some(slot) {
     app.selected_box() is some(box)
       and suggests(app, slot) == advice.is_safe(app.plan.stacks, app.plan.ballast, box, slot.stack)
-      and (app.notice is some(:suggested(_, _)))
+      and (app.suggested_slot() is not none)
         == advice.has_safe_slot(app.plan.stacks, app.plan.ballast, box)
   }
 
@@ -113,7 +111,7 @@ pub fn press(edit app: App, key: Key) {
       and is_advising(old app)
       and app.selected_box() is some(box) {
     is_advising(app)
-      and (app.notice is some(:suggested(_, _)))
+      and (app.suggested_slot() is not none)
         == advice.has_safe_slot(app.plan.stacks, app.plan.ballast, box)
   }
 
@@ -122,15 +120,15 @@ pub fn press(edit app: App, key: Key) {
       and not (old app).shows_help
       and is_advising(app)
       and app.selected_box() is some(box) {
-    loss_in(app) == match (old app).notice {
-      some(:suggested(slot, _)) if not suggests(app, slot) => Loss { slot, tonnes: box.tonnes }
-      some(:no_slot(answer)) if answer.lost is some(loss) and suggests(app, loss.slot) => none
+    loss_in(app) == match (old app).suggested_slot() {
+      some(slot) if not suggests(app, slot) => Loss { slot, tonnes: box.tonnes }
+      none if loss_in(old app) is some(loss) and suggests(app, loss.slot) => none
       else => loss_in(old app)
     }
   }
 
   // Unless + or - kept it, no safe slot adds fewer extra lifts than the one suggested.
-  claim if not (old app).shows_help and app.notice is some(:suggested(slot, _)) {
+  claim if not (old app).shows_help and app.suggested_slot() is some(slot) {
     (key is :char('+' | '-') and suggests(old app, slot))
       or (app.selected_box() is some(box)
         and advice.is_among_the_best(app.plan.stacks, app.plan.ballast, box, slot.stack))
@@ -139,7 +137,7 @@ pub fn press(edit app: App, key: Key) {
   // Enter then puts that box in that slot.
   claim if key is :enter
       and (old app).suggestion_stands()
-      and (old app).notice is some(:suggested(slot, _)) {
+      and (old app).suggested_slot() is some(slot) {
     has_loaded_safely(old app, app, slot)
   }
 

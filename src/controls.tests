@@ -174,14 +174,14 @@ test "after any corrections, the suggestion is kept and ranked as trying every s
   var state = App { plan: helpers.plan_with(loads.first_items(100), [(port, tonnes)]) }
   key = if is_heavier { "+" } else { "-" }
   _ = frame_after(edit state, "s" + key.repeat(presses % 6))
-  some(:suggested(shown, _)) = copy state.notice else return
+  shown = state.suggested_slot() else return
   screen = frame_after(edit state, key).text()
 
   box = state.selected_box() else panic("it stays selected")
   safe = safe_slots(state.plan, box)
   expect screen.contains("Enter puts {box.label()} in {shown.label()}") == safe.has(shown)
   expect screen.contains("No slot is safe") == safe.is_empty()
-  some(:suggested(offered, _)) = state.notice else return
+  offered = state.suggested_slot() else return
   (lifts, nearness) = safe.get(offered) else panic("the suggestion isn't safe")
   has_fewer = safe.values().any(other => other.0 < lifts)
   has_steadier = safe.values().any(other => other.0 == lifts and other.1 < nearness - 1e-9)
@@ -242,10 +242,6 @@ fn Setting.with_waiting(self, tonnes: cargo.Tonnes) -> Plan {
   }
 }
 
-fn suggested_slot(state: App) -> ship.Slot? {
-  if state.notice is some(:suggested(slot, _)) { slot } else { none }
-}
-
 test "after s, each + and - gives advice, below the news of the last slot that was lost" (
   setting: Setting,
   tonnes: cargo.Tonnes,
@@ -256,7 +252,7 @@ test "after s, each + and - gives advice, below the news of the last slot that w
   press(edit state, :char('s'))
   keys = "+".repeat(runs.0 % 10) + "-".repeat(runs.1 % 10) + "+".repeat(runs.2 % 3)
   for key in keys.chars {
-    (shown, earlier) = (suggested_slot(state), state.selected_box())
+    (shown, earlier) = (state.suggested_slot(), state.selected_box())
     message = message_after(edit state, "{key}")
     box = state.selected_box() else panic("it stays selected")
     is_kept = shown is some(slot) and safe_slots(state.plan, box).has(slot)
@@ -266,8 +262,8 @@ test "after s, each + and - gives advice, below the news of the last slot that w
 
     var asked = App { plan: state.plan, selected: state.selected }
     answer = message_after(edit asked, "s")
-    expected = if is_kept { shown } else { suggested_slot(asked) }
-    expect suggested_slot(state) == expected
+    expected = if is_kept { shown } else { asked.suggested_slot() }
+    expect state.suggested_slot() == expected
     if lost is some((slot, _)) and expected == slot { lost = none }
 
     if box == earlier {

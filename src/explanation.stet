@@ -2,12 +2,28 @@
 // lines of 80 columns.
 import ./advice { Advice, Choice }
 import ./cargo { Container, Port }
-import ./plan { Stowage }
+import ./offer { Loss, Offer }
+import ./plan { Plan, Stowage }
 import ./ship
 import ./stability
 import ./tanks { Ballast, Water }
 import ./voyage
 import ./wording
+
+// Explains the slot that's on offer, or says why there's none.
+pub fn of_offer(stowed: Plan, box: Container, found: Advice, offered: Offer) -> Text {
+  slot = offered.slot else return why_none(box, found)
+  chosen = found.choice_at(slot) else panic("only a safe slot is offered")
+  why(stowed.stacks, stowed.ballast, box, found, chosen)
+}
+
+// After a correction, a line may go above the advice, and push out its third. It gives the reason
+// that the correction was refused, or else the slot that was lost.
+pub fn preface(box: Container, lost: Loss?, refusal: Text?) -> Text {
+  if refusal is some(reason) { return "{reason}\n" }
+  loss = lost else return ""
+  "{loss.slot.label()} isn't safe for {box.label()} at {loss.tonnes} t.\n"
+}
 
 // Lists the counts that aren't zero.
 fn tally(counts: [(Int, Str)]) -> Text {
@@ -33,13 +49,7 @@ fn rank(found: Advice, chosen: Choice) -> Text {
   }
 }
 
-pub fn why(
-  stacks: Stowage,
-  ballast: Ballast,
-  box: Container,
-  found: Advice,
-  chosen: Choice,
-) -> Text {
+fn why(stacks: Stowage, ballast: Ballast, box: Container, found: Advice, chosen: Choice) -> Text {
   lifts = if chosen.added_lifts == 0 {
     "no extra lifts"
   } else {
@@ -70,7 +80,7 @@ pub fn remedy(is_owed_to_limits: Bool) -> Str {
   if is_owed_to_limits { "Restow, or press t for ballast." } else { "Lift or swap others first." }
 }
 
-pub fn why_none(box: Container, found: Advice) -> Text {
+fn why_none(box: Container, found: Advice) -> Text {
   reasons = tally(unsafe_stacks(found))
   if reasons.is_empty() {
     return "There's no slot for {box.description()}. The ship is full."

@@ -94,7 +94,7 @@ pub fn of(app: App) -> Scene {
       leg: :alder,
       shifts: Port.all.flat_map(call => shifts_at(departure, call)),
       swap_from: app.swap_from,
-      suggested: if app.notice is some(:suggested(slot, _)) { slot } else { none },
+      suggested: app.suggested_slot(),
     }
     :ballasting(cursor) => Scene {
       aboard: departure,

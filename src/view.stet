@@ -137,8 +137,10 @@ fn draw_verdict(edit frame: Frame, app: App) {
 fn message(app: App, shown: Scene, columns: Int) -> List<List<Run>> {
   news = match app.notice {
     some(:done(text)) | some(:proposed(_, text)) => Run { text }
-    some(:suggested(_, answer)) => Run { text: answer.text }
-    some(:no_slot(answer)) => Run { text: answer.text, style: styles.warning }
+    some(:advised(offered, text)) => Run {
+      text,
+      style: if offered.slot is none { styles.warning } else { styles.plain },
+    }
     some(:refused(reason)) => Run { text: reason, style: styles.warning }
     some(:unsaved(why)) => Run { text: why.text, style: styles.warning }
     none => Run { text: hint(app) }
@@ -152,14 +154,14 @@ fn message(app: App, shown: Scene, columns: Int) -> List<List<Run>> {
 
 // What's wrong on the gauges comes first, so that the warning never seems to contradict them.
 fn plan_problem(app: App, shown: Scene) -> Text? {
-  claim if app.notice is not some(:suggested(_, _))
+  claim if app.suggested_slot() is none
       and shown.leg is some(leg)
       and not textbook.is_stable_on(app.plan.stacks, app.plan.ballast.on(leg), leg) {
     result is some(warning) and warning.starts_with("On the leg to {leg.title}, ")
   }
 
   // After Dunmere the gauges show her on no leg, and any that's flagged is explained.
-  claim if app.notice is not some(:suggested(_, _))
+  claim if app.suggested_slot() is none
       and shown.leg is none
       and (shown.condition.gm_fault() is not none
         or shown.condition.trim_fault() is not none
@@ -168,7 +170,7 @@ fn plan_problem(app: App, shown: Scene) -> Text? {
   }
 
   // A suggestion needs all of the room, and taking it brings the ship within her stability limits.
-  if app.notice is some(:suggested(_, _)) { return none }
+  if app.suggested_slot() is not none { return none }
 
   if shown.leg is some(leg)
       and stability.on_leg(app.plan.stacks, app.plan.ballast, leg).fault() is some(fault) {

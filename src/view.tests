@@ -301,7 +301,7 @@ test "the bounds in an explanation are the worst figures at either end of any le
   set_time_limit(120s)
   var state = App { plan: plan_with(loads.first_items(150), [(port, tonnes)]) }
   advised = frame_after(edit state, "s").text()
-  if state.notice is some(:no_slot(_)) { return }
+  if state.notice is some(:advised(offered, _)) and offered.slot is none { return }
 
   state.place()
   var gm = Int.max_value(), trim = 0, list = 0
@@ -332,7 +332,7 @@ test "a does what s and Enter would do for each box in turn, until none has a sl
     for box in left {
       by_hand.selected = by_hand.plan.quay.find(box) else panic("it hasn't had its turn")
       controls.press(edit by_hand, :char('s'))
-      if by_hand.notice is some(:suggested(_, _)) { controls.press(edit by_hand, :enter) }
+      if by_hand.suggested_slot() is not none { controls.press(edit by_hand, :enter) }
     }
 
     if by_hand.plan.quay == left { break }
@@ -379,7 +379,7 @@ test "a refusal doesn't mention t if every stack is full or would be overloaded"
   key = each("s", "a")
   expect not frame_after(edit state, key).text().contains("t for ballast")
   expect if key == "s" {
-    state.notice is some(:no_slot(_))
+    state.notice is some(:advised(offered, _)) and offered.slot is none
   } else {
     state.notice is some(:refused(_))
   }
