@@ -1,5 +1,5 @@
 import ./cargo { Tonnes }
-import ./helpers { Load, layer, plan_with }
+import ./helpers { Load, layer, load_at, plan_with, safe_slots }
 import ./tanks { no_ballast }
 
 fn box_for(destination: Port, tonnes: Tonnes) -> Container {
@@ -13,9 +13,7 @@ test "the first box goes low, near the centerline" {
 }
 
 test "a box goes to the high side of a ship that lists" {
-  stacks = plan_with([
-    Load { stack: ship.stack_at(2, 0, :hold), destination: :dunmere, tonnes: 30 },
-  ]).stacks
+  stacks = plan_with([load_at(0, :hold, :dunmere, 30)]).stacks
   slot = advise(stacks, no_ballast, box_for(:dunmere, 30)).best?.slot else panic("there's room")
   expect ship.side_of(ship.row_of(slot.stack)) is :starboard
 }
@@ -31,13 +29,8 @@ test "no slot is suggested if it's only safe on the first leg" {
   // Alder's boxes balance Dunmere's until they leave, and one light box can't make up for them.
   var loads = List<Load>()
   for bay in 1..4 {
-    loads.grow_by(2, Load {
-      stack: ship.stack_at(bay, 0, :hold),
-      destination: :dunmere,
-      tonnes: 32,
-    })
-
-    loads.grow_by(2, Load { stack: ship.stack_at(bay, 5, :hold), destination: :alder, tonnes: 32 })
+    loads.grow_by(2, load_at(0, :hold, :dunmere, 32, bay))
+    loads.grow_by(2, load_at(5, :hold, :alder, 32, bay))
   }
 
   stacks = plan_with(loads).stacks
@@ -64,10 +57,6 @@ test "the suggestions load the whole sample safely, with no extra lifts" {
   expect stability.first_fault(stowed.stacks, stowed.ballast) is none
 }
 
-fn nearness_to_limits(stacks: Stowage, ballast: Ballast) -> F64 {
-  Port.all.map(leg => helpers.nearness_to_limits(stability.on_leg(stacks, ballast, leg))).sum()
-}
-
 test "the advice is what trying every stack by hand finds" (
   loads: List<Load>,
   port: Port,
@@ -80,30 +69,21 @@ test "the advice is what trying every stack by hand finds" (
     drawn else no_ballast,
   )
   box = before.cargo[before.cargo.size - 1]
-  var safe = List<(Slot, Int)>(), open = 0
-  for stack in 0..stack_count {
-    var trial = copy before
-    slot = trial.place(box, stack) catch _ { continue }
-    open += 1
-    if not plan.is_overloaded(trial.stacks, stack)
-        and stability.first_fault(trial.stacks, trial.ballast) is none {
-      added = voyage.total_extra_lifts(trial.stacks) - voyage.total_extra_lifts(before.stacks)
-      safe.push((slot, added))
-    }
-  }
+  safe = safe_slots(before, box)
+  var open = 0
+  for stack in 0..stack_count { open += Int(before.free_slot(stack) is not none) }
 
   found = advise(before.stacks, before.ballast, box)
   expect found.too_heavy + found.outside_limits == open - safe.size
-  expect found.best?.added_lifts == safe.map(((_, added)) => added).min()
+  expect found.best?.added_lifts == safe.values().map(other => other.added_lifts).min()
   if found.best is some(best) {
-    expect safe.has((best.slot, best.added_lifts))
-    expect found.count_with_more_lifts(best) == safe.count(((_, added)) => added > best.added_lifts)
+    chosen = safe.get(best.slot) else panic("the suggestion isn't safe")
+    expect chosen.added_lifts == best.added_lifts
+    expect found.count_with_more_lifts(best)
+      == safe.values().count(other => other.added_lifts > best.added_lifts)
     expect found.count_with_more_lifts(best) + found.level_with(best).size == safe.size
-
-    chosen = nearness_to_limits(with_box(before.stacks, box, best.slot.stack), before.ballast)
-    for (slot, _) in safe.filter(((_, added)) => added == best.added_lifts) {
-      expect chosen
-        <= nearness_to_limits(with_box(before.stacks, box, slot.stack), before.ballast) + 1e-9
+    for other in safe.values().filter(each => each.added_lifts == best.added_lifts) {
+      expect chosen.nearness <= other.nearness + 1e-9
     }
   }
 }

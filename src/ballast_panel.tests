@@ -1,6 +1,7 @@
 // These tests type into the whole view, and read the panel back.
 import ./app { App }
 import ./helpers { ballasted }
+import ./keys { five_aft }
 import ./screens { frame_after, leg_row, message_after, screen_after, trims_in_table }
 
 // Returns each leg's tanks and draft, without the cursor.
@@ -175,9 +176,6 @@ test "a proposal that changes nothing says so, and isn't something to undo" {
   expect frame_after(edit state, each("ts\r", "ta")).text().contains("Nothing changed.")
   expect state.past.is_empty()
 }
-
-// These keys put five of the sample's boxes in bay 18.
-const five_aft = "5\r\rl\r\rl\r"
 
 test "a proposal gives its figures, and a takes every leg's as one change" {
   proposed = screen_after(Plan.sample(), "{five_aft}ts")

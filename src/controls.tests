@@ -1,9 +1,7 @@
 // These tests correct weights by typing into the whole view.
 import ./plan { Plan }
 import ./screens { frame_after, message_after, screen_after }
-import ./helpers
-import ./stability
-import ./voyage
+import ./helpers { safe_slots }
 
 // Returns the boxes on show in the load list, with a ▶ before the selected one.
 fn load_list(screen: Str) -> List<Text> {
@@ -146,23 +144,6 @@ test "a suggestion that stays says if a slot with fewer extra lifts has become s
   expect screen_after(holds_nearly_full(16), "s-s").contains("-06: no extra lifts")
 }
 
-// Tries every stack, and returns each safe slot with its extra lifts and nearness to the limits.
-fn safe_slots(stowed: Plan, box: Container) -> Map<ship.Slot, (Int, F64)> {
-  var safe = Map<ship.Slot, (Int, F64)>()
-  for stack in 0..ship.stack_count {
-    var trial = copy stowed
-    slot = trial.place(box, stack) catch _ { continue }
-    if plan.is_overloaded(trial.stacks, stack) { continue }
-    if stability.first_fault(trial.stacks, trial.ballast) is not none { continue }
-    nearness = Port.all.map(
-      leg => helpers.nearness_to_limits(stability.on_leg(trial.stacks, trial.ballast, leg))
-    )
-    safe[slot] = (voyage.total_extra_lifts(trial.stacks), nearness.sum())
-  }
-
-  safe
-}
-
 test "after any corrections, the suggestion is kept and ranked as trying every stack would have it" (
   loads: List<helpers.Load>,
   port: cargo.Port,
@@ -182,9 +163,11 @@ test "after any corrections, the suggestion is kept and ranked as trying every s
   expect screen.contains("Enter puts {box.label()} in {shown.label()}") == safe.has(shown)
   expect screen.contains("No slot is safe") == safe.is_empty()
   offered = state.suggested_slot() else return
-  (lifts, nearness) = safe.get(offered) else panic("the suggestion isn't safe")
-  has_fewer = safe.values().any(other => other.0 < lifts)
-  has_steadier = safe.values().any(other => other.0 == lifts and other.1 < nearness - 1e-9)
+  chosen = safe.get(offered) else panic("the suggestion isn't safe")
+  has_fewer = safe.values().any(other => other.added_lifts < chosen.added_lifts)
+  has_steadier = safe.values().any(
+    other => other.added_lifts == chosen.added_lifts and other.nearness < chosen.nearness - 1e-9
+  )
   expect screen.contains("a slot with fewer") == has_fewer
   expect not (screen.contains("steadiest") and (has_fewer or has_steadier))
   expect screen.contains("Stack {plan.tonnes(state.plan.stacks[offered.stack]) + box.tonnes} of ")

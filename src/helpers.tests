@@ -1,4 +1,4 @@
-// Builds plans for the other tests.
+// Builds plans for the other tests, and has the slow models that several of them compare with.
 import file_changes { Snapshot }
 import ./cargo { Container, Port, Tonnes }
 import ./plan { Plan }
@@ -6,8 +6,20 @@ import ./saving { Conflict, Saving }
 import ./ship { Stack }
 import ./stability
 import ./tanks { Tank, Water }
+import ./voyage
 
 pub data Load { stack: Stack, destination: Port, tonnes: Tonnes = 10 }
+
+// This is for bay 10, in the middle of the ship, unless it's given another.
+pub fn load_at(
+  row: ship.Row,
+  level: ship.Level,
+  destination: Port,
+  tonnes: Tonnes = 10,
+  bay: ship.Bay = 2,
+) -> Load {
+  Load { stack: ship.stack_at(bay, row, level), destination, tonnes }
+}
 
 // Returns a plan whose boxes are numbered from 1, and placed in order. A box whose stack is full
 // stays on the quay, and so do those in `waiting`, whose numbers follow.
@@ -124,6 +136,27 @@ pub fn nearness_to_limits(ends: stability.Ends) -> F64 {
   }
 
   total
+}
+
+pub data SafeSlot { added_lifts: Int, nearness: F64 }
+
+// Tries the box on every stack, and returns the slots that are safe.
+pub fn safe_slots(stowed: Plan, box: Container) -> Map<ship.Slot, SafeSlot> {
+  var safe = Map<ship.Slot, SafeSlot>()
+  lifts_before = voyage.total_extra_lifts(stowed.stacks)
+  for stack in 0..ship.stack_count {
+    var trial = copy stowed
+    slot = trial.place(box, stack) catch _ { continue }
+    if plan.is_overloaded(trial.stacks, stack) { continue }
+    if stability.first_fault(trial.stacks, trial.ballast) is not none { continue }
+    legs = Port.all.map(leg => stability.on_leg(trial.stacks, trial.ballast, leg))
+    safe[slot] = SafeSlot {
+      added_lifts: voyage.total_extra_lifts(trial.stacks) - lifts_before,
+      nearness: legs.map(ends => nearness_to_limits(ends)).sum(),
+    }
+  }
+
+  safe
 }
 
 pub fn numbers(boxes: [Container]) -> List<Int> { boxes.map(box => Int(box.number)) }

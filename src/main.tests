@@ -5,7 +5,9 @@ import server/scenarios {
   HostProcess, becomes_true, main_host, read_file, run_command, start_command, write_file,
 }
 import ./helpers
+import ./keys { working_key }
 import ./plan { Plan }
+import ./screens { message_in }
 
 fn screen(program: HostProcess) -> Text {
   var pane = tui.Pane.new(80, 24, 0)
@@ -369,7 +371,7 @@ test "once a key saves the plan on a small terminal, the message no longer says 
 
     program.resize(80, 24)
     press(program, "", "plan.json saved")
-    expect screen(program).lines()[20..23]
+    expect message_in(screen(program))
       == ["Next is #401 (31 t for Dunmere). Pick a stack and press Enter, or s for advice.", "", ""]
   })
 }
@@ -429,8 +431,6 @@ fn meet(fate: Fate, contents: Str) {
   }
 }
 
-const everyday_keys = "hjkl[]np\r\r xsauvbwtt+f"
-
 test "after any keys, at any size, q quits exactly if the file is as this run left it" (
   choices: List<u8>,
   fate: Fate,
@@ -442,9 +442,10 @@ test "after any keys, at any size, q quits exactly if the file is as this run le
     opened = helpers.plan_with([], [(:alder, 32), (:corran, 18), (:dunmere, 4)])
     write_file("plan.json", plan_file.encode(opened).replace("\n", ""))
     program = start("")
-    for choice in choices.first_items(8) {
-      program.type_bytes([everyday_keys[choice % everyday_keys.size]])
-    }
+
+    // The help is left closed, since q would only close it.
+    typed = choices.map(choice => working_key(choice)).filter(key => key != "?")
+    for key in typed.first_items(8) { program.type_text(key) }
 
     if is_shrunk { program.resize(60, 10) }
     _ = tasks.sleep(1s)

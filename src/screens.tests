@@ -18,9 +18,11 @@ pub fn screen_after(start: Plan, keys: Str, size: (Int, Int) = (80, 24)) -> Text
   frame_after(edit state, keys, size).text()
 }
 
-// Returns the three lines of the message after these keys are typed.
+// Returns the three lines of the message, on a screen of 24 rows.
+pub fn message_in(screen: Str) -> List<Text> { screen.lines()[20..23].map(line => "{line}") }
+
 pub fn message_after(edit state: App, keys: Str) -> List<Text> {
-  frame_after(edit state, keys).text().lines()[20..23].map(line => "{line}")
+  message_in(frame_after(edit state, keys).text())
 }
 
 // Returns the words in the table's row for a leg.

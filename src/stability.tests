@@ -1,9 +1,5 @@
-import ./helpers { Load, plan_with }
+import ./helpers { Load, load_at, plan_with }
 import ./tanks { no_ballast }
-
-fn heavy(bay: ship.Bay, row: ship.Row, level: ship.Level, destination: Port = :dunmere) -> Load {
-  Load { stack: ship.stack_at(bay, row, level), destination, tonnes: 32 }
-}
 
 // Returns these loads three times over, which fills their stacks.
 fn piled(loads: [Load]) -> Stowage { plan_with(loads + loads + loads).stacks }
@@ -17,22 +13,20 @@ test "the empty ship is upright, and within her limits on every leg" {
 }
 
 test "weight at one end or on one side breaks a limit" {
-  expect first_fault(
-    piled([heavy(0, 2, :hold), heavy(0, 3, :hold), heavy(1, 2, :hold), heavy(1, 3, :hold)]),
-    no_ballast,
-  )?.fault == :by_head
-  expect first_fault(piled([heavy(4, 2, :hold), heavy(4, 3, :hold)]), no_ballast)?.fault
-    == :by_stern
-  expect first_fault(piled([heavy(2, 0, :hold), heavy(2, 0, :deck)]), no_ballast)?.fault
-    == :list_to_port
-  expect first_fault(piled([heavy(2, 5, :hold), heavy(2, 5, :deck)]), no_ballast)?.fault
-    == :list_to_starboard
+  forward = [0, 1].flat_map(bay => [2, 3].map(row => load_at(row, :hold, :dunmere, 32, bay)))
+  aft = [2, 3].map(row => load_at(row, :hold, :dunmere, 32, bay: 4))
+  to_port = ship.Level.all.map(level => load_at(0, level, :dunmere, 32))
+  to_starboard = ship.Level.all.map(level => load_at(5, level, :dunmere, 32))
+  expect first_fault(piled(forward), no_ballast)?.fault == :by_head
+  expect first_fault(piled(aft), no_ballast)?.fault == :by_stern
+  expect first_fault(piled(to_port), no_ballast)?.fault == :list_to_port
+  expect first_fault(piled(to_starboard), no_ballast)?.fault == :list_to_starboard
 }
 
 test "a full deck over empty holds capsizes her" {
   var loads = List<Load>()
   for bay in 0..ship.bay_count {
-    for row in 0..ship.row_count { loads.push(heavy(bay, row, :deck)) }
+    for row in 0..ship.row_count { loads.push(load_at(row, :deck, :dunmere, 32, bay)) }
   }
 
   top_heavy = on_leg(piled(loads), no_ballast, :alder).arriving
@@ -41,10 +35,10 @@ test "a full deck over empty holds capsizes her" {
 
 test "a ship that sails upright lists once her counterweight has left" {
   stacks = piled([
-    heavy(2, 0, :hold),
-    heavy(2, 0, :deck),
-    heavy(2, 5, :hold, :brora),
-    heavy(2, 5, :deck, :brora),
+    load_at(0, :hold, :dunmere, 32),
+    load_at(0, :deck, :dunmere, 32),
+    load_at(5, :hold, :brora, 32),
+    load_at(5, :deck, :brora, 32),
   ])
   expect on_leg(stacks, no_ballast, :alder).arriving.list_tenths == 0
   expect first_fault(stacks, no_ballast) == LegFault { leg: :corran, fault: :list_to_port }

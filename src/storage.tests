@@ -1,9 +1,9 @@
 import sim
 import system { FakeDisk }
 import tasks
-import extra/tui { Key }
 import ./controls
 import ./helpers { plan_with }
+import ./keys { all_but_shift_w }
 import ./screens { frame_after }
 
 with Fs, Disk, FileInfo, FileControl = FakeDisk.new()
@@ -61,12 +61,6 @@ test "whatever the disk does, q only quits if the file holds the plan" {
   expect held == app.plan or not app.has_quit
 }
 
-// The keys that have a job while nothing is wrong with the file.
-fn everyday_keys() -> List<Key> {
-  others: List<Key> = [:enter, :tab, :escape, :left, :right, :up, :down, :page_up, :page_down]
-  others + "hjkl[]12345np xsauvbw?qQt+-fe".char_list().map(letter => Key.char(letter))
-}
-
 // A key of any kind, or the one that saves, and the pause before it.
 data Stroke { choice: u8?, pause_ms: u16 }
 
@@ -75,7 +69,7 @@ test "no everyday keys, at any pace, replace another program's file" (strokes: L
   io.save("plan.json", plan_file.encode(plan_with([], [(:alder, 10), (:brora, 20)])))
   var (app, storage) = open("plan.json")
   io.save("plan.json", "someone else's")
-  keys = everyday_keys()
+  keys = all_but_shift_w()
   for stroke in strokes.first_items(30) {
     _ = tasks.sleep(Duration.from_ms(stroke.pause_ms))
     controls.press(edit app, stroke.choice.map(choice => keys[choice % keys.size]) else :char('w'))

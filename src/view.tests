@@ -1,22 +1,14 @@
 import ./cargo
-import ./helpers { Load, plan_with }
+import ./helpers { Load, load_at, plan_with }
+import ./keys { five_aft, four_aft, working_key }
 import ./plan { Plan }
-import ./screens { frame_after, leg_row, message_after, screen_after, trims_in_table }
+import ./screens { frame_after, leg_row, message_after, message_in, screen_after, trims_in_table }
 import ./stability
 import ./tanks
 import ./voyage
 
 const up = "\x1b[A"
 const right = "\x1b[C"
-
-fn load_at(
-  row: ship.Row,
-  level: ship.Level,
-  destination: cargo.Port,
-  tonnes: cargo.Tonnes,
-) -> Load {
-  Load { stack: ship.stack_at(2, row, level), destination, tonnes }
-}
 
 test "the screen says that it's for practice, at any size" {
   size = each((40, 10), (79, 24), (80, 24), (100, 32), (200, 60))
@@ -99,10 +91,6 @@ test "a fault on a later leg is flagged and explained before sailing" {
   expect screen.contains("OUTSIDE LIMITS") and leg_row(screen, "B Brora").contains("°P!")
   expect screen.contains("On the leg to Brora, she lists too far to port.")
 }
-
-// These keys put four of the sample's boxes in bay 18, and then five.
-const four_aft = "5\r\rl\r\r"
-const five_aft = "5\r\rl\r\rl\r"
 
 test "a ship that's only too deep at the stern as she sails is outside her limits" {
   screen = screen_after(Plan.sample(), four_aft)
@@ -437,8 +425,6 @@ test "q quits a screen that was made too small while the help was open" {
   expect state.request == :quit
 }
 
-const every_key = "hjkl[]15np\t\r\r\r  xxssauvvb?wtt+-fe"
-
 test "any keys at any size keep every container, and the practice label" (
   loads: List<Load>,
   choices: List<u8>,
@@ -449,8 +435,7 @@ test "any keys at any size keep every container, and the practice label" (
   start = plan_with(loads.first_items(40), [(:alder, 32), (:corran, 18), (:dunmere, 4)])
   var state = App { plan: start }
   for choice in choices.first_items(40) {
-    at = choice % every_key.size
-    frame = frame_after(edit state, every_key[at..at + 1], (80 + Int(wider), 24 + taller / 6))
+    frame = frame_after(edit state, working_key(choice), (80 + Int(wider), 24 + taller / 6))
     expect frame.text().contains("FOR PRACTICE ONLY")
     expect helpers.numbers_found(state.plan) == helpers.numbers(start.cargo)
   }
@@ -470,8 +455,7 @@ test "whatever was on show, a screen that's too small quits as it says, and keep
   }
 
   for choice in choices.first_items(10) {
-    at = choice % every_key.size
-    _ = frame_after(edit state, every_key[at..at + 1])
+    _ = frame_after(edit state, working_key(choice))
     for key in ["q", "Q", "W", "\r"] {
       var shrunk = copy state
       _ = frame_after(edit shrunk, key, (79, 24))
@@ -489,8 +473,7 @@ test "the warning that W will replace another program's file is on show after an
   start = plan_with(loads.first_items(150), [(:alder, 32), (:dunmere, 4)])
   var state = App { plan: start, saving: helpers.conflict() }
   for choice in choices.first_items(20) {
-    at = choice % every_key.size
-    screen = frame_after(edit state, every_key[at..at + 1]).text()
+    screen = frame_after(edit state, working_key(choice)).text()
 
     // The key that closes the help does nothing else.
     expect state.shows_help
@@ -894,8 +877,9 @@ test "at every stage a flagged gauge has a warning, which after Dunmere names it
   state.plan.ballast = ballast
   is_within_limits = frame_after(edit state, "").text().contains("Within limits")
   for steps in 1..=8 {
-    lines = frame_after(edit state, "v").text().lines()
-    (gauges, message) = (lines[11..14].join("\n"), lines[20..23].join("\n"))
+    screen = frame_after(edit state, "v").text()
+    lines = screen.lines()
+    (gauges, message) = (lines[11..14].join("\n"), message_in(screen).join("\n"))
     expect lines[1].contains("Within limits") == is_within_limits
     flagged_fault = flags_and_faults.first_where(((flag, _)) => gauges.contains(flag))
     if steps == 8 and flagged_fault is some((_, fault)) {
