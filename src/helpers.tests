@@ -77,6 +77,43 @@ pub fn deeply_laden(deck_tonnes: Int, waiting: [(Port, Tonnes)] = []) -> Plan {
   plan_with(loads, waiting)
 }
 
+// Alder's box is under one for Corran, and one for Dunmere stands on their hatch cover.
+pub fn overstowed() -> Plan {
+  plan_with([
+    load_at(2, :hold, :alder, 11),
+    load_at(2, :hold, :corran, 12),
+    load_at(1, :deck, :dunmere, 13),
+    load_at(3, :deck, :dunmere, 14),
+  ])
+}
+
+// Fills every stack of one level, between two bays and between two rows. Boxes that are scattered
+// at random balance each other, but a few of these put the ship far outside any of her limits.
+pub data Block {
+  bays: (ship.Bay, ship.Bay),
+  rows: (ship.Row, ship.Row),
+  level: ship.Level,
+  destination: Port = :dunmere,
+  tonnes: Tonnes = 32,
+}
+
+fn is_between(value: Int, ends: (Int, Int)) -> Bool {
+  min(ends.0, ends.1) <= value <= max(ends.0, ends.1)
+}
+
+pub fn Block.has(self, stack: ship.Stack) -> Bool {
+  ship.level_of(stack) == @level
+    and is_between(ship.bay_of(stack), @bays)
+    and is_between(ship.row_of(stack), @rows)
+}
+
+pub fn plan_of_blocks(blocks: [Block]) -> Plan {
+  plan_with(ship.all_slots().filter_map(slot => {
+    block = try blocks.first_where(each => each.has(slot.stack))
+    Load { stack: slot.stack, destination: block.destination, tonnes: block.tonnes }
+  }))
+}
+
 // The tonnes are for Fore, Port, Stbd and Aft.
 pub fn water_of(tonnes: [Int; 4]) -> Water {
   var water = tanks.no_water

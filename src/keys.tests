@@ -5,6 +5,9 @@ import extra/tui { Key }
 pub const four_aft = "5\r\rl\r\r"
 pub const five_aft = "5\r\rl\r\rl\r"
 
+// How many times v is pressed.
+pub type VoyageSteps = Int where 0 <= it <= 8
+
 // A key for each job but quitting and overwriting, for tests that type into a screen. Esc and the
 // arrows are left out so that each is one byte, and some are repeated so that the plan changes
 // often.
