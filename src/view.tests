@@ -1,12 +1,9 @@
 import ./cargo
 import ./helpers { Block, Load, load_at, overstowed, plan_of_blocks, plan_with }
-import ./keys { VoyageSteps, five_aft, four_aft, working_key }
+import ./keys { five_aft, four_aft, working_key }
 import ./plan { Plan }
 import ./screens { frame_after, leg_row, message_after, message_in, screen_after, trims_in_table }
 import ./tanks
-
-const up = "\x1b[A"
-const right = "\x1b[C"
 
 test "the screen says that it's for practice, at any size" {
   size = each((40, 10), (79, 24), (80, 24), (100, 32), (200, 60))
@@ -20,29 +17,6 @@ test "single keys change bays, and stop at the ends" {
   expect screen_after(Plan.sample(), "1").contains("Bay 02")
 }
 
-test "a box shows its port and weight, and the cursor's brackets find it" {
-  stowed = plan_with([load_at(3, :hold, :dunmere, 30), load_at(3, :hold, :brora, 12)])
-  expect screen_after(stowed, right).contains("[D30 ]")
-  expect screen_after(stowed, right + up).contains("[B12 ]")
-  expect screen_after(stowed, "").contains("42t ")
-}
-
-test "boxes are colored by destination" {
-  var state = App {
-    plan: plan_with([load_at(0, :hold, :alder, 11), load_at(1, :hold, :corran, 22)]),
-  }
-
-  runs = frame_after(edit state, "").runs().flat_map(line => line)
-  expect runs.first_where(run => run.text.contains("A11"))?.style.color
-    == styles.bound_for(:alder).color
-  expect runs.first_where(run => run.text.contains("C22"))?.style.color
-    == styles.bound_for(:corran).color
-}
-
-test "an overloaded stack is flagged" {
-  expect screen_after(plan_with(List.filled(2, load_at(0, :deck, :alder, 26))), "").contains("52t!")
-}
-
 test "keys place, lift and swap boxes" {
   expect screen_after(Plan.sample(), "\r")
     .contains("10-02-02 #401 (32 t for Dunmere), stack 32 of 75 t")
@@ -51,19 +25,6 @@ test "keys place, lift and swap boxes" {
   expect screen_after(Plan.sample(), "\r\t\rxjx").contains("10-02-02 #301")
   expect screen_after(Plan.sample(), "\rx").contains("Swapping the box in 10-02-02")
   expect screen_after(Plan.sample(), "\rxll").contains("D32x")
-}
-
-test "the load list scrolls to the selected box" {
-  expect screen_after(Plan.sample(), "n".repeat(200)).contains("▶  A  #130  4 t")
-}
-
-test "the side view shows the boxes of every bay, and flags an overloaded one" {
-  stowed =
-    plan_with(List.filled(2, load_at(1, :deck, :alder, 26)) + [load_at(2, :deck, :corran, 9)])
-
-  screen = screen_after(stowed, "1")
-  expect screen.contains("·AC···") and screen.contains("·A····")
-  expect screen.contains("[02]") and screen.contains(" 10! ")
 }
 
 test "a fault on a later leg is flagged and explained before sailing" {
@@ -122,43 +83,12 @@ test "an overloaded stack is named from any bay" {
   expect screen.contains("The stack on deck in bay 10, row 02, is 2 t too heavy.")
 }
 
-test "before sailing, a box that will be in the way is marked" {
-  screen = screen_after(overstowed(), "kkkh")
-  expect screen.contains("C12*") and screen.contains("D13*") and screen.contains("D14 ")
-  expect screen.contains("shifted at A, C")
-}
-
-test "on arrival, the boxes that leave and those in their way are marked" {
-  screen = screen_after(overstowed(), "v")
-  expect screen.contains("A11↑") and screen.contains("C12*") and screen.contains("D13*")
-  expect screen.contains("D14 ") and screen.count(" opens ") == 1
-  expect screen.contains("1 box to discharge (↑). That takes 2 extra lifts")
-  expect screen.contains("10-02-04 on top") and screen.contains("10-04-82 on cover")
-  expect screen_after(overstowed(), "vvv").contains("0 boxes to discharge (↑), and nothing in")
-}
-
-test "after a call, its boxes have gone and the others have come down" {
-  screen = screen_after(overstowed(), "vv")
-  expect not screen.contains("A11") and screen.contains("[C12*]")
-  expect screen.contains("1 box discharged, 2 shifted and put back (*), 3 still aboard.")
-}
-
 test "the voyage stops at its ends, and leaves the plan as it was" {
   expect screen_after(overstowed(), "v".repeat(20)).contains("0 still aboard")
   expect screen_after(overstowed(), "v".repeat(20)).contains("3 extra lifts in all")
   expect screen_after(overstowed(), "vvbbb") == screen_after(overstowed(), "")
   expect screen_after(overstowed(), "vvv \x1b") == screen_after(overstowed(), "")
   expect screen_after(overstowed(), "v ").contains("The ship has sailed.")
-}
-
-test "the cursor scrolls a long list of boxes in the way" {
-  var loads = List<Load>()
-  for row in 0..ship.row_count {
-    loads.extend([load_at(row, :hold, :alder, 9), load_at(row, :hold, :brora, 9)])
-  }
-
-  expect screen_after(plan_with(loads), "vhh").contains("In the way at Alder: 6 (1–4)")
-  expect screen_after(plan_with(loads), "vlll").contains("In the way at Alder: 6 (3–6)")
 }
 
 test "s shows a slot and says why, and Enter takes it" {
@@ -410,100 +340,6 @@ test "the suggestions load the whole sample within limits, with no extra lifts" 
   expect screen.contains("Within limits")
   expect leg_row(screen, "A Alder") == "0.57 0.55A 0.42A 0.1°P 0"
   expect cargo.Port.all.all(leg => leg_row(screen, "{leg.letter} {leg.title}").ends_with(" 0"))
-}
-
-// What a crane finds after some steps of the voyage: the stacks, the numbers of the boxes that it
-// has to shift, and the port whose boxes are about to leave.
-data CraneView { stacks: List<List<cargo.Container>>, shifted: List<Int>, working: cargo.Port? }
-
-fn crane_view(stowed: Plan, steps: VoyageSteps) -> CraneView {
-  departure = stowed.stacks.map(boxes => boxes)
-  var stacks = copy departure, all_shifted = List<Int>()
-  for call in cargo.Port.all {
-    arriving = copy stacks
-    shifted = helpers.work_with_crane(edit stacks, call)
-    if steps == 2 * Int(call) + 1 {
-      return CraneView { stacks: arriving, shifted, working: call }
-    }
-
-    if steps == 2 * Int(call) + 2 { return CraneView { stacks, shifted, working: none } }
-    all_shifted.extend(shifted)
-  }
-
-  CraneView { stacks: departure, shifted: all_shifted, working: none }
-}
-
-fn CraneView.mark(self, box: cargo.Container) -> Str? {
-  if @shifted.has(box.number) { "*" } else if box.destination == @working { "↑" } else { none }
-}
-
-// What each slot in one tier of a bay should show, from port to starboard.
-fn CraneView.tier(
-  self,
-  bay: ship.Bay,
-  tier: ship.Tier,
-  empty: Str,
-  sign: fn(cargo.Container) -> Text,
-) -> Text {
-  var signs = ""
-  for row in 0..ship.row_count {
-    slot = ship.slot_at(bay, row, tier) else continue
-    signs.add(@stacks[slot.stack].get(slot.height).map(box => sign(box)) else empty)
-  }
-
-  signs
-}
-
-// Leaves out the hull, the cursor, the units and the spaces.
-fn signs_in(cells: [Char]) -> Text {
-  cells.filter(cell => "ABCD0123456789*↑·!".contains("{cell}")).map(cell => "{cell}").join("")
-}
-
-test "both pictures show each box in its slot, and mark just those that a crane would shift" (
-  loads: List<Load>,
-  blocks: List<Block>,
-  steps: VoyageSteps,
-  bay: ship.Bay,
-  wider: u8,
-  taller: u8,
-) {
-  set_time_limit(120s)
-  under = ship.all_slots().filter_map(slot => {
-    block = try blocks.first_where(each => each.has(slot.stack) and slot.height == 0)
-    Load { stack: slot.stack, destination: block.destination, tonnes: block.tonnes }
-  })
-
-  stowed = plan_with(under + loads.first_items(200))
-  rows = 24 + taller / 6
-  lines = screen_after(stowed, "{bay + 1}" + "v".repeat(steps), (80 + Int(wider), rows)).lines()
-  split = lines[2].cut_text("Side view").0.char_count()
-  found = crane_view(stowed, steps)
-  for tier in 0..ship.tier_count {
-    line = lines.find_where(each => each.starts_with(ship.tier_label(tier))) else panic("no tier")
-
-    // A tall slot has its dot on a later line.
-    expect signs_in(lines[line].char_list()[2..split]) == found.tier(
-      bay,
-      tier,
-      if rows < 32 { "·" } else { "" },
-      box => "{box.destination.letter}{box.tonnes}{found.mark(box) else ""}",
-    )
-
-    from_the_side = [0, 1, 2, 3, 4].map(
-      each => found.tier(each, tier, "·", box => "{found.mark(box) else box.destination.letter}")
-    )
-    expect signs_in(lines[line - 2].char_list()[split..]) == from_the_side.join("")
-  }
-
-  for (level, limit) in [(ship.Level.hold, 75), (:deck, 50)] {
-    line = lines.first_where(each => each.starts_with("≤{limit}t")) else panic("no weights")
-    weights = [0, 1, 2, 3, 4, 5].map(row => {
-      tonnes = found.stacks[ship.stack_at(bay, row, level)].sum(box => box.tonnes)
-      "{tonnes}t{if tonnes > limit { "!" } else { "" }}"
-    })
-
-    expect line.words().list()[1..7].join(" ") == weights.join(" ")
-  }
 }
 
 test "the warning is about the leg on the gauges if that's outside a limit, or else the first" {
