@@ -1,5 +1,9 @@
+import ./app { App }
 import ./cargo { Tonnes }
+import ./controls
 import ./helpers { Load, layer, load_at, plan_with, safe_slots }
+import ./keys { five_aft }
+import ./screens { leg_row, screen_after }
 import ./tanks { no_ballast }
 
 fn box_for(destination: Port, tonnes: Tonnes) -> Container {
@@ -43,18 +47,20 @@ test "no slot is suggested if a later leg's water puts her outside her limits" {
   expect advise(stowed.stacks, stowed.ballast, box_for(:alder, 4)).outside_limits == 60
 }
 
+test "no slot is suggested that would have her sail outside her trim limit" {
+  expect screen_after(Plan.sample(), "{five_aft}s").contains("No slot is safe for #406")
+  expect screen_after(Plan.sample(), "{five_aft}a").contains("115 of 120 on the quay")
+}
+
+test "no slot is suggested that would put her over her load line" {
+  expect screen_after(helpers.deeply_laden(540, [(:alder, 10)]), "s").contains("Enter puts")
+  expect screen_after(helpers.deeply_laden(540, [(:alder, 11)]), "s").contains("No slot is safe")
+}
+
 test "a full ship has no slot" {
   stacks = plan_with(layer(:hold, 3, :alder, 4) + layer(:deck, 3, :alder, 4)).stacks
   expect advise(stacks, no_ballast, box_for(:alder, 4))
     == Advice { best: none, choices: [], too_heavy: 0, outside_limits: 0 }
-}
-
-test "the suggestions load the whole sample safely, with no extra lifts" {
-  set_time_limit(120s)
-  var stowed = Plan.sample()
-  load_the_rest(edit stowed)
-  expect stowed.quay.is_empty() and voyage.total_extra_lifts(stowed.stacks) == 0
-  expect stability.first_fault(stowed.stacks, stowed.ballast) is none
 }
 
 test "the advice is what trying every stack by hand finds" (
@@ -86,4 +92,57 @@ test "the advice is what trying every stack by hand finds" (
       expect chosen.nearness <= other.nearness + 1e-9
     }
   }
+}
+
+// Loading the rest
+
+test "the suggestions load the whole sample safely, with no extra lifts" {
+  set_time_limit(120s)
+  var stowed = Plan.sample()
+  load_the_rest(edit stowed)
+  expect stowed.quay.is_empty() and voyage.total_extra_lifts(stowed.stacks) == 0
+  expect stability.first_fault(stowed.stacks, stowed.ballast) is none
+}
+
+test "the suggestions load the whole sample within limits, with no extra lifts" {
+  screen = screen_after(Plan.sample(), "a")
+  expect screen.contains("0 of 120 on the quay") and screen.contains("Placed 120 boxes")
+  expect screen.contains("Within limits")
+  expect leg_row(screen, "A Alder") == "0.57 0.55A 0.42A 0.1°P 0"
+  expect cargo.Port.all.all(leg => leg_row(screen, "{leg.letter} {leg.title}").ends_with(" 0"))
+}
+
+test "a loads the rest as one change" {
+  stowed = plan_with([], [(:alder, 20), (:brora, 20), (:corran, 20)])
+  expect screen_after(stowed, "a").contains("Placed 3 boxes in suggested slots.")
+  expect screen_after(stowed, "au").contains("3 of 3 on the quay")
+}
+
+test "a also loads the boxes that only have a safe slot once later ones are aboard" {
+  // Four of Alder's boxes make her list to port, and seven of Brora's have no slot at first.
+  screen = screen_after(Plan.sample(), "\t\t\thh\r\rkkk\r]\ra")
+  expect screen.contains("Placed 116 boxes in suggested slots.")
+  expect screen.contains("All aboard.") and screen.contains("Within limits")
+}
+
+test "a does what s and Enter would do for each box in turn, until none has a slot" (
+  loads: List<Load>,
+  waiting: List<(cargo.Port, cargo.Tonnes)>,
+) {
+  set_time_limit(120s)
+  start = plan_with(loads.first_items(60), waiting.first_items(4))
+  var at_once = App { plan: start }, by_hand = App { plan: start }
+  controls.press(edit at_once, :char('a'))
+  loop {
+    left = copy by_hand.plan.quay
+    for box in left {
+      by_hand.selected = by_hand.plan.quay.find(box) else panic("it hasn't had its turn")
+      controls.press(edit by_hand, :char('s'))
+      if by_hand.suggested_slot() is not none { controls.press(edit by_hand, :enter) }
+    }
+
+    if by_hand.plan.quay == left { break }
+  }
+
+  expect at_once.plan == by_hand.plan
 }

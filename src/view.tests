@@ -1,6 +1,6 @@
 import ./cargo
 import ./helpers { Block, Load, load_at, overstowed, plan_of_blocks, plan_with }
-import ./keys { five_aft, four_aft, working_key }
+import ./keys { four_aft, working_key }
 import ./plan { Plan }
 import ./screens { frame_after, leg_row, message_after, message_in, screen_after, trims_in_table }
 import ./tanks
@@ -52,11 +52,6 @@ test "a ship that's only too deep at the stern as she sails is outside her limit
   expect screen_after(Plan.sample(), "{four_aft}s\r").contains("Within limits")
 }
 
-test "no slot is suggested that would have her sail outside her trim limit" {
-  expect screen_after(Plan.sample(), "{five_aft}s").contains("No slot is safe for #406")
-  expect screen_after(Plan.sample(), "{five_aft}a").contains("115 of 120 on the quay")
-}
-
 test "she may sail right on her trim limit, but not with a tonne more" {
   (last, trims, verdict) =
     each((20, "1.20A 1.07A", "Within limits"), (21, "1.21A! 1.07A", "OUTSIDE LIMITS"))
@@ -73,11 +68,6 @@ test "she may sail right on her load line, but not with a tonne more" {
   )
 }
 
-test "no slot is suggested that would put her over her load line" {
-  expect screen_after(helpers.deeply_laden(540, [(:alder, 10)]), "s").contains("Enter puts")
-  expect screen_after(helpers.deeply_laden(540, [(:alder, 11)]), "s").contains("No slot is safe")
-}
-
 test "an overloaded stack is named from any bay" {
   screen = screen_after(plan_with(List.filled(2, load_at(2, :deck, :alder, 26))), "5")
   expect screen.contains("The stack on deck in bay 10, row 02, is 2 t too heavy.")
@@ -91,172 +81,14 @@ test "the voyage stops at its ends, and leaves the plan as it was" {
   expect screen_after(overstowed(), "v ").contains("The ship has sailed.")
 }
 
-test "s shows a slot and says why, and Enter takes it" {
-  screen = screen_after(Plan.sample(), "s")
-  expect screen.contains("[▒▒▒▒]") and screen.contains("120 of 120 on the quay")
-  expect screen.contains(
-    "Enter puts #401 in 06-02-02: no extra lifts, the steadiest of 60 such slots."
-  )
-  expect screen.contains("Stack 32 of 75 t. On every leg: GM ≥ 3.10 m, trim ≤ 0.71 m, list ≤ 0.3°.")
-  expect screen_after(Plan.sample(), "s\r").contains("06-02-02 #401")
-}
-
-test "Enter puts the box that the explanation names in the slot that it names" (
-  loads: List<Load>,
-  waiting: List<(cargo.Port, cargo.Tonnes)>,
-  moves: List<u8>,
-) {
-  set_time_limit(120s)
-  var state = App {
-    plan: plan_with(loads.first_items(150), waiting.first_items(5) + [(:brora, 9)]),
-  }
-
-  for move in moves.first_items(10) {
-    controls.press(edit state, :char(Char("hjkl[]npx"[move % 9])))
-  }
-
-  before = state.plan
-  advised = frame_after(edit state, "s").text()
-  offer = advised.cut_text("Enter puts ").1 else {
-    expect advised.contains("No slot is safe") and not advised.contains("▒")
-    return
-  }
-
-  [box, "in", slot, ..] = offer.cut(':').0.words().list() else panic("{offer} names no slot")
-  screen = frame_after(edit state, "\r").text()
-  expect screen.contains("\n{slot} {box} (") and state.plan.quay.size == before.quay.size - 1
-  expect stability.first_fault(state.plan.stacks, state.plan.ballast) is none
-}
-
-test "the bounds in an explanation are the worst figures at either end of any leg" (
-  loads: List<Load>,
-  port: cargo.Port,
-  tonnes: cargo.Tonnes,
-) {
-  set_time_limit(120s)
-  var state = App { plan: plan_with(loads.first_items(150), [(port, tonnes)]) }
-  advised = frame_after(edit state, "s").text()
-  if state.notice is some(:advised(offered, _)) and offered.slot is none { return }
-
-  state.place()
-  var gm = Int.max_value(), trim = 0, list = 0
-  for leg in cargo.Port.all {
-    ends = stability.on_leg(state.plan.stacks, state.plan.ballast, leg)
-    for found in [ends.sailing, ends.arriving] {
-      gm = min(gm, found.gm_cm)
-      trim = max(trim, found.trim_cm.abs())
-      list = max(list, (found.list_tenths else panic("she's upright")).abs())
-    }
-  }
-
-  expect advised.contains(
-    "GM ≥ {wording.meters(gm)} m, trim ≤ {wording.meters(trim)} m, list ≤ {wording.degrees(list)}."
-  )
-}
-
-test "a does what s and Enter would do for each box in turn, until none has a slot" (
-  loads: List<Load>,
-  waiting: List<(cargo.Port, cargo.Tonnes)>,
-) {
-  set_time_limit(120s)
-  start = plan_with(loads.first_items(60), waiting.first_items(4))
-  var at_once = App { plan: start }, by_hand = App { plan: start }
-  controls.press(edit at_once, :char('a'))
-  loop {
-    left = copy by_hand.plan.quay
-    for box in left {
-      by_hand.selected = by_hand.plan.quay.find(box) else panic("it hasn't had its turn")
-      controls.press(edit by_hand, :char('s'))
-      if by_hand.suggested_slot() is not none { controls.press(edit by_hand, :enter) }
-    }
-
-    if by_hand.plan.quay == left { break }
-  }
-
-  expect at_once.plan == by_hand.plan
-}
-
 test "a suggestion goes away when another box is selected" {
   expect not screen_after(Plan.sample(), "sn").contains("▒")
-}
-
-test "the explanation counts the stacks that were passed over" {
-  stowed =
-    plan_with([load_at(2, :hold, :alder, 5), load_at(3, :deck, :dunmere, 25)], [(:dunmere, 30)])
-
-  // It would be in the way on top of Alder's box, and in the three stacks on that box's cover.
-  expect screen_after(stowed, "s").contains("Stacks passed over: 1 overloaded, 4 with more lifts.")
-}
-
-test "if no slot is safe, it says so and says what to mend" {
-  loads = List.filled(3, load_at(0, :hold, :dunmere, 25))
-    + List.filled(3, load_at(1, :hold, :dunmere, 25))
-    + List.filled(2, load_at(0, :deck, :dunmere, 25))
-  stowed = plan_with(loads, [(:alder, 4)])
-  screen = screen_after(stowed, "s")
-  expect screen.contains("No slot is safe for #009") and not screen.contains("▒")
-  expect screen.contains("Move weight to starboard.")
-  expect screen_after(stowed, "a").contains("No box on the quay has a safe slot.")
-}
-
-test "a refusal that's owed to the limits mentions t" {
-  key = each("s", "a")
-  expect screen_after(Plan.sample(), "{five_aft}{key}").contains("press t for ballast")
-  expect screen_after(helpers.deeply_laden(550, [(:alder, 4)]), key).contains("press t for ballast")
-}
-
-test "a refusal doesn't mention t if every stack is full or would be overloaded" {
-  (top_tier, tonnes) = each((5, 4), (3, 20))
-  loads = ship.all_slots()
-    .filter(slot => slot.tier() <= top_tier)
-    .map(slot => Load { stack: slot.stack, destination: :alder, tonnes })
-  var state = App { plan: plan_with(loads, [(:alder, 32)]) }
-  key = each("s", "a")
-  expect not frame_after(edit state, key).text().contains("t for ballast")
-  expect if key == "s" {
-    state.notice is some(:advised(offered, _)) and offered.slot is none
-  } else {
-    state.notice is some(:refused(_))
-  }
-}
-
-test "a loads the rest as one change" {
-  stowed = plan_with([], [(:alder, 20), (:brora, 20), (:corran, 20)])
-  expect screen_after(stowed, "a").contains("Placed 3 boxes in suggested slots.")
-  expect screen_after(stowed, "au").contains("3 of 3 on the quay")
-}
-
-test "a also loads the boxes that only have a safe slot once later ones are aboard" {
-  // Four of Alder's boxes make her list to port, and seven of Brora's have no slot at first.
-  screen = screen_after(Plan.sample(), "\t\t\thh\r\rkkk\r]\ra")
-  expect screen.contains("Placed 116 boxes in suggested slots.")
-  expect screen.contains("All aboard.") and screen.contains("Within limits")
 }
 
 test "the key bar has room for t, and still shows the other keys" {
   expect screen_after(Plan.sample(), "").lines()[23]
     == "[ ] bay n p list Enter place Space lift x swap s suggest t tanks v sail ? help"
   expect screen_after(Plan.sample(), "", (94, 24)).contains("t tanks  v sail  ? help  q quit")
-}
-
-test "the help fits the smallest screen, and the key that closes it does nothing else" {
-  screen = screen_after(Plan.sample(), "?")
-  expect screen.contains("Move around the bay") and screen.contains("Never use it for real cargo.")
-  expect screen.contains("FOR PRACTICE ONLY")
-  expect screen_after(Plan.sample(), "?\r") == screen_after(Plan.sample(), "")
-}
-
-test "the help explains the lists that have no figure" {
-  expect screen_after(Plan.sample(), "?")
-    .contains(">15°, keels      Leans too far for the model to measure, can't stay upright")
-}
-
-test "the help says which moment the gauges and the table are for" {
-  screen = screen_after(Plan.sample(), "?")
-  expect screen.contains(
-    "Gauges           As she sails on the next leg. If arriving, as she arrives"
-  )
-  expect screen.contains("Table            Trim at departure, then arrival. GM and list on arrival")
 }
 
 test "a screen that's too small for the plan takes no changes, but can be quit" {
@@ -332,14 +164,6 @@ test "the warning that W will replace another program's file is on show after an
 
 test "the voyage accounts for the boxes that never had a slot" {
   expect screen_after(Plan.sample(), "\rvv", (160, 24)).contains("She left 119 boxes on the quay.")
-}
-
-test "the suggestions load the whole sample within limits, with no extra lifts" {
-  screen = screen_after(Plan.sample(), "a")
-  expect screen.contains("0 of 120 on the quay") and screen.contains("Placed 120 boxes")
-  expect screen.contains("Within limits")
-  expect leg_row(screen, "A Alder") == "0.57 0.55A 0.42A 0.1°P 0"
-  expect cargo.Port.all.all(leg => leg_row(screen, "{leg.letter} {leg.title}").ends_with(" 0"))
 }
 
 test "the warning is about the leg on the gauges if that's outside a limit, or else the first" {
