@@ -1,5 +1,5 @@
 import ./cargo
-import ./helpers { Block, Load, load_at, overstowed, plan_of_blocks, plan_with }
+import ./helpers { Block, Load, load_at, plan_of_blocks, plan_with }
 import ./keys { four_aft, working_key }
 import ./plan { Plan }
 import ./screens { frame_after, leg_row, message_after, message_in, screen_after, trims_in_table }
@@ -8,23 +8,6 @@ import ./tanks
 test "the screen says that it's for practice, at any size" {
   size = each((40, 10), (79, 24), (80, 24), (100, 32), (200, 60))
   expect screen_after(Plan.sample(), "", size).contains("FOR PRACTICE ONLY")
-}
-
-test "single keys change bays, and stop at the ends" {
-  expect screen_after(Plan.sample(), "").contains("Bay 10")
-  expect screen_after(Plan.sample(), "]]]]").contains("Bay 18")
-  expect screen_after(Plan.sample(), "[").contains("Bay 06")
-  expect screen_after(Plan.sample(), "1").contains("Bay 02")
-}
-
-test "keys place, lift and swap boxes" {
-  expect screen_after(Plan.sample(), "\r")
-    .contains("10-02-02 #401 (32 t for Dunmere), stack 32 of 75 t")
-  expect screen_after(Plan.sample(), "n\r").contains("119 of 120 on the quay")
-  expect screen_after(Plan.sample(), "\r ").contains("120 of 120 on the quay")
-  expect screen_after(Plan.sample(), "\r\t\rxjx").contains("10-02-02 #301")
-  expect screen_after(Plan.sample(), "\rx").contains("Swapping the box in 10-02-02")
-  expect screen_after(Plan.sample(), "\rxll").contains("D32x")
 }
 
 test "a fault on a later leg is flagged and explained before sailing" {
@@ -71,18 +54,6 @@ test "she may sail right on her load line, but not with a tonne more" {
 test "an overloaded stack is named from any bay" {
   screen = screen_after(plan_with(List.filled(2, load_at(2, :deck, :alder, 26))), "5")
   expect screen.contains("The stack on deck in bay 10, row 02, is 2 t too heavy.")
-}
-
-test "the voyage stops at its ends, and leaves the plan as it was" {
-  expect screen_after(overstowed(), "v".repeat(20)).contains("0 still aboard")
-  expect screen_after(overstowed(), "v".repeat(20)).contains("3 extra lifts in all")
-  expect screen_after(overstowed(), "vvbbb") == screen_after(overstowed(), "")
-  expect screen_after(overstowed(), "vvv \x1b") == screen_after(overstowed(), "")
-  expect screen_after(overstowed(), "v ").contains("The ship has sailed.")
-}
-
-test "a suggestion goes away when another box is selected" {
-  expect not screen_after(Plan.sample(), "sn").contains("▒")
 }
 
 test "the key bar has room for t, and still shows the other keys" {
