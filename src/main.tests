@@ -36,6 +36,20 @@ fn saved(path: Str) -> Plan {
   plan_file.decode(read_file(path) else panic("it wasn't saved"))
 }
 
+// Types the keys once there's been time to read the screen, and returns the screen that they leave.
+fn after_pause(program: HostProcess, keys: Str) -> Text {
+  _ = tasks.sleep(1s)
+  program.type_text(keys)
+  _ = tasks.sleep(1s)
+  screen(program)
+}
+
+fn delete(path: Str) {
+  main_host().edit_disk(disk => { _ = disk.files.swap_remove(path) })
+}
+
+// Starting and stopping
+
 // Whether the program has left the terminal's alternate screen.
 fn has_put_terminal_back(program: HostProcess) -> Bool {
   program.terminal_output().cut_text("PRACTICE").1?.contains("\x1b[?1049l") == true
@@ -66,6 +80,61 @@ test "it says so if there's no terminal" with scenarios {
     expect ended.exit_code == 1 and ended.stderr.contains("can't use the terminal")
   })
 }
+
+// Opening a file
+
+test "a long file name is cut short in the title, and is whole in the message" with scenarios {
+  scenarios.run(main, autostart: false, () => {
+    name = "monday-morning-practice-for-the-second-mate.json"
+    program = start(name)
+    title = screen(program).lines()[0]
+    expect title.starts_with("MV Halcyon  monday-morning-practice… (new)")
+    expect title.ends_with(" FOR PRACTICE ONLY: simplified model")
+
+    press(program, "w", "Saved in {name}.")
+    expect screen(program).starts_with("MV Halcyon  monday-morning-practice… saved")
+  })
+}
+
+test "a file that can't be read isn't taken for a new plan" with scenarios {
+  scenarios.run(main, autostart: false, () => {
+    write_file("plans/monday.json", "")
+    ended = run_command("plans")
+    expect ended.exit_code == 1 and ended.stderr.starts_with("stowage: \"plans\": ")
+  })
+}
+
+test "a file that isn't a plan is left alone" with scenarios {
+  scenarios.run(main, autostart: false, () => {
+    write_file("notes.txt", "shopping list")
+    ended = run_command("notes.txt")
+    expect ended.exit_code == 1 and ended.stderr.contains("isn't a plan")
+    expect read_file("notes.txt") == "shopping list"
+  })
+}
+
+test "a file whose ballast is damaged is left alone, and one with an empty tank opens"
+    with scenarios {
+  scenarios.run(main, autostart: false, () => {
+    for damaged in [
+      helpers.file_with_tanks([("alder", "fore", 110)]),
+      helpers.file_with_tanks([("alder", "fore", 15)]),
+      helpers.file_with_tanks([("alder", "fore", -10)]),
+      helpers.file_with_tanks([("alder", "wing", 10)]),
+      helpers.file_with_tanks([("alder", "fore", 10), ("alder", "fore", 10)]),
+    ] {
+      write_file("plan.json", damaged)
+      ended = run_command("")
+      expect ended.exit_code == 1 and ended.stderr.contains("isn't a plan")
+      expect read_file("plan.json") == damaged
+    }
+
+    write_file("plan.json", helpers.file_with_tanks([("alder", "fore", 0)]))
+    expect quit(start("")) == 0
+  })
+}
+
+// Saving
 
 test "a plan is saved as it changes, and reopens after a kill" with scenarios {
   scenarios.run(main, autostart: false, () => {
@@ -124,18 +193,42 @@ test "looking around makes no file, and w does" with scenarios {
   })
 }
 
-test "a long file name is cut short in the title, and is whole in the message" with scenarios {
+test "a full disk keeps the last plan, and saving goes on when there's room" with scenarios {
   scenarios.run(main, autostart: false, () => {
-    name = "monday-morning-practice-for-the-second-mate.json"
-    program = start(name)
-    title = screen(program).lines()[0]
-    expect title.starts_with("MV Halcyon  monday-morning-practice… (new)")
-    expect title.ends_with(" FOR PRACTICE ONLY: simplified model")
+    program = start("")
+    press(program, "\r", "119 of 120")
+    main_host().edit_disk(disk => disk.free_bytes = 0)
+    press(program, "\r", "NOT SAVED")
+    expect saved("plan.json").quay.size == 119
 
-    press(program, "w", "Saved in {name}.")
-    expect screen(program).starts_with("MV Halcyon  monday-morning-practice… saved")
+    main_host().edit_disk(disk => disk.free_bytes = 1 << 30)
+    press(program, "]", "plan.json saved")
+    expect quit(program) == 0 and saved("plan.json").quay.size == 118
   })
 }
+
+test "once a key saves the plan on a small terminal, the message no longer says that it isn't saved"
+    with scenarios {
+  scenarios.run(main, autostart: false, () => {
+    program = start("")
+    press(program, "-", "#401 now weighs 31 t.")
+    contents = read_file("plan.json") else panic("it wasn't saved")
+    delete("plan.json")
+    press(program, "q", "The file is gone. The plan isn't saved. Q quits without it.")
+
+    program.resize(70, 20)
+    press(program, "", "Not saved. Q quits anyway.")
+    write_file("plan.json", contents)
+    expect not after_pause(program, "j").contains("Not saved")
+
+    program.resize(80, 24)
+    press(program, "", "plan.json saved")
+    expect message_in(screen(program))
+      == ["Next is #401 (31 t for Dunmere). Pick a stack and press Enter, or s for advice.", "", ""]
+  })
+}
+
+// The warning that another program has changed the file, and Shift-W
 
 test "two copies on one file don't overwrite each other unless they're told to" with scenarios {
   scenarios.run(main, autostart: false, () => {
@@ -165,96 +258,6 @@ test "a suggestion doesn't hide that W would now replace another program's plan"
     expect screen(program).contains("Another program changed the file.")
     expect quit(program, "Q") == 1 and saved("plan.json") == Plan.sample()
   })
-}
-
-test "a key that was typed before the warning doesn't answer it" with scenarios {
-  scenarios.run(main, autostart: false, () => {
-    program = start("")
-    write_file("plan.json", "someone else's")
-    press(program, each("\rw", "ww", "\r]www", "\rW", "W\r", "wWW"), "Another program changed")
-    press(program, "q", "Q quits without it")
-    expect read_file("plan.json") == "someone else's"
-
-    press(program, "W", "Saved in plan.json.")
-    expect quit(program) == 0 and saved("plan.json").cargo == Plan.sample().cargo
-  })
-}
-
-test "a w that's pressed out of habit, just after a change, doesn't answer the warning"
-    with scenarios {
-  scenarios.run(main, autostart: false, () => {
-    program = start("")
-    write_file("plan.json", "someone else's")
-    program.type_text(each("\r", "w"))
-    _ = tasks.sleep(150ms)
-    press(program, "w]", "Bay 14")
-    expect read_file("plan.json") == "someone else's"
-  })
-}
-
-fn delete(path: Str) {
-  main_host().edit_disk(disk => { _ = disk.files.swap_remove(path) })
-}
-
-test "q doesn't quit if the file has been deleted, and W writes the plan again" with scenarios {
-  set_time_limit(120s)
-  scenarios.run(main, autostart: false, () => {
-    program = start("")
-    press(program, "a", "Placed 120 boxes")
-    loaded = saved("plan.json")
-    delete("plan.json")
-    press(program, "q", "NOT SAVED")
-    expect screen(program).contains("The file is gone.")
-    expect program.exit_code() is none and read_file("plan.json") is none
-
-    press(program, "W", "Saved in plan.json.")
-    expect saved("plan.json") == loaded and loaded.quay.is_empty() and quit(program) == 0
-  })
-}
-
-test "q doesn't quit if another plan has been copied over the file, and Q leaves that alone"
-    with scenarios {
-  scenarios.run(main, autostart: false, () => {
-    program = start("")
-    press(program, "\r", "119 of 120")
-    other = plan_file.encode(helpers.trimmed_by_the_stern(20))
-    write_file("plan.json", other)
-    press(program, "q", "Another program changed the file.")
-    press(program, "q]", "Bay 14")
-    expect quit(program, "Q") == 1 and read_file("plan.json") == other
-  })
-}
-
-test "q quits if the file has been replaced by an exact copy, or a new plan was never changed"
-    with scenarios {
-  scenarios.run(main, autostart: false, () => {
-    expect quit(start("")) == 0 and read_file("plan.json") is none
-
-    program = start("")
-    press(program, "\r", "119 of 120")
-    contents = read_file("plan.json") else panic("it wasn't saved")
-    delete("plan.json")
-    write_file("plan.json", contents)
-    expect quit(program) == 0
-  })
-}
-
-test "a W that was typed along with q doesn't answer its warning" with scenarios {
-  scenarios.run(main, autostart: false, () => {
-    program = start("")
-    press(program, "\r", "119 of 120")
-    write_file("plan.json", "someone else's")
-    press(program, "qW]", "Bay 14")
-    expect read_file("plan.json") == "someone else's"
-  })
-}
-
-// Types the keys once there's been time to read the screen, and returns the screen that they leave.
-fn after_pause(program: HostProcess, keys: Str) -> Text {
-  _ = tasks.sleep(1s)
-  program.type_text(keys)
-  _ = tasks.sleep(1s)
-  screen(program)
 }
 
 test "W asks again if a second copy has saved a plan since the file was found gone" with scenarios {
@@ -320,16 +323,6 @@ fn warned_of_one() -> HostProcess {
   program
 }
 
-test "keys that were typed ahead neither answer nor wipe the new warning" with scenarios {
-  scenarios.run(main, autostart: false, () => {
-    program = warned_of_one()
-    write_file("plan.json", "two")
-    expect after_pause(program, each("WW", "WlW", "Wq")).contains("The file has changed again.")
-    expect read_file("plan.json") == "two"
-    expect after_pause(program, "W").contains("Saved in plan.json.")
-  })
-}
-
 test "the help doesn't renew the warning that it covers" with scenarios {
   scenarios.run(main, autostart: false, () => {
     program = warned_of_one()
@@ -355,39 +348,81 @@ test "W says why it can't read the file, and still answers the warning once it c
   })
 }
 
-test "once a key saves the plan on a small terminal, the message no longer says that it isn't saved"
-    with scenarios {
+// Keys that are typed before that warning can be read
+
+test "a key that was typed before the warning doesn't answer it" with scenarios {
   scenarios.run(main, autostart: false, () => {
     program = start("")
-    press(program, "-", "#401 now weighs 31 t.")
-    contents = read_file("plan.json") else panic("it wasn't saved")
-    delete("plan.json")
-    press(program, "q", "The file is gone. The plan isn't saved. Q quits without it.")
+    write_file("plan.json", "someone else's")
+    press(program, each("\rw", "ww", "\r]www", "\rW", "W\r", "wWW"), "Another program changed")
+    press(program, "q", "Q quits without it")
+    expect read_file("plan.json") == "someone else's"
 
-    program.resize(70, 20)
-    press(program, "", "Not saved. Q quits anyway.")
-    write_file("plan.json", contents)
-    expect not after_pause(program, "j").contains("Not saved")
-
-    program.resize(80, 24)
-    press(program, "", "plan.json saved")
-    expect message_in(screen(program))
-      == ["Next is #401 (31 t for Dunmere). Pick a stack and press Enter, or s for advice.", "", ""]
+    press(program, "W", "Saved in plan.json.")
+    expect quit(program) == 0 and saved("plan.json").cargo == Plan.sample().cargo
   })
 }
 
-test "a key that's typed after q changes nothing" with scenarios {
-  scenarios.run(main, autostart: false, () => {
-    expect quit(start(""), "\rq\r") == 0 and saved("plan.json").quay.size == 119
-  })
-}
-
-test "a new plan that was never changed quits, even if another program has made its file"
+test "a w that's pressed out of habit, just after a change, doesn't answer the warning"
     with scenarios {
   scenarios.run(main, autostart: false, () => {
     program = start("")
     write_file("plan.json", "someone else's")
-    expect quit(program, "]svq") == 0 and read_file("plan.json") == "someone else's"
+    program.type_text(each("\r", "w"))
+    _ = tasks.sleep(150ms)
+    press(program, "w]", "Bay 14")
+    expect read_file("plan.json") == "someone else's"
+  })
+}
+
+test "a W that was typed along with q doesn't answer its warning" with scenarios {
+  scenarios.run(main, autostart: false, () => {
+    program = start("")
+    press(program, "\r", "119 of 120")
+    write_file("plan.json", "someone else's")
+    press(program, "qW]", "Bay 14")
+    expect read_file("plan.json") == "someone else's"
+  })
+}
+
+test "keys that were typed ahead neither answer nor wipe the new warning" with scenarios {
+  scenarios.run(main, autostart: false, () => {
+    program = warned_of_one()
+    write_file("plan.json", "two")
+    expect after_pause(program, each("WW", "WlW", "Wq")).contains("The file has changed again.")
+    expect read_file("plan.json") == "two"
+    expect after_pause(program, "W").contains("Saved in plan.json.")
+  })
+}
+
+// Quitting
+
+test "q doesn't quit if the file has been deleted, and W writes the plan again" with scenarios {
+  set_time_limit(120s)
+  scenarios.run(main, autostart: false, () => {
+    program = start("")
+    press(program, "a", "Placed 120 boxes")
+    loaded = saved("plan.json")
+    delete("plan.json")
+    press(program, "q", "NOT SAVED")
+    expect screen(program).contains("The file is gone.")
+    expect program.exit_code() is none and read_file("plan.json") is none
+
+    press(program, "W", "Saved in plan.json.")
+    expect saved("plan.json") == loaded and loaded.quay.is_empty() and quit(program) == 0
+  })
+}
+
+test "q doesn't quit if another plan has been copied over the file, and Q leaves that alone"
+    with scenarios {
+  scenarios.run(main, autostart: false, () => {
+    program = start("")
+    press(program, "\r", "119 of 120")
+    other = plan_file.encode(helpers.trimmed_by_the_stern(20))
+    write_file("plan.json", other)
+    press(program, "q", "Another program changed the file.")
+    press(program, "q]", "Bay 14")
+    expect quit(program, "Q") == 1 and read_file("plan.json") == other
   })
 }
 
@@ -401,6 +436,35 @@ test "q says that the file can't be read, and saves the plan once it can be" wit
     main_host().edit_disk(disk => disk.denied = [])
     press(program, "q", "Saved in plan.json.")
     expect quit(program) == 0 and saved("plan.json").quay.size == 119
+  })
+}
+
+test "q quits if the file has been replaced by an exact copy, or a new plan was never changed"
+    with scenarios {
+  scenarios.run(main, autostart: false, () => {
+    expect quit(start("")) == 0 and read_file("plan.json") is none
+
+    program = start("")
+    press(program, "\r", "119 of 120")
+    contents = read_file("plan.json") else panic("it wasn't saved")
+    delete("plan.json")
+    write_file("plan.json", contents)
+    expect quit(program) == 0
+  })
+}
+
+test "a new plan that was never changed quits, even if another program has made its file"
+    with scenarios {
+  scenarios.run(main, autostart: false, () => {
+    program = start("")
+    write_file("plan.json", "someone else's")
+    expect quit(program, "]svq") == 0 and read_file("plan.json") == "someone else's"
+  })
+}
+
+test "a key that's typed after q changes nothing" with scenarios {
+  scenarios.run(main, autostart: false, () => {
+    expect quit(start(""), "\rq\r") == 0 and saved("plan.json").quay.size == 119
   })
 }
 
@@ -460,57 +524,5 @@ test "after any keys, at any size, q quits exactly if the file is as this run le
     }
 
     expect read_file("plan.json") == found
-  })
-}
-
-test "a full disk keeps the last plan, and saving goes on when there's room" with scenarios {
-  scenarios.run(main, autostart: false, () => {
-    program = start("")
-    press(program, "\r", "119 of 120")
-    main_host().edit_disk(disk => disk.free_bytes = 0)
-    press(program, "\r", "NOT SAVED")
-    expect saved("plan.json").quay.size == 119
-
-    main_host().edit_disk(disk => disk.free_bytes = 1 << 30)
-    press(program, "]", "plan.json saved")
-    expect quit(program) == 0 and saved("plan.json").quay.size == 118
-  })
-}
-
-test "a file that can't be read isn't taken for a new plan" with scenarios {
-  scenarios.run(main, autostart: false, () => {
-    write_file("plans/monday.json", "")
-    ended = run_command("plans")
-    expect ended.exit_code == 1 and ended.stderr.starts_with("stowage: \"plans\": ")
-  })
-}
-
-test "a file that isn't a plan is left alone" with scenarios {
-  scenarios.run(main, autostart: false, () => {
-    write_file("notes.txt", "shopping list")
-    ended = run_command("notes.txt")
-    expect ended.exit_code == 1 and ended.stderr.contains("isn't a plan")
-    expect read_file("notes.txt") == "shopping list"
-  })
-}
-
-test "a file whose ballast is damaged is left alone, and one with an empty tank opens"
-    with scenarios {
-  scenarios.run(main, autostart: false, () => {
-    for damaged in [
-      helpers.file_with_tanks([("alder", "fore", 110)]),
-      helpers.file_with_tanks([("alder", "fore", 15)]),
-      helpers.file_with_tanks([("alder", "fore", -10)]),
-      helpers.file_with_tanks([("alder", "wing", 10)]),
-      helpers.file_with_tanks([("alder", "fore", 10), ("alder", "fore", 10)]),
-    ] {
-      write_file("plan.json", damaged)
-      ended = run_command("")
-      expect ended.exit_code == 1 and ended.stderr.contains("isn't a plan")
-      expect read_file("plan.json") == damaged
-    }
-
-    write_file("plan.json", helpers.file_with_tanks([("alder", "fore", 0)]))
-    expect quit(start("")) == 0
   })
 }
