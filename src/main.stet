@@ -46,7 +46,7 @@ fn main() -> u8 {
   path: Path = if options.file is some(file) { file.path() } else { "plan.json" }
   (app, opened) = storage.open(path) catch e {
     return match e {
-      io.Error(problem) => io.report(1, "stowage: {problem}")
+      io.Error(cause) => io.report(1, "stowage: {cause}")
       plan_file.Invalid(invalid) => io.report(1, "stowage: {path} isn't a plan: {invalid.reason}")
     }
   }

@@ -13,9 +13,9 @@ import ./saving
 import ./scene { Scene }
 import ./ship
 import ./side_view { Scale }
-import ./stability { LegFault }
 import ./styles { put_right }
-import ./textbook
+import ./verdict
+import ./warning
 import ./wording
 
 const min_columns = 80
@@ -116,24 +116,24 @@ fn draw_verdict(edit frame: Frame, app: App) {
   claim put_right called
   claim before put_right(_, _, _, text, _) {
     text
-      == if wording.is_within_limits(app.plan.stacks, app.plan.ballast) {
+      == if verdict.is_within_limits(app.plan.stacks, app.plan.ballast) {
         "Within limits"
       } else {
         " OUTSIDE LIMITS "
       }
   }
 
-  (verdict, style) = if wording.first_problem(app.plan.stacks, app.plan.ballast) is none {
+  (words, style) = if verdict.passes(app.plan.stacks, app.plan.ballast) {
     ("Within limits", styles.good)
   } else {
     (" OUTSIDE LIMITS ", styles.alarm)
   }
 
-  put_right(edit frame, frame.columns, 1, verdict, style)
+  put_right(edit frame, frame.columns, 1, words, style)
 }
 
-// Says what came of the last key, or else what to do next, and then what's wrong. A problem is
-// never crowded out, since it may be the warning that W will replace another program's file.
+// Says what came of the last key, or else what to do next, and then gives any warning. That's never
+// crowded out, since it may say that Shift-W will replace another program's file.
 fn message(app: App, shown: Scene, columns: Int) -> List<List<Run>> {
   news = match app.notice {
     some(:done(text)) | some(:proposed(_, text)) => Run { text }
@@ -147,41 +147,9 @@ fn message(app: App, shown: Scene, columns: Int) -> List<List<Run>> {
   }
 
   lines = tui.wrap([news], columns)
-  problem = app.saving.warning() else plan_problem(app, shown) else return lines
-  warning = tui.wrap([Run { text: problem, style: styles.danger }], columns)
-  lines.first_items(max(message_rows - warning.size, 0)) + warning
-}
-
-// What's wrong on the gauges comes first, so that the warning never seems to contradict them.
-fn plan_problem(app: App, shown: Scene) -> Text? {
-  claim if app.suggested_slot() is none
-      and shown.leg is some(leg)
-      and not textbook.is_stable_on(app.plan.stacks, app.plan.ballast.on(leg), leg) {
-    result is some(warning) and warning.starts_with("On the leg to {leg.title}, ")
-  }
-
-  // After Dunmere the gauges show her on no leg, and any that's flagged is explained.
-  claim if app.suggested_slot() is none
-      and shown.leg is none
-      and (shown.condition.gm_fault() is not none
-        or shown.condition.trim_fault() is not none
-        or shown.condition.list_fault() is not none) {
-    result is some(warning) and warning.starts_with("Now that she's empty, ")
-  }
-
-  // A suggestion needs all of the room, and taking it brings the ship within her stability limits.
-  if app.suggested_slot() is not none { return none }
-
-  if shown.leg is some(leg)
-      and stability.on_leg(app.plan.stacks, app.plan.ballast, leg).fault() is some(fault) {
-    return wording.leg_fault(LegFault { leg, fault })
-  }
-
-  if shown.leg is none and shown.condition.fault() is some(fault) {
-    return wording.fault_when_empty(fault)
-  }
-
-  wording.first_problem(app.plan.stacks, app.plan.ballast)
+  chosen = warning.choose(app, shown) else return lines
+  last_lines = tui.wrap([Run { text: chosen, style: styles.danger }], columns)
+  lines.first_items(max(message_rows - last_lines.size, 0)) + last_lines
 }
 
 fn hint(app: App) -> Text {

@@ -4,7 +4,6 @@ import ./plan { Stowage }
 import ./ship
 import ./stability { Condition, Fault, LegFault }
 import ./tanks { Ballast, Tank, Water }
-import ./textbook
 import ./voyage
 
 pub fn by_sign(number: Int, negative: Str, zero: Str, positive: Str) -> Text {
@@ -47,7 +46,7 @@ pub fn list(condition: Condition) -> Text {
 }
 
 // What's wrong, and what would mend it while she has cargo.
-table trouble(fault: Fault) -> (Str, Str) {
+table symptom_and_remedy(fault: Fault) -> (Str, Str) {
   :low_gm            => ("GM is too low.", "Move weight down into the holds.")
   :by_head           => ("she's too deep at the bow.", "Move weight aft.")
   :by_stern          => ("she's too deep at the stern.", "Move weight forward.")
@@ -57,34 +56,16 @@ table trouble(fault: Fault) -> (Str, Str) {
 }
 
 pub fn leg_fault(found: LegFault) -> Text {
-  (problem, remedy) = trouble(found.fault)
-  "On the leg to {found.leg.title}, {problem} {remedy}"
+  (symptom, remedy) = symptom_and_remedy(found.fault)
+  "On the leg to {found.leg.title}, {symptom} {remedy}"
 }
 
 // With no cargo, only her ballast can put her outside a limit.
 pub fn fault_when_empty(fault: Fault) -> Text {
-  "Now that she's empty, {trouble(fault).0} Pump out ballast."
+  "Now that she's empty, {symptom_and_remedy(fault).0} Pump out ballast."
 }
 
-// Whether GM, trim, list, draft and every stack's weight are within their limits, at both ends of
-// every leg.
-pub spec fn is_within_limits(departure: Stowage, ballast: Ballast) -> Bool {
-  textbook.is_stable_on_every_leg(departure, ballast) and every leg: Port {
-    every stack in 0..ship.stack_count {
-      voyage.cargo_on_leg(departure, leg)[stack].sum(box => box.tonnes) <= plan.weight_limit(stack)
-    }
-  }
-}
-
-// Says what most needs mending in a plan, if anything does.
-pub fn first_problem(departure: Stowage, ballast: Ballast) -> Text? {
-  claim (result is none) == is_within_limits(departure, ballast)
-
-  // Every box is aboard on the first leg, and stacks only get lighter after that.
-  prove voyage.cargo_on_leg(departure, :alder) == departure
-  if stability.first_fault(departure, ballast) is some(found) { return leg_fault(found) }
-
-  stack = try plan.overloaded_stacks(departure).first()
+pub fn overloaded_stack(departure: Stowage, stack: ship.Stack) -> Text {
   place = if ship.level_of(stack) is :hold { "in the hold" } else { "on deck" }
   excess = plan.tonnes(departure[stack]) - ship.max_tonnes(stack)
   bay = ship.bay_label(ship.bay_of(stack))
