@@ -143,20 +143,6 @@ test "full side tanks let a load the boxes that it had left behind" {
   expect panel_rows(screen)[0] == "0 200 200 0 5.04"
 }
 
-test "the message gives the water that's pumped at a call, and only where it changes" {
-  keys = "tfj++++lll+++"
-  expect screen_after(Plan.sample(), "{keys}vv").contains("Ballast: 30 t pumped in and 60 t out.")
-  expect screen_after(Plan.sample(), "{keys}vvvv").contains("Ballast: 0 t pumped in and 70 t out.")
-  expect not screen_after(Plan.sample(), keys + "v".repeat(each(1, 6))).contains("pumped")
-  expect not screen_after(Plan.sample(), "tjjjf" + "v".repeat(8)).contains("pumped")
-}
-
-test "a warning doesn't crowd out the water that was pumped, or the boxes that were left" {
-  screen = screen_after(Plan.sample(), "tflfjlflfvv")
-  expect screen.contains("300 t pumped in and 300 t out. She left 120 boxes on the quay.")
-  expect screen.contains("On the leg to Brora, she lists too far to starboard.")
-}
-
 test "s proposes empty tanks if she needs no water, whatever is in them now" {
   expect screen_after(Plan.sample(), "tjlfs")
     .contains("Enter sets Brora's tanks to Fore 0 t, Port 0 t, Stbd 0 t, Aft 0 t.")

@@ -1,26 +1,24 @@
 // Lays out the screen, and passes the keys on.
 import extra/term_ui as ui
-import extra/tui { Frame, Run }
+import extra/tui { Frame }
 import ./app { App }
 import ./ballast_panel
 import ./controls
 import ./cross_section
 import ./figures
 import ./help
+import ./message
 import ./panels
 import ./plan
 import ./saving
-import ./scene { Scene }
+import ./scene
 import ./ship
 import ./side_view { Scale }
 import ./styles { put_right }
 import ./verdict
-import ./warning
-import ./wording
 
 const min_columns = 80
 const min_rows = 24
-const message_rows = 3
 const practice_notice = " FOR PRACTICE ONLY: simplified model "
 
 // Returns true if a key was pressed.
@@ -82,7 +80,7 @@ fn draw(edit frame: Frame, app: App) {
   frame.put_frame(right, 2 + scale.picture_height(), gauges)
 
   cursor_line = 2 + cell.picture_height()
-  message_line = frame.rows - 1 - message_rows
+  message_line = frame.rows - 1 - message.rows
   frame.put_row(0, cursor_line, panels.cursor_line(shown))
   panel_rows = message_line - cursor_line - 1
   list_size = (cell.picture_width(), panel_rows)
@@ -96,7 +94,7 @@ fn draw(edit frame: Frame, app: App) {
   legs =
     figures.legs(app.plan.stacks, app.plan.ballast, shown.leg, (scale.picture_width(), panel_rows))
   frame.put_frame(right, cursor_line + 1, legs)
-  for offset, runs in message(app, shown, frame.columns).first_items(message_rows) {
+  for offset, runs in message.lines(app, shown, frame.columns).first_items(message.rows) {
     frame.put_row(0, message_line + offset, runs)
   }
 
@@ -130,46 +128,6 @@ fn draw_verdict(edit frame: Frame, app: App) {
   }
 
   put_right(edit frame, frame.columns, 1, words, style)
-}
-
-// Says what came of the last key, or else what to do next, and then gives any warning. That's never
-// crowded out, since it may say that Shift-W will replace another program's file.
-fn message(app: App, shown: Scene, columns: Int) -> List<List<Run>> {
-  news = match app.notice {
-    some(:done(text)) | some(:proposed(_, text)) => Run { text }
-    some(:advised(offered, text)) => Run {
-      text,
-      style: if offered.slot is none { styles.warning } else { styles.plain },
-    }
-    some(:refused(reason)) => Run { text: reason, style: styles.warning }
-    some(:unsaved(why)) => Run { text: why.text, style: styles.warning }
-    none => Run { text: hint(app) }
-  }
-
-  lines = tui.wrap([news], columns)
-  chosen = warning.choose(app, shown) else return lines
-  last_lines = tui.wrap([Run { text: chosen, style: styles.danger }], columns)
-  lines.first_items(max(message_rows - last_lines.size, 0)) + last_lines
-}
-
-fn hint(app: App) -> Text {
-  match app.stage {
-    :planning => planning_hint(app)
-    :ballasting(cursor) => "The {cursor.tank.title} tank holds up to {cursor.tank.max_tonnes} t. The gauges show her sailing for {cursor.leg.title}."
-    :arriving(call) => wording.arrival(app.plan.stacks, call)
-    :after(call) => wording.after_call(app.plan.stacks, call)
-      + wording.pumping(app.plan.ballast, call)
-      + wording.left_behind(app.plan.quay.size)
-  }
-}
-
-fn planning_hint(app: App) -> Text {
-  if app.swap_from is some(slot) {
-    return "Swapping the box in {slot.label()}. Move to another and press x, or Esc to cancel."
-  }
-
-  box = app.selected_box() else return "Every box is aboard. Press v to step through the voyage."
-  "Next is {box.description()}. Pick a stack and press Enter, or s for advice."
 }
 
 const planning_keys = [

@@ -66,7 +66,3 @@ test "whatever was on show, a screen that's too small quits as it says, and keep
     }
   }
 }
-
-test "the voyage accounts for the boxes that never had a slot" {
-  expect screen_after(Plan.sample(), "\rvv", (160, 24)).contains("She left 119 boxes on the quay.")
-}
