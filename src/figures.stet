@@ -8,7 +8,7 @@ import ./stability {
 import ./styles { put_right }
 import ./tanks { Ballast }
 import ./voyage
-import ./wording { degrees, meters, short_trim }
+import ./wording { degrees, meters, short_list, short_trim }
 
 pub const gauge_rows = 3
 
@@ -153,17 +153,4 @@ pub fn legs(departure: Stowage, ballast: Ballast, current: Port?, size: (Int, In
   }
 
   frame
-}
-
-fn short_list(condition: Condition) -> Text {
-  // A list beyond 15° has its side, and no figure.
-  claim match condition.list_tenths {
-    none => result == "keels"
-    some(tenths) if tenths < -150 => result == ">15°P"
-    some(tenths) if tenths > 150 => result == ">15°S"
-    else => true
-  }
-
-  list = condition.list_tenths else return "keels"
-  "{degrees(list.abs())}{wording.by_sign(list, "P", " ", "S")}"
 }

@@ -216,33 +216,33 @@ pub fn Ends.fault(self) -> Fault? {
 }
 
 // Returns how the ship floats once this water and a leg's fuel are added to her `dry` weight.
-pub fn afloat(dry: Weight, water: Water, port: Port) -> Ends {
+pub fn afloat(dry: Weight, water: Water, leg: Port) -> Ends {
   require dry.tonnes > 0
-  claim result.sailing.matches(textbook.afloat(dry.exact(), water, port, :sailing))
-  claim result.arriving.matches(textbook.afloat(dry.exact(), water, port, :arriving))
+  claim result.sailing.matches(textbook.afloat(dry.exact(), water, leg, :sailing))
+  claim result.arriving.matches(textbook.afloat(dry.exact(), water, leg, :arriving))
 
   laden = dry.plus(water_weight(water))
-  (at_sailing, on_arrival) = fuel_tonnes(port)
+  (at_sailing, on_arrival) = fuel_tonnes(leg)
   Ends {
     sailing: condition_of(laden.plus(fuel(at_sailing))),
     arriving: condition_of(laden.plus(fuel(on_arrival))),
   }
 }
 
-// Returns how the ship floats with this cargo and water, and the fuel for the leg to `port`.
-pub fn with_cargo(aboard: Stowage, water: Water, port: Port) -> Ends {
-  claim result.sailing.matches(textbook.of_ship(aboard, water, port, :sailing))
-  claim result.arriving.matches(textbook.of_ship(aboard, water, port, :arriving))
+// Returns how the ship floats with this cargo and water, and this leg's fuel.
+pub fn with_cargo(aboard: Stowage, water: Water, leg: Port) -> Ends {
+  claim result.sailing.matches(textbook.of_ship(aboard, water, leg, :sailing))
+  claim result.arriving.matches(textbook.of_ship(aboard, water, leg, :arriving))
 
-  afloat(weight_without_fuel(aboard), water, port)
+  afloat(weight_without_fuel(aboard), water, leg)
 }
 
-// Returns how the ship floats on the leg that ends at `port`.
-pub fn on_leg(departure: Stowage, ballast: Ballast, port: Port) -> Ends {
-  claim result.sailing.matches(textbook.on_leg(departure, ballast.on(port), port, :sailing))
-  claim result.arriving.matches(textbook.on_leg(departure, ballast.on(port), port, :arriving))
+// Returns how the ship floats on a leg, with the cargo and the water that she has then.
+pub fn on_leg(departure: Stowage, ballast: Ballast, leg: Port) -> Ends {
+  claim result.sailing.matches(textbook.on_leg(departure, ballast.on(leg), leg, :sailing))
+  claim result.arriving.matches(textbook.on_leg(departure, ballast.on(leg), leg, :arriving))
 
-  with_cargo(voyage.arriving_at(departure, port), ballast.on(port), port)
+  with_cargo(voyage.arriving_at(departure, leg), ballast.on(leg), leg)
 }
 
 // Returns how the ship floats at both ends of every leg.

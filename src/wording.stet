@@ -6,7 +6,7 @@ import ./stability { Condition, Fault, LegFault }
 import ./tanks { Ballast, Tank, Water }
 import ./voyage
 
-pub fn by_sign(number: Int, negative: Str, zero: Str, positive: Str) -> Text {
+fn by_sign(number: Int, negative: Str, zero: Str, positive: Str) -> Text {
   if number < 0 { negative } else if number == 0 { zero } else { positive }
 }
 
@@ -43,6 +43,19 @@ pub fn list(condition: Condition) -> Text {
 
   tenths = condition.list_tenths else return "capsizes"
   "{degrees(tenths.abs())}{by_sign(tenths, " port", "", " stbd")}"
+}
+
+pub fn short_list(condition: Condition) -> Text {
+  // A list beyond 15° has its side, and no figure.
+  claim match condition.list_tenths {
+    none => result == "keels"
+    some(tenths) if tenths < -150 => result == ">15°P"
+    some(tenths) if tenths > 150 => result == ">15°S"
+    else => true
+  }
+
+  tenths = condition.list_tenths else return "keels"
+  "{degrees(tenths.abs())}{by_sign(tenths, "P", " ", "S")}"
 }
 
 // What's wrong, and what would mend it while she has cargo.
