@@ -49,5 +49,5 @@ fn draw_tank(edit frame: Frame, line: Int, water: Water, tank: Tank) {
   tonnes = water.tonnes(tank)
   style = if tonnes == 0 { styles.muted } else { styles.plain }
   frame.put(column_of(tank), line, "{tonnes}".pad_start(3), style)
-  if water.is_slack(tank) { frame.append("~", styles.warning) }
+  if water.is_slack(tank) { frame.append("~", styles.caution) }
 }

@@ -74,8 +74,8 @@ fn draw_covers(edit frame: Frame, scene: Scene, cell: Cell) {
     width = 3 * cell.width - 1
     (column, line) = (cell.column(row), cell.cover_line())
     if scene.is_opening(ship.Cover { bay: scene.cursor.bay, side: ship.side_of(row) }) {
-      frame.put(column, line, "╍".repeat(width), styles.warning)
-      frame.put(column + (width - 7) / 2, line, " opens ", styles.warning)
+      frame.put(column, line, "╍".repeat(width), styles.caution)
+      frame.put(column + (width - 7) / 2, line, " opens ", styles.caution)
     } else {
       frame.put(column, line, "━".repeat(width), styles.plain)
     }

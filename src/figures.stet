@@ -148,7 +148,7 @@ pub fn legs(departure: Stowage, ballast: Ballast, current: Port?, size: (Int, In
       layout.ends[4],
       line,
       "{lifts}",
-      if lifts > 0 { styles.warning } else { styles.plain },
+      if lifts > 0 { styles.caution } else { styles.plain },
     )
   }
 

@@ -40,7 +40,7 @@ pub fn show() {
     entries(terms)
     ui.label(
       "The ship is made up, and its model is simple. Never use it for real cargo.",
-      style: styles.warning,
+      style: styles.caution,
     )
   })
 }

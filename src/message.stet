@@ -23,10 +23,10 @@ fn news(app: App) -> Run {
     some(:done(text)) | some(:proposed(_, text)) => Run { text }
     some(:advised(offered, text)) => Run {
       text,
-      style: if offered.slot is none { styles.warning } else { styles.plain },
+      style: if offered.slot is none { styles.caution } else { styles.plain },
     }
-    some(:refused(reason)) => Run { text: reason, style: styles.warning }
-    some(:unsaved(why)) => Run { text: why.text, style: styles.warning }
+    some(:refused(reason)) => Run { text: reason, style: styles.caution }
+    some(:unsaved(why)) => Run { text: why.text, style: styles.caution }
     none => Run { text: hint(app) }
   }
 }

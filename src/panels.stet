@@ -21,7 +21,7 @@ pub fn cursor_line(scene: Scene) -> List<Run> {
       text: "stack {tonnes} of {ship.max_tonnes(slot.stack)} t",
       style: if is_overloaded { styles.danger } else { styles.plain },
     },
-    Run { text: shift_note(scene, slot), style: styles.warning },
+    Run { text: shift_note(scene, slot), style: styles.caution },
   ]
 }
 

@@ -9,7 +9,7 @@ pub const muted = Style { dim: true }
 pub const good = Style { color: :numbered(34) }
 pub const danger = Style { color: :numbered(196), bold: true }
 pub const alarm = filled(danger.color)
-pub const warning = Style { color: :numbered(208), bold: true }
+pub const caution = Style { color: :numbered(208), bold: true }
 pub const steel = Style { color: :numbered(243) }
 pub const on_steel = filled(steel.color)
 pub const water = Style { color: :numbered(32) }
