@@ -22,6 +22,10 @@ pub fn passes(departure: Stowage, ballast: Ballast) -> Bool {
 
   // Every box is aboard on the first leg, and stacks only get lighter after that.
   prove voyage.cargo_on_leg(departure, :alder) == departure
-  stability.first_fault(departure, ballast) is none
-    and plan.overloaded_stacks(departure).first() is none
+  if stability.first_fault(departure, ballast) is not none { return false }
+  for stack in 0..ship.stack_count {
+    if plan.is_overloaded(departure, stack) { return false }
+  }
+
+  true
 }
