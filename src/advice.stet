@@ -85,6 +85,12 @@ pub fn is_held_back_by_limits(stowed: Plan) -> Bool {
   false
 }
 
+// A light ship has so much GM that it would hardly count beside trim and list, and the first, heavy
+// boxes would go on deck to balance her. Later boxes can mend a trim or a list, but can't win that
+// GM back. This is a tuned figure: 20 loads all of the sample, where 15 leaves 8 boxes and 1
+// leaves 17.
+const gm_emphasis = 20.0
+
 // Says how far a safe condition is from an ideal one. Each part is a share of the way to its limit.
 // They're squared, so that whichever is nearest to its limit counts the most.
 pub fn unease(condition: Condition) -> F64 {
@@ -92,7 +98,7 @@ pub fn unease(condition: Condition) -> F64 {
   trim = F64(condition.trim_cm - ideal_trim_cm) / F64(stability.max_stern_trim_cm - ideal_trim_cm)
   list = F64(condition.list_tenths else panic("she's upright")) / F64(stability.max_list_tenths)
   gm = F64(stability.min_gm_cm) / F64(condition.gm_cm)
-  trim * trim + list * list + 20.0 * gm * gm
+  trim * trim + list * list + gm_emphasis * gm * gm
 }
 
 pub data Choice { slot: Slot, added_lifts: Int, unease: F64 }
