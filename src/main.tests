@@ -7,7 +7,7 @@ import server/scenarios {
 import ./helpers
 import ./keys { working_key }
 import ./plan { Plan }
-import ./screens { message_in }
+import ./screens { leg_row, message_in }
 
 fn screen(program: HostProcess) -> Text {
   var pane = tui.Pane.new(80, 24, 0)
@@ -46,6 +46,23 @@ fn after_pause(program: HostProcess, keys: Str) -> Text {
 
 fn delete(path: Str) {
   main_host().edit_disk(disk => { _ = disk.files.swap_remove(path) })
+}
+
+test "the README's first voyage goes as it says" with scenarios {
+  set_time_limit(120s)
+  scenarios.run(main, autostart: false, () => {
+    program = start("first.json")
+    press(program, "s", "Enter puts #401 in 06-02-02")
+    press(program, "\ra", "Placed 119 boxes")
+    press(program, "xkkx", "Swapped the boxes in 06-02-02 and 06-02-06.")
+    expect screen(program).contains("[D32*]") and screen(program).contains("D22*")
+    expect leg_row(screen(program), "C Corran") == "2.07 0.39A 0.25A 0.2°S 2"
+    press(program, "vvvvv", "In the way at Corran: 2")
+    press(program, "vvv", "The voyage took 2 extra lifts in all.")
+    expect quit(program) == 0
+
+    press(start("first.json"), "t+lflf-", "Alder     10~ 200 [190~]  0   5.39")
+  })
 }
 
 // Starting and stopping
